@@ -1,0 +1,115 @@
+// Builds, and which of them descend from which.
+import json { Json }
+
+pub type BuildId = distinct Int
+pub type PlatformId = distinct Int
+
+pub table Stage | label: Str {
+  internal      | "Internal"
+  candidate     | "Release candidate"
+  shipped       | "Shipped"
+}
+
+// A build with several parents is a merge. `line` only names the row that it's drawn in, since
+// every rule goes by its parents.
+pub data Build is Json {
+  key id: BuildId,
+  name: Text,
+  line: Text,
+  parents: List<BuildId>,
+  platforms: List<PlatformId>,
+  stage: Stage = :internal,
+}
+
+pub fn has_build(builds: [Build], id: BuildId) -> Bool { builds.any(build => build.id == id) }
+
+// Whether `build` is new to `earlier`, and all of its parents are there.
+fn can_follow(build: Build, earlier: [Build]) -> Bool {
+  not has_build(earlier, build.id) and build.parents.all(parent => has_build(earlier, parent))
+}
+
+// In such a list no build can be its own ancestor.
+pub fn has_parents_first(builds: [Build]) -> Bool {
+  every at, build in builds { can_follow(build, builds[..at]) }
+}
+
+// Moves each build after its parents, and otherwise keeps the order. Returns none if that can't be
+// done, as when two builds would descend from each other.
+pub fn put_parents_first(builds: [Build]) -> List<Build>? {
+  claim if result is some(ordered) {
+    has_parents_first(ordered) and is_permutation(ordered, builds)
+  }
+
+  var ordered = List<Build>(), waiting = copy builds
+  while not waiting.is_empty() {
+    invariant has_parents_first(ordered) and is_permutation(ordered + waiting, builds)
+
+    at = try waiting.find_where(build => can_follow(build, ordered))
+    ordered.push(waiting.remove(at))
+  }
+
+  ordered
+}
+
+// A build's history is the build itself and all of its ancestors.
+pub type Lineage { pub readonly builds: List<Build>, histories: Map<BuildId, Set<BuildId>> }
+
+pub fn Lineage.new(builds: [Build]) -> Lineage {
+  require has_parents_first(builds)
+  claim result.builds == builds
+
+  // A build contains itself and whatever its parents contain, and nothing else.
+  claim every build in builds {
+    every other: BuildId {
+      result.contains(build.id, other)
+        == (other == build.id or any parent in build.parents { result.contains(parent, other) })
+    }
+  }
+
+  var histories = Map<BuildId, Set<BuildId>>()
+  for at, build in builds {
+    invariant every id: BuildId { histories.has(id) == has_build(builds[..at], id) }
+    invariant every done in builds[..at] {
+      every parent in done.parents { histories.has(parent) }
+    }
+
+    invariant every done in builds[..at] {
+      every other: BuildId {
+        lists(histories, done.id, other)
+          == (other == done.id or any parent in done.parents { lists(histories, parent, other) })
+      }
+    }
+
+    histories[build.id] = history_of(build, histories)
+  }
+
+  Lineage { builds: copy builds, histories }
+}
+
+fn history_of(build: Build, histories: Map<BuildId, Set<BuildId>>) -> Set<BuildId> {
+  claim every other: BuildId {
+    result.has(other)
+      == (other == build.id or any parent in build.parents { lists(histories, parent, other) })
+  }
+
+  var history = Set<BuildId>()
+  for at, parent in build.parents {
+    invariant every other: BuildId {
+      history.has(other) == any done in build.parents[..at] { lists(histories, done, other) }
+    }
+
+    history.add_all(histories.get(parent) else panic("parents come first"))
+  }
+
+  history.add(build.id)
+  history
+}
+
+// Whether `build` is `other`, or one of its descendants.
+pub fn Lineage.contains(self, build: BuildId, other: BuildId) -> Bool {
+  lists(@histories, build, other)
+}
+
+fn lists(histories: Map<BuildId, Set<BuildId>>, build: BuildId, other: BuildId) -> Bool {
+  histories.get(build) is some(history) and history.has(other)
+}
