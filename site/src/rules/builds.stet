@@ -110,6 +110,18 @@ pub fn Lineage.contains(self, build: BuildId, other: BuildId) -> Bool {
   lists(@histories, build, other)
 }
 
+// Whether two builds have any history in common.
+pub fn Lineage.are_related(self, first: BuildId, second: BuildId) -> Bool {
+  @builds.any(it => @contains(first, it.id) and @contains(second, it.id))
+}
+
+// Whether `build` contains all the history that `first` and `second` have in common.
+pub fn Lineage.covers_shared(self, build: BuildId, first: BuildId, second: BuildId) -> Bool {
+  @builds.all(
+    it => @contains(build, it.id) or not (@contains(first, it.id) and @contains(second, it.id))
+  )
+}
+
 fn lists(histories: Map<BuildId, Set<BuildId>>, build: BuildId, other: BuildId) -> Bool {
   histories.get(build) is some(history) and history.has(other)
 }

@@ -1,12 +1,4 @@
-fn build(id: Int, parents: [Int]) -> Build {
-  Build {
-    id: BuildId(id),
-    name: "{id}",
-    line: "main",
-    parents: parents.map(parent => BuildId(parent)),
-    platforms: [PlatformId(1)],
-  }
-}
+import ./helpers { build }
 
 fn history(lineage: Lineage, id: Int) -> List<Int> {
   lineage.builds.filter(other => lineage.contains(BuildId(id), other.id)).map(it => Int(it.id))

@@ -1,0 +1,85 @@
+// What testers and developers have reported about one bug.
+import json { Json }
+import ./builds { BuildId, Lineage, PlatformId }
+
+// These count up, so a greater id was logged later.
+pub type ReportId = distinct Int
+
+// Someone tried one build on one platform.
+pub data Report is Json {
+  key id: ReportId,
+  build: BuildId,
+  platform: PlatformId,
+  note: Text = "",
+  at: Moment,
+}
+
+// A fix notice. The fix was made in `build`, and copied by hand to each of `copies`.
+pub data Fix is Json {
+  key id: ReportId,
+  build: BuildId,
+  copies: List<BuildId> = [],
+  note: Text = "",
+  at: Moment,
+}
+
+// A retest that finds the bug is a sighting, and one that doesn't is a pass.
+pub data Evidence is Json {
+  sightings: List<Report> = [],
+  passes: List<Report> = [],
+  fixes: List<Fix> = [],
+}
+
+pub fn Report.is_of(self, build: BuildId, platform: PlatformId) -> Bool {
+  @build == build and @platform == platform
+}
+
+// A copy counts in the build that it was copied to, and isn't passed on from there.
+pub fn Fix.counts_in(self, lineage: Lineage, build: BuildId) -> Bool {
+  lineage.contains(build, @build) or @copies.has(build)
+}
+
+// Whether the fix or a copy of it is anywhere in a build's history. That's wider than where it
+// counts, so that a sighting downstream of a copy is held against the fix too.
+pub fn Fix.comes_before(self, lineage: Lineage, build: BuildId) -> Bool {
+  lineage.contains(build, @build) or @copies.any(copied => lineage.contains(build, copied))
+}
+
+// A sighting reopens the bug in its own build and that build's descendants. It makes no difference
+// whether the sighting or the fix was logged first, since a build never changes.
+pub fn Report.reopens(self, lineage: Lineage, fix: Fix, build: BuildId) -> Bool {
+  lineage.contains(build, @build) and fix.comes_before(lineage, @build)
+}
+
+// Whether the fix counts in `build`, and hasn't been seen to fail on the way there.
+pub fn Evidence.holds(self, lineage: Lineage, fix: Fix, build: BuildId) -> Bool {
+  fix.counts_in(lineage, build)
+    and not @sightings.any(sighting => sighting.reopens(lineage, fix, build))
+}
+
+pub fn Evidence.is_fixed_in(self, lineage: Lineage, build: BuildId) -> Bool {
+  @fixes.any(fix => @holds(lineage, fix, build))
+}
+
+// A pass is out of date once the bug is seen again in its build's history, unless a newer fix
+// stands between the two.
+pub fn Evidence.is_up_to_date(self, lineage: Lineage, pass: Report) -> Bool {
+  @is_fixed_in(lineage, pass.build)
+    or not @sightings.any(seen => seen.id > pass.id and lineage.contains(pass.build, seen.build))
+}
+
+// Whether this pass shows that the bug hadn't yet come into the code that `build` has. The pass
+// has to be of a build that was never fixed or seen to have the bug, and has to cover all the
+// history that `build` shares with any sighting.
+pub fn Evidence.rules_out(self, lineage: Lineage, pass: Report, build: BuildId) -> Bool {
+  if @fixes.any(fix => fix.comes_before(lineage, pass.build)) { return false }
+  if @is_seen_by(lineage, pass.build) or @is_seen_by(lineage, build) { return false }
+
+  lineage.are_related(build, pass.build)
+    and @sightings.all(seen => lineage.covers_shared(pass.build, build, seen.build))
+}
+
+// Whether the bug has been seen in `build` or one of its ancestors.
+pub fn Evidence.is_seen_by(self, lineage: Lineage, build: BuildId) -> Bool {
+  @sightings.any(sighting => lineage.contains(build, sighting.build))
+}

@@ -1,0 +1,49 @@
+// Short ways to write builds and evidence in the rules' tests.
+import ./builds { Build, BuildId, Lineage, PlatformId }
+import ./evidence { Evidence, Fix, Report, ReportId }
+
+pub const pc = PlatformId(1)
+pub const console = PlatformId(2)
+
+pub fn build(id: Int, parents: [Int], line: Str = "main") -> Build {
+  Build {
+    id: BuildId(id),
+    name: "b{id}",
+    line,
+    parents: parents.map(parent => BuildId(parent)),
+    platforms: [pc, console],
+  }
+}
+
+// 1 - 2 - 3 - 4 - 5    main
+//      \
+//       6 - 7 - 8      release
+pub fn two_lines() -> Lineage {
+  main = [build(1, []), build(2, [1]), build(3, [2]), build(4, [3]), build(5, [4])]
+  release = [
+    build(6, [2], line: "release"),
+    build(7, [6], line: "release"),
+    build(8, [7], line: "release"),
+  ]
+  Lineage(main[..] + release)
+}
+
+pub type Event = seen(Int, PlatformId) | passed(Int, PlatformId) | fixed(Int) | copied(Int)
+
+// The evidence of these events, logged in this order. `copied` adds a copy of the latest fix.
+pub fn logged(events: [Event]) -> Evidence {
+  var evidence = Evidence {}
+  for position, event in events {
+    (id, at) = (ReportId(position), Moment.from_ms(0))
+    match event {
+      :seen(number, platform) =>
+        evidence.sightings.push(Report { id, build: BuildId(number), platform, at })
+      :passed(number, platform) =>
+        evidence.passes.push(Report { id, build: BuildId(number), platform, at })
+      :fixed(number) => evidence.fixes.push(Fix { id, build: BuildId(number), at })
+      :copied(number) => evidence.fixes[evidence.fixes.size - 1].copies.push(BuildId(number))
+    }
+  }
+
+  evidence
+}

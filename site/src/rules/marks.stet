@@ -1,0 +1,142 @@
+// Works out where a bug stands in each build. The claims here are the brief's three rules.
+import ./builds { Build, BuildId, Lineage, PlatformId }
+import ./evidence { Evidence, Fix, Report }
+
+// These run from the worst news to the best.
+pub table Mark     | label: Str         | is_open: Bool {
+  seen             | "Seen"             | true
+  presumed_present | "Presumed present" | true
+  presumed_fixed   | "Presumed fixed"   | false
+  presumed_absent  | "Presumed absent"  | false
+  verified         | "Verified"         | false
+}
+
+// The fix's own build, that build's descendants, and the builds that it was copied to.
+pub spec fn is_in_reach(lineage: Lineage, fix: Fix, build: BuildId) -> Bool {
+  lineage.contains(build, fix.build) or any copied in fix.copies { copied == build }
+}
+
+// Whether the bug was seen in a build that had this fix behind it.
+pub spec fn is_after(lineage: Lineage, sighting: Report, fix: Fix) -> Bool {
+  lineage.contains(sighting.build, fix.build)
+    or any copied in fix.copies { lineage.contains(sighting.build, copied) }
+}
+
+pub fn mark_of(lineage: Lineage, evidence: Evidence, build: BuildId, platform: PlatformId) -> Mark {
+  spec upstream = evidence.sightings.filter(it => lineage.contains(build, it.build))
+  spec in_reach = evidence.fixes.filter(fix => is_in_reach(lineage, fix, build))
+  spec passes = evidence.passes.filter(it => it.build == build and it.platform == platform)
+
+  claim (result == :seen) == any sighting in evidence.sightings {
+    sighting.build == build and sighting.platform == platform
+  }
+
+  // A fix counts only where it reaches.
+  claim if result == :presumed_fixed {
+    any fix in evidence.fixes { is_in_reach(lineage, fix, build) }
+  }
+
+  // And there it does count, unless the bug has been seen after it.
+  claim every fix in in_reach {
+    if every sighting in upstream { not is_after(lineage, sighting, fix) } {
+      result == :seen or result == if passes.is_empty() { :presumed_fixed } else { :verified }
+    }
+  }
+
+  // Only a pass of this very build, on this very platform, verifies it.
+  claim if result == :verified { not passes.is_empty() }
+
+  // A sighting leaves the bug open until there's a newer fix or a newer pass.
+  claim every sighting in upstream {
+    if (every fix in in_reach { is_after(lineage, sighting, fix) })
+        and (every pass in passes { pass.id < sighting.id }) {
+      result.is_open
+    }
+  }
+
+  // A bug is never presumed away in a build that descends from a sighting, or with no pass to go
+  // on.
+  claim if result == :presumed_absent {
+    upstream.is_empty() and any pass in evidence.passes { pass.platform == platform }
+  }
+
+  if evidence.sightings.any(it => it.is_of(build, platform)) { return :seen }
+  if evidence.passes.any(it => it.is_of(build, platform) and evidence.is_up_to_date(lineage, it)) {
+    return :verified
+  }
+
+  if evidence.is_fixed_in(lineage, build) { return :presumed_fixed }
+  if evidence.passes.any(it => it.platform == platform and evidence.rules_out(lineage, it, build)) {
+    return :presumed_absent
+  }
+
+  :presumed_present
+}
+
+// A build as a whole gets the worst of its platforms' marks.
+pub fn overall_mark(lineage: Lineage, evidence: Evidence, build: Build) -> Mark {
+  claim (result == :verified) == every platform in build.platforms {
+    mark_of(lineage, evidence, build.id, platform) == :verified
+  }
+
+  claim result.is_open
+    == any platform in build.platforms { mark_of(lineage, evidence, build.id, platform).is_open }
+  claim result == :verified
+    or any platform in build.platforms { mark_of(lineage, evidence, build.id, platform) == result }
+
+  var worst = Mark.verified
+  for platform in build.platforms {
+    mark = mark_of(lineage, evidence, build.id, platform)
+    if Int(mark) < Int(worst) { worst = mark }
+  }
+
+  worst
+}
+
+// A pass on one platform changes no mark on another.
+pub proof fn platforms_are_independent(
+  lineage: Lineage,
+  evidence: Evidence,
+  pass: Report,
+  after: Evidence,
+  build: BuildId,
+  platform: PlatformId,
+) {
+  require after.sightings == evidence.sightings and after.fixes == evidence.fixes
+  require after.passes == evidence.passes + [pass] and pass.platform != platform
+
+  claim mark_of(lineage, after, build, platform) == mark_of(lineage, evidence, build, platform)
+}
+
+// A new fix never closes a bug in a build that it doesn't reach.
+pub proof fn fixes_stay_in_reach(
+  lineage: Lineage,
+  evidence: Evidence,
+  fix: Fix,
+  after: Evidence,
+  build: BuildId,
+  platform: PlatformId,
+) {
+  require after.sightings == evidence.sightings and after.passes == evidence.passes
+  require after.fixes == evidence.fixes + [fix] and not is_in_reach(lineage, fix, build)
+  require mark_of(lineage, evidence, build, platform).is_open
+
+  claim mark_of(lineage, after, build, platform) == mark_of(lineage, evidence, build, platform)
+}
+
+// A sighting on one line leaves what's fixed or verified on the others as it was.
+pub proof fn other_lines_stay_fixed(
+  lineage: Lineage,
+  evidence: Evidence,
+  sighting: Report,
+  after: Evidence,
+  build: BuildId,
+  platform: PlatformId,
+) {
+  require after.passes == evidence.passes and after.fixes == evidence.fixes
+  require after.sightings == evidence.sightings + [sighting]
+  require build != sighting.build and not lineage.contains(build, sighting.build)
+  require mark_of(lineage, evidence, build, platform) is :presumed_fixed | :verified
+
+  claim mark_of(lineage, after, build, platform) == mark_of(lineage, evidence, build, platform)
+}

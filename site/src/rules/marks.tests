@@ -1,0 +1,83 @@
+import ./helpers { Event, build, console, logged, pc, two_lines }
+
+table letter(mark: Mark) -> Str {
+  :seen             => "S"
+  :presumed_present => "p"
+  :presumed_fixed   => "f"
+  :presumed_absent  => "-"
+  :verified         => "V"
+}
+
+// The marks on the main line of `two_lines`, and then those on its release line.
+fn marks(events: [Event], platform: PlatformId = pc) -> Text {
+  (lineage, evidence) = (two_lines(), logged(events))
+  letters = lineage.builds.map(it => letter(mark_of(lineage, evidence, it.id, platform)))
+  "{letters[..5].join("")} {letters[5..].join("")}"
+}
+
+test "a bug is presumed present wherever nothing says otherwise" {
+  expect marks([]) == "ppppp ppp"
+  expect marks([:seen(3, pc)]) == "ppSpp ppp"
+  expect marks([:seen(3, pc)], platform: console) == "ppppp ppp"
+}
+
+test "a fix counts in its build and that build's descendants" {
+  expect marks([:seen(1, pc), :fixed(4)]) == "Sppff ppp"
+  expect marks([:seen(1, pc), :fixed(2)]) == "Sffff fff"
+}
+
+test "a copy counts only in the builds that it was copied to" {
+  expect marks([:seen(1, pc), :fixed(4), :copied(7)]) == "Sppff pfp"
+  expect marks([:seen(1, pc), :fixed(4), :copied(7), :copied(8)]) == "Sppff pff"
+}
+
+test "a pass verifies one build on one platform" {
+  events: List<Event> = [:seen(1, pc), :fixed(3), :passed(4, pc)]
+  expect marks(events) == "SpfVf ppp"
+  expect marks(events, platform: console) == "ppfff ppp"
+  expect overall_mark(two_lines(), logged(events), build(4, [3])) == :presumed_fixed
+  expect overall_mark(two_lines(), logged(events + [:passed(4, console)]), build(4, [3]))
+    == :verified
+}
+
+test "a sighting after a fix reopens its own line, on every platform" {
+  expect marks([:fixed(2), :seen(4, pc)]) == "pffSp fff"
+  expect marks([:fixed(2), :seen(4, pc)], platform: console) == "pffpp fff"
+  expect marks([:seen(4, pc), :fixed(2)]) == "pffSp fff"
+  expect marks([:seen(4, pc), :fixed(4)]) == "pppSp ppp"
+  expect marks([:fixed(4), :copied(6), :copied(8), :seen(7, pc)]) == "pppff fSp"
+}
+
+test "a sighting reopens builds that were verified, until they pass again" {
+  events: List<Event> = [:fixed(2), :passed(5, pc), :seen(4, console)]
+  expect marks(events) == "pffpp fff"
+  expect marks(events + [:passed(5, pc)]) == "pffpV fff"
+  expect marks([:seen(4, pc), :passed(4, pc)]) == "pppSp ppp"
+}
+
+test "a newer fix closes it again, and an old sighting that's logged late doesn't undo that" {
+  expect marks([:fixed(2), :seen(3, pc), :fixed(4)]) == "pfSff fff"
+  expect marks([:fixed(4), :passed(5, pc), :seen(3, pc)]) == "ppSfV ppp"
+}
+
+test "a merge brings in a fix, and also a sighting that reopens one" {
+  lineage = Lineage([build(1, []), build(2, [1]), build(3, [1]), build(4, [2, 3])])
+  expect mark_of(lineage, logged([:seen(2, pc), :fixed(3)]), BuildId(4), pc) == :presumed_fixed
+  expect mark_of(lineage, logged([:fixed(1), :seen(3, pc)]), BuildId(4), pc) == :presumed_present
+}
+
+test "a pass from before the bug came in rules out what it covers, on that platform" {
+  expect marks([:seen(5, pc), :passed(3, pc)]) == "--VpS ---"
+  expect marks([:seen(5, pc), :passed(7, pc)]) == "--ppS -V-"
+  expect marks([:seen(5, pc), :passed(1, pc)]) == "VpppS ppp"
+  expect marks([:seen(5, pc), :passed(3, pc)], platform: console) == "ppppp ppp"
+}
+
+test "a pass rules nothing out if a fix explains it, or if the bug was already there" {
+  expect marks([:seen(5, pc), :fixed(6), :passed(7, pc)]) == "ppppS fVf"
+  expect marks([:seen(2, pc), :passed(4, pc)]) == "pSpVp ppp"
+
+  strangers = Lineage([build(1, []), build(2, []), build(3, [])])
+  expect mark_of(strangers, logged([:seen(1, pc), :passed(2, pc)]), BuildId(3), pc)
+    == :presumed_present
+}
