@@ -83,3 +83,19 @@ pub fn Evidence.rules_out(self, lineage: Lineage, pass: Report, build: BuildId) 
 pub fn Evidence.is_seen_by(self, lineage: Lineage, build: BuildId) -> Bool {
   @sightings.any(sighting => lineage.contains(build, sighting.build))
 }
+
+pub fn Evidence.mentions_platform(self, platform: PlatformId) -> Bool {
+  @sightings.any(it => it.platform == platform) or @passes.any(it => it.platform == platform)
+}
+
+// A copy of a fix isn't counted, since it's no loss when its build goes.
+pub fn Evidence.mentions_build(self, build: BuildId) -> Bool {
+  @sightings.any(it => it.build == build)
+    or @passes.any(it => it.build == build)
+    or @fixes.any(it => it.build == build)
+}
+
+pub fn Evidence.without_copies_in(self, build: BuildId) -> Evidence {
+  fixes = @fixes.map(fix => Fix { ..fix, copies: fix.copies.filter(it => it != build) })
+  Evidence { ..self, fixes }
+}

@@ -1,0 +1,129 @@
+// Everything that a team keeps: its platforms, its builds, and its bugs with their evidence.
+import json { Json }
+import unicode
+import ./builds {
+  Build, BuildId, Lineage, PlatformId, has_build, has_parents_first, put_parents_first,
+}
+import ./evidence { Evidence }
+
+part register_builds
+
+pub type BugId = distinct Int
+
+// `weight` is how much a doubt about such a bug matters.
+pub table Severity | label: Str | weight: u8 {
+  blocker          | "Blocker"  | 5
+  major            | "Major"    | 2
+  minor            | "Minor"    | 1
+}
+
+pub data Platform is Json { key id: PlatformId, name: Text }
+
+pub data Bug is Json {
+  key id: BugId,
+  title: Text,
+  severity: Severity,
+  details: Text = "",
+  evidence: Evidence = Evidence {},
+}
+
+// A change that's refused leaves the register as it was.
+pub table Refusal   | message: Str {
+  no_name           | "Give it a name."
+  name_taken        | "That name is already in use."
+  no_line           | "Say which line it's on."
+  no_platform       | "Choose at least one platform."
+  cycle             | "A build can't descend from itself."
+  has_children      | "Other builds descend from this one, so it has to stay."
+  has_reports       | "There are reports about it, so it has to stay until they're withdrawn."
+  platform_reported | "A platform that this build has reports on has to stay ticked."
+  only_platform     | "It's the only platform of a build or of the game, so it has to stay."
+  gone              | "Something that this refers to has been changed or removed."
+}
+
+// Bugs are numbered by themselves, since people quote their numbers. All else shares `next_id`.
+pub type Register {
+  pub readonly game: Text,
+  pub readonly platforms: List<Platform>,
+  pub readonly builds: List<Build> = [],
+  pub readonly bugs: List<Bug> = [],
+  next_bug: Int = 1,
+  next_id: Int,
+}
+  claim has_parents_first(@builds)
+
+  // allow(slow-guard): a game has a handful of platforms.
+  claim every i, a in @platforms {
+    Int(a.id) < @next_id and every b in @platforms[..i] { a.id != b.id }
+  }
+
+  // allow(slow-guard): a browser's storage holds a few thousand bugs at most.
+  claim every i, a in @bugs {
+    Int(a.id) < @next_bug and every b in @bugs[..i] { a.id != b.id }
+  }
+
+  // Nothing refers to a build or a platform that isn't there.
+  // allow(slow-guard): a game has a handful of platforms.
+  claim every build in @builds {
+    Int(build.id) < @next_id and is_made_for_known(build, @platforms)
+  }
+
+  // allow(slow-guard): a browser's storage holds too few builds and reports for this to be felt.
+  claim every bug in @bugs { is_about(bug.evidence, @builds) }
+
+  // So whatever is logged next is newer than every pass.
+  claim every bug in @bugs {
+    every pass in bug.evidence.passes { Int(pass.id) < @next_id }
+  }
+
+pub Register is Json
+
+fn is_made_for_known(build: Build, platforms: [Platform]) -> Bool {
+  not build.platforms.is_empty() and build.platforms.all(id => platforms.any(it => it.id == id))
+}
+
+fn is_made(builds: [Build], id: BuildId, platform: PlatformId) -> Bool {
+  builds.any(build => build.id == id and build.platforms.has(platform))
+}
+
+fn is_about(evidence: Evidence, builds: [Build]) -> Bool {
+  evidence.sightings.all(it => is_made(builds, it.build, it.platform))
+    and evidence.passes.all(it => is_made(builds, it.build, it.platform))
+    and evidence.fixes.all(
+      fix => has_build(builds, fix.build) and fix.copies.all(id => has_build(builds, id))
+    )
+}
+
+pub fn Register.new(game: Str) -> Register {
+  Register { game, platforms: [Platform { id: PlatformId(1), name: "PC" }], next_id: 2 }
+}
+
+pub fn Register.lineage(self) -> Lineage { Lineage(@builds) }
+pub fn Register.bug(self, id: BugId) -> read Bug? { @bugs.first_where(it => it.id == id) }
+pub fn Register.build(self, id: BuildId) -> read Build? { @builds.first_where(it => it.id == id) }
+
+pub fn Register.build_name(self, id: BuildId) -> Text {
+  @build(id)?.name else panic("the register refers only to its own builds")
+}
+
+pub fn Register.platform_name(self, id: PlatformId) -> Text {
+  @platforms.first_where(it => it.id == id)?.name
+    else panic("the register refers only to its own platforms")
+}
+
+// The platforms that a build is made for, in the register's order.
+pub fn Register.platforms_of(self, build: Build) -> List<Platform> {
+  @platforms.filter(platform => build.platforms.has(platform.id))
+}
+
+pub fn Register.rename_game(edit self, name: Str) { @game = tidy_name(name) }
+
+fn tidy_name(typed: Str, taken: [Text] = []) -> Text {
+  name = unicode.trim(typed)
+  if name.is_empty() { fail Refusal.no_name }
+  if taken.any(other => unicode.name_key(other) == unicode.name_key(name)) {
+    fail Refusal.name_taken
+  }
+
+  name
+}
