@@ -16,10 +16,9 @@ pub spec fn is_in_reach(lineage: Lineage, fix: Fix, build: BuildId) -> Bool {
   lineage.contains(build, fix.build) or any copied in fix.copies { copied == build }
 }
 
-// Whether the bug was seen in a build that had this fix behind it.
-pub spec fn is_after(lineage: Lineage, sighting: Report, fix: Fix) -> Bool {
-  lineage.contains(sighting.build, fix.build)
-    or any copied in fix.copies { lineage.contains(sighting.build, copied) }
+// Whether a build has this fix, or a copy of it, in its history.
+pub spec fn is_after(lineage: Lineage, build: BuildId, fix: Fix) -> Bool {
+  lineage.contains(build, fix.build) or any copied in fix.copies { lineage.contains(build, copied) }
 }
 
 pub fn mark_of(lineage: Lineage, evidence: Evidence, build: BuildId, platform: PlatformId) -> Mark {
@@ -38,7 +37,7 @@ pub fn mark_of(lineage: Lineage, evidence: Evidence, build: BuildId, platform: P
 
   // And there it does count, unless the bug has been seen after it.
   claim every fix in in_reach {
-    if every sighting in upstream { not is_after(lineage, sighting, fix) } {
+    if every sighting in upstream { not is_after(lineage, sighting.build, fix) } {
       result == :seen or result == if passes.is_empty() { :presumed_fixed } else { :verified }
     }
   }
@@ -48,7 +47,7 @@ pub fn mark_of(lineage: Lineage, evidence: Evidence, build: BuildId, platform: P
 
   // A sighting leaves the bug open until there's a newer fix or a newer pass.
   claim every sighting in upstream {
-    if (every fix in in_reach { is_after(lineage, sighting, fix) })
+    if (every fix in in_reach { is_after(lineage, sighting.build, fix) })
         and (every pass in passes { pass.id < sighting.id }) {
       result.is_open
     }

@@ -4,8 +4,10 @@ import unicode
 import ./builds {
   Build, BuildId, Lineage, PlatformId, has_build, has_parents_first, put_parents_first,
 }
-import ./evidence { Evidence }
+import ./evidence { Evidence, Fix, Report, ReportId }
+import ./marks
 
+part register_bugs
 part register_builds
 
 pub type BugId = distinct Int

@@ -55,3 +55,68 @@ test "a platform that's removed leaves the builds that have others" {
   register.remove_platform(deck)
   expect register.builds.all(it => it.platforms == [pc])
 }
+
+const noon = Moment.from_ms(0)
+
+fn mark(register: Register, build: BuildId) -> marks.Mark {
+  marks.mark_of(register.lineage(), register.bugs[0].evidence, build, pc)
+}
+
+test "a bug is seen, fixed, verified and reopened, and each report can be withdrawn" {
+  var register = Register("Game")
+  a = add(edit register, "a", [])
+  b = add(edit register, "b", [a])
+  c = add(edit register, "c", [b])
+  bug = register.add_bug("Crash", :blocker)
+  register.log_sighting(bug, Finding { build: a, platform: pc, at: noon })
+  fix = register.log_fix(bug, b, [], "", noon)
+  register.log_pass(bug, Finding { build: c, platform: pc, at: noon })
+  expect mark(register, c) == :verified
+
+  register.log_sighting(bug, Finding { build: b, platform: pc, at: noon })
+  expect mark(register, c) == :presumed_present
+  register.withdraw(bug, register.bugs[0].evidence.sightings[1].id)
+  expect mark(register, c) == :verified
+  register.withdraw(bug, register.bugs[0].evidence.passes[0].id)
+  expect mark(register, c) == :presumed_fixed
+  register.withdraw(bug, fix)
+  expect mark(register, c) == :presumed_present
+}
+
+test "what has reports stays, and a copy of a fix goes with its build" {
+  var register = Register("Game")
+  deck = register.add_platform("Deck")
+  a = register.add_build(Build { ..build(0, []), platforms: [pc, deck] })
+  b = add(edit register, "b", [])
+  bug = register.add_bug("Crash", :minor)
+  register.log_sighting(bug, Finding { build: a, platform: deck, at: noon })
+  expect register.log_pass(bug, Finding { build: b, platform: deck, at: noon }) fails Refusal.gone
+  expect register.remove_build(a) fails Refusal.has_reports
+  expect register.remove_platform(deck) fails Refusal.has_reports
+  expect register.change_build(Build {
+    ..register.builds[0],
+    platforms: [pc],
+  }) fails Refusal.platform_reported
+
+  fix = register.log_fix(bug, a, [b], "", noon)
+  register.copy_fix(bug, fix, b)
+  expect register.bugs[0].evidence.fixes[0].copies == [b]
+  register.remove_build(b)
+  expect register.bugs[0].evidence.fixes[0].copies.is_empty()
+}
+
+test "a removed bug's number isn't given out again" {
+  var register = Register("Game")
+  register.remove_bug(register.add_bug("One", :minor))
+  expect register.add_bug("Two", :minor) == BugId(2)
+}
+
+test "a register reads back, unless it's been edited so that it breaks a rule" {
+  var register = Register("Game")
+  a = add(edit register, "a", [])
+  _ = add(edit register, "b", [a])
+  text = json.encode(register)
+  expect json.try_decode<Register>(text) == register
+  expect json.try_decode<Register>(text.replace(`"parents":[]`, `"parents":[3]`)) is none
+  expect json.try_decode<Register>(text.replace(`"platforms":[1]`, `"platforms":[7]`)) is none
+}
