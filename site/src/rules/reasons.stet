@@ -1,0 +1,146 @@
+// Why a bug has the mark that it has, and how much doubt that leaves.
+import ./builds { BuildId, Lineage, PlatformId }
+import ./evidence { Evidence, Fix, Report }
+import ./marks { Mark, mark_of }
+
+pub type Doubt = Int where 0 <= it <= 4
+
+// "Here" is the build and the platform in question. A case holds the build that's its evidence.
+pub type Reason =
+  | seen_here
+  | passed_here
+  | passed_without_fix
+  | seen_earlier(BuildId)
+  | seen_on_other_platform(BuildId, PlatformId)
+  | passed_earlier_without_fix(BuildId)
+  | never_seen_on_line
+  | fix_passed_nearby(BuildId)
+  | fix_untested(BuildId)
+  | fix_failed_elsewhere(BuildId)
+  | ruled_out(BuildId)
+
+// The numbers are a judgment, and only rank retests. No mark depends on them.
+pub table doubt_of(reason: Reason) -> Doubt {
+  :seen_here or :passed_here or :passed_without_fix          => 0
+  :seen_earlier(_) or :fix_passed_nearby(_) or :ruled_out(_) => 1
+  :seen_on_other_platform(_, _)                              => 2
+  :passed_earlier_without_fix(_) or :fix_untested(_)         => 3
+  :never_seen_on_line or :fix_failed_elsewhere(_)            => 4
+}
+
+pub fn reason_for(
+  lineage: Lineage,
+  evidence: Evidence,
+  build: BuildId,
+  platform: PlatformId,
+) -> Reason {
+  // There's doubt just where nobody has looked.
+  claim (doubt_of(result) == 0)
+    == (mark_of(lineage, evidence, build, platform) is :seen | :verified)
+
+  match mark_of(lineage, evidence, build, platform) {
+    :seen => :seen_here
+    :verified => if evidence.is_fixed_in(lineage, build) {
+      :passed_here
+    } else {
+      :passed_without_fix
+    }
+    :presumed_present => why_present(lineage, evidence, build, platform)
+    :presumed_fixed => why_fixed(lineage, evidence, build, platform)
+    :presumed_absent => why_absent(lineage, evidence, build, platform)
+  }
+}
+
+fn why_present(
+  lineage: Lineage,
+  evidence: Evidence,
+  build: BuildId,
+  platform: PlatformId,
+) -> Reason {
+  sightings = sightings_that_stand(lineage, evidence, build)
+  latest = sightings.last() else return :never_seen_on_line
+
+  for pass in evidence.passes {
+    if pass.platform != platform or not lineage.contains(build, pass.build) { continue }
+    if mark_of(lineage, evidence, pass.build, platform) != :verified { continue }
+    if sightings.all(it => lineage.contains(pass.build, it.build)) {
+      return :passed_earlier_without_fix(pass.build)
+    }
+  }
+
+  if sightings.last_where(it => it.platform == platform) is some(sighting) {
+    return :seen_earlier(sighting.build)
+  }
+
+  :seen_on_other_platform(latest.build, latest.platform)
+}
+
+// The sightings in a build's history that explain why it's open. If a fix has failed, those are the
+// ones that came after it.
+fn sightings_that_stand(lineage: Lineage, evidence: Evidence, build: BuildId) -> List<Report> {
+  upstream = evidence.sightings.filter(it => lineage.contains(build, it.build))
+  failed = evidence.fixes.last_where(it => it.counts_in(lineage, build)) else return upstream
+  upstream.filter(it => failed.comes_before(lineage, it.build))
+}
+
+fn why_fixed(lineage: Lineage, evidence: Evidence, build: BuildId, platform: PlatformId) -> Reason {
+  fix = evidence.fixes.last_where(it => evidence.holds(lineage, it, build))
+    else panic("a bug is only presumed fixed where a fix holds")
+  passes =
+    evidence.passes.filter(it => it.platform == platform and evidence.holds(lineage, fix, it.build))
+  failures = evidence.sightings.filter(it => fix.comes_before(lineage, it.build))
+
+  // A later pass vouches for this build. An earlier one doesn't if the bug comes back further on,
+  // since it may have come back here.
+  if passes.first_where(it => lineage.contains(it.build, build)) is some(later) {
+    return :fix_passed_nearby(later.build)
+  }
+
+  if failures.first_where(it => lineage.contains(it.build, build)) is some(failure) {
+    return :fix_failed_elsewhere(failure.build)
+  }
+
+  if passes.last_where(it => lineage.contains(build, it.build)) is some(earlier) {
+    return :fix_passed_nearby(earlier.build)
+  }
+
+  if failures.last() is some(failure) { return :fix_failed_elsewhere(failure.build) }
+  :fix_untested(fix.build)
+}
+
+fn why_absent(
+  lineage: Lineage,
+  evidence: Evidence,
+  build: BuildId,
+  platform: PlatformId,
+) -> Reason {
+  pass = evidence.passes.last_where(
+    it => it.platform == platform and evidence.rules_out(lineage, it, build)
+  ) else panic("a bug is only presumed absent where a pass rules it out")
+  :ruled_out(pass.build)
+}
+
+// What a developer needs to know about a build in which a bug has no fix that holds.
+pub type FixNews =
+  | no_fix
+  | failed(fixed_in: BuildId, seen_in: BuildId)
+  | not_copied_on(Fix)  // A copy of it is in the build's history, but not in the build.
+  | not_here(Fix)
+
+// Returns none if a fix holds in `build`. A fix that could still help comes before one that failed.
+pub fn fix_news(lineage: Lineage, evidence: Evidence, build: BuildId) -> FixNews? {
+  if evidence.is_fixed_in(lineage, build) { return none }
+
+  for _, fix in reverse evidence.fixes {
+    if evidence.sightings.any(it => it.reopens(lineage, fix, build)) { continue }
+    return if fix.comes_before(lineage, build) { :not_copied_on(fix) } else { :not_here(fix) }
+  }
+
+  for _, fix in reverse evidence.fixes {
+    if evidence.sightings.first_where(it => it.reopens(lineage, fix, build)) is some(sighting) {
+      return :failed(fix.build, sighting.build)
+    }
+  }
+
+  :no_fix
+}
