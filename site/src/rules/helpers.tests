@@ -1,6 +1,7 @@
 // Short ways to write builds and evidence in the rules' tests.
 import ./builds { Build, BuildId, Lineage, PlatformId }
 import ./evidence { Evidence, Fix, Report, ReportId }
+import ./register { Bug, BugId, Severity }
 
 pub const pc = PlatformId(1)
 pub const console = PlatformId(2)
@@ -46,4 +47,8 @@ pub fn logged(events: [Event]) -> Evidence {
   }
 
   evidence
+}
+
+pub fn bug(id: Int, severity: Severity, events: [Event]) -> Bug {
+  Bug { id: BugId(id), title: "Bug {id}", severity, evidence: logged(events) }
 }

@@ -1,0 +1,81 @@
+// What stands between a build and its release.
+import ./builds { Build, Lineage, PlatformId }
+import ./marks { mark_of, overall_mark }
+import ./reasons { doubt_of, reason_for }
+import ./register { Bug, BugId }
+
+spec fn blocks(lineage: Lineage, bug: Bug, build: Build) -> Bool {
+  bug.severity == :blocker and any platform in build.platforms {
+    mark_of(lineage, bug.evidence, build.id, platform).is_open
+  }
+}
+
+// The blockers that are seen or presumed present on any of the build's platforms.
+pub fn blockers(lineage: Lineage, bugs: [Bug], build: Build) -> List<Bug> {
+  claim result == bugs.filter(bug => blocks(lineage, bug, build))
+
+  bugs.filter(
+    bug => bug.severity == :blocker and overall_mark(lineage, bug.evidence, build).is_open
+  )
+}
+
+// Each holds the number of blockers that are in that state.
+pub type Verdict = blocked(Int) | unproven(Int) | clear
+
+pub fn verdict(lineage: Lineage, bugs: [Bug], build: Build) -> Verdict {
+  claim (result is :blocked(_)) == any bug in bugs { blocks(lineage, bug, build) }
+
+  // Nobody is told that a build is clear on the strength of a presumption.
+  claim (result == :clear) == every bug in bugs {
+    bug.severity != :blocker or every platform in build.platforms {
+      mark_of(lineage, bug.evidence, build.id, platform) == :verified
+    }
+  }
+
+  var open = 0, presumed = 0
+  for bug in bugs {
+    if bug.severity != :blocker { continue }
+    mark = overall_mark(lineage, bug.evidence, build)
+    if mark.is_open { open += 1 } else if mark != :verified { presumed += 1 }
+  }
+
+  if open > 0 { :blocked(open) } else if presumed > 0 { :unproven(presumed) } else { :clear }
+}
+
+// `points` is the doubt that it would settle, weighted by the bug's severity.
+pub data Retest { bug: BugId, platform: PlatformId, points: Int }
+
+pub fn points_of(lineage: Lineage, bug: Bug, build: Build, platform: PlatformId) -> Int {
+  claim result >= 0
+  claim (result == 0) == (mark_of(lineage, bug.evidence, build.id, platform) is :seen | :verified)
+
+  doubt_of(reason_for(lineage, bug.evidence, build.id, platform)) * Int(bug.severity.weight)
+}
+
+// Every retest that would settle some doubt about this build, with the most valuable first.
+pub fn retests(lineage: Lineage, bugs: [Bug], build: Build) -> List<Retest> {
+  claim every at in 1..result.size { result[at - 1].points >= result[at].points }
+  claim every retest in result {
+    retest.points > 0 and build.platforms.has(retest.platform) and any bug in bugs {
+      bug.id == retest.bug and retest.points == points_of(lineage, bug, build, retest.platform)
+    }
+  }
+
+  claim every bug in bugs {
+    every platform in build.platforms {
+      points_of(lineage, bug, build, platform) == 0
+        or any retest in result { retest.bug == bug.id and retest.platform == platform }
+    }
+  }
+
+  var found = List<Retest>()
+  for bug in bugs {
+    for platform in build.platforms {
+      points = points_of(lineage, bug, build, platform)
+      if points > 0 { found.push(Retest { bug: bug.id, platform, points }) }
+    }
+  }
+
+  found.sort_by(retest => -retest.points)
+  found
+}
