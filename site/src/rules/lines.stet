@@ -1,0 +1,44 @@
+// Groups builds into lines, and picks out the builds that are still being worked on.
+import ./builds { Build, Lineage }
+
+// Each of its builds descends from the one before.
+pub data Line { name: Text, builds: List<Build> }
+
+// Builds that share a line's name but not its descent get a second line of that name, so that
+// nothing is drawn downstream of a build that it doesn't contain.
+pub fn lines_of(lineage: Lineage) -> List<Line> {
+  var lines = List<Line>()
+  for build in lineage.builds {
+    if lines.find_where(line => line.goes_on_to(lineage, build)) is some(at) {
+      lines[at].builds.push(build)
+    } else {
+      lines.push(Line { name: build.line, builds: [build] })
+    }
+  }
+
+  lines
+}
+
+fn Line.goes_on_to(self, lineage: Lineage, build: Build) -> Bool {
+  @name == build.line and @builds.last() is some(last) and lineage.contains(build.id, last.id)
+}
+
+// The release candidates that no later candidate or release on their line has replaced.
+pub fn open_candidates(lineage: Lineage) -> List<Build> {
+  lines_of(lineage)
+    .filter_map(line => line.builds.last_where(build => build.stage != :internal))
+    .filter(build => build.stage == :candidate)
+}
+
+// The open candidates, and then the newest build of each line that hasn't been merged back.
+pub fn current_builds(lineage: Lineage) -> List<Build> {
+  lines = lines_of(lineage)
+  var current = open_candidates(lineage)
+  for at, line in lines {
+    newest = line.builds.last() else continue
+    is_merged_back = lines[..at].any(older => older.builds.any(it => it.parents.has(newest.id)))
+    if not (is_merged_back or current.has(newest)) { current.push(newest) }
+  }
+
+  current
+}

@@ -1,0 +1,109 @@
+// Which build to check next, for the whole game and for one bug.
+import ./builds { BuildId, Lineage, PlatformId }
+import ./evidence { Evidence, Report, ReportId }
+import ./lines { current_builds, open_candidates }
+import ./reasons { Doubt, doubt_of, reason_for }
+import ./register { Bug }
+import ./release
+
+// A build to install on one platform, with the retests that are waiting there.
+pub data Session { build: BuildId, platform: PlatformId, retests: List<release.Retest> }
+
+pub fn Session.points(self) -> Int { @retests.sum(retest => retest.points) }
+
+// The current build and platform that have the most doubt. Open candidates go before all others.
+pub fn next_session(lineage: Lineage, bugs: [Bug]) -> Session? {
+  var sessions = List<Session>()
+  for build in current_builds(lineage) {
+    waiting = release.retests(lineage, bugs, build)
+    for platform in build.platforms {
+      retests = waiting.filter(retest => retest.platform == platform)
+      if not retests.is_empty() {
+        sessions.push(Session { build: build.id, platform, retests })
+      }
+    }
+  }
+
+  candidates = open_candidates(lineage).map(build => build.id)
+  sessions.min_by(session => (not candidates.has(session.build), -session.points()))
+}
+
+// `informs` is how many builds it's sure to make less doubtful, including its own.
+pub data Check { build: BuildId, platform: PlatformId, points: Int, informs: Int }
+
+// Doubt about a build that someone may ship counts this many times.
+const current_weight = 3
+
+// Tries both outcomes of each retest of a bug, and picks the one whose less useful outcome settles
+// the most. Along a stretch of unknown builds, that's a binary search. A tie goes to the newer
+// build.
+pub fn next_check(lineage: Lineage, evidence: Evidence) -> Check? {
+  current = current_builds(lineage).map(build => build.id)
+  var best: Check? = none
+  for platform in Set.of(lineage.builds.flat_map(build => build.platforms)) {
+    doubts = doubts_on(lineage, evidence, platform, current)
+    for _, doubt in reverse doubts {
+      check = try_out(lineage, evidence, doubt.build, platform, doubts)
+      if check.points > (best?.points else 0) { best = check }
+    }
+  }
+
+  best
+}
+
+data InDoubt { build: BuildId, doubt: Doubt, weight: Int }
+
+fn doubts_on(
+  lineage: Lineage,
+  evidence: Evidence,
+  platform: PlatformId,
+  current: [BuildId],
+) -> List<InDoubt> {
+  lineage.builds
+    .filter(build => build.platforms.has(platform))
+    .map(build => InDoubt {
+      build: build.id,
+      doubt: doubt_of(reason_for(lineage, evidence, build.id, platform)),
+      weight: if current.has(build.id) { current_weight } else { 1 },
+    })
+    .filter(it => it.doubt > 0)
+}
+
+fn try_out(
+  lineage: Lineage,
+  evidence: Evidence,
+  build: BuildId,
+  platform: PlatformId,
+  doubts: [InDoubt],
+) -> Check {
+  report = Report { id: ReportId(Int.max_value()), build, platform, at: Moment.from_ms(0) }
+  if_passed = Evidence { ..evidence, passes: evidence.passes + [report] }
+  if_seen = Evidence { ..evidence, sightings: evidence.sightings + [report] }
+  (pass_points, pass_informs) = settled(lineage, if_passed, platform, doubts)
+  (seen_points, seen_informs) = settled(lineage, if_seen, platform, doubts)
+  Check {
+    build,
+    platform,
+    points: min(pass_points, seen_points),
+    informs: min(pass_informs, seen_informs),
+  }
+}
+
+// Returns how much of `doubts` this evidence takes away, and from how many builds.
+fn settled(
+  lineage: Lineage,
+  evidence: Evidence,
+  platform: PlatformId,
+  doubts: [InDoubt],
+) -> (Int, Int) {
+  var points = 0, builds = 0
+  for before in doubts {
+    drop = before.doubt - doubt_of(reason_for(lineage, evidence, before.build, platform))
+    if drop > 0 {
+      points += drop * before.weight
+      builds += 1
+    }
+  }
+
+  (points, builds)
+}

@@ -1,0 +1,49 @@
+import ./builds { Build }
+import ./helpers { Event, bug, build, console, logged, pc, two_lines }
+
+fn chain(length: Int) -> Lineage {
+  Lineage(List.filled_by(length, at => Build {
+    ..build(at + 1, if at == 0 { [] } else { [at] }),
+    platforms: [pc],
+  }))
+}
+
+fn suggested(lineage: Lineage, events: [Event]) -> Int? {
+  next_check(lineage, logged(events)).map(check => Int(check.build))
+}
+
+test "following the suggestions finds where a bug came in, as a binary search would" {
+  first_bad = each(1..=32)
+  var events: List<Event> = [:seen(32, pc)]
+  for _ in 0..6 {
+    next = suggested(chain(32), events) else break
+    events.push(if next >= first_bad { :seen(next, pc) } else { :passed(next, pc) })
+  }
+
+  expect events.has(:seen(first_bad, pc))
+    and (first_bad == 1 or events.has(:passed(first_bad - 1, pc)))
+}
+
+test "it says how many builds a check is sure to inform" {
+  // A pass of 4 clears 1 to 4, and a sighting there explains 4 to 7.
+  check = next_check(chain(8), logged([:seen(8, pc)]))
+  expect check == Check { build: BuildId(4), platform: pc, points: 13, informs: 4 }
+}
+
+test "there's nothing to suggest once every build has been tried" {
+  expect suggested(chain(2), [:seen(1, pc), :fixed(2)]) == 2
+  expect suggested(chain(2), [:seen(1, pc), :fixed(2), :passed(2, pc)]) is none
+  expect suggested(chain(0), []) is none
+}
+
+test "the next session is where the most doubt is, but a candidate goes first" {
+  bugs = [bug(1, :blocker, [:fixed(2), :passed(8, pc), :passed(7, console), :passed(5, pc)])]
+  session = next_session(two_lines(), bugs) else panic("there's doubt")
+  expect (Int(session.build), session.platform, session.points()) == (5, console, 15)
+
+  var builds = copy two_lines().builds
+  builds[7].stage = :candidate
+  urgent = next_session(Lineage(builds), bugs) else panic("there's doubt")
+  expect (Int(urgent.build), urgent.platform, urgent.points()) == (8, console, 5)
+  expect next_session(two_lines(), []) is none
+}
