@@ -1,0 +1,22 @@
+// Ways to read the page back, which the screens' tests share.
+import test_tabs { BrowserTab, css }
+
+table letter(mark: Text?) -> Text {
+  some("seen")             => "S"
+  some("presumed_present") => "p"
+  some("presumed_fixed")   => "f"
+  some("presumed_absent")  => "-"
+  some("verified")         => "V"
+  else                     => " "
+}
+
+// One bug's row of the board, with a letter for each build, and a space where there's no mark.
+pub fn board_row(tab: BrowserTab, bug: Int) -> Text {
+  cells = "tr[data-bug='{bug}'] td"
+  List
+    .filled_by(tab.count(css(cells)), at => {
+      mark = css("{cells}:nth-of-type({at + 1}) .mark")
+      letter(if tab.count(mark) == 1 { tab.attribute(mark, "data-mark") } else { none })
+    })
+    .join("")
+}

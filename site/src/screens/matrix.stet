@@ -1,0 +1,164 @@
+// The table of every bug in every build, with the map of the builds as its heading.
+import fields
+import extra/data_table
+import ../map/layout { Grid, lay_out }
+import ../map/line_map { LineMap, LineNames }
+import ../parts/badges { Legend, MarkIcon, Pips, SeverityBadge }
+import ../rules/builds { Build, PlatformId }
+import ../rules/lines { current_builds }
+import ../rules/marks { Mark, mark_of, overall_mark }
+import ../rules/register { Bug, BugId, Severity }
+import ../store
+
+const grid = Grid { across: 58, down: 28 }
+
+// Older builds are left out until they're asked for, unless they're still current.
+const recent_count = 15
+
+data BugRow { number: Int, title: Text, details: Text, severity: Severity, state: Text }
+BugRow is fields.Fields
+
+const columns = [
+  data_table.column("number", "Number"),
+  data_table.column("title", "Bug", also_shows: ["details"]),
+  data_table.column(
+    "severity",
+    "Severity",
+    filter: true,
+    options: Severity.all.map(it => data_table.FilterOption { value: it.name, label: it.label }),
+    searchable: false,
+  ),
+  data_table.column("state", "State", filter: true, searchable: false),
+]
+
+live current = current_builds(store.lineage)
+
+fn row_of(bug: Bug) -> BugRow {
+  marks = @current.map(build => overall_mark(store.lineage, bug.evidence, build))
+  state = if marks.any(mark => mark.is_open) {
+    "Open in a current build"
+  } else if marks.all(mark => mark == :verified) {
+    "Verified in all current builds"
+  } else {
+    "Waiting for retests"
+  }
+
+  BugRow {
+    number: Int(bug.id),
+    title: bug.title,
+    details: bug.details,
+    severity: bug.severity,
+    state,
+  }
+}
+
+pub view Matrix() {
+  var platform: PlatformId? = none
+  var shows_all = false
+
+  live rows = store.register.bugs.map(bug => row_of(bug))
+  live table =
+    data_table.table(@rows, row => "{row.number}", columns, default_sort: "severity,number")
+  live older_count = max(store.register.builds.size - recent_count, 0)
+  live recent = store.register.builds[..@older_count].filter(build => @current.has(build))
+    + store.register.builds[@older_count..]
+  live shown = if @shows_all { store.register.builds } else { @recent }
+  live layout = lay_out(store.lineage, @shown, :column_each)
+
+  <section class="panel stack" aria-label="Bugs in each build">
+    <div class="row">
+      <data_table.Search table={@table} label="Search bugs"/>
+      <data_table.Filter table={@table} field="severity"/>
+      <data_table.Filter table={@table} field="state"/>
+      if @recent.size < store.register.builds.size {
+        <button class="ghost" aria-pressed={@shows_all} on.click={@shows_all = not @shows_all}>
+          "All {store.register.builds.size} builds"
+        </button>
+      }
+      <div class="segmented end" role="group" aria-label="Platform">
+        <button aria-pressed={@platform is none} on.click={@platform = none}>
+          "All platforms"
+        </button>
+        for each in store.register.platforms {
+          <button aria-pressed={@platform == each.id} on.click={@platform = each.id}>
+            {each.name}
+          </button>
+        }
+      </div>
+    </div>
+    <div class="scroller">
+      <table class="matrix" style.--column="{grid.across}px">
+        <thead>
+          <tr>
+            <td class="lead"><LineNames layout={@layout} grid={grid}/></td>
+            <td class="map" colspan={@shown.size}><LineMap layout={@layout} grid={grid}/></td>
+          </tr>
+          <tr>
+            <th class="lead" scope="col">"Bug"</th>
+            for station in @layout.stations key station.build.id {
+              <th class="build" scope="col" data-hue={station.hue} data-stage={station.build.stage}>
+                <a
+                  href="/builds/{station.build.id}"
+                  data-tip="{station.build.name}, {station.build.stage.label.lower_ascii()}"
+                >
+                  {station.build.name}
+                </a>
+              </th>
+            }
+          </tr>
+        </thead>
+        <tbody>
+          for row in @table.page key row.id {
+            bug = store.register.bug(BugId(row.record.number)) else continue
+            <BugLine bug={bug} builds={@shown} platform={@platform}/>
+          }
+        </tbody>
+      </table>
+    </div>
+    if @table.page.is_empty() {
+      <data_table.NoRows table={@table} empty="No bugs have been reported yet."/>
+    }
+    <Legend>
+      if @platform is none {
+        <span>
+          "A build shows its worst platform. Its pips are {store.register.platforms.map(it => it.name).join(", ")}."
+        </span>
+      }
+    </Legend>
+    if @rows.size > 10 { <data_table.Footer table={@table}/> }
+  </section>
+}
+
+view BugLine(bug: Bug, builds: [Build], platform: PlatformId?) {
+  <tr data-bug={Int(bug.id)}>
+    <th class="lead" scope="row">
+      <a href="/bugs/{bug.id}">{bug.title}</a>
+      <small>"#{bug.id} " <SeverityBadge severity={bug.severity}/></small>
+    </th>
+    for build in builds {
+      <td><Cell bug={bug} build={build} platform={platform}/></td>
+    }
+  </tr>
+}
+
+view Cell(bug: Bug, build: Build, platform: PlatformId?) {
+  if platform is some(only) and not build.platforms.has(only) {
+    <span class="sr-only">"Not made for this platform"</span>
+    return
+  }
+
+  mark = match platform {
+    some(only) => mark_of(store.lineage, bug.evidence, build.id, only)
+    none => overall_mark(store.lineage, bug.evidence, build)
+  }
+
+  <a
+    class="cell"
+    href="/bugs/{bug.id}?build={build.id}"
+    aria-label="#{bug.id} in {build.name}: {mark.label}"
+    data-tip={store.platform_summary(bug, build)}
+  >
+    <MarkIcon mark={mark}/>
+    if platform is none { <Pips marks={store.platform_marks(bug, build)}/> }
+  </a>
+}

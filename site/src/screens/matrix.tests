@@ -1,0 +1,44 @@
+import test_tabs { css, open_tab }
+import ./helpers { board_row }
+
+with test_tabs
+
+test "the board marks each bug in every build" {
+  tab = open_tab("/")
+  expect tab.is_visible("8 bugs across 14 builds and 3 platforms")
+  expect tab.texts(css("th.build")).join(",")
+    == "dev 41,dev 42,Demo 1,dev 43,co-op 1,dev 44,1.0 beta,co-op 2,dev 45,1.0 RC1,dev 46,Demo 2,1.0 RC2,dev 47"
+  expect board_row(tab, 1) == "pSppppppfSfVpf"
+  expect board_row(tab, 2) == "ppVSpffpfff-Sf"
+  expect board_row(tab, 4) == "pSppppppfVfppf"
+  expect board_row(tab, 5) == "---VS--f--f--f"
+  expect tab.attribute("#1 in dev 46: Presumed fixed", "data-tip")
+    == "PC: Verified · PS5: Verified · Switch: Presumed fixed"
+  expect tab.count(css("[aria-label='#1 in dev 46: Presumed fixed'] i[data-mark=verified]")) == 2
+}
+
+test "one platform's marks leave out the builds that aren't made for it" {
+  tab = open_tab("/")
+  tab.click("Switch")
+  expect board_row(tab, 2) == "pp S fV Vff Sf"
+  tab.click("PS5")
+  expect board_row(tab, 2) == "pp ppffpfff pf"
+}
+
+test "the map has a station for each build, and a track from each parent" {
+  tab = open_tab("/")
+  expect tab.texts(css(".line-names li")) == ["main", "demo", "co-op", "release 1.0"]
+  expect tab.count(css(".line-map circle")) == 14 and tab.count(css(".line-map .track")) == 14
+  expect tab.attribute(css(".line-map circle[data-stage=shipped]"), "cx") == "145"
+  expect tab.attribute(css(".line-map circle[data-stage=shipped]"), "cy") == "42"
+}
+
+test "bugs can be searched and filtered" {
+  tab = open_tab("/")
+  tab.type("Search bugs", "bell tower")
+  expect tab.texts(css("tbody th a")) == ["Horse can be ridden up ladders"]
+  tab.type("Search bugs", "")
+  tab.click("Filter by State")
+  tab.click(css("label", showing: "Waiting for retests"))
+  expect tab.texts(css("tbody th small")) == ["#3 Blocker", "#5 Major", "#7 Minor"]
+}
