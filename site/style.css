@@ -21,7 +21,7 @@ h1 { letter-spacing: -0.02em; overflow-wrap: anywhere }
 
 /* Anything that stands for a mark or a line takes its color from --tone. */
 [data-mark="seen"] { --tone: var(--seen) }
-[data-mark="presumed_present"] { --tone: var(--presumed-present) }
+[data-mark="presumed_present"] { --tone: var(--presumed-present); --glow: #f5a623 }
 [data-mark="presumed_fixed"] { --tone: var(--presumed-fixed) }
 [data-mark="presumed_absent"] { --tone: var(--presumed-absent) }
 [data-mark="verified"] { --tone: var(--verified) }

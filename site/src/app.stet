@@ -5,6 +5,7 @@ import icons { Icon }
 import router
 import widgets/tooltips
 import ./screens/board
+import ./screens/bug_screen
 
 pub view Shell(children: view()) {
   live section = router.segments().first() else ""

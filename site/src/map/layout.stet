@@ -9,7 +9,7 @@ pub data Station { build: Build, place: Place, hue: Int }
 pub type Route = along_child_row | along_parent_row | between_rows
 
 // `from` is none if the parent is left off the map.
-pub data Track { parent: BuildId, child: BuildId, from: Place?, to: Place, route: Route, hue: Int }
+pub data Track { parent: BuildId, from: Place?, to: Place, route: Route, hue: Int }
 
 pub data Row { name: Text, hue: Int }
 
@@ -51,7 +51,7 @@ fn Layout.column_after(self, lineage: Lineage, build: Build) -> Int {
 
 fn Layout.track(self, parent: BuildId, child: Station) -> Track {
   (to, hue) = (child.place, child.hue)
-  track = Track { parent, child: child.build.id, from: none, to, route: :along_child_row, hue }
+  track = Track { parent, from: none, to, route: :along_child_row, hue }
   start = @stations.first_where(it => it.build.id == parent) else return track
   from = start.place
   is_first = not @stations.any(it => it.place.row == to.row and it.place.column < to.column)
@@ -67,10 +67,6 @@ fn Layout.is_clear(self, row: Int, from: Place, to: Place) -> Bool {
 }
 
 pub fn Layout.column_count(self) -> Int { @stations.map(it => it.place.column + 1).max() else 0 }
-
-pub fn Layout.place_of(self, build: BuildId) -> Place? {
-  @stations.first_where(it => it.build.id == build)?.place
-}
 
 // The middle of a place, in pixels.
 pub fn Grid.point(self, place: Place) -> (Int, Int) {

@@ -6,7 +6,7 @@
   height: var(--mark-size, 1.75rem);
   border: 1.5px dashed var(--tone);
   border-radius: 50%;
-  background: color-mix(in oklab, var(--tone) 11%, var(--card));
+  background: color-mix(in oklab, var(--glow, var(--tone)) 14%, var(--card));
   color: var(--tone);
   transition: background-color 0.3s, border-color 0.3s, color 0.3s;
 }
@@ -31,8 +31,8 @@
 
 .pips { display: flex; flex-wrap: wrap; justify-content: center; gap: 2px }
 .pips i { width: 7px; height: 4px; border-radius: 2px }
-.pips i[data-mark] { background: var(--tone) }
-.pips i[data-mark^="presumed"] { opacity: 0.45 }
+.pips i[data-mark] { background: var(--glow, var(--tone)) }
+.pips i[data-mark^="presumed"] { opacity: 0.55 }
 
 .legend {
   display: flex;

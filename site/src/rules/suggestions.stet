@@ -34,6 +34,9 @@ pub data Check { build: BuildId, platform: PlatformId, points: Int, informs: Int
 // Doubt about a build that someone may ship counts this many times.
 const current_weight = 3
 
+// A retest says more on a platform where the bug is known to show itself.
+const sighted_weight = 2
+
 // Tries both outcomes of each retest of a bug, and picks the one whose less useful outcome settles
 // the most. Along a stretch of unknown builds, that's a binary search. A tie goes to the newer
 // build.
@@ -59,12 +62,13 @@ fn doubts_on(
   platform: PlatformId,
   current: [BuildId],
 ) -> List<InDoubt> {
+  weight = if evidence.sightings.any(it => it.platform == platform) { sighted_weight } else { 1 }
   lineage.builds
     .filter(build => build.platforms.has(platform))
     .map(build => InDoubt {
       build: build.id,
       doubt: doubt_of(reason_for(lineage, evidence, build.id, platform)),
-      weight: if current.has(build.id) { current_weight } else { 1 },
+      weight: if current.has(build.id) { weight * current_weight } else { weight },
     })
     .filter(it => it.doubt > 0)
 }

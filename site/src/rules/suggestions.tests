@@ -27,7 +27,7 @@ test "following the suggestions finds where a bug came in, as a binary search wo
 test "it says how many builds a check is sure to inform" {
   // A pass of 4 clears 1 to 4, and a sighting there explains 4 to 7.
   check = next_check(chain(8), logged([:seen(8, pc)]))
-  expect check == Check { build: BuildId(4), platform: pc, points: 13, informs: 4 }
+  expect check == Check { build: BuildId(4), platform: pc, points: 26, informs: 4 }
 }
 
 test "there's nothing to suggest once every build has been tried" {
@@ -46,4 +46,9 @@ test "the next session is where the most doubt is, but a candidate goes first" {
   urgent = next_session(Lineage(builds), bugs) else panic("there's doubt")
   expect (Int(urgent.build), urgent.platform, urgent.points()) == (8, console, 5)
   expect next_session(two_lines(), []) is none
+}
+
+test "a bug is looked for first on the platform that it's been seen on" {
+  platform = each(pc, console)
+  expect next_check(two_lines(), logged([:seen(5, platform)]))?.platform == platform
 }

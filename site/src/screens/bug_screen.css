@@ -1,0 +1,29 @@
+.details { white-space: pre-line; overflow-wrap: anywhere }
+
+.bug-layout {
+  display: grid;
+  grid-template-columns: minmax(0, 1fr) 25rem;
+  align-items: start;
+  gap: 1.25rem;
+}
+
+.bug-layout > :global(.inspector) { grid-area: 1 / 2 / span 2 }
+
+@media (max-width: 62rem) {
+  .bug-layout { grid-template-columns: minmax(0, 1fr) }
+  .bug-layout > :global(.inspector) { grid-area: auto }
+}
+
+.suggestion {
+  display: flex;
+  flex-wrap: wrap;
+  align-items: center;
+  gap: 0.5rem 0.7rem;
+  padding: 0.6rem 0.8rem;
+  border-radius: var(--radius);
+  background: var(--selected);
+}
+
+.suggestion > :global(svg) { color: var(--primary-text); font-size: 1.2rem }
+.suggestion p { flex: 1 1 14rem; max-width: none; margin: 0 }
+.suggestion button { background: var(--card) }

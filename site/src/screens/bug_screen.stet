@@ -1,0 +1,69 @@
+// One bug: where it is on the map, why, and which build to try next.
+import icons { Icon }
+import ../app { Missing, Shell }
+import ../map/bug_map { BugMap }
+import ../parts/badges { Legend, SeverityBadge }
+import ../rules/builds { BuildId }
+import ../rules/register { Bug, BugId }
+import ../rules/suggestions { Check, next_check }
+import ../store
+import ./inspector { Inspector }
+
+view BugScreen(id: Int, edit build: Int? = none) at "/bugs/{id}" in Shell {
+  match store.register.bug(BugId(id)) {
+    some(bug) => <BugDetails
+      key={id}
+      bug={bug}
+      asked_for={@build.map(it => BuildId(it))}
+      on.select={@build = Int(value)}
+    />
+    none => <Missing what="bug"/>
+  }
+}
+
+view BugDetails(bug: Bug, asked_for: BuildId?, on.select: BuildId) {
+  live check = next_check(store.lineage, bug.evidence)
+
+  // It opens at the suggestion, but doesn't follow it, or each result would move the buttons to
+  // another build.
+  var opened_at = @check?.build
+  live selected = store.register.build(asked_for else @opened_at else BuildId(0))
+    else store.register.builds.last()
+
+  <title>"#{bug.id} {bug.title} · Bugs Across Builds"</title>
+  <header>
+    <hgroup>
+      <h1>{bug.title}</h1>
+      <p class="details">"#{bug.id} " <SeverityBadge severity={bug.severity}/> " {bug.details}"</p>
+    </hgroup>
+  </header>
+  <div class="bug-layout">
+    <section class="panel stack" aria-label="Map">
+      <Suggestion check={@check} on.show={on.select(value)}/>
+      <BugMap
+        bug={bug}
+        selected={@selected?.id}
+        suggested={@check?.build}
+        on.select={on.select(value)}
+      />
+      <Legend/>
+    </section>
+    if @selected is some(build) { <Inspector key={build.id} bug={bug} build={build}/> }
+  </div>
+}
+
+view Suggestion(check: Check?, on.show: BuildId) {
+  <div class="suggestion">
+    <Icon name={icons.crosshair}/>
+    if check is some(next) {
+      name = store.register.build_name(next.build)
+      <p>
+        <strong>"Check {name} on {store.register.platform_name(next.platform)} next. "</strong>
+        "Whichever way it goes, you'll know more about at least {next.informs.with_noun("build", "builds")}."
+      </p>
+      <button class="small" on.click={on.show(next.build)}>"Go to {name}"</button>
+    } else {
+      <p>"There's nothing left to check."</p>
+    }
+  </div>
+}

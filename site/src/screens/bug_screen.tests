@@ -1,0 +1,49 @@
+import test_tabs { css, open_tab }
+
+with test_tabs
+
+test "a cell of the board opens its bug at that build, with a reason for each platform" {
+  tab = open_tab("/")
+  tab.click("#2 in 1.0 RC2: Seen")
+  expect tab.texts(css("h1")) == ["Crash on waking in the Moth Queen fight"]
+  expect tab.texts(css(".inspector h2")) == ["1.0 RC2"]
+  expect tab.texts(css(".news p"))
+    == ["Reopened: it was seen in 1.0 RC2, after the fix from dev 44. It needs a new fix."]
+  expect tab.texts(css(".platforms .mark-label"))
+    == ["Presumed present", "Presumed present", "Seen"]
+  expect tab.texts(css(".platforms li:first-child p"))
+    == ["Seen in 1.0 RC2 on Switch, and not tried here since."]
+
+  tab.click("dev 47: Presumed fixed")
+  expect tab.count(css(".news")) == 0
+  expect tab.texts(css(".platforms p")) == [
+    "The same fix passed on this platform in dev 45.",
+    "It has the fix, but the bug came back in 1.0 RC2.",
+    "The same fix passed on this platform in dev 45.",
+  ]
+}
+
+test "the map shows where the fix was made and copied, and colors each track by where it comes from" {
+  tab = open_tab("/bugs/4")
+  expect tab.texts(css(".stop:has(.tag:not(.copy)) .name")) == ["dev 45"]
+  expect tab.texts(css(".stop:has(.copy) .name")) == ["1.0 RC1"]
+  expect tab.count(css(".bug-map path[data-mark=verified]")) == 1
+  expect tab.count(css(".bug-map path[data-mark=presumed_fixed]")) == 2
+  expect tab.count(css(".bug-map path[data-mark=seen]")) == 2
+}
+
+test "a bug opens at the build that's suggested, and leads back there" {
+  // Main has seven builds, with a pass at one end and a sighting at the other.
+  tab = open_tab("/bugs/6")
+  expect tab.texts(css(".suggestion strong")) == ["Check dev 44 on Switch next."]
+  expect tab.texts(css(".suggested .name")) == ["dev 44"]
+  expect tab.texts(css(".inspector h2")) == ["dev 44"]
+  tab.click("dev 47: Seen")
+  tab.click("Go to dev 44")
+  expect tab.texts(css(".inspector h2")) == ["dev 44"]
+}
+
+test "an address with an unknown bug or build does no harm" {
+  expect open_tab("/bugs/99").is_visible("There's no such bug")
+  expect open_tab("/bugs/1?build=999").texts(css(".inspector h2")) == ["dev 47"]
+}

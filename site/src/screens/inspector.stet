@@ -1,0 +1,36 @@
+// Says why a bug has its marks in one build.
+import ../parts/badges { MarkLabel }
+import ../rules/builds { Build }
+import ../rules/marks { mark_of, overall_mark }
+import ../rules/reasons { fix_news, reason_for }
+import ../rules/register { Bug }
+import ../store
+import ../words
+
+pub view Inspector(bug: Bug, build: Build) {
+  <section class="panel stack inspector" aria-label="In {build.name}">
+    <hgroup>
+      <h2><a href="/builds/{build.id}">{build.name}</a></h2>
+      <p>"{build.stage.label}, on the {build.line} line"</p>
+    </hgroup>
+    if overall_mark(store.lineage, bug.evidence, build).is_open
+        and fix_news(store.lineage, bug.evidence, build.id) is some(news) {
+      <div class="news"><p>{words.tell_news(store.register, news)}</p></div>
+    }
+    <ul class="platforms">
+      for platform in store.register.platforms_of(build) {
+        mark = mark_of(store.lineage, bug.evidence, build.id, platform.id)
+        <li>
+          <h3>{platform.name}</h3>
+          <MarkLabel mark={mark}/>
+          <p>
+            {words.explain(
+              store.register,
+              reason_for(store.lineage, bug.evidence, build.id, platform.id),
+            )}
+          </p>
+        </li>
+      }
+    </ul>
+  </section>
+}

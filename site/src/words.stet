@@ -1,0 +1,32 @@
+// Puts what the rules have worked out into sentences.
+import ./rules/reasons { FixNews, Reason }
+import ./rules/register { Register }
+
+pub fn explain(register: Register, reason: Reason) -> Text {
+  match reason {
+    :seen_here => "A tester saw it in this build."
+    :passed_here => "It has the fix, and passed a retest."
+    :passed_without_fix => "It passed a retest, though no fix accounts for that."
+    :seen_earlier(build) => "Seen in {register.build_name(build)}, and not fixed since."
+    :seen_on_other_platform(build, platform) => "Seen in {register.build_name(build)} on {register.platform_name(platform)}, and not tried here since."
+    :passed_earlier_without_fix(build) =>
+      "It passed in {register.build_name(build)}, but no fix accounts for that."
+    :never_seen_on_line => "Not seen this far along the line, but nothing rules it out."
+    :fix_passed_nearby(build) =>
+      "The same fix passed on this platform in {register.build_name(build)}."
+    :fix_untested(build) => "It has the fix from {register.build_name(build)}, which is untried on this line and platform."
+    :fix_failed_elsewhere(build) =>
+      "It has the fix, but the bug came back in {register.build_name(build)}."
+    :ruled_out(build) =>
+      "The pass in {register.build_name(build)} shows that the bug came in elsewhere or later."
+  }
+}
+
+pub fn tell_news(register: Register, news: FixNews) -> Text {
+  match news {
+    :no_fix => "There's no fix yet."
+    :failed(fixed_in, seen_in) => "Reopened: it was seen in {register.build_name(seen_in)}, after the fix from {register.build_name(fixed_in)}. It needs a new fix."
+    :not_copied_on(fix) => "The fix from {register.build_name(fix.build)} was copied to an earlier build, but not to this one."
+    :not_here(fix) => "The fix from {register.build_name(fix.build)} hasn't reached this build."
+  }
+}
