@@ -3,9 +3,11 @@
 import calls { CallError }
 import icons { Icon }
 import router
+import widgets/toasts
 import widgets/tooltips
 import ./screens/board
 import ./screens/bug_screen
+import ./store
 
 pub view Shell(children: view()) {
   live section = router.segments().first() else ""
@@ -18,8 +20,29 @@ pub view Shell(children: view()) {
           <Icon name={icons.bug}/>"Bugs"
         </a>
       </nav>
+      <div class="row">
+        <button
+          class="ghost icon"
+          aria-label="Undo"
+          data-tip="Undo"
+          disabled={not store.can_undo}
+          on.click={store.undo_change()}
+        >
+          <Icon name={icons.undo_2}/>
+        </button>
+        <button
+          class="ghost icon"
+          aria-label="Redo"
+          data-tip="Redo"
+          disabled={not store.can_redo}
+          on.click={store.redo_change()}
+        >
+          <Icon name={icons.redo_2}/>
+        </button>
+      </div>
     </header>
     <main class="flow">children()</main>
+    <toasts.ToastList/>
     <tooltips.Tooltips/>
   </div>
 }

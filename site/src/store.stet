@@ -1,16 +1,72 @@
 // The register that's open, which is saved in the browser and shared by its tabs.
 import storage
+import extra/undo
+import widgets/toasts
 import ./example { example }
 import ./rules/builds { Build }
 import ./rules/marks { Mark, mark_of }
-import ./rules/register { Bug }
+import ./rules/register { Bug, Refusal, Register }
+
+// A version of the register, and the change that led to it.
+data Version { register: Register, summary: Text }
 
 var opened_at = Clock.now()
+var history = undo.History<Version>.new(max_steps: 100)
+var latest_summary = ""
 
-live saved = storage.slot("register", example(@opened_at))
+// Undo would erase what another tab has saved, so its history ends there.
+live saved = storage.slot("register", example(@opened_at), on.outside_change: @history.clear())
 
 pub live register = @saved.value
 pub live lineage = @register.lineage()
+pub live can_undo = @history.can_undo()
+pub live can_redo = @history.can_redo()
+
+// Makes a change as one step of Undo, and tells the person its summary. If it's refused, none of it
+// is made.
+pub fn change<R: Owned>(summary: Str, make_change: pure fn(edit Register) -> R fails Refusal) -> R
+    fails Refusal {
+  (before, outcome) = @saved.change(it => {
+    was = copy it
+    (was, make_change(edit it))
+  })
+
+  if before != @register {
+    @history.record(Version { register: before, summary: replace(edit @latest_summary, summary) })
+    toasts.show(summary, kind: :success, duration: 3s)
+  }
+
+  outcome
+}
+
+// The same, for a button that has no form in which to show a refusal.
+pub fn change_or_tell(summary: Str, make_change: pure fn(edit Register) fails Refusal) {
+  change(summary, make_change) catch refusal { toasts.show(refusal.message, kind: :error) }
+}
+
+pub fn undo_change() {
+  var version = newest_version()
+  if not @history.undo(edit version) { return }
+  toasts.show("Undone: {@latest_summary}", duration: 3s)
+  restore(version)
+}
+
+pub fn redo_change() {
+  var version = newest_version()
+  if not @history.redo(edit version) { return }
+  toasts.show("Redone: {version.summary}", duration: 3s)
+  restore(version)
+}
+
+fn newest_version() -> Version {
+  @saved.read_again()
+  Version { register: @register, summary: @latest_summary }
+}
+
+fn restore(version: Version) {
+  @saved.set(version.register)
+  @latest_summary = version.summary
+}
 
 // A bug's mark on each of the game's platforms, or none where the build isn't made for one.
 pub fn platform_marks(bug: Bug, build: Build) -> List<Mark?> {

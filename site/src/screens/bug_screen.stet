@@ -7,6 +7,7 @@ import ../rules/builds { BuildId }
 import ../rules/register { Bug, BugId }
 import ../rules/suggestions { Check, next_check }
 import ../store
+import ./history { History }
 import ./inspector { Inspector }
 
 view BugScreen(id: Int, edit build: Int? = none) at "/bugs/{id}" in Shell {
@@ -49,6 +50,7 @@ view BugDetails(bug: Bug, asked_for: BuildId?, on.select: BuildId) {
       <Legend/>
     </section>
     if @selected is some(build) { <Inspector key={build.id} bug={bug} build={build}/> }
+    <History bug={bug}/>
   </div>
 }
 

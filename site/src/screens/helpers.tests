@@ -20,3 +20,6 @@ pub fn board_row(tab: BrowserTab, bug: Int) -> Text {
     })
     .join("")
 }
+
+// The marks that the open bug has on each platform of the selected build.
+pub fn inspected(tab: BrowserTab) -> List<Text> { tab.texts(css(".platforms .mark-label")) }

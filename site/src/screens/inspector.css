@@ -15,4 +15,5 @@ h2 a { color: inherit; overflow-wrap: anywhere }
 }
 
 .platforms h3 { margin: 0; font-size: 0.95rem; overflow-wrap: anywhere }
+.platforms li > :global(.results) { grid-column: 1 / -1 }
 .platforms p { grid-column: 1 / -1; margin: 0; color: var(--muted-foreground) }

@@ -1,5 +1,6 @@
-// Says why a bug has its marks in one build.
+// Says why a bug has its marks in one build, and takes the result of a retest there.
 import ../parts/badges { MarkLabel }
+import ../parts/result_buttons { ResultButtons }
 import ../rules/builds { Build }
 import ../rules/marks { mark_of, overall_mark }
 import ../rules/reasons { fix_news, reason_for }
@@ -8,6 +9,8 @@ import ../store
 import ../words
 
 pub view Inspector(bug: Bug, build: Build) {
+  var note = ""
+
   <section class="panel stack inspector" aria-label="In {build.name}">
     <hgroup>
       <h2><a href="/builds/{build.id}">{build.name}</a></h2>
@@ -29,8 +32,20 @@ pub view Inspector(bug: Bug, build: Build) {
               reason_for(store.lineage, bug.evidence, build.id, platform.id),
             )}
           </p>
+          <ResultButtons
+            bug={bug}
+            build={build}
+            platform={platform.id}
+            note={@note}
+            on.log={@note = ""}
+          />
         </li>
       }
     </ul>
+    <input
+      aria-label="Note for the next result"
+      placeholder="A note for the next result (optional)"
+      value={edit @note}
+    />
   </section>
 }

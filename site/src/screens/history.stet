@@ -1,0 +1,66 @@
+// Everything that's been logged about a bug, with the newest first.
+import icons { Icon }
+import widgets/relative_time { RelativeTime }
+import ../parts/badges { MarkIcon }
+import ../rules/evidence { Fix, Report, ReportId }
+import ../rules/marks { Mark }
+import ../rules/register { Bug }
+import ../store
+
+data Entry { key id: ReportId, sign: Mark, headline: Text, note: Text, at: Moment }
+
+fn entries_of(bug: Bug) -> List<Entry> {
+  sightings = bug.evidence.sightings.map(it => report_entry(it, :seen, "Seen"))
+  passes = bug.evidence.passes.map(it => report_entry(it, :verified, "Passed"))
+  fixes = bug.evidence.fixes.map(fix => fix_entry(fix))
+  (sightings + passes + fixes).sorted_by(entry => entry.id).reversed()
+}
+
+fn report_entry(report: Report, sign: Mark, verb: Str) -> Entry {
+  headline = "{verb} in {store.register.build_name(report.build)} on {store.register.platform_name(report.platform)}"
+  Entry { id: report.id, sign, headline, note: report.note, at: report.at }
+}
+
+fn fix_entry(fix: Fix) -> Entry {
+  headline = "Fixed in {store.register.build_name(fix.build)}"
+  Entry { id: fix.id, sign: :presumed_fixed, headline, note: fix.note, at: fix.at }
+}
+
+pub view History(bug: Bug) {
+  live entries = entries_of(bug)
+
+  fn withdraw(event: PointerEvent, entry: Entry) {
+    // The next entry moves up under the pointer.
+    if event.click_count > 1 { return }
+
+    (id, report) = (bug.id, entry.id)
+    store.change_or_tell("Withdrew “{entry.headline}”.", it => it.withdraw(id, report))
+  }
+
+  <section class="panel stack">
+    <h2>"History"</h2>
+    if @entries.is_empty() {
+      <p class="muted">"Nothing has been logged about this bug."</p>
+    }
+    <ol class="history" tabindex="-1">
+      for entry in @entries {
+        <li>
+          <MarkIcon mark={entry.sign}/>
+          <div>
+            <strong>{entry.headline}</strong>
+            if not entry.note.is_empty() { <p>{entry.note}</p> }
+          </div>
+          <RelativeTime at={entry.at} is_past={true} class="muted wide-only"/>
+          <button
+            class="ghost icon small"
+            aria-label="Withdraw: {entry.headline}"
+            data-tip="Withdraw this"
+            on.click={withdraw(event, entry)}
+          >
+            <Icon name={icons.x}/>
+          </button>
+        </li>
+      }
+    </ol>
+  </section>
+}

@@ -1,0 +1,64 @@
+import test_tabs { css, open_tab }
+import ./screens/helpers { board_row, inspected }
+
+with test_tabs
+
+test "a pass verifies one platform, a sighting reopens the line, and both outlast a reload" {
+  tab = open_tab("/")
+  tab.click("#3 in dev 46: Presumed fixed")
+  tab.click("Passed: #3 in dev 46 on PS5")
+  expect inspected(tab) == ["Presumed fixed", "Verified", "Presumed fixed"]
+  expect tab.is_disabled("Passed: #3 in dev 46 on PS5")
+
+  tab.type("Note for the next result", " With a herring. ")
+  tab.click("Saw it: #3 in dev 46 on Switch")
+  expect inspected(tab) == ["Presumed present", "Presumed present", "Seen"]
+  expect tab.value("Note for the next result") == ""
+  expect tab.texts(css(".history li:first-child div"))
+    == ["Seen in dev 46 on Switch With a herring."]
+
+  tab.reload()
+  tab.click("Bugs")
+  expect board_row(tab, 3) == "SpppppppffSffp"
+}
+
+test "a double click logs one result" {
+  tab = open_tab("/bugs/6")
+  tab.double_click("Saw it: #6 in dev 44 on Switch")
+  expect tab.texts(css(".history strong"))
+    == ["Seen in dev 44 on Switch", "Passed in dev 41 on Switch", "Seen in dev 47 on Switch"]
+  expect tab.texts(css(".inspector h2")) == ["dev 44"]
+}
+
+test "withdrawing a sighting closes the bug again, and that can be undone and redone" {
+  tab = open_tab("/")
+  expect tab.is_disabled("Undo") and tab.is_disabled("Redo")
+  tab.click("#2 in 1.0 RC2: Seen")
+  tab.click("Withdraw: Seen in 1.0 RC2 on Switch")
+  expect inspected(tab) == ["Presumed fixed", "Presumed fixed", "Presumed fixed"]
+  tab.click("Undo")
+  expect tab.is_visible("Undone: Withdrew “Seen in 1.0 RC2 on Switch”.")
+  expect inspected(tab) == ["Presumed present", "Presumed present", "Seen"]
+  tab.click("Redo")
+  expect inspected(tab) == ["Presumed fixed", "Presumed fixed", "Presumed fixed"]
+}
+
+test "two tabs keep each other's results, and neither can undo the other's" {
+  first = open_tab("/bugs/6")
+  second = open_tab("/bugs/6")
+  first.click("Passed: #6 in dev 44 on PC")
+  second.click("Passed: #6 in dev 44 on PS5")
+  expect inspected(first) == ["Verified", "Verified", "Presumed present"]
+  expect first.is_disabled("Undo")
+  second.click("Undo")
+  expect inspected(first) == ["Verified", "Presumed present", "Presumed present"]
+}
+
+test "Undo doesn't erase a save that this tab hasn't heard of yet" {
+  tab = open_tab("/bugs/6")
+  tab.click("Passed: #6 in dev 44 on PC")
+  text = tab.stored(:local, "register") else panic("it was saved")
+  tab.store(:local, "register", text.replace("in the rain", "in the snow"), is_heard: false)
+  tab.click("Undo")
+  expect tab.texts(css("h1")) == ["Frame rate halves in the snow"]
+}
