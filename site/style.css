@@ -13,8 +13,8 @@
 }
 
 body { background: var(--sidebar) }
-main.flow { max-width: 82rem; --gap: 1.25rem }
-main.flow section { border-top: 0 }
+main.flow { display: flex; flex-direction: column; gap: 1.25rem; max-width: 82rem }
+main.flow > * { margin-block: 0 }
 h1 { letter-spacing: -0.02em; overflow-wrap: anywhere }
 .shell > header { padding-inline: max(1rem, (100% - 77rem) / 2) }
 .brand img { width: 1.75rem; height: 1.75rem }
@@ -40,7 +40,7 @@ h1 { letter-spacing: -0.02em; overflow-wrap: anywhere }
   min-width: 0;
 }
 
-main.flow section.panel { padding: 1.25rem; border-top: 1px solid var(--border) }
+
 
 .eyebrow {
   margin: 0;
@@ -50,3 +50,5 @@ main.flow section.panel { padding: 1.25rem; border-top: 1px solid var(--border) 
   letter-spacing: 0.06em;
   text-transform: uppercase;
 }
+
+.segmented { max-width: 100%; overflow-x: auto }

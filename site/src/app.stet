@@ -7,6 +7,7 @@ import widgets/toasts
 import widgets/tooltips
 import ./screens/board
 import ./screens/bug_screen
+import ./screens/build_screen
 import ./store
 
 pub view Shell(children: view()) {

@@ -1,6 +1,8 @@
 // Puts what the rules have worked out into sentences.
+import ./rules/marks { Mark }
 import ./rules/reasons { FixNews, Reason }
 import ./rules/register { Register }
+import ./rules/release { Verdict }
 
 pub fn explain(register: Register, reason: Reason) -> Text {
   match reason {
@@ -10,8 +12,8 @@ pub fn explain(register: Register, reason: Reason) -> Text {
     :seen_earlier(build) => "Seen in {register.build_name(build)}, and not fixed since."
     :seen_on_other_platform(build, platform) => "Seen in {register.build_name(build)} on {register.platform_name(platform)}, and not tried here since."
     :passed_earlier_without_fix(build) =>
-      "It passed in {register.build_name(build)}, but no fix accounts for that."
-    :never_seen_on_line => "Not seen this far along the line, but nothing rules it out."
+      "It passed in {register.build_name(build)}, but no fix counts in this build."
+    :never_seen_on_line => "Never seen in this build's history, but nothing rules it out."
     :fix_passed_nearby(build) =>
       "The same fix passed on this platform in {register.build_name(build)}."
     :fix_untested(build) => "It has the fix from {register.build_name(build)}, which is untried on this line and platform."
@@ -29,4 +31,25 @@ pub fn tell_news(register: Register, news: FixNews) -> Text {
     :not_copied_on(fix) => "The fix from {register.build_name(fix.build)} was copied to an earlier build, but not to this one."
     :not_here(fix) => "The fix from {register.build_name(fix.build)} hasn't reached this build."
   }
+}
+
+pub fn verdict_title(verdict: Verdict) -> Text {
+  match verdict {
+    :blocked(count) => "Blocked by {count.with_noun("bug", "bugs")}"
+    :unproven(count) => "{count.with_noun("blocker", "blockers")} still to verify"
+    :clear => "Clear of blockers"
+  }
+}
+
+pub table verdict_detail(verdict: Verdict) -> Text {
+  :blocked(_)  => "A blocker is seen or presumed present in this build."
+  :unproven(_) => "No blocker is thought to be here, but that's partly a presumption."
+  :clear       => "Every blocker in the register has passed a retest on each of this build's platforms."
+}
+
+// The mark whose color and icon a verdict borrows.
+pub table verdict_sign(verdict: Verdict) -> Mark {
+  :blocked(_)  => :seen
+  :unproven(_) => :presumed_fixed
+  :clear       => :verified
 }

@@ -1,5 +1,5 @@
 // Ways to read the page back, which the screens' tests share.
-import test_tabs { BrowserTab, css }
+import test_tabs { BrowserTab, css, open_tab }
 
 table letter(mark: Text?) -> Text {
   some("seen")             => "S"
@@ -23,3 +23,10 @@ pub fn board_row(tab: BrowserTab, bug: Int) -> Text {
 
 // The marks that the open bug has on each platform of the selected build.
 pub fn inspected(tab: BrowserTab) -> List<Text> { tab.texts(css(".platforms .mark-label")) }
+
+// Opens one of the example's builds, from its column of the board.
+pub fn open_build(name: Str) -> BrowserTab {
+  tab = open_tab("/")
+  tab.click(css("th.build a", text: name))
+  tab
+}

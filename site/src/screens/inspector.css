@@ -1,6 +1,4 @@
 h2 a { color: inherit; overflow-wrap: anywhere }
-.news p { margin: 0 }
-.news { display: grid; justify-items: start; gap: 0.5rem; padding: 0.6rem 0.8rem; border-radius: var(--radius); background: var(--warning-soft) }
 
 .platforms { margin: 0; padding: 0; list-style: none }
 

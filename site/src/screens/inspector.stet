@@ -1,9 +1,10 @@
 // Says why a bug has its marks in one build, and takes the result of a retest there.
 import ../parts/badges { MarkLabel }
+import ../parts/news { News }
 import ../parts/result_buttons { ResultButtons }
 import ../rules/builds { Build }
-import ../rules/marks { mark_of, overall_mark }
-import ../rules/reasons { fix_news, reason_for }
+import ../rules/marks { mark_of }
+import ../rules/reasons { reason_for }
 import ../rules/register { Bug }
 import ../store
 import ../words
@@ -16,10 +17,7 @@ pub view Inspector(bug: Bug, build: Build) {
       <h2><a href="/builds/{build.id}">{build.name}</a></h2>
       <p>"{build.stage.label}, on the {build.line} line"</p>
     </hgroup>
-    if overall_mark(store.lineage, bug.evidence, build).is_open
-        and fix_news(store.lineage, bug.evidence, build.id) is some(news) {
-      <div class="news"><p>{words.tell_news(store.register, news)}</p></div>
-    }
+    <News bug={bug} build={build}/>
     <ul class="platforms">
       for platform in store.register.platforms_of(build) {
         mark = mark_of(store.lineage, bug.evidence, build.id, platform.id)

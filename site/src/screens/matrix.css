@@ -1,5 +1,5 @@
 .scroller { position: relative; overflow-x: auto; margin-inline: -1.25rem }
-.segmented { max-width: 100%; overflow-x: auto }
+
 
 .matrix { display: table; width: 100%; border-collapse: separate; border-spacing: 0 }
 .matrix :is(td, th) { height: auto; padding: 0; border: 0; vertical-align: middle; background: var(--card) }

@@ -4,6 +4,7 @@ import extra/data_table
 import ../map/layout { Grid, lay_out }
 import ../map/line_map { LineMap, LineNames }
 import ../parts/badges { Legend, MarkIcon, Pips, SeverityBadge }
+import ../parts/platform_picker { PlatformPicker }
 import ../rules/builds { Build, PlatformId }
 import ../rules/lines { current_builds }
 import ../rules/marks { Mark, mark_of, overall_mark }
@@ -75,16 +76,11 @@ pub view Matrix() {
           "All {store.register.builds.size} builds"
         </button>
       }
-      <div class="segmented end" role="group" aria-label="Platform">
-        <button aria-pressed={@platform is none} on.click={@platform = none}>
-          "All platforms"
-        </button>
-        for each in store.register.platforms {
-          <button aria-pressed={@platform == each.id} on.click={@platform = each.id}>
-            {each.name}
-          </button>
-        }
-      </div>
+      <PlatformPicker
+        platforms={store.register.platforms}
+        chosen={@platform}
+        on.choose={@platform = value}
+      />
     </div>
     <div class="scroller">
       <table class="matrix" style.--column="{grid.across}px">

@@ -1,0 +1,80 @@
+// One build, as someone who has to decide whether to ship it sees it.
+import locale
+import ../app { Missing, Shell }
+import ../parts/badges { MarkIcon, MarkLabel }
+import ../parts/news { News }
+import ../rules/builds { Build, BuildId, PlatformId }
+import ../rules/marks { mark_of }
+import ../rules/release
+import ../store
+import ../words
+import ./build_bugs { BuildBugs }
+import ./retests { Retests }
+
+view BuildScreen(id: Int, edit platform: Int? = none) at "/builds/{id}" in Shell {
+  if store.register.build(BuildId(id)) is none { <Missing what="build"/> }
+
+  build = store.register.build(BuildId(id)) else return
+
+  <title>"{build.name} · Bugs Across Builds"</title>
+  <header>
+    <hgroup><h1>{build.name}</h1><p class="origin"><Origin build={build}/></p></hgroup>
+  </header>
+  <Verdict build={build}/>
+  <div class="build-layout">
+    <Blockers build={build}/>
+    <Retests
+      build={build}
+      asked_for={@platform.map(it => PlatformId(it))}
+      on.choose={@platform = value.map(it => Int(it))}
+    />
+  </div>
+  <BuildBugs build={build}/>
+}
+
+view Origin(build: Build) {
+  platforms = locale.list(store.register.platforms_of(build).map(it => it.name))
+
+  "{build.stage.label} for {platforms}, on the {build.line} line"
+  for at, parent in build.parents key at {
+    if at == 0 { ". Built from " } else { " and " }
+    <a href="/builds/{parent}">{store.register.build_name(parent)}</a>
+  }
+  "."
+}
+
+view Verdict(build: Build) {
+  live verdict = release.verdict(store.lineage, store.register.bugs, build)
+
+  <div class="verdict" role="status" data-mark={words.verdict_sign(@verdict)}>
+    <MarkIcon mark={words.verdict_sign(@verdict)}/>
+    <div><h2>{words.verdict_title(@verdict)}</h2><p>{words.verdict_detail(@verdict)}</p></div>
+  </div>
+}
+
+view Blockers(build: Build) {
+  live blockers = release.blockers(store.lineage, store.register.bugs, build)
+
+  <section class="panel stack">
+    <h2>"Blockers"</h2>
+    if @blockers.is_empty() {
+      <p class="muted">"No blocker is seen or presumed present here."</p>
+    }
+    for bug in @blockers {
+      <article class="blocker">
+        <h3><a href="/bugs/{bug.id}?build={build.id}">"#{bug.id} {bug.title}"</a></h3>
+        <dl>
+          for platform in store.register.platforms_of(build) {
+            <div>
+              <dt>{platform.name}</dt>
+              <dd>
+                <MarkLabel mark={mark_of(store.lineage, bug.evidence, build.id, platform.id)}/>
+              </dd>
+            </div>
+          }
+        </dl>
+        <News bug={bug} build={build}/>
+      </article>
+    }
+  </section>
+}

@@ -1,0 +1,76 @@
+import test_tabs { BrowserTab, css, open_tab }
+import ./helpers { open_build }
+
+with test_tabs
+
+fn ranked(tab: BrowserTab) -> List<Text> {
+  points = tab.texts(css(".retests .points"))
+  titles = tab.texts(css(".retests h3"))
+  List.filled_by(
+    points.size,
+    at => "{points[at]}: {titles[at].cut(' ').0} {titles[at].cut_last(' ').1 else ""}",
+  )
+}
+
+test "a candidate lists its blockers, and says why each is still there" {
+  tab = open_build("1.0 RC2")
+  expect tab.texts(css(".origin"))
+    == ["Release candidate for PC, PS5, and Switch, on the release 1.0 line. Built from 1.0 RC1."]
+  expect tab.texts(css(".verdict h2")) == ["Blocked by 2 bugs"]
+  expect tab.texts(css(".blocker h3"))
+    == ["#1 Quitting on the ferry wipes the save", "#2 Crash on waking in the Moth Queen fight"]
+  expect tab.texts(css(".blocker:last-child dd"))
+    == ["Presumed present", "Presumed present", "Seen"]
+  expect tab.texts(css(".blocker .news p")) == [
+    "The fix from dev 45 hasn't reached this build.",
+    "Reopened: it was seen in 1.0 RC2, after the fix from dev 44. It needs a new fix.",
+  ]
+}
+
+test "its retests are ranked, and can be narrowed to one platform" {
+  tab = open_build("1.0 RC2")
+  expect ranked(tab)
+    == ["15: #3 Switch", "10: #1 Switch", "10: #2 PC", "10: #2 PS5", "8: #6 PC", "8: #6 PS5"]
+  tab.click("Show all 18")
+  expect tab.count(css(".retests li")) == 18
+
+  tab.click("Switch")
+  expect ranked(tab) == [
+    "15: #3 Switch", "10: #1 Switch", "8: #6 Switch", "6: #4 Switch", "3: #8 Switch",
+    "2: #5 Switch",
+  ]
+  expect tab.has_text(css(".summary"), "6 retests would settle 44 points of doubt.")
+  tab.click("Passed: #3 in 1.0 RC2 on Switch")
+  expect tab.has_text(css(".summary"), "5 retests would settle 29 points of doubt.")
+}
+
+test "a double click doesn't pass the retest that moves up under the pointer" {
+  tab = open_build("1.0 RC2")
+  pressed = tab.bounding_box("Passed: #3 in 1.0 RC2 on Switch")
+  tab.double_click("Passed: #3 in 1.0 RC2 on Switch")
+  expect tab.bounding_box("Passed: #1 in 1.0 RC2 on Switch").overlaps(pressed)
+  expect tab.is_visible("Show all 17")
+}
+
+test "a build is clear only when each blocker has passed, and a sighting blocks it again" {
+  tab = open_build("Demo 2")
+  expect tab.texts(css(".verdict h2")) == ["2 blockers still to verify"]
+  tab.click("Passed: #3 in Demo 2 on PC")
+  expect tab.texts(css(".verdict h2")) == ["1 blocker still to verify"]
+  tab.click("Passed: #2 in Demo 2 on PC")
+  expect tab.texts(css(".verdict h2")) == ["Clear of blockers"]
+
+  tab.click("#3 Lighthouse door eats its key")
+  tab.click("Saw it: #3 in Demo 2 on PC")
+  tab.click(css(".inspector h2 a"))
+  expect tab.texts(css(".verdict h2")) == ["Blocked by 1 bug"]
+}
+
+test "every bug is listed with its marks, and the worst come first" {
+  tab = open_build("1.0 RC2")
+  expect tab.texts(css(".every-bug tbody a")).map(it => copy it.cut(' ').0)
+    == ["#2", "#1", "#4", "#6", "#3", "#8", "#5", "#7"]
+  expect tab.texts(css(".every-bug tbody tr:nth-child(5) .mark-label"))
+    == ["Presumed fixed", "Verified", "Presumed fixed", "Presumed fixed"]
+  expect open_tab("/builds/999").is_visible("There's no such build")
+}
