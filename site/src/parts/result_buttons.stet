@@ -10,7 +10,7 @@ pub view ResultButtons(bug: Bug, build: Build, platform: PlatformId, note: Str =
   live subject = "#{bug.id} in {build.name} on {store.register.platform_name(platform)}"
 
   fn log(event: PointerEvent, was_seen: Bool) {
-    // A list of retests closes up after each result, so a double click would land on the next row.
+    // A double click is one result.
     if event.click_count > 1 { return }
 
     (id, finding) = (bug.id, Finding { build: build.id, platform, note, at: Clock.now() })

@@ -1,6 +1,7 @@
 // The first screen: where every bug stands, and what to check next.
 import ../app { Shell }
 import ../store
+import ./highlights { Highlights }
 import ./matrix { Matrix }
 
 view Board() at "/" in Shell {
@@ -15,5 +16,6 @@ view Board() at "/" in Shell {
       </p>
     </hgroup>
   </header>
+  <Highlights/>
   <Matrix/>
 }

@@ -29,10 +29,7 @@ fn fix_entry(fix: Fix) -> Entry {
 pub view History(bug: Bug) {
   live entries = entries_of(bug)
 
-  fn withdraw(event: PointerEvent, entry: Entry) {
-    // The next entry moves up under the pointer.
-    if event.click_count > 1 { return }
-
+  fn withdraw(entry: Entry) {
     (id, report) = (bug.id, entry.id)
     store.change_or_tell("Withdrew “{entry.headline}”.", it => it.withdraw(id, report))
   }
@@ -55,7 +52,7 @@ pub view History(bug: Bug) {
             class="ghost icon small"
             aria-label="Withdraw: {entry.headline}"
             data-tip="Withdraw this"
-            on.click={withdraw(event, entry)}
+            on.click={withdraw(entry)}
           >
             <Icon name={icons.x}/>
           </button>
