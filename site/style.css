@@ -52,3 +52,5 @@ h1 { letter-spacing: -0.02em; overflow-wrap: anywhere }
 }
 
 .segmented { max-width: 100%; overflow-x: auto }
+
+fieldset.choices { display: flex; flex-flow: row wrap; gap: 0.4rem 1.25rem }

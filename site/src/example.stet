@@ -1,6 +1,6 @@
 // The made-up game that a first visit opens with. Each of its bugs shows a different situation.
 import ./rules/builds { Build, BuildId, PlatformId, Stage }
-import ./rules/register { BugId, Finding, Register, Severity }
+import ./rules/register { BugId, Description, Finding, Register, Severity }
 
 pub fn example(now: Moment) -> Register {
   var story = Story { register: Register("Lanternfall (example)"), at: now - 240h }
@@ -130,7 +130,7 @@ fn Story.build(
 }
 
 fn Story.bug(edit self, title: Str, severity: Severity, details: Str) {
-  @latest = @register.add_bug(title, severity, details: details)
+  @latest = @register.add_bug(Description { title, severity, details })
 }
 
 fn Story.seen(edit self, build: Str, platform: Str, note: Str = "") {

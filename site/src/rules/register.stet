@@ -32,6 +32,7 @@ pub data Bug is Json {
 // A change that's refused leaves the register as it was.
 pub table Refusal   | message: Str {
   no_name           | "Give it a name."
+  no_title          | "Give it a title."
   name_taken        | "That name is already in use."
   no_line           | "Say which line it's on."
   no_platform       | "Choose at least one platform."

@@ -67,7 +67,7 @@ test "a bug is seen, fixed, verified and reopened, and each report can be withdr
   a = add(edit register, "a", [])
   b = add(edit register, "b", [a])
   c = add(edit register, "c", [b])
-  bug = register.add_bug("Crash", :blocker)
+  bug = register.add_bug(Description { title: "Crash", severity: :blocker })
   register.log_sighting(bug, Finding { build: a, platform: pc, at: noon })
   fix = register.log_fix(bug, b, [], "", noon)
   register.log_pass(bug, Finding { build: c, platform: pc, at: noon })
@@ -88,7 +88,7 @@ test "what has reports stays, and a copy of a fix goes with its build" {
   deck = register.add_platform("Deck")
   a = register.add_build(Build { ..build(0, []), platforms: [pc, deck] })
   b = add(edit register, "b", [])
-  bug = register.add_bug("Crash", :minor)
+  bug = register.add_bug(Description { title: "Crash", severity: :minor })
   register.log_sighting(bug, Finding { build: a, platform: deck, at: noon })
   expect register.log_pass(bug, Finding { build: b, platform: deck, at: noon }) fails Refusal.gone
   expect register.remove_build(a) fails Refusal.has_reports
@@ -107,8 +107,8 @@ test "what has reports stays, and a copy of a fix goes with its build" {
 
 test "a removed bug's number isn't given out again" {
   var register = Register("Game")
-  register.remove_bug(register.add_bug("One", :minor))
-  expect register.add_bug("Two", :minor) == BugId(2)
+  register.remove_bug(register.add_bug(Description { title: "One", severity: :minor }))
+  expect register.add_bug(Description { title: "Two", severity: :minor }) == BugId(2)
 }
 
 test "a register reads back, unless it's been edited so that it breaks a rule" {

@@ -1,26 +1,36 @@
 // Changes to a register's bugs and their evidence.
 part of register
 
+// The parts of a bug that someone types.
+pub data Description { title: Text, severity: Severity, details: Text = "" }
+
 // What a tester found on one build and platform.
 pub data Finding { build: BuildId, platform: PlatformId, note: Text = "", at: Moment }
 
-pub fn Register.add_bug(edit self, title: Str, severity: Severity, details: Str = "") -> BugId {
+pub fn Register.add_bug(edit self, description: Description) -> BugId {
   claim if fails { identical(self, old self) }
 
   id = BugId(@next_bug)
-  bug = Bug { id, title: tidy_name(title), severity, details: unicode.trim(details) }
+  Description { title, severity, details } = description.tidied()
   @next_bug += 1
-  @bugs.push(bug)
+  @bugs.push(Bug { id, title, severity, details })
   id
 }
 
-pub fn Register.change_bug(edit self, id: BugId, title: Str, severity: Severity, details: Str) {
+pub fn Register.change_bug(edit self, id: BugId, description: Description) {
   claim if fails { identical(self, old self) }
 
+  Description { title, severity, details } = description.tidied()
   edit bug = @bugs[@position_of(id)]
-  bug.title = tidy_name(title)
+  bug.title = title
   bug.severity = severity
-  bug.details = unicode.trim(details)
+  bug.details = details
+}
+
+fn Description.tidied(self) -> Description {
+  title = unicode.trim(@title)
+  if title.is_empty() { fail Refusal.no_title }
+  Description { title, severity: @severity, details: unicode.trim(@details) }
 }
 
 pub fn Register.remove_bug(edit self, id: BugId) { _ = @bugs.remove(@position_of(id)) }

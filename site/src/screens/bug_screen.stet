@@ -1,6 +1,7 @@
 // One bug: where it is on the map, why, and which build to try next.
 import icons { Icon }
 import ../app { Missing, Shell }
+import ../forms/bug_form { EditBugForm }
 import ../map/bug_map { BugMap }
 import ../parts/badges { Legend, SeverityBadge }
 import ../rules/builds { BuildId }
@@ -23,6 +24,8 @@ view BugScreen(id: Int, edit build: Int? = none) at "/bugs/{id}" in Shell {
 }
 
 view BugDetails(bug: Bug, asked_for: BuildId?, on.select: BuildId) {
+  var is_editing = false
+
   live check = next_check(store.lineage, bug.evidence)
 
   // It opens at the suggestion, but doesn't follow it, or each result would move the buttons to
@@ -37,7 +40,11 @@ view BugDetails(bug: Bug, asked_for: BuildId?, on.select: BuildId) {
       <h1>{bug.title}</h1>
       <p class="details">"#{bug.id} " <SeverityBadge severity={bug.severity}/> " {bug.details}"</p>
     </hgroup>
+    <button on.click={@is_editing = true}><Icon name={icons.pencil}/>"Edit"</button>
   </header>
+  if @is_editing {
+    <EditBugForm key={bug.id} bug={bug} on.close={@is_editing = false}/>
+  }
   <div class="bug-layout">
     <section class="panel stack" aria-label="Map">
       <Suggestion check={@check} on.show={on.select(value)}/>

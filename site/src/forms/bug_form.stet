@@ -1,0 +1,123 @@
+// The forms that report a bug, and that change or delete one.
+import router
+import ../rules/builds { BuildId, PlatformId }
+import ../rules/register { Bug, Description, Finding, Severity }
+import ../store
+import ./form_dialog { BuildSelect, FormDialog }
+
+pub view NewBugForm(first_build: BuildId, on.close) {
+  var description = Description { title: "", severity: :major }
+  var build = first_build
+  var picked: PlatformId? = none
+  var problem: Text? = none
+
+  live platforms = store.register.build(@build).map(it => store.register.platforms_of(it)) else []
+
+  // What was picked for one build may not exist for the next.
+  live platform = if @platforms.size == 1 {
+    @platforms[0].id
+  } else {
+    @platforms.first_where(it => it.id == @picked)?.id
+  }
+
+  fn save() {
+    seen_on = @platform else {
+      @problem = "Say which platform it was seen on."
+      return
+    }
+
+    described = @description
+    finding = Finding { build: @build, platform: seen_on, at: Clock.now() }
+    id = store.change("Reported “{described.title.trim()}”.", it => {
+      added = it.add_bug(described)
+      it.log_sighting(added, finding)
+      added
+    }) catch refusal {
+      @problem = refusal.message
+      return
+    }
+
+    on.close()
+    router.push("/bugs/{id}?build={finding.build}")
+  }
+
+  <FormDialog
+    title="Report a bug"
+    accept="Report it"
+    problem={@problem}
+    on.accept={save()}
+    on.close={on.close()}
+  >
+    <BugFields description={edit @description}/>
+    <BuildSelect label="Seen in" build={edit @build}/>
+    <fieldset class="choices">
+      <legend>"Seen on"</legend>
+      for each in @platforms {
+        <label>
+          <input
+            type="radio"
+            name="platform"
+            checked={@platform == each.id}
+            on.change={@picked = each.id}
+          />
+          {each.name}
+        </label>
+      }
+    </fieldset>
+  </FormDialog>
+}
+
+pub view EditBugForm(bug: Bug, on.close) {
+  var description = Description { title: bug.title, severity: bug.severity, details: bug.details }
+  var problem: Text? = none
+
+  fn save() {
+    (id, described) = (bug.id, @description)
+    store.change("Changed #{id}.", it => it.change_bug(id, described)) catch refusal {
+      @problem = refusal.message
+      return
+    }
+
+    on.close()
+  }
+
+  fn delete() {
+    id = bug.id
+    store.change_or_tell("Deleted #{id}.", it => it.remove_bug(id))
+    router.replace("/")
+  }
+
+  <FormDialog
+    title="Edit #{bug.id}"
+    accept="Save"
+    problem={@problem}
+    on.accept={save()}
+    on.close={on.close()}
+  >
+    <BugFields description={edit @description}/>
+    view other_button() {
+      <button type="button" class="ghost danger" on.click={delete()}>"Delete bug"</button>
+    }
+  </FormDialog>
+}
+
+view BugFields(edit description: Description) {
+  <label>"Title" <input autofocus autocomplete="off" value={edit @description.title}/></label>
+  <label>
+    "How to make it happen" <textarea rows="2" value={edit @description.details}></textarea>
+  </label>
+  <fieldset class="choices">
+    <legend>"Severity"</legend>
+    for each in Severity.all {
+      <label>
+        <input
+          type="radio"
+          name="severity"
+          checked={@description.severity == each}
+          on.change={@description.severity = each}
+        />
+        {each.label}
+      </label>
+    }
+  </fieldset>
+}

@@ -1,0 +1,56 @@
+import test_tabs { css, open_tab, role }
+import ../screens/helpers { board_row, inspected }
+
+with test_tabs
+
+test "a new bug starts with its first sighting" {
+  tab = open_tab("/")
+  tab.click("Report a bug")
+  tab.type("Title", " Cats stack without limit ")
+  tab.click(role(:radio, "Blocker"))
+  tab.type("Seen in", "1.0 RC1")
+  tab.click(role(:radio, "PS5"))
+  tab.click("Report it")
+  expect tab.texts(css("h1")) == ["Cats stack without limit"]
+  expect inspected(tab) == ["Presumed present", "Seen", "Presumed present"]
+
+  tab.click("Bugs")
+  expect board_row(tab, 9) == "pppppppppSpppp"
+  expect tab.texts(css(".candidate strong")) == ["Blocked by 3 bugs", "Blocked by 1 bug"]
+}
+
+test "a report that's half filled in is refused, and adds nothing" {
+  tab = open_tab("/")
+  tab.click("Report a bug")
+  tab.click(role(:radio, "Switch"))
+  tab.click("Report it")
+  expect tab.texts(css("dialog .alert")) == ["Give it a title."]
+
+  // This build isn't made for Switch.
+  tab.type("Title", "Cats")
+  tab.type("Seen in", "co-op 2")
+  tab.click("Report it")
+  expect tab.texts(css("dialog .alert")) == ["Say which platform it was seen on."]
+  tab.click("Cancel")
+  expect tab.is_visible("8 bugs across 14 builds and 3 platforms") and tab.is_disabled("Undo")
+}
+
+test "a bug that's made less severe stops blocking" {
+  tab = open_tab("/bugs/1")
+  tab.click("Edit")
+  tab.type("Title", "Ferry eats saves")
+  tab.click(role(:radio, "Minor"))
+  tab.click("Save")
+  expect tab.texts(css("h1")) == ["Ferry eats saves"]
+  tab.click("Bugs")
+  expect tab.texts(css(".candidate strong"))[0] == "Blocked by 1 bug"
+}
+
+test "a deleted bug comes back with Undo, evidence and all" {
+  tab = open_tab("/bugs/1")
+  tab.click("Edit")
+  tab.click("Delete bug")
+  expect tab.address() == "/" and board_row(tab, 1) == ""
+  tab.click("Undo")
+  expect board_row(tab, 1) == "pSppppppfSfVpf"
+}

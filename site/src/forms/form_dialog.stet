@@ -1,0 +1,42 @@
+// The frame and the fields that the forms share.
+import widgets/dialog
+import ../rules/builds { BuildId }
+import ../rules/lines { lines_of }
+import ../store
+
+// A click outside doesn't close it, since that would lose what's been typed.
+pub view FormDialog(
+  title: Str,
+  accept: Str,
+  problem: Str?,
+  on.accept,
+  on.close,
+  children: view(),
+  other_button: view(),
+) {
+  <dialog.AlertDialog role="dialog" class="form-dialog" aria-label={title} on.close={on.close()}>
+    <form on.submit={on.accept()}>
+      <h2>{title}</h2>
+      children()
+      if problem is some(message) { <p class="alert danger" role="alert">{message}</p> }
+      <footer>
+        other_button()
+        <button type="button" class="ghost end" on.click={on.close()}>"Cancel"</button>
+        <button class="primary">{accept}</button>
+      </footer>
+    </form>
+  </dialog.AlertDialog>
+}
+
+pub view BuildSelect(label: Str, edit build: BuildId) {
+  <label>
+    {label}
+    <select value={Int(@build)} on.change={@build = BuildId(value)}>
+      for at, line in lines_of(store.lineage) key at {
+        <optgroup label={line.name}>
+          for each in line.builds.reversed() { <option value={Int(each.id)}>{each.name}</option> }
+        </optgroup>
+      }
+    </select>
+  </label>
+}
