@@ -2,6 +2,7 @@
 import icons { Icon }
 import ../app { Missing, Shell }
 import ../forms/bug_form { EditBugForm }
+import ../forms/fix_form { NewFixForm }
 import ../map/bug_map { BugMap }
 import ../parts/badges { Legend, SeverityBadge }
 import ../rules/builds { BuildId }
@@ -25,6 +26,7 @@ view BugScreen(id: Int, edit build: Int? = none) at "/bugs/{id}" in Shell {
 
 view BugDetails(bug: Bug, asked_for: BuildId?, on.select: BuildId) {
   var is_editing = false
+  var is_fixing = false
 
   live check = next_check(store.lineage, bug.evidence)
 
@@ -41,9 +43,15 @@ view BugDetails(bug: Bug, asked_for: BuildId?, on.select: BuildId) {
       <p class="details">"#{bug.id} " <SeverityBadge severity={bug.severity}/> " {bug.details}"</p>
     </hgroup>
     <button on.click={@is_editing = true}><Icon name={icons.pencil}/>"Edit"</button>
+    <button class="primary" disabled={@selected is none} on.click={@is_fixing = true}>
+      <Icon name={icons.wrench}/>"Log a fix"
+    </button>
   </header>
   if @is_editing {
     <EditBugForm key={bug.id} bug={bug} on.close={@is_editing = false}/>
+  }
+  if @is_fixing and @selected is some(build) {
+    <NewFixForm key={bug.id} bug={bug} first_build={build.id} on.close={@is_fixing = false}/>
   }
   <div class="bug-layout">
     <section class="panel stack" aria-label="Map">

@@ -30,3 +30,9 @@ pub fn open_build(name: Str) -> BrowserTab {
   tab.click(css("th.build a", text: name))
   tab
 }
+
+// Adds a build to a field that takes several.
+pub fn pick_build(tab: BrowserTab, field: Str, name: Str) {
+  tab.type(field, name)
+  tab.click(css("[role=option]", text: name))
+}

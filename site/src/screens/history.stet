@@ -1,6 +1,8 @@
 // Everything that's been logged about a bug, with the newest first.
 import icons { Icon }
+import locale
 import widgets/relative_time { RelativeTime }
+import ../forms/fix_form { CopiesForm }
 import ../parts/badges { MarkIcon }
 import ../rules/evidence { Fix, Report, ReportId }
 import ../rules/marks { Mark }
@@ -22,11 +24,19 @@ fn report_entry(report: Report, sign: Mark, verb: Str) -> Entry {
 }
 
 fn fix_entry(fix: Fix) -> Entry {
-  headline = "Fixed in {store.register.build_name(fix.build)}"
+  var headline = "Fixed in {store.register.build_name(fix.build)}"
+  if not fix.copies.is_empty() {
+    headline.add(
+      ", and copied to {locale.list(fix.copies.map(it => store.register.build_name(it)))}"
+    )
+  }
+
   Entry { id: fix.id, sign: :presumed_fixed, headline, note: fix.note, at: fix.at }
 }
 
 pub view History(bug: Bug) {
+  var copying: ReportId? = none
+
   live entries = entries_of(bug)
 
   fn withdraw(entry: Entry) {
@@ -47,6 +57,15 @@ pub view History(bug: Bug) {
             <strong>{entry.headline}</strong>
             if not entry.note.is_empty() { <p>{entry.note}</p> }
           </div>
+          if entry.sign == :presumed_fixed {
+            <button
+              class="small"
+              aria-label="Copies: {entry.headline}"
+              on.click={@copying = entry.id}
+            >
+              "Copies"
+            </button>
+          }
           <RelativeTime at={entry.at} is_past={true} class="muted wide-only"/>
           <button
             class="ghost icon small"
@@ -59,5 +78,8 @@ pub view History(bug: Bug) {
         </li>
       }
     </ol>
+    if bug.evidence.fixes.first_where(it => it.id == @copying) is some(fix) {
+      <CopiesForm key={fix.id} bug={bug} fix={fix} on.close={@copying = none}/>
+    }
   </section>
 }

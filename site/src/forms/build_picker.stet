@@ -1,0 +1,32 @@
+// A field for choosing several builds by typing.
+import text_search
+import widgets/combobox { MultiSelect, Option }
+import ../rules/builds { Build, BuildId }
+
+pub view BuildPicker(
+  id: HtmlName,
+  label: Str,
+  hint: Str,
+  offered: [Build],
+  edit chosen: List<BuildId>,
+) {
+  var search = ""
+
+  live options = offered.filter(it => text_search.contains(it.name, @search)).reversed()
+  live picked = @chosen.filter_map(id_chosen => offered.first_where(it => it.id == id_chosen))
+
+  <div class="stack picker">
+    <label for={id}>{label}</label>
+    <MultiSelect
+      id={id}
+      chosen={@picked.map(it => option_of(it))}
+      options={@options.map(it => option_of(it))}
+      no_options="No build has that name."
+      on.search={@search = value}
+      on.change={@chosen = value.filter_map(it => it.value.to_int()).map(it => BuildId(it))}
+    />
+    <small class="muted">{hint}</small>
+  </div>
+}
+
+fn option_of(build: Build) -> Option { Option { value: "{build.id}", label: build.name } }

@@ -1,0 +1,60 @@
+import test_tabs { css, open_tab }
+import ../screens/helpers { board_row, open_build, pick_build }
+
+with test_tabs
+
+test "a fix counts where its form says that it will" {
+  tab = open_tab("/bugs/8")
+  tab.click("Log a fix")
+  tab.type("First build with the fix", "dev 46")
+  pick_build(tab, "Also copied to", "Demo 1")
+  expect tab.texts(css(".outcome p")) == [
+    "It will count in Demo 1, dev 46, and dev 47.",
+    "It won't count in Demo 2, further down from a copy. Copy it there too",
+  ]
+  tab.click("Copy it there too")
+  expect tab.texts(css(".outcome p")) == ["It will count in Demo 1, dev 46, Demo 2, and dev 47."]
+  tab.click("Log the fix")
+  expect tab.texts(css(".history strong"))[0] == "Fixed in dev 46, and copied to Demo 1 and Demo 2"
+  tab.click("Bugs")
+  expect board_row(tab, 8) == "ppfpppSppfffff"
+}
+
+test "a fix in a build where the bug was seen is said to be reopened" {
+  tab = open_tab("/bugs/6")
+  tab.click("Log a fix")
+  tab.type("First build with the fix", "dev 46")
+  expect tab.texts(css(".outcome .danger"))
+    == ["The bug has been seen after this fix, so it's reopened in dev 47."]
+}
+
+test "a copy is dropped from the form once the fix reaches that build by descent" {
+  tab = open_tab("/bugs/8")
+  tab.click("Log a fix")
+  tab.type("First build with the fix", "Demo 2")
+  pick_build(tab, "Also copied to", "dev 47")
+  tab.type("First build with the fix", "dev 46")
+  tab.click("Log the fix")
+  expect tab.texts(css(".history strong"))[0] == "Fixed in dev 46"
+}
+
+test "a fix's copies can be changed" {
+  tab = open_tab("/bugs/4")
+  tab.click("Copies: Fixed in dev 45, and copied to 1.0 RC1")
+  tab.click(css(".chip-remove"))
+  pick_build(tab, "Also copied to", "Demo 2")
+  tab.click("Save")
+  expect tab.texts(css(".stop:has(.copy) .name")) == ["Demo 2"]
+}
+
+test "a candidate's blocker is cleared by saying that its fix was copied there" {
+  tab = open_build("1.0 RC2")
+  tab.click("The fix was copied here: #1")
+  expect tab.texts(css(".verdict h2")) == ["Blocked by 1 bug"]
+
+  // No copy can help the build in which the bug was seen.
+  tab.click("1.0 RC1")
+  expect tab.texts(css(".news small"))
+    == ["The bug was seen here, so the fix has to go into a later build."]
+  expect tab.count(css(".news button")) == 0
+}
