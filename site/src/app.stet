@@ -8,6 +8,7 @@ import widgets/tooltips
 import ./screens/board
 import ./screens/bug_screen
 import ./screens/build_screen
+import ./screens/builds_screen
 import ./store
 
 pub view Shell(children: view()) {
@@ -19,6 +20,9 @@ pub view Shell(children: view()) {
       <nav>
         <a href="/" aria-current={if @section is "" | "bugs" { "page" }}>
           <Icon name={icons.bug}/>"Bugs"
+        </a>
+        <a href="/builds" aria-current={if @section == "builds" { "page" }}>
+          <Icon name={icons.git_branch}/>"Builds"
         </a>
       </nav>
       <div class="row">

@@ -1,7 +1,9 @@
-// The small signs that stand for a mark or a severity.
+// The small signs that stand for a mark, a verdict or a severity.
 import icons { Icon }
 import ../rules/marks { Mark }
 import ../rules/register { Severity }
+import ../rules/release { Verdict }
+import ../words
 
 // What's been observed is solid and what's presumed is dashed, so color is never the only clue.
 pub view MarkIcon(mark: Mark) {
@@ -17,6 +19,14 @@ pub view MarkIcon(mark: Mark) {
 
 pub view MarkLabel(mark: Mark) {
   <span class="mark-label" data-mark={mark}><MarkIcon mark={mark}/>{mark.label}</span>
+}
+
+pub view VerdictLabel(verdict: Verdict) {
+  sign = words.verdict_sign(verdict)
+
+  <strong class="mark-label" data-mark={sign}>
+    <MarkIcon mark={sign}/>{words.verdict_title(verdict)}
+  </strong>
 }
 
 // One pip for each of the game's platforms. It's none if the build isn't made for that one.

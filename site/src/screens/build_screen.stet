@@ -1,6 +1,8 @@
 // One build, as someone who has to decide whether to ship it sees it.
+import icons { Icon }
 import locale
 import ../app { Missing, Shell }
+import ../forms/build_form { EditBuildForm, NewBuildForm }
 import ../parts/badges { MarkIcon, MarkLabel }
 import ../parts/news { News }
 import ../rules/builds { Build, BuildId, PlatformId }
@@ -12,6 +14,9 @@ import ./build_bugs { BuildBugs }
 import ./retests { Retests }
 
 view BuildScreen(id: Int, edit platform: Int? = none) at "/builds/{id}" in Shell {
+  var is_editing = false
+  var is_adding = false
+
   if store.register.build(BuildId(id)) is none { <Missing what="build"/> }
 
   build = store.register.build(BuildId(id)) else return
@@ -19,7 +24,17 @@ view BuildScreen(id: Int, edit platform: Int? = none) at "/builds/{id}" in Shell
   <title>"{build.name} · Bugs Across Builds"</title>
   <header>
     <hgroup><h1>{build.name}</h1><p class="origin"><Origin build={build}/></p></hgroup>
+    <button on.click={@is_editing = true}><Icon name={icons.pencil}/>"Edit"</button>
+    <button class="primary" on.click={@is_adding = true}>
+      <Icon name={icons.plus}/>"Add the next build"
+    </button>
   </header>
+  if @is_editing {
+    <EditBuildForm key={id} build={build} on.close={@is_editing = false}/>
+  }
+  if @is_adding {
+    <NewBuildForm key={id} parent={build} on.close={@is_adding = false}/>
+  }
   <Verdict build={build}/>
   <div class="build-layout">
     <Blockers build={build}/>

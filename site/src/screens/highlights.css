@@ -24,7 +24,7 @@ small { color: var(--muted-foreground) }
 .next .eyebrow { display: flex; align-items: center; gap: 0.4rem }
 
 .headline { display: flex; flex-wrap: wrap; align-items: center; justify-content: space-between; gap: 0.25rem 1rem }
-.headline strong { --mark-size: 1.4rem; display: flex; align-items: center; gap: 0.4rem; color: var(--tone) }
+
 
 .bar { display: flex; gap: 3px; margin-top: 0.2rem }
 .bar i { height: 8px; border-radius: 4px; background: var(--glow, var(--tone)) }

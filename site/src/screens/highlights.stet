@@ -1,14 +1,13 @@
 // The cards at the top of the board: what to check next, and how each candidate stands.
 import icons { Icon }
 import locale
-import ../parts/badges { MarkIcon }
+import ../parts/badges { VerdictLabel }
 import ../rules/builds { Build }
 import ../rules/lines { open_candidates }
 import ../rules/marks { Mark, overall_mark }
 import ../rules/release
 import ../rules/suggestions { Session, next_session }
 import ../store
-import ../words
 
 pub view Highlights() {
   live session = next_session(store.lineage, store.register.bugs)
@@ -45,9 +44,7 @@ view Candidate(build: Build) {
     <p class="eyebrow">"Release candidate"</p>
     <div class="headline">
       <h2>{build.name}</h2>
-      <strong data-mark={words.verdict_sign(@verdict)}>
-        <MarkIcon mark={words.verdict_sign(@verdict)}/>{words.verdict_title(@verdict)}
-      </strong>
+      <VerdictLabel verdict={@verdict}/>
     </div>
     <div class="bar" aria-hidden="true">
       for (mark, count) in @counts key mark { <i data-mark={mark} style.flex-grow={count}></i> }

@@ -1,0 +1,113 @@
+// The forms that add a build, and that change or delete one.
+import router
+import ../rules/builds { Build, BuildId }
+import ../rules/evidence { ReportId }
+import ../rules/offers { Offer, offers_for }
+import ../store
+import ./build_fields { BuildFields }
+import ./form_dialog { FormDialog }
+
+// A new build is most likely the next on its parent's line, and much like it.
+fn successor(parent: Build?) -> Build {
+  all_platforms = store.register.platforms.map(it => it.id)
+  first = Build { id: BuildId(0), name: "", line: "main", parents: [], platforms: all_platforms }
+  from = parent else return first
+  stage = if from.stage == :shipped { first.stage } else { from.stage }
+  Build { ..first, line: from.line, parents: [from.id], platforms: from.platforms, stage }
+}
+
+pub view NewBuildForm(parent: Build?, on.close) {
+  var draft = successor(parent)
+  var ticks = Map<ReportId, Bool>()
+  var problem: Text? = none
+
+  live offers = offers_for(store.lineage, store.register.bugs, @draft.parents)
+
+  fn is_ticked(offer: Offer) -> Bool { @ticks.get(offer.fix) else offer.is_carried }
+
+  fn save() {
+    (build, copied) = (@draft, @offers.filter(offer => is_ticked(offer)))
+    id = store.change("Added {build.name.trim()}.", it => {
+      added = it.add_build(build)
+      for offer in copied { it.copy_fix(offer.bug, offer.fix, added) }
+      added
+    }) catch refusal {
+      @problem = refusal.message
+      return
+    }
+
+    on.close()
+    if build.stage == :candidate { router.push("/builds/{id}") }
+  }
+
+  <FormDialog
+    title="Add a build"
+    accept="Add it"
+    problem={@problem}
+    on.accept={save()}
+    on.close={on.close()}
+  >
+    <BuildFields key={@draft.id} draft={edit @draft} follows_line={true}/>
+    if not @offers.is_empty() {
+      <fieldset>
+        <legend>"Fixes that were copied into it"</legend>
+        <div class="offers">
+          for offer in @offers {
+            <label>
+              <input
+                type="checkbox"
+                checked={is_ticked(offer)}
+                on.change={@ticks[offer.fix] = checked}
+              />
+              <span>
+                "#{offer.bug} {offer.title} "
+                <small>
+                  "from {store.register.build_name(offer.fixed_in)}"
+                  if offer.is_carried { ", as in its parent" }
+                </small>
+              </span>
+            </label>
+          }
+        </div>
+      </fieldset>
+    }
+  </FormDialog>
+}
+
+pub view EditBuildForm(build: Build, on.close) {
+  var draft = build
+  var problem: Text? = none
+
+  fn save() {
+    changed = @draft
+    store.change("Changed {changed.name.trim()}.", it => it.change_build(changed)) catch refusal {
+      @problem = refusal.message
+      return
+    }
+
+    on.close()
+  }
+
+  fn delete() {
+    id = build.id
+    store.change("Deleted {build.name}.", it => it.remove_build(id)) catch refusal {
+      @problem = refusal.message
+      return
+    }
+
+    router.replace("/builds")
+  }
+
+  <FormDialog
+    title="Edit {build.name}"
+    accept="Save"
+    problem={@problem}
+    on.accept={save()}
+    on.close={on.close()}
+  >
+    <BuildFields key={@draft.id} draft={edit @draft} follows_line={false}/>
+    view other_button() {
+      <button type="button" class="ghost danger" on.click={delete()}>"Delete build"</button>
+    }
+  </FormDialog>
+}

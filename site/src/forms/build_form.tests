@@ -1,0 +1,93 @@
+import test_tabs { css, open_tab, role }
+import ../screens/helpers { board_row, open_build, pick_build }
+
+with test_tabs
+
+test "the next candidate is offered its parent's copies, and the fixes that it lacks" {
+  tab = open_build("1.0 RC2")
+  tab.click("Add the next build")
+  expect tab.texts(css(".offers label")) == [
+    "#3 Lighthouse door eats its key from dev 45, as in its parent",
+    "#1 Quitting on the ferry wipes the save from dev 45",
+    "#4 Horse can be ridden up ladders from dev 45",
+    "#5 Player two's lantern casts no light from co-op 2",
+  ]
+  tab.type("Name", "1.0 RC3")
+  tab.click(css(".offers label:nth-child(2) input"))
+  tab.click("Add it")
+  expect tab.texts(css("h1")) == ["1.0 RC3"]
+  expect tab.texts(css(".blocker h3")) == ["#2 Crash on waking in the Moth Queen fight"]
+  tab.click("Undo")
+  expect tab.is_visible("There's no such build")
+}
+
+test "a copy that's unticked isn't carried over" {
+  tab = open_build("1.0 RC2")
+  tab.click("Add the next build")
+  tab.type("Name", "1.0 RC3")
+  tab.click(css(".offers label:first-child input"))
+  tab.click("Add it")
+  expect tab.texts(css(".blocker:last-child .news p"))
+    == ["The fix from dev 45 was copied to an earlier build, but not to this one."]
+}
+
+test "the parent follows the line until it's chosen by hand" {
+  tab = open_tab("/builds")
+  tab.click("Add a build")
+  expect tab.texts(css(".chip")) == ["dev 47 ×"]
+  tab.type("Line", "Demo")
+  expect tab.texts(css(".chip")) == ["Demo 2 ×"] and not tab.is_checked(role(:checkbox, "PS5"))
+  tab.type("Line", "hotfix")
+  expect tab.texts(css(".chip")) == ["dev 47 ×"] and tab.is_checked(role(:checkbox, "PS5"))
+  pick_build(tab, "Built from", "1.0 RC2")
+  tab.type("Line", "demo")
+  tab.type("Line", "main")
+  tab.type("Name", "dev 48")
+  tab.click("Add it")
+  expect tab.texts(css("tbody tr:first-child td"))
+    == ["dev 48", "main", "dev 47 + 1.0 RC2", "PC, PS5, Switch", "Internal", "Blocked by 1 bug"]
+
+  // The merge has brought the release line's subtitle fix to main.
+  tab.click("Bugs")
+  expect board_row(tab, 8) == "ppppppSppfppfpf"
+}
+
+test "a build's mistakes are explained" {
+  tab = open_build("1.0 RC2")
+  tab.click("Edit")
+  tab.type("Name", "DEV 41")
+  tab.click("Save")
+  expect tab.texts(css("dialog .alert")) == ["That name is already in use."]
+  tab.type("Name", "Gold")
+  tab.click(role(:checkbox, "Switch"))
+  tab.click("Save")
+  expect tab.texts(css("dialog .alert"))
+    == ["A platform that this build has reports on has to stay ticked."]
+  tab.click("Delete build")
+  expect tab.texts(css("dialog .alert"))
+    == ["There are reports about it, so it has to stay until they're withdrawn."]
+  tab.click(role(:checkbox, "Switch"))
+  tab.click(role(:radio, "Shipped"))
+  tab.click("Save")
+  expect tab.texts(css("h1")) == ["Gold"]
+  tab.click("Bugs")
+  expect tab.texts(css(".candidate h2")) == ["Demo 2"]
+}
+
+test "a form whose parent another tab has deleted says so" {
+  first = open_tab("/builds")
+  first.click("Add a build")
+  first.type("Name", "dev 48")
+  first.click("Add it")
+  first.click("Add a build")
+  first.type("Name", "dev 49")
+
+  second = open_build("dev 48")
+  second.click("Edit")
+  second.click("Delete build")
+  expect second.address() == "/builds" and second.count(css("tbody tr")) == 14
+
+  first.click("Add it")
+  expect first.texts(css("dialog .alert"))
+    == ["Something that this refers to has been changed or removed."]
+}

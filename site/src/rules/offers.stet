@@ -1,0 +1,28 @@
+// The fixes that could be copied into a build that's about to be added.
+import ./builds { BuildId, Lineage }
+import ./evidence { Fix, ReportId }
+import ./register { Bug, BugId }
+
+// `is_carried` says that a parent has a copy, which the new build most likely has too.
+pub data Offer { key fix: ReportId, bug: BugId, title: Text, fixed_in: BuildId, is_carried: Bool }
+
+// Leaves out the fixes that it will inherit, and those that have already failed in its history.
+pub fn offers_for(lineage: Lineage, bugs: [Bug], parents: [BuildId]) -> List<Offer> {
+  bugs
+    .flat_map(
+      bug => bug.evidence.fixes
+        .filter(fix => not parents.any(parent => is_settled(lineage, bug, fix, parent)))
+        .map(fix => offer(bug, fix, parents))
+    )
+    .sorted_by(it => not it.is_carried)
+}
+
+fn is_settled(lineage: Lineage, bug: Bug, fix: Fix, parent: BuildId) -> Bool {
+  lineage.contains(parent, fix.build)
+    or bug.evidence.sightings.any(it => it.reopens(lineage, fix, parent))
+}
+
+fn offer(bug: Bug, fix: Fix, parents: [BuildId]) -> Offer {
+  is_carried = parents.any(parent => fix.copies.has(parent))
+  Offer { fix: fix.id, bug: bug.id, title: bug.title, fixed_in: fix.build, is_carried }
+}
