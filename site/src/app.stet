@@ -3,12 +3,14 @@
 import calls { CallError }
 import icons { Icon }
 import router
+import widgets/dialog
 import widgets/toasts
 import widgets/tooltips
 import ./screens/board
 import ./screens/bug_screen
 import ./screens/build_screen
 import ./screens/builds_screen
+import ./screens/game_screen
 import ./store
 
 pub view Shell(children: view()) {
@@ -23,6 +25,9 @@ pub view Shell(children: view()) {
         </a>
         <a href="/builds" aria-current={if @section == "builds" { "page" }}>
           <Icon name={icons.git_branch}/>"Builds"
+        </a>
+        <a href="/game" aria-current={if @section == "game" { "page" }}>
+          <Icon name={icons.gamepad_2}/>"Game"
         </a>
       </nav>
       <div class="row">
@@ -47,6 +52,7 @@ pub view Shell(children: view()) {
       </div>
     </header>
     <main class="flow">children()</main>
+    <dialog.ConfirmDialog/>
     <toasts.ToastList/>
     <tooltips.Tooltips/>
   </div>

@@ -7,6 +7,8 @@ import ./rules/builds { Build }
 import ./rules/marks { Mark, mark_of }
 import ./rules/register { Bug, Refusal, Register }
 
+pub const new_game_name = "My game"
+
 // A version of the register, and the change that led to it.
 data Version { register: Register, summary: Text }
 
@@ -19,6 +21,7 @@ live saved = storage.slot("register", example(@opened_at), on.outside_change: @h
 
 pub live register = @saved.value
 pub live lineage = @register.lineage()
+pub live is_first_visit = @saved.found is none and not @saved.is_unreadable
 pub live can_undo = @history.can_undo()
 pub live can_redo = @history.can_redo()
 

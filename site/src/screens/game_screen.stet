@@ -1,0 +1,148 @@
+// The game's name and platforms, and the register as a file.
+import browser
+import icons { Icon }
+import json
+import router
+import uploads
+import widgets/dialog
+import widgets/toasts
+import ../app { Shell }
+import ../example { example }
+import ../rules/register { Platform, Register }
+import ../store
+
+view GameScreen() at "/game" in Shell {
+  <title>"Game · Bugs Across Builds"</title>
+  <header>
+    <hgroup>
+      <h1>"Game"</h1><p>"The register is kept in this browser, and is sent nowhere."</p>
+    </hgroup>
+  </header>
+  <div class="columns settings">
+    <Names/>
+    <Backup/>
+  </div>
+}
+
+view Names() {
+  var new_platform = ""
+
+  fn rename_game(name: Text) {
+    store.change_or_tell("Renamed the game.", it => it.rename_game(name))
+  }
+
+  fn add_platform() {
+    name = @new_platform
+    _ = store.change("Added {name.trim()}.", it => it.add_platform(name)) catch refusal {
+      toasts.show(refusal.message, kind: :error)
+      return
+    }
+
+    @new_platform = ""
+  }
+
+  <section class="panel stack">
+    <label>
+      "The game's name" <input value={store.register.game} on.change={rename_game(value)}/>
+    </label>
+    <h2>"Platforms"</h2>
+    <ul class="platform-list" tabindex="-1">
+      for platform in store.register.platforms { <PlatformRow platform={platform}/> }
+    </ul>
+    <form class="line" on.submit={add_platform()}>
+      <input aria-label="New platform" placeholder="Another platform" value={edit @new_platform}/>
+      <button>"Add platform"</button>
+    </form>
+    <small class="muted">"A new platform isn't added to the builds that you already have."</small>
+  </section>
+}
+
+view PlatformRow(platform: Platform) {
+  fn rename(name: Text) {
+    id = platform.id
+    store.change_or_tell("Renamed {platform.name}.", it => it.rename_platform(id, name))
+  }
+
+  fn remove() {
+    id = platform.id
+    store.change_or_tell("Removed {platform.name}.", it => it.remove_platform(id))
+  }
+
+  <li class="line">
+    <input aria-label="Name of {platform.name}" value={platform.name} on.change={rename(value)}/>
+    <button
+      class="ghost icon"
+      aria-label="Remove {platform.name}"
+      data-tip="Remove"
+      on.click={remove()}
+    >
+      <Icon name={icons.trash_2}/>
+    </button>
+  </li>
+}
+
+view Backup() {
+  var problem: Text? = none
+
+  action open_file(file: File) {
+    skip if running
+
+    @problem = none
+    text = await Files.read_text(file) else ""
+    opened = json.try_decode<Register>(text) else {
+      @problem =
+        "That file isn't a register from this page, or it's been damaged. Nothing has changed."
+      return
+    }
+
+    await replace_with(opened, "Opened {opened.game}.")
+  }
+
+  <section class="panel stack">
+    <h2>"Back up and share"</h2>
+    <p class="muted">
+      "Download the whole register to keep it safe, or to pass it to another tester."
+    </p>
+    <div class="row">
+      <button on.click={download()}><Icon name={icons.download}/>"Download"</button>
+      <uploads.FileButton
+        accept=".json,application/json"
+        multiple={false}
+        on.files={for file in value { open_file(file) }}
+      >
+        <Icon name={icons.upload}/>"Open a file"
+      </uploads.FileButton>
+    </div>
+    if @problem is some(message) { <p class="alert danger" role="alert">{message}</p> }
+    <h2>"Start over"</h2>
+    <div class="row">
+      <button on.click={await replace_with(Register(store.new_game_name), "Started a new game.")}>
+        "Start a new game"
+      </button>
+      <button on.click={await replace_with(example(Clock.now()), "Loaded the example.")}>
+        "Load the example"
+      </button>
+    </div>
+  </section>
+}
+
+fn download() {
+  Files.download(File([json.encode(store.register)], "bug-register.json"))
+}
+
+fn replace_with(register: Register, summary: Str) {
+  detail =
+    "Undo can bring it back until you reload or close this tab. To keep it, download it first."
+  if not store.is_first_visit
+      and not await dialog.confirm(
+        "Replace {store.register.game}?",
+        detail: detail,
+        accept: "Replace it",
+        is_destructive: true,
+      ) {
+    return
+  }
+
+  store.change_or_tell(summary, it => it = copy register)
+  router.push("/")
+}

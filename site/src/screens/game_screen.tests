@@ -1,0 +1,67 @@
+import test_tabs { BrowserTab, css, open_tab }
+import ./helpers { board_row }
+
+with test_tabs
+
+fn enter(tab: BrowserTab, field: Str, text: Str) {
+  tab.type(field, text)
+  tab.press("enter")
+}
+
+fn open_file(tab: BrowserTab, text: Str) {
+  tab.add_file("register.json", "application/json", text.bytes)
+  tab.type(css("input[type=file]"), "register.json")
+}
+
+test "the game and its platforms can be renamed, but not to nothing or to each other" {
+  tab = open_tab("/game")
+  enter(tab, "The game's name", "Moth Night")
+  enter(tab, "The game's name", " ")
+  expect tab.is_visible("Give it a name.") and tab.value("The game's name") == "Moth Night"
+  enter(tab, "Name of PS5", "switch")
+  expect tab.is_visible("That name is already in use.") and tab.value("Name of PS5") == "PS5"
+  enter(tab, "Name of PS5", "PlayStation")
+  tab.click("Bugs")
+  expect tab.texts(css("h1")) == ["Moth Night"]
+  expect tab.texts(css(".segmented button")) == ["All platforms", "PC", "PlayStation", "Switch"]
+}
+
+test "a platform can be added and removed, unless it has reports" {
+  tab = open_tab("/game")
+  enter(tab, "New platform", "Xbox")
+  expect tab.count(css(".platform-list li")) == 4 and tab.value("New platform") == ""
+  tab.click("Remove Switch")
+  expect tab.is_visible("There are reports about it, so it has to stay until they're withdrawn.")
+  tab.click("Remove Xbox")
+  expect tab.count(css(".platform-list li")) == 3
+}
+
+test "a register that's downloaded opens in another browser" {
+  tab = open_tab("/bugs/6")
+  tab.click("Saw it: #6 in dev 44 on Switch")
+  tab.click("Game")
+  tab.click("Download")
+
+  other = open_tab("/game", browser: "colleague")
+  open_file(other, tab.downloads()[0].text())
+  expect board_row(other, 6) == "pppppSpppppppS"
+}
+
+test "a file that isn't a register changes nothing" {
+  tab = open_tab("/game")
+  open_file(tab, `{"game":"Other"}`)
+  expect tab.has_text(css(".alert"), "That file isn't a register") and tab.is_disabled("Undo")
+}
+
+test "someone's own work is replaced only if they agree, and Undo brings it back" {
+  tab = open_tab("/game")
+  enter(tab, "The game's name", "Moth Night")
+  tab.click("Start a new game")
+  tab.click("Cancel")
+  expect tab.value("The game's name") == "Moth Night"
+  tab.click("Start a new game")
+  tab.click("Replace it")
+  expect tab.is_visible("0 bugs across 0 builds and 1 platform")
+  tab.click("Undo")
+  expect tab.texts(css("h1")) == ["Moth Night"]
+}
