@@ -6,6 +6,7 @@ import router
 import widgets/dialog
 import widgets/toasts
 import widgets/tooltips
+import ./parts/storage_notice { StorageNotice }
 import ./screens/board
 import ./screens/bug_screen
 import ./screens/build_screen
@@ -51,7 +52,10 @@ pub view Shell(children: view()) {
         </button>
       </div>
     </header>
-    <main class="flow">children()</main>
+    <main class="flow">
+      <StorageNotice/>
+      children()
+    </main>
     <dialog.ConfirmDialog/>
     <toasts.ToastList/>
     <tooltips.Tooltips/>

@@ -7,6 +7,7 @@ import ./rules/builds { Build }
 import ./rules/marks { Mark, mark_of }
 import ./rules/register { Bug, Refusal, Register }
 
+pub const storage_key = "register"
 pub const new_game_name = "My game"
 
 // A version of the register, and the change that led to it.
@@ -17,11 +18,18 @@ var history = undo.History<Version>.new(max_steps: 100)
 var latest_summary = ""
 
 // Undo would erase what another tab has saved, so its history ends there.
-live saved = storage.slot("register", example(@opened_at), on.outside_change: @history.clear())
+live saved = storage.slot(
+  storage_key,
+  example(@opened_at),
+  shows_notice: false,
+  on.outside_change: @history.clear(),
+)
 
 pub live register = @saved.value
 pub live lineage = @register.lineage()
 pub live is_first_visit = @saved.found is none and not @saved.is_unreadable
+pub live is_unreadable = @saved.is_unreadable
+pub live has_save_failed = @saved.has_failed
 pub live can_undo = @history.can_undo()
 pub live can_redo = @history.can_redo()
 

@@ -62,3 +62,23 @@ test "Undo doesn't erase a save that this tab hasn't heard of yet" {
   tab.click("Undo")
   expect tab.texts(css("h1")) == ["Frame rate halves in the snow"]
 }
+
+test "a damaged register is offered for download, and isn't replaced without asking" {
+  tab = open_tab("/game")
+  tab.store(:local, "register", "\{ half a regis")
+  tab.click("download what was saved")
+  expect tab.downloads()[0].text() == "\{ half a regis"
+  tab.click("Start a new game")
+  expect tab.is_visible("Replace it")
+}
+
+test "a change that can't be saved stays on the screen, with a warning" {
+  tab = open_tab("/bugs/6")
+  tab.set_storage_full(true)
+  tab.click("Passed: #6 in dev 44 on PC")
+  tab.click("Passed: #6 in dev 44 on PS5")
+  expect tab.has_text(css("main .alert"), "This browser couldn't save your last change.")
+  expect inspected(tab) == ["Verified", "Verified", "Presumed present"]
+  tab.click("Undo")
+  expect inspected(tab) == ["Verified", "Presumed present", "Presumed present"]
+}
