@@ -4,8 +4,11 @@ import calls { CallError }
 import icons { Icon }
 import router
 import widgets/dialog
+import widgets/shortcuts
 import widgets/toasts
 import widgets/tooltips
+import ./commands
+import ./parts/help { Help }
 import ./parts/storage_notice { StorageNotice }
 import ./screens/board
 import ./screens/bug_screen
@@ -15,51 +18,68 @@ import ./screens/game_screen
 import ./store
 
 pub view Shell(children: view()) {
-  live section = router.segments().first() else ""
+  var listener = shortcuts.Listener()
 
-  <div class="shell">
+  <div
+    class="shell"
+    on.keydown={if @listener.press(event, commands.keyed) is some(action) { commands.run(action) }}
+  >
     <header>
-      <a class="brand" href="/"><img src="/icon.svg" alt=""/>"Bugs Across Builds"</a>
-      <nav>
-        <a href="/" aria-current={if @section is "" | "bugs" { "page" }}>
-          <Icon name={icons.bug}/>"Bugs"
-        </a>
-        <a href="/builds" aria-current={if @section == "builds" { "page" }}>
-          <Icon name={icons.git_branch}/>"Builds"
-        </a>
-        <a href="/game" aria-current={if @section == "game" { "page" }}>
-          <Icon name={icons.gamepad_2}/>"Game"
-        </a>
-      </nav>
-      <div class="row">
-        <button
-          class="ghost icon"
-          aria-label="Undo"
-          data-tip="Undo"
-          disabled={not store.can_undo}
-          on.click={store.undo_change()}
-        >
-          <Icon name={icons.undo_2}/>
-        </button>
-        <button
-          class="ghost icon"
-          aria-label="Redo"
-          data-tip="Redo"
-          disabled={not store.can_redo}
-          on.click={store.redo_change()}
-        >
-          <Icon name={icons.redo_2}/>
-        </button>
+      <a class="brand" href="/" aria-label="Bugs Across Builds">
+        <img src="/icon.svg" alt=""/><span class="wide-only">"Bugs Across Builds"</span>
+      </a>
+      <Sections/>
+      <div class="row tools">
+        <Tool label="Go to a bug or a build" icon={icons.search} action={:search}/>
+        <Tool label="Undo" icon={icons.undo_2} action={:undo} is_disabled={not store.can_undo}/>
+        <Tool label="Redo" icon={icons.redo_2} action={:redo} is_disabled={not store.can_redo}/>
+        <Tool label="How the marks work" icon={icons.circle_help} action={:help}/>
       </div>
     </header>
     <main class="flow">
       <StorageNotice/>
       children()
     </main>
+    if commands.is_searching {
+      <shortcuts.Palette
+        commands={commands.places}
+        on.run={commands.run(value)}
+        on.close={commands.close_dialogs()}
+      />
+    }
+    if commands.shows_help { <Help on.close={commands.close_dialogs()}/> }
     <dialog.ConfirmDialog/>
     <toasts.ToastList/>
     <tooltips.Tooltips/>
   </div>
+}
+
+view Sections() {
+  live section = router.segments().first() else ""
+
+  <nav>
+    <a href="/" aria-current={if @section is "" | "bugs" { "page" }}>
+      <Icon name={icons.bug}/>"Bugs"
+    </a>
+    <a href="/builds" aria-current={if @section == "builds" { "page" }}>
+      <Icon name={icons.git_branch}/>"Builds"
+    </a>
+    <a href="/game" aria-current={if @section == "game" { "page" }}>
+      <Icon name={icons.gamepad_2}/>"Game"
+    </a>
+  </nav>
+}
+
+view Tool(label: Str, icon: icons.Drawing, action: commands.Action, is_disabled: Bool = false) {
+  <button
+    class="ghost icon"
+    aria-label={label}
+    data-tip={label}
+    disabled={is_disabled}
+    on.click={commands.run(action)}
+  >
+    <Icon name={icon}/>
+  </button>
 }
 
 view NoSuchPage(_error: CallError) at else in Shell { <Missing what="page"/> }

@@ -1,4 +1,4 @@
-import test_tabs { open_tab }
+import test_tabs { css, open_tab }
 
 with test_tabs
 
@@ -7,4 +7,32 @@ test "an unknown address leads back to the bugs" {
   expect tab.is_visible("There's no such page")
   tab.click("Back to the bugs")
   expect tab.is_visible("Lanternfall (example)")
+}
+
+test "the palette finds a bug or a build" {
+  tab = open_tab("/")
+  for (typed, heading) in [("horse", "Horse can be ridden up ladders"), ("RC1", "1.0 RC1")] {
+    tab.press("control+k")
+    tab.type(css("dialog input"), typed)
+    tab.press("enter")
+    expect tab.texts(css("h1")) == [heading]
+  }
+}
+
+test "the keys undo a change, but not while someone is typing" {
+  tab = open_tab("/bugs/6")
+  tab.click("Passed: #6 in dev 44 on PC")
+  tab.press("control+z")
+  expect tab.count(css(".history li")) == 2
+  tab.press("control+shift+z")
+  tab.press_in("Note for the next result", "control+z")
+  expect tab.count(css(".history li")) == 3
+}
+
+test "the help explains every mark" {
+  tab = open_tab("/")
+  tab.press("?")
+  expect tab.count(css(".meanings dd")) == 5
+  tab.click("Close")
+  expect tab.count(css("dialog")) == 0
 }

@@ -33,7 +33,7 @@ view BuildScreen(id: Int, edit platform: Int? = none) at "/builds/{id}" in Shell
     <EditBuildForm key={id} build={build} on.close={@is_editing = false}/>
   }
   if @is_adding {
-    <NewBuildForm key={id} parent={build} on.close={@is_adding = false}/>
+    <NewBuildForm key={id} parent={copy build} on.close={@is_adding = false}/>
   }
   <Verdict build={build}/>
   <div class="build-layout">
