@@ -14,8 +14,12 @@ pub const keyed: List<Command<Action>> = [
   Command { id: Action.help, label: "How the marks work", keys: "?" },
 ]
 
-pub live places = store.register.bugs.map(it => Command { id: Action.bug(it.id), label: "#{it.id} {it.title}" })
-  + store.register.builds.reversed().map(it => Command { id: Action.build(it.id), label: "Build {it.name}" })
+pub live places = store.register.bugs.map(it => Command {
+  id: Action.bug(it.id),
+  label: "#{it.id} {it.title}",
+})
+  + store.register.builds.reversed()
+    .map(it => Command { id: Action.build(it.id), label: "Build {it.name}" })
 
 pub var is_searching = false
 pub var shows_help = false

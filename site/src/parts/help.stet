@@ -6,11 +6,11 @@ import ../rules/marks { Mark }
 import ./badges { MarkLabel }
 
 table meaning(mark: Mark) -> Str {
-  :seen => "A tester saw the bug in this build, on this platform."
+  :seen             => "A tester saw the bug in this build, on this platform."
   :presumed_present => "No fix holds here, and no retest rules it out."
-  :presumed_fixed => "A fix counts here, but nobody has retested it."
-  :presumed_absent => "A retest shows that the bug came in later, or on another line."
-  :verified => "This build passed a retest on this platform."
+  :presumed_fixed   => "A fix counts here, but nobody has retested it."
+  :presumed_absent  => "A retest shows that the bug came in later, or on another line."
+  :verified         => "This build passed a retest on this platform."
 }
 
 pub view Help(on.close) {
@@ -24,10 +24,16 @@ pub view Help(on.close) {
         }
       </dl>
       <ul>
-        <li>"A fix counts in its own build, that build's descendants, and the builds that you say it was copied to."</li>
+        <li>
+          "A fix counts in its own build, that build's descendants, and the builds that you say it was copied to."
+        </li>
         <li>"A pass on one platform says nothing about another."</li>
-        <li>"A sighting after a fix reopens the bug in that build and its descendants, on every platform."</li>
-        <li>"A presumed mark has 1 to 4 points of doubt, by how weak its evidence is. That's doubled for a major bug, and multiplied by five for a blocker."</li>
+        <li>
+          "A sighting after a fix reopens the bug in that build and its descendants, on every platform."
+        </li>
+        <li>
+          "A presumed mark has 1 to 4 points of doubt, by how weak its evidence is. That's doubled for a major bug, and multiplied by five for a blocker."
+        </li>
       </ul>
       <shortcuts.Sheet commands={commands.keyed}/>
       <button class="end" on.click={on.close()}>"Close"</button>

@@ -34,19 +34,33 @@ pub data Check { build: BuildId, platform: PlatformId, points: Int, informs: Int
 // Doubt about a build that someone may ship counts this many times.
 const current_weight = 3
 
-// A retest says more on a platform where the bug is known to show itself.
-const sighted_weight = 2
+// From here up, a mark is little more than a guess.
+const serious_doubt = 3
 
 // Tries both outcomes of each retest of a bug, and picks the one whose less useful outcome settles
-// the most. Along a stretch of unknown builds, that's a binary search. A tie goes to the newer
-// build.
+// the most. Along a stretch of unknown builds, that's a binary search. Serious doubt on a platform
+// where the bug is known to show itself comes first, and a tie goes to the newer build.
 pub fn next_check(lineage: Lineage, evidence: Evidence) -> Check? {
   current = current_builds(lineage).map(build => build.id)
+  platforms = Set.of(lineage.builds.flat_map(build => build.platforms)).into_list()
+  sighted = platforms.filter(platform => evidence.sightings.any(it => it.platform == platform))
+  best_check(lineage, evidence, current, sighted, serious_doubt)
+    else best_check(lineage, evidence, current, platforms, 1)
+}
+
+fn best_check(
+  lineage: Lineage,
+  evidence: Evidence,
+  current: [BuildId],
+  platforms: [PlatformId],
+  least_doubt: Doubt,
+) -> Check? {
   var best: Check? = none
-  for platform in Set.of(lineage.builds.flat_map(build => build.platforms)) {
+  for platform in platforms {
     doubts = doubts_on(lineage, evidence, platform, current)
-    for _, doubt in reverse doubts {
-      check = try_out(lineage, evidence, doubt.build, platform, doubts)
+    for _, tried in reverse doubts {
+      if tried.doubt < least_doubt { continue }
+      check = try_out(lineage, evidence, tried.build, platform, doubts)
       if check.points > (best?.points else 0) { best = check }
     }
   }
@@ -62,13 +76,12 @@ fn doubts_on(
   platform: PlatformId,
   current: [BuildId],
 ) -> List<InDoubt> {
-  weight = if evidence.sightings.any(it => it.platform == platform) { sighted_weight } else { 1 }
   lineage.builds
     .filter(build => build.platforms.has(platform))
     .map(build => InDoubt {
       build: build.id,
       doubt: doubt_of(reason_for(lineage, evidence, build.id, platform)),
-      weight: if current.has(build.id) { weight * current_weight } else { weight },
+      weight: if current.has(build.id) { current_weight } else { 1 },
     })
     .filter(it => it.doubt > 0)
 }

@@ -27,7 +27,7 @@ test "following the suggestions finds where a bug came in, as a binary search wo
 test "it says how many builds a check is sure to inform" {
   // A pass of 4 clears 1 to 4, and a sighting there explains 4 to 7.
   check = next_check(chain(8), logged([:seen(8, pc)]))
-  expect check == Check { build: BuildId(4), platform: pc, points: 26, informs: 4 }
+  expect check == Check { build: BuildId(4), platform: pc, points: 13, informs: 4 }
 }
 
 test "there's nothing to suggest once every build has been tried" {
@@ -51,4 +51,11 @@ test "the next session is where the most doubt is, but a candidate goes first" {
 test "a bug is looked for first on the platform that it's been seen on" {
   platform = each(pc, console)
   expect next_check(two_lines(), logged([:seen(5, platform)]))?.platform == platform
+}
+
+test "a bug that has come back is traced on its own platform, before the others are verified" {
+  events: List<Event> = [:seen(1, pc), :fixed(2), :passed(3, pc), :passed(6, pc), :seen(8, pc)]
+  expect next_check(two_lines(), logged(events)).map(it => (Int(it.build), it.platform))
+    == some((7, pc))
+  expect next_check(two_lines(), logged(events + [:seen(7, pc)]))?.platform == console
 }
