@@ -14,7 +14,7 @@
 
 body { background: var(--sidebar) }
 main.flow { display: flex; flex-direction: column; gap: 1.25rem; max-width: 82rem }
-main.flow > * { margin-block: 0 }
+main.flow > :not(dialog) { margin-block: 0 }
 h1 { letter-spacing: -0.02em; overflow-wrap: anywhere }
 .shell > header { padding-inline: max(1rem, (100% - 77rem) / 2) }
 .brand img { width: 1.75rem; height: 1.75rem }

@@ -36,3 +36,14 @@ test "the help explains every mark" {
   tab.click("Close")
   expect tab.count(css("dialog")) == 0
 }
+
+test "each screen fits a phone, and the board starts at the newest builds" {
+  tab = open_tab("/")
+  tab.resize(390, 800)
+  for address in ["/bugs/1", "/builds", "/builds/16", "/game", "/"] {
+    tab.visit(address)
+    expect not tab.overflows_horizontally(css("html"))
+  }
+
+  expect tab.bounding_box(css("th.build:last-child")).x < 390.0
+}

@@ -2,7 +2,7 @@
 import text_search
 import unicode
 import widgets/combobox { Combobox }
-import ../rules/builds { Build, PlatformId, Stage }
+import ../rules/builds { Build, BuildId, PlatformId, Stage }
 import ../store
 import ./build_picker { BuildPicker }
 
@@ -27,6 +27,7 @@ pub view BuildFields(edit draft: Build, follows_line: Bool) {
     was = replace(edit @proposed, proposal_for(line, @first))
     @draft.parents = @proposed.parents
     if @draft.platforms == was.platforms { @draft.platforms = @proposed.platforms }
+    if @draft.stage == was.stage { @draft.stage = @proposed.stage }
   }
 
   fn set_platform(id: PlatformId, is_made: Bool) {
@@ -90,11 +91,20 @@ pub view BuildFields(edit draft: Build, follows_line: Bool) {
   </fieldset>
 }
 
+// A new build is most likely the next on its parent's line, and much like it.
+pub fn successor(parent: Build?) -> Build {
+  all_platforms = store.register.platforms.map(it => it.id)
+  first = Build { id: BuildId(0), name: "", line: "main", parents: [], platforms: all_platforms }
+  from = parent else return first
+  stage = if from.stage == :shipped { first.stage } else { from.stage }
+  Build { ..first, line: from.line, parents: [from.id], platforms: from.platforms, stage }
+}
+
 // A new line branches from the build that the form was opened with.
 fn proposal_for(line: Str, first: Build) -> Build {
   if unicode.name_key(line) == unicode.name_key(first.line) { return first }
   newest = store.register.builds.last_where(
     it => unicode.name_key(it.line) == unicode.name_key(line)
   ) else return first
-  Build { ..first, parents: [newest.id], platforms: newest.platforms }
+  successor(copy newest)
 }

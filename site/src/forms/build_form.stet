@@ -1,20 +1,11 @@
 // The forms that add a build, and that change or delete one.
 import router
-import ../rules/builds { Build, BuildId }
+import ../rules/builds { Build }
 import ../rules/evidence { ReportId }
 import ../rules/offers { Offer, offers_for }
 import ../store
-import ./build_fields { BuildFields }
+import ./build_fields { BuildFields, successor }
 import ./form_dialog { FormDialog }
-
-// A new build is most likely the next on its parent's line, and much like it.
-fn successor(parent: Build?) -> Build {
-  all_platforms = store.register.platforms.map(it => it.id)
-  first = Build { id: BuildId(0), name: "", line: "main", parents: [], platforms: all_platforms }
-  from = parent else return first
-  stage = if from.stage == :shipped { first.stage } else { from.stage }
-  Build { ..first, line: from.line, parents: [from.id], platforms: from.platforms, stage }
-}
 
 pub view NewBuildForm(parent: Build?, on.close) {
   var draft = successor(parent)

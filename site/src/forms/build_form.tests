@@ -37,6 +37,7 @@ test "the parent follows the line until it's chosen by hand" {
   expect tab.texts(css(".chip")) == ["dev 47 ×"]
   tab.type("Line", "Demo")
   expect tab.texts(css(".chip")) == ["Demo 2 ×"] and not tab.is_checked(role(:checkbox, "PS5"))
+  expect tab.is_checked(role(:radio, "Release candidate"))
   tab.type("Line", "hotfix")
   expect tab.texts(css(".chip")) == ["dev 47 ×"] and tab.is_checked(role(:checkbox, "PS5"))
   pick_build(tab, "Built from", "1.0 RC2")

@@ -58,3 +58,13 @@ test "a candidate's blocker is cleared by saying that its fix was copied there" 
     == ["The bug was seen here, so the fix has to go into a later build."]
   expect tab.count(css(".news button")) == 0
 }
+
+test "a fix is proposed for the build that was picked, or else the newest" {
+  tab = open_tab("/bugs/8")
+  for (stop, counted) in [("1.0 beta: Seen", "dev 47"), ("Demo 2: Presumed present", "Demo 2")] {
+    tab.click(stop)
+    tab.click("Log a fix")
+    expect tab.texts(css(".outcome p")) == ["It will count in {counted}."]
+    tab.click("Cancel")
+  }
+}

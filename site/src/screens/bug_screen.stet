@@ -36,6 +36,11 @@ view BugDetails(bug: Bug, asked_for: BuildId?, on.select: BuildId) {
   live selected = store.register.build(asked_for else @opened_at else BuildId(0))
     else store.register.builds.last()
 
+  // A fix is most likely in the newest build, unless the person has picked one where it could be.
+  live likely_fixed_in = store.register.builds.last_where(
+    it => it.id == asked_for and not bug.evidence.sightings.any(seen => seen.build == it.id)
+  ) else store.register.builds.last()
+
   <title>"#{bug.id} {bug.title} · Bugs Across Builds"</title>
   <header>
     <hgroup>
@@ -50,7 +55,7 @@ view BugDetails(bug: Bug, asked_for: BuildId?, on.select: BuildId) {
   if @is_editing {
     <EditBugForm key={bug.id} bug={bug} on.close={@is_editing = false}/>
   }
-  if @is_fixing and @selected is some(build) {
+  if @is_fixing and @likely_fixed_in is some(build) {
     <NewFixForm key={bug.id} bug={bug} first_build={build.id} on.close={@is_fixing = false}/>
   }
   <div class="bug-layout">

@@ -66,6 +66,13 @@ pub view Matrix() {
   live shown = if @shows_all { store.register.builds } else { @recent }
   live layout = lay_out(store.lineage, @shown, :column_each)
 
+  // Where the builds don't all fit, the newest matter most.
+  task show_newest {
+    restart on @shown.size
+
+    Window.scroll("matrix", @shown.size * grid.across, 0)
+  }
+
   <section class="panel stack" aria-label="Bugs in each build">
     <div class="row">
       <data_table.Search table={@table} label="Search bugs"/>
@@ -82,7 +89,14 @@ pub view Matrix() {
         on.choose={@platform = value}
       />
     </div>
-    <div class="scroller">
+    <Legend>
+      if @platform is none {
+        <span>
+          "A build shows its worst platform. Its pips are {store.register.platforms.map(it => it.name).join(", ")}."
+        </span>
+      }
+    </Legend>
+    <div class="scroller" id="matrix">
       <table class="matrix" style.--column="{grid.across}px">
         <thead>
           <tr>
@@ -114,13 +128,6 @@ pub view Matrix() {
     if @table.page.is_empty() {
       <data_table.NoRows table={@table} empty="No bugs have been reported yet."/>
     }
-    <Legend>
-      if @platform is none {
-        <span>
-          "A build shows its worst platform. Its pips are {store.register.platforms.map(it => it.name).join(", ")}."
-        </span>
-      }
-    </Legend>
     if @rows.size > 10 { <data_table.Footer table={@table}/> }
   </section>
 }
