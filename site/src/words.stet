@@ -29,6 +29,7 @@ pub fn tell_news(register: Register, news: FixNews) -> Text {
     :no_fix => "There's no fix yet."
     :failed(fixed_in, seen_in) => "Reopened: it was seen in {register.build_name(seen_in)}, after the fix from {register.build_name(fixed_in)}. It needs a new fix."
     :not_copied_on(fix) => "The fix from {register.build_name(fix.build)} was copied to an earlier build, but not to this one."
+    :fixed_later(build) => "This build is from before the fix in {register.build_name(build)}."
     :not_here(fix) => "The fix from {register.build_name(fix.build)} hasn't reached this build."
   }
 }

@@ -49,7 +49,7 @@ test "a fix's copies can be changed" {
 
 test "a candidate's blocker is cleared by saying that its fix was copied there" {
   tab = open_build("1.0 RC2")
-  tab.click("The fix was copied here: #1")
+  tab.click("Log a copy in this build: #1")
   expect tab.texts(css(".verdict h2")) == ["Blocked by 1 bug"]
 
   // No copy can help the build in which the bug was seen.

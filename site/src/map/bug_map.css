@@ -29,7 +29,7 @@ path[data-mark] {
 .stop :global(.mark) { border-width: 2px }
 .stop:hover :global(.mark) { box-shadow: 0 0 0 5px var(--accent) }
 .stop[aria-pressed="true"] :global(.mark) { box-shadow: 0 0 0 3px var(--card), 0 0 0 5.5px var(--foreground) }
-.stop :global(.pips) { margin-top: 5px }
+.stop :global(.pips) { margin-top: 7px }
 
 .name {
   overflow: hidden;

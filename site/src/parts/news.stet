@@ -30,10 +30,10 @@ pub view News(bug: Bug, build: Build) {
       } else {
         <button
           class="small"
-          aria-label="The fix was copied here: #{bug.id}"
+          aria-label="Log a copy in this build: #{bug.id}"
           on.click={copy_here(fix)}
         >
-          "The fix was copied here"
+          "Log a copy in this build"
         </button>
       }
     }

@@ -45,6 +45,10 @@ pub fn Fix.comes_before(self, lineage: Lineage, build: BuildId) -> Bool {
   lineage.contains(build, @build) or @copies.any(copied => lineage.contains(build, copied))
 }
 
+pub fn Fix.was_made_after(self, lineage: Lineage, build: BuildId) -> Bool {
+  @build != build and lineage.contains(@build, build)
+}
+
 // A sighting reopens the bug in its own build and that build's descendants. It makes no difference
 // whether the sighting or the fix was logged first, since a build never changes.
 pub fn Report.reopens(self, lineage: Lineage, fix: Fix, build: BuildId) -> Bool {

@@ -126,6 +126,7 @@ pub type FixNews =
   | failed(fixed_in: BuildId, seen_in: BuildId)
   | not_copied_on(Fix)  // A copy of it is in the build's history, but not in the build.
   | not_here(Fix)
+  | fixed_later(BuildId)
 
 // Returns none if a fix holds in `build`. A fix that could still help comes before one that failed.
 pub fn fix_news(lineage: Lineage, evidence: Evidence, build: BuildId) -> FixNews? {
@@ -133,6 +134,7 @@ pub fn fix_news(lineage: Lineage, evidence: Evidence, build: BuildId) -> FixNews
 
   for _, fix in reverse evidence.fixes {
     if evidence.sightings.any(it => it.reopens(lineage, fix, build)) { continue }
+    if fix.was_made_after(lineage, build) { return :fixed_later(fix.build) }
     return if fix.comes_before(lineage, build) { :not_copied_on(fix) } else { :not_here(fix) }
   }
 

@@ -38,6 +38,7 @@ test "a fix is trusted more for a pass on the same platform, and less for a fail
 test "the news of a fix says what's left to do" {
   expect news([:seen(1, pc)], 8) == :no_fix
   expect news([:fixed(2)], 8) is none
+  expect news([:fixed(4)], 3) == :fixed_later(BuildId(4))
   expect news([:fixed(4)], 8) is some(:not_here(_))
   expect news([:fixed(4), :copied(7)], 8) is some(:not_copied_on(_))
   expect news([:fixed(4), :copied(6), :seen(7, pc)], 8) == :failed(BuildId(4), BuildId(7))

@@ -31,9 +31,6 @@ pub fn next_session(lineage: Lineage, bugs: [Bug]) -> Session? {
 // `informs` is how many builds it's sure to make less doubtful, including its own.
 pub data Check { build: BuildId, platform: PlatformId, points: Int, informs: Int }
 
-// Doubt about a build that someone may ship counts this many times.
-const current_weight = 3
-
 // From here up, a mark is little more than a guess.
 const serious_doubt = 3
 
@@ -81,9 +78,16 @@ fn doubts_on(
     .map(build => InDoubt {
       build: build.id,
       doubt: doubt_of(reason_for(lineage, evidence, build.id, platform)),
-      weight: if current.has(build.id) { current_weight } else { 1 },
+      weight: weight_of(lineage, evidence, build.id, current),
     })
     .filter(it => it.doubt > 0)
+}
+
+// Doubt matters most in a build that someone may ship, and not at all in one that a fix has
+// replaced.
+fn weight_of(lineage: Lineage, evidence: Evidence, build: BuildId, current: [BuildId]) -> Int {
+  if current.has(build) { return 3 }
+  if evidence.fixes.any(fix => fix.was_made_after(lineage, build)) { 0 } else { 1 }
 }
 
 fn try_out(

@@ -59,3 +59,7 @@ test "a bug that has come back is traced on its own platform, before the others 
     == some((7, pc))
   expect next_check(two_lines(), logged(events + [:seen(7, pc)]))?.platform == console
 }
+
+test "a build from before the fix isn't worth checking for its own sake" {
+  expect suggested(chain(3), [:seen(2, pc), :fixed(3), :passed(3, pc)]) is none
+}

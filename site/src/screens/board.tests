@@ -21,7 +21,7 @@ test "a newcomer starts a game, and finds that a fix on main hasn't reached the 
   tab.type("Title", "Falls through the floor")
   tab.click(role(:radio, "Blocker"))
   tab.click("Report it")
-  expect tab.is_visible("There's nothing left to check.")
+  expect tab.is_visible("There's nothing left that's worth checking.")
 
   tab.click("Bugs")
   add_build(tab, "gold", "release")

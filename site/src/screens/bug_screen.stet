@@ -85,7 +85,7 @@ view Suggestion(check: Check?, on.show: BuildId) {
       </p>
       <button class="small" on.click={on.show(next.build)}>"Go to {name}"</button>
     } else {
-      <p>"There's nothing left to check."</p>
+      <p>"There's nothing left that's worth checking."</p>
     }
   </div>
 }
