@@ -55,14 +55,27 @@ fn best_check(
   var best: Check? = none
   for platform in platforms {
     doubts = doubts_on(lineage, evidence, platform, current)
-    for _, tried in reverse doubts {
-      if tried.doubt < least_doubt { continue }
-      check = try_out(lineage, evidence, tried.build, platform, doubts)
+    for build in worth_trying(doubts.filter(it => it.doubt >= least_doubt), current) {
+      check = try_out(lineage, evidence, build, platform, doubts)
       if check.points > (best?.points else 0) { best = check }
     }
   }
 
   best
+}
+
+const most_tries = 16
+
+// Trying every build of a long history takes seconds, so this takes the current ones and an even
+// spread of the rest, with the newest first. The spread gets finer as retests narrow the search.
+fn worth_trying(doubts: [InDoubt], current: [BuildId]) -> List<BuildId> {
+  stride = doubts.size.ceil_div(most_tries)
+  var builds = List<BuildId>()
+  for at, it in doubts.reversed() {
+    if at % stride == 0 or current.has(it.build) { builds.push(it.build) }
+  }
+
+  builds
 }
 
 data InDoubt { build: BuildId, doubt: Doubt, weight: Int }
@@ -119,6 +132,7 @@ fn settled(
 ) -> (Int, Int) {
   var points = 0, builds = 0
   for before in doubts {
+    if before.weight == 0 { continue }
     drop = before.doubt - doubt_of(reason_for(lineage, evidence, before.build, platform))
     if drop > 0 {
       points += drop * before.weight

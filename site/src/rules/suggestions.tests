@@ -63,3 +63,7 @@ test "a bug that has come back is traced on its own platform, before the others 
 test "a build from before the fix isn't worth checking for its own sake" {
   expect suggested(chain(3), [:seen(2, pc), :fixed(3), :passed(3, pc)]) is none
 }
+
+test "a long history is split near its middle" {
+  expect suggested(chain(200), [:seen(200, pc)]) is some(build) and 90 <= build <= 110
+}
