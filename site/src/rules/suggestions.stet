@@ -11,7 +11,8 @@ pub data Session { build: BuildId, platform: PlatformId, retests: List<release.R
 
 pub fn Session.points(self) -> Int { @retests.sum(retest => retest.points) }
 
-// The current build and platform that have the most doubt. Open candidates go before all others.
+// The current build and platform that have the most doubt. Open candidates go first, and what has
+// shipped goes last.
 pub fn next_session(lineage: Lineage, bugs: [Bug]) -> Session? {
   var sessions = List<Session>()
   for build in current_builds(lineage) {
@@ -25,7 +26,8 @@ pub fn next_session(lineage: Lineage, bugs: [Bug]) -> Session? {
   }
 
   candidates = open_candidates(lineage).map(build => build.id)
-  sessions.min_by(session => (not candidates.has(session.build), -session.points()))
+  shipped = lineage.builds.filter(build => build.stage == :shipped).map(build => build.id)
+  sessions.min_by(it => (not candidates.has(it.build), shipped.has(it.build), -it.points()))
 }
 
 // `informs` is how many builds it's sure to make less doubtful, including its own.

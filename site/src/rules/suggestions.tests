@@ -36,7 +36,7 @@ test "there's nothing to suggest once every build has been tried" {
   expect suggested(chain(0), []) is none
 }
 
-test "the next session is where the most doubt is, but a candidate goes first" {
+test "the next session is where the most doubt is, but a candidate goes first and a release last" {
   bugs = [bug(1, :blocker, [:fixed(2), :passed(8, pc), :passed(7, console), :passed(5, pc)])]
   session = next_session(two_lines(), bugs) else panic("there's doubt")
   expect (Int(session.build), session.platform, session.points()) == (5, console, 15)
@@ -45,6 +45,10 @@ test "the next session is where the most doubt is, but a candidate goes first" {
   builds[7].stage = :candidate
   urgent = next_session(Lineage(builds), bugs) else panic("there's doubt")
   expect (Int(urgent.build), urgent.platform, urgent.points()) == (8, console, 5)
+
+  builds[7].stage = :internal
+  builds[4].stage = :shipped
+  expect next_session(Lineage(builds), bugs)?.build == BuildId(8)
   expect next_session(two_lines(), []) is none
 }
 

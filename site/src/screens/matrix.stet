@@ -79,8 +79,12 @@ pub view Matrix() {
       <data_table.Filter table={@table} field="severity"/>
       <data_table.Filter table={@table} field="state"/>
       if @recent.size < store.register.builds.size {
-        <button class="ghost" aria-pressed={@shows_all} on.click={@shows_all = not @shows_all}>
-          "All {store.register.builds.size} builds"
+        <button on.click={@shows_all = not @shows_all}>
+          if @shows_all {
+            "Show recent builds"
+          } else {
+            "Show all {store.register.builds.size} builds"
+          }
         </button>
       }
       <PlatformPicker

@@ -1,4 +1,6 @@
+import json
 import test_tabs { css, open_tab }
+import ../example { example }
 import ./helpers { board_row }
 
 with test_tabs
@@ -41,4 +43,19 @@ test "bugs can be searched and filtered" {
   tab.click("Filter by State")
   tab.click(css("label", showing: "Waiting for retests"))
   expect tab.texts(css("tbody th small")) == ["#3 Blocker", "#5 Major", "#7 Minor"]
+}
+
+test "a long history shows its recent builds and its current ones, until all are asked for" {
+  var register = example(Clock.now())
+  for number in 48..=62 {
+    newest = register.builds[register.builds.size - 1]
+    _ = register.add_build(Build { ..newest, name: "dev {number}", parents: [newest.id] })
+  }
+
+  tab = open_tab("/")
+  tab.store(:local, "register", json.encode(register))
+  expect tab.texts(css("th.build"))[..3] == ["Demo 2", "1.0 RC2", "dev 48"]
+  expect board_row(tab, 1) == "Vp{"f".repeat(15)}"
+  tab.click("Show all 29 builds")
+  expect board_row(tab, 1) == "pSppppppfSfVp{"f".repeat(16)}"
 }
