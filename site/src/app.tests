@@ -47,3 +47,9 @@ test "each screen fits a phone, and the board starts at the newest builds" {
 
   expect tab.bounding_box(css("th.build:last-child")).x < 390.0
 }
+
+test "clicking and typing at random never breaks the page" {
+  set_time_limit(180s)
+  tab = open_tab(each("/", "/bugs/2", "/builds", "/builds/16", "/game"))
+  tab.run_random_steps(30)
+}
