@@ -38,6 +38,10 @@ pub fn Register.remove_bug(edit self, id: BugId) { _ = @bugs.remove(@position_of
 pub fn Register.log_sighting(edit self, id: BugId, finding: Finding) {
   claim if fails { identical(self, old self) }
 
+  // It's refused only if the bug, the build or the platform isn't there.
+  claim succeeds
+    == ((old @bugs).any(bug => bug.id == id) and is_made(@builds, finding.build, finding.platform))
+
   // Whatever was fixed or verified before, the bug is now open on every platform of every build
   // that descends from this one, but for those with a fix that this one didn't have.
   claim if succeeds {
@@ -102,6 +106,16 @@ pub fn Register.log_fix(
   at: Moment,
 ) -> ReportId {
   claim if fails { identical(self, old self) }
+
+  // The fix has just the build and the copies that were named.
+  claim if succeeds {
+    any bug in @bugs {
+      bug.id == id
+        and bug.evidence.fixes.last() is some(logged)
+        and logged.build == build
+        and logged.copies == copies
+    }
+  }
 
   position = @position_of(id)
   if not (has_build(@builds, build) and copies.all(it => has_build(@builds, it))) {

@@ -21,6 +21,7 @@ pub fn Register.rename_platform(edit self, id: PlatformId, typed: Str) {
 
 pub fn Register.remove_platform(edit self, id: PlatformId) {
   claim if fails { identical(self, old self) }
+  claim identical(@bugs, old @bugs)
 
   at = @platforms.find_where(it => it.id == id) else fail Refusal.gone
   if @bugs.any(bug => bug.evidence.mentions_platform(id)) { fail Refusal.has_reports }
@@ -46,6 +47,7 @@ pub fn Register.add_build(edit self, draft: Build) -> BuildId {
 
 pub fn Register.change_build(edit self, draft: Build) {
   claim if fails { identical(self, old self) }
+  claim identical(@bugs, old @bugs)
 
   at = @builds.find_where(it => it.id == draft.id) else fail Refusal.gone
   var changed = copy @builds
@@ -73,6 +75,8 @@ fn Register.tidy_build(self, draft: Build) -> Build {
 // A build with reports can't be removed, since losing a sighting could close a bug unnoticed.
 pub fn Register.remove_build(edit self, id: BuildId) {
   claim if fails { identical(self, old self) }
+  claim @bugs.size == old @bugs.size
+  claim every at, bug in @bugs { bug.evidence.sightings == (old @bugs)[at].evidence.sightings }
 
   at = @builds.find_where(it => it.id == id) else fail Refusal.gone
   if @builds.any(build => build.parents.has(id)) { fail Refusal.has_children }

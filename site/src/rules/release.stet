@@ -25,6 +25,8 @@ pub type Verdict = blocked(Int) | unproven(Int) | clear
 pub fn verdict(lineage: Lineage, bugs: [Bug], build: Build) -> Verdict {
   claim (result is :blocked(_)) == any bug in bugs { blocks(lineage, bug, build) }
 
+  claim if result is :blocked(count) { count == bugs.count(bug => blocks(lineage, bug, build)) }
+
   // Nobody is told that a build is clear on the strength of a presumption.
   claim (result == :clear) == every bug in bugs {
     bug.severity != :blocker or every platform in build.platforms {
