@@ -68,3 +68,11 @@ test "a fix is proposed for the build that was picked, or else the newest" {
     tab.click("Cancel")
   }
 }
+
+test "a long list of builds ends with how many more there are" {
+  tab = open_tab("/bugs/8")
+  tab.click("Log a fix")
+  tab.type("First build with the fix", "dev 41")
+  expect tab.texts(css(".outcome p"))[0]
+    == "It will count in dev 41, dev 42, Demo 1, dev 43, co-op 1, dev 44, 1.0 beta, and 7 more."
+}

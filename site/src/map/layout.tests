@@ -31,3 +31,10 @@ test "a line with no builds on show has no row, and a hidden parent leaves a stu
   expect layout.rows == [Row { name: "release", hue: 2 }]
   expect layout.tracks.map(track => grid.path(track)) == ["M0 10 H20", "M20 10 H60"]
 }
+
+test "a track between rows runs halfway from one to the other" {
+  (from, to) = (Place { column: 1, row: 1 }, Place { column: 3, row: 0 })
+  track = Track { parent: BuildId(2), from, to, route: :between_rows, hue: 1 }
+  expect grid.path(track)
+    == "M60 30 H75 Q80 30 80 25 V25 Q80 20 85 20 H100 H100 H115 Q120 20 120 15 V15 Q120 10 125 10 H140"
+}

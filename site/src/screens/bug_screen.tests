@@ -36,6 +36,7 @@ test "a bug opens at the build that's suggested, and leads back there" {
   // Main has seven builds, with a pass at one end and a sighting at the other.
   tab = open_tab("/bugs/6")
   expect tab.texts(css(".suggestion strong")) == ["Check dev 44 on Switch next."]
+  expect tab.has_text(css(".suggestion"), "at least 6 builds.")
   expect tab.texts(css(".suggested .name")) == ["dev 44"]
   expect tab.texts(css(".inspector h2")) == ["dev 44"]
   tab.click("dev 47: Seen")
@@ -46,4 +47,12 @@ test "a bug opens at the build that's suggested, and leads back there" {
 test "an address with an unknown bug or build does no harm" {
   expect open_tab("/bugs/99").is_visible("There's no such bug")
   expect open_tab("/bugs/1?build=999").texts(css(".inspector h2")) == ["dev 47"]
+}
+
+test "a build is drawn level with its line's name, and to the right of its parent" {
+  tab = open_tab("/bugs/4")
+  line = tab.bounding_box(css(".line-names li", text: "release 1.0"))
+  parent = tab.bounding_box("1.0 RC1: Verified")
+  child = tab.bounding_box("1.0 RC2: Presumed present")
+  expect line.y < child.y < line.y + line.height and child.y == parent.y and child.x > parent.x
 }

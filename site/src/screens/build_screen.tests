@@ -31,6 +31,7 @@ test "its retests are ranked, and can be narrowed to one platform" {
   tab = open_build("1.0 RC2")
   expect ranked(tab)
     == ["15: #3 Switch", "10: #1 Switch", "10: #2 PC", "10: #2 PS5", "8: #6 PC", "8: #6 PS5"]
+  expect tab.attribute(css(".retests li:last-child .points i"), "style") == "width: 53%;"
   tab.click("Show all 18")
   expect tab.count(css(".retests li")) == 18
 

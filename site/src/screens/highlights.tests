@@ -26,3 +26,9 @@ test "each open candidate has a card, and one that's been replaced doesn't" {
     "3 presumed present, 2 presumed fixed, 2 presumed absent, 1 verified",
   ]
 }
+
+test "a candidate's bar has a share for each mark" {
+  tab = open_tab("/")
+  widths = tab.bounding_boxes(css(".candidate:last-child .bar i")).map(it => it.width)
+  expect widths.map(width => (width / widths[3]).round()) == [3.0, 2.0, 2.0, 1.0]
+}

@@ -17,6 +17,7 @@ test "the board marks each bug in every build" {
   expect tab.attribute("#1 in dev 46: Presumed fixed", "data-tip")
     == "PC: Verified · PS5: Verified · Switch: Presumed fixed"
   expect tab.count(css("[aria-label='#1 in dev 46: Presumed fixed'] i[data-mark=verified]")) == 2
+  expect tab.count(css("[aria-label='#1 in Demo 2: Verified'] i[data-mark]")) == 1
 }
 
 test "one platform's marks leave out the builds that aren't made for it" {
