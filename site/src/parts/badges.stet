@@ -31,6 +31,7 @@ pub view VerdictLabel(verdict: Verdict) {
 
 // One pip for each of the game's platforms. It's none if the build isn't made for that one.
 pub view Pips(marks: [Mark?]) {
+  if marks.size < 2 { return }
   <span class="pips" aria-hidden="true">
     for at, mark in marks key at { <i data-mark={mark}></i> }
   </span>

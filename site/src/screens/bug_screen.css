@@ -19,6 +19,7 @@
   flex-wrap: wrap;
   align-items: center;
   gap: 0.5rem 0.7rem;
+  min-height: 3.1rem;
   padding: 0.6rem 0.8rem;
   border-radius: var(--radius);
   background: var(--selected);

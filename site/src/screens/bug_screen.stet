@@ -60,7 +60,7 @@ view BugDetails(bug: Bug, asked_for: BuildId?, on.select: BuildId) {
   }
   <div class="bug-layout">
     <section class="panel stack" aria-label="Map">
-      <Suggestion check={@check} on.show={on.select(value)}/>
+      <Suggestion check={@check} selected={@selected?.id} on.show={on.select(value)}/>
       <BugMap
         bug={bug}
         selected={@selected?.id}
@@ -74,7 +74,7 @@ view BugDetails(bug: Bug, asked_for: BuildId?, on.select: BuildId) {
   </div>
 }
 
-view Suggestion(check: Check?, on.show: BuildId) {
+view Suggestion(check: Check?, selected: BuildId?, on.show: BuildId) {
   <div class="suggestion">
     <Icon name={icons.crosshair}/>
     if check is some(next) {
@@ -83,7 +83,9 @@ view Suggestion(check: Check?, on.show: BuildId) {
         <strong>"Check {name} on {store.register.platform_name(next.platform)} next. "</strong>
         "Whichever way it goes, you'll know more about at least {next.informs.with_noun("build", "builds")}."
       </p>
-      <button class="small" on.click={on.show(next.build)}>"Go to {name}"</button>
+      if selected != next.build {
+        <button class="small" on.click={on.show(next.build)}>"Go to {name}"</button>
+      }
     } else {
       <p>"There's nothing left that's worth checking."</p>
     }

@@ -1,7 +1,7 @@
 // The table of every bug in every build, with the map of the builds as its heading.
 import fields
 import extra/data_table
-import ../map/layout { Grid, lay_out }
+import ../map/layout { Grid, Layout, lay_out }
 import ../map/line_map { LineMap, LineNames }
 import ../parts/badges { Legend, MarkIcon, Pips, SeverityBadge }
 import ../parts/platform_picker { PlatformPicker }
@@ -54,9 +54,10 @@ fn row_of(bug: Bug) -> BugRow {
 }
 
 pub view Matrix() {
-  var platform: PlatformId? = none
+  var asked_for: PlatformId? = none
   var shows_all = false
 
+  live platform = store.register.platforms.first_where(it => it.id == @asked_for)?.id
   live rows = store.register.bugs.map(bug => row_of(bug))
   live table =
     data_table.table(@rows, row => "{row.number}", columns, default_sort: "severity,number")
@@ -90,11 +91,11 @@ pub view Matrix() {
       <PlatformPicker
         platforms={store.register.platforms}
         chosen={@platform}
-        on.choose={@platform = value}
+        on.choose={@asked_for = value}
       />
     </div>
     <Legend>
-      if @platform is none {
+      if @platform is none and store.register.platforms.size > 1 {
         <span>
           "A build shows its worst platform. Its pips are {store.register.platforms.map(it => it.name).join(", ")}."
         </span>
@@ -102,25 +103,7 @@ pub view Matrix() {
     </Legend>
     <div class="scroller" id="matrix">
       <table class="matrix" style.--column="{grid.across}px">
-        <thead>
-          <tr>
-            <td class="lead"><LineNames layout={@layout} grid={grid}/></td>
-            <td class="map" colspan={@shown.size}><LineMap layout={@layout} grid={grid}/></td>
-          </tr>
-          <tr>
-            <th class="lead" scope="col">"Bug"</th>
-            for station in @layout.stations key station.build.id {
-              <th class="build" scope="col" data-hue={station.hue} data-stage={station.build.stage}>
-                <a
-                  href="/builds/{station.build.id}"
-                  data-tip="{station.build.name}, {station.build.stage.label.lower_ascii()}"
-                >
-                  {station.build.name}
-                </a>
-              </th>
-            }
-          </tr>
-        </thead>
+        <Heading layout={@layout}/>
         <tbody>
           for row in @table.page key row.id {
             bug = store.register.bug(BugId(row.record.number)) else continue
@@ -134,6 +117,28 @@ pub view Matrix() {
     }
     if @rows.size > 10 { <data_table.Footer table={@table}/> }
   </section>
+}
+
+view Heading(layout: Layout) {
+  <thead>
+    <tr>
+      <td class="lead"><LineNames layout={layout} grid={grid}/></td>
+      <td class="map" colspan={layout.stations.size}><LineMap layout={layout} grid={grid}/></td>
+    </tr>
+    <tr>
+      <th class="lead" scope="col">"Bug"</th>
+      for station in layout.stations key station.build.id {
+        <th class="build" scope="col" data-hue={station.hue} data-stage={station.build.stage}>
+          <a
+            href="/builds/{station.build.id}"
+            data-tip="{station.build.name}, {station.build.stage.label.lower_ascii()}"
+          >
+            {station.build.name}
+          </a>
+        </th>
+      }
+    </tr>
+  </thead>
 }
 
 view BugLine(bug: Bug, builds: [Build], platform: PlatformId?) {

@@ -60,3 +60,14 @@ test "a long history shows its recent builds and its current ones, until all are
   tab.click("Show all 29 builds")
   expect board_row(tab, 1) == "pSppppppfSfVp{"f".repeat(16)}"
 }
+
+test "the board goes back to all platforms if the chosen one is taken away" {
+  tab = open_tab("/game")
+  tab.type("New platform", "Xbox")
+  tab.click("Add platform")
+  tab.click("Bugs")
+  tab.click("Xbox")
+  expect board_row(tab, 1).is_blank()
+  tab.click("Undo")
+  expect board_row(tab, 1) == "pSppppppfSfVpf"
+}
