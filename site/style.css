@@ -16,7 +16,7 @@ body { background: var(--sidebar) }
 main.flow { display: flex; flex-direction: column; gap: 1.25rem; max-width: 82rem }
 main.flow > :not(dialog) { margin-block: 0 }
 h1 { letter-spacing: -0.02em; overflow-wrap: anywhere }
-.shell > header { padding-inline: max(1rem, (100% - 77rem) / 2) }
+@media (min-width: 62rem) { .shell > header { padding-inline: max(2.5rem, (100% - 77rem) / 2) } }
 .brand img { width: 1.75rem; height: 1.75rem }
 
 /* Anything that stands for a mark or a line takes its color from --tone. */

@@ -61,6 +61,7 @@ view Stop(bug: Bug, station: Station, is_selected: Bool, is_suggested: Bool, on.
     style.top="{y}px"
     aria-label="{build.name}: {mark.label}"
     aria-pressed={is_selected}
+    data-tip="{build.name} · {store.platform_summary(bug, build)}"
     on.click={on.select()}
   >
     if bug.evidence.fixes.any(fix => fix.build == build.id) {

@@ -21,7 +21,7 @@
 .lead a:hover { text-decoration: underline }
 .lead small { color: var(--muted-foreground); font-weight: 400 }
 
-.matrix .build { min-width: var(--column); max-width: var(--column); padding-block: 0.2rem 0.5rem }
+.matrix .build { min-width: var(--column); max-width: var(--column); padding-block: 0.2rem 0.5rem; vertical-align: top }
 
 .build a {
   display: block;
