@@ -74,10 +74,12 @@ pub type Register {
   // allow(slow-guard): a browser's storage holds too few builds and reports for this to be felt.
   claim every bug in @bugs { is_about(bug.evidence, @builds) }
 
-  // So whatever is logged next is newer than every pass.
-  claim every bug in @bugs {
-    every pass in bug.evidence.passes { Int(pass.id) < @next_id }
-  }
+  // So whatever is logged next is newer than every report, and shares its id with none.
+  claim every bug in @bugs { is_older_than(bug.evidence, @next_id) }
+
+  // So withdrawing one report can't take another with it.
+  // allow(slow-guard): each report is compared only with the others of its own bug.
+  claim every bug in @bugs { has_distinct_ids(bug.evidence) }
 
 pub Register is Json
 
@@ -96,6 +98,23 @@ fn is_about(evidence: Evidence, builds: [Build]) -> Bool {
       fix => has_build(builds, fix.build) and fix.copies.all(id => has_build(builds, id))
     )
 }
+
+fn is_older_than(evidence: Evidence, next_id: Int) -> Bool {
+  evidence.sightings.all(it => Int(it.id) < next_id)
+    and evidence.passes.all(it => Int(it.id) < next_id)
+    and evidence.fixes.all(it => Int(it.id) < next_id)
+}
+
+fn has_distinct_ids(evidence: Evidence) -> Bool {
+  Evidence { sightings, passes, fixes } = evidence
+  (every at, it in sightings { not has_report(sightings[..at], it.id) })
+    and (every at, it in passes { not has_report(passes[..at], it.id) })
+    and (every at, fix in fixes { not fixes[..at].any(it => it.id == fix.id) })
+    and passes.all(it => not has_report(sightings, it.id))
+    and fixes.all(it => not has_report(sightings, it.id) and not has_report(passes, it.id))
+}
+
+fn has_report(reports: [Report], id: ReportId) -> Bool { reports.any(it => it.id == id) }
 
 pub fn Register.new(game: Str) -> Register {
   Register { game, platforms: [Platform { id: PlatformId(1), name: "PC" }], next_id: 2 }

@@ -120,3 +120,33 @@ test "a register reads back, unless it's been edited so that it breaks a rule" {
   expect json.try_decode<Register>(text.replace(`"parents":[]`, `"parents":[3]`)) is none
   expect json.try_decode<Register>(text.replace(`"platforms":[1]`, `"platforms":[7]`)) is none
 }
+
+// A register as a file. It has the builds 2 and 3, and two reports of each kind, with the ids 4 to
+// 9. The newest is a sighting, a pass or a fix, as `newest` is 0, 1 or 2.
+fn file_ending_with(newest: Int) -> Text {
+  var register = Register("Game")
+  a = add(edit register, "a", [])
+  b = add(edit register, "b", [a])
+  bug = register.add_bug(Description { title: "Crash", severity: :blocker })
+  for turn in 1..=6 {
+    match (newest + turn) % 3 {
+      0 => register.log_sighting(bug, Finding { build: b, platform: pc, at: noon })
+      1 => register.log_pass(bug, Finding { build: a, platform: pc, at: noon })
+      else => _ = register.log_fix(bug, a, [b], "", noon)
+    }
+  }
+
+  json.encode(register)
+}
+
+test "a file is refused if its next id is that of a sighting, a pass or a fix" {
+  text = file_ending_with(each(0..3))
+  expect json.try_decode<Register>(text) is not none
+  expect json.try_decode<Register>(text.replace(`"next_id":10`, `"next_id":9`)) is none
+}
+
+test "a file is refused if any two of a bug's reports have one id" {
+  (text, kept, changed) = (file_ending_with(0), each(4..=9), each(4..=9))
+  edited = text.replace(`"id":` + "{changed},", `"id":` + "{kept},")
+  expect (json.try_decode<Register>(edited) is none) == (kept != changed)
+}

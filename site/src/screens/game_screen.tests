@@ -1,3 +1,4 @@
+import json
 import test_tabs { BrowserTab, css, open_tab }
 import ./helpers { board_row }
 
@@ -51,6 +52,19 @@ test "a file that isn't a register changes nothing" {
   tab = open_tab("/game")
   open_file(tab, `{"game":"Other"}`)
   expect tab.has_text(css(".alert"), "That file isn't a register") and tab.is_disabled("Undo")
+}
+
+test "a file whose next id is a sighting's is refused, since one withdrawal would take two reports" {
+  tab = open_tab("/bugs/2")
+  tab.click("Saw it: #2 in 1.0 RC1 on Switch")
+  text = tab.stored(:local, "register") else panic("it was saved")
+  next_id = json.parse(text).at("next_id").int()
+
+  other = open_tab("/game", browser: "colleague")
+  open_file(other, text.replace(`"next_id":` + "{next_id}", `"next_id":` + "{next_id - 1}"))
+  expect other.has_text(css(".alert"), "That file isn't a register") and other.is_disabled("Undo")
+  open_file(other, text)
+  expect board_row(other, 2) == "ppVSpffpfSf-Sf"
 }
 
 test "someone's own work is replaced only if they agree, and Undo brings it back" {
