@@ -3,18 +3,19 @@ import router
 import ../rules/builds { Build }
 import ../rules/evidence { ReportId }
 import ../rules/offers { Offer, offers_for }
+import ../rules/register { BugId }
 import ../store
 import ./build_fields { BuildFields, successor }
 import ./form_dialog { FormDialog }
 
 pub view NewBuildForm(parent: Build?, on.close) {
   var draft = successor(parent)
-  var ticks = Map<ReportId, Bool>()
+  var ticks = Map<(BugId, ReportId), Bool>()
   var problem: Text? = none
 
   live offers = offers_for(store.lineage, store.register.bugs, @draft.parents)
 
-  fn is_ticked(offer: Offer) -> Bool { @ticks.get(offer.fix) else offer.is_carried }
+  fn is_ticked(offer: Offer) -> Bool { @ticks.get((offer.bug, offer.fix)) else offer.is_carried }
 
   fn save() {
     (build, copied) = (@draft, @offers.filter(offer => is_ticked(offer)))
@@ -43,12 +44,12 @@ pub view NewBuildForm(parent: Build?, on.close) {
       <fieldset>
         <legend>"Fixes that were copied into it"</legend>
         <div class="offers">
-          for offer in @offers {
+          for offer in @offers key (offer.bug, offer.fix) {
             <label>
               <input
                 type="checkbox"
                 checked={is_ticked(offer)}
-                on.change={@ticks[offer.fix] = checked}
+                on.change={@ticks[(offer.bug, offer.fix)] = checked}
               />
               <span>
                 "#{offer.bug} {offer.title} "

@@ -1,4 +1,6 @@
+import json
 import test_tabs { css, open_tab, role }
+import ../example { example }
 import ../screens/helpers { board_row, open_build, pick_build }
 
 with test_tabs
@@ -29,6 +31,20 @@ test "a copy that's unticked isn't carried over" {
   tab.click("Add it")
   expect tab.texts(css(".blocker:last-child .news p"))
     == ["The fix from dev 45 was copied to an earlier build, but not to this one."]
+}
+
+test "ticking one bug's fix doesn't copy another's that a file has given the same id" {
+  register = example(Clock.now())
+  (ferry, horse) = (register.bugs[0].evidence.fixes[0], register.bugs[3].evidence.fixes[0])
+  tab = open_build("1.0 RC2")
+  text = json.encode(register).replace(`"id":` + "{horse.id},", `"id":` + "{ferry.id},")
+  tab.store(:local, "register", text)
+  tab.click("Add the next build")
+  tab.type("Name", "1.0 RC3")
+  tab.click(css(".offers label:nth-child(3) input"))
+  tab.click("Add it")
+  tab.click("Bugs")
+  expect board_row(tab, 4).ends_with("f") and board_row(tab, 1).ends_with("p")
 }
 
 test "the parent follows the line until it's chosen by hand" {

@@ -3,11 +3,21 @@ import ./builds { BuildId, Lineage }
 import ./evidence { Fix, ReportId }
 import ./register { Bug, BugId }
 
-// `is_carried` says that a parent has a copy, which the new build most likely has too.
-pub data Offer { key fix: ReportId, bug: BugId, title: Text, fixed_in: BuildId, is_carried: Bool }
+// `is_carried` says that a parent has a copy, which the new build most likely has too. It takes
+// both `bug` and `fix` to name a fix, since a file may give two bugs' fixes one id.
+pub data Offer { fix: ReportId, bug: BugId, title: Text, fixed_in: BuildId, is_carried: Bool }
 
 // Leaves out the fixes that it will inherit, and those that have already failed in its history.
 pub fn offers_for(lineage: Lineage, bugs: [Bug], parents: [BuildId]) -> List<Offer> {
+  // Each is a fix of the bug that it names, and starts ticked just if a parent has a copy.
+  claim every it in result {
+    any bug in bugs {
+      bug.id == it.bug and any fix in bug.evidence.fixes {
+        fix.id == it.fix and it.is_carried == any parent in parents { fix.copies.has(parent) }
+      }
+    }
+  }
+
   bugs
     .flat_map(
       bug => bug.evidence.fixes
