@@ -36,6 +36,7 @@ pub table Refusal   | message: Str {
   name_taken        | "That name is already in use."
   no_line           | "Say which line it's on."
   no_platform       | "Choose at least one platform."
+  platform_twice    | "Choose each platform only once."
   cycle             | "A build can't descend from itself."
   has_children      | "Other builds descend from this one, so it has to stay."
   has_reports       | "There are reports about it, so it has to stay until they're withdrawn."
@@ -71,6 +72,10 @@ pub type Register {
     Int(build.id) < @next_id and is_made_for_known(build, @platforms)
   }
 
+  // So no retest is listed or scored twice.
+  // allow(slow-guard): a game has a handful of platforms.
+  claim every build in @builds { has_distinct_platforms(build) }
+
   // allow(slow-guard): a browser's storage holds too few builds and reports for this to be felt.
   claim every bug in @bugs { is_about(bug.evidence, @builds) }
 
@@ -85,6 +90,10 @@ pub Register is Json
 
 fn is_made_for_known(build: Build, platforms: [Platform]) -> Bool {
   not build.platforms.is_empty() and build.platforms.all(id => platforms.any(it => it.id == id))
+}
+
+fn has_distinct_platforms(build: Build) -> Bool {
+  every at, id in build.platforms { not build.platforms[..at].has(id) }
 }
 
 fn is_made(builds: [Build], id: BuildId, platform: PlatformId) -> Bool {

@@ -20,6 +20,17 @@ test "a build needs a name of its own, a line, a platform and known parents" {
   expect register.builds.map(it => it.line) == ["main", "main"]
 }
 
+test "a build can't be given a platform twice, by a change or by a file" {
+  var register = Register("Game")
+  _ = add(edit register, "a", [])
+  twice = Build { ..register.builds[0], name: "b", platforms: [pc, pc] }
+  expect register.add_build(twice) fails Refusal.platform_twice
+  expect register.change_build(twice) fails Refusal.platform_twice
+
+  text = json.encode(register).replace(`"platforms":[1]`, `"platforms":[1,1]`)
+  expect json.try_decode<Register>(text) is none
+}
+
 test "a forgotten build can be slotted in, but no build can become its own ancestor" {
   var register = Register("Game")
   a = add(edit register, "a", [])

@@ -63,6 +63,7 @@ fn Register.tidy_build(self, draft: Build) -> Build {
   line = unicode.trim(draft.line)
   if line.is_empty() { fail Refusal.no_line }
   if draft.platforms.is_empty() { fail Refusal.no_platform }
+  if not has_distinct_platforms(draft) { fail Refusal.platform_twice }
   if not is_made_for_known(draft, @platforms) { fail Refusal.gone }
   if not draft.parents.all(parent => has_build(@builds, parent)) { fail Refusal.gone }
 

@@ -2,7 +2,7 @@
 import ./builds { Build, Lineage, PlatformId }
 import ./marks { mark_of, overall_mark }
 import ./reasons { doubt_of, reason_for }
-import ./register { Bug, BugId }
+import ./register { Bug, BugId, Register }
 
 spec fn blocks(lineage: Lineage, bug: Bug, build: Build) -> Bool {
   bug.severity == :blocker and any platform in build.platforms {
@@ -70,6 +70,11 @@ pub fn retests(lineage: Lineage, bugs: [Bug], build: Build) -> List<Retest> {
     }
   }
 
+  // No retest is there twice, unless a bug or a platform is.
+  claim if bugs.all_distinct(bug => bug.id) and build.platforms.all_distinct(it => it) {
+    result.all_distinct(retest => (retest.bug, retest.platform))
+  }
+
   var found = List<Retest>()
   for bug in bugs {
     for platform in build.platforms {
@@ -80,4 +85,13 @@ pub fn retests(lineage: Lineage, bugs: [Bug], build: Build) -> List<Retest> {
 
   found.sort_by(retest => -retest.points)
   found
+}
+
+// A register never has a bug or a build's platform twice, so it never has a retest twice.
+pub proof fn no_retest_is_listed_twice(register: Register, lineage: Lineage, build: Build) {
+  require register.builds.has(build)
+
+  claim if retests(lineage, register.bugs, build) returns listed {
+    listed.all_distinct(retest => (retest.bug, retest.platform))
+  }
 }
