@@ -11,6 +11,9 @@ pub table Mark     | label: Str         | is_open: Bool {
   verified         | "Verified"         | false
 }
 
+// The other claims say "open" by that column, so this holds it to its meaning.
+claim every mark: Mark { mark.is_open == (mark is :seen | :presumed_present) }
+
 // The fix's own build, that build's descendants, and the builds that it was copied to.
 pub spec fn is_in_reach(lineage: Lineage, fix: Fix, build: BuildId) -> Bool {
   lineage.contains(build, fix.build) or any copied in fix.copies { copied == build }
@@ -72,6 +75,16 @@ pub fn mark_of(lineage: Lineage, evidence: Evidence, build: BuildId, platform: P
   :presumed_present
 }
 
+spec fn is_worse(mark: Mark, than: Mark) -> Bool {
+  match mark {
+    :seen => than != :seen
+    :presumed_present => than is :presumed_fixed | :presumed_absent | :verified
+    :presumed_fixed => than is :presumed_absent | :verified
+    :presumed_absent => than == :verified
+    :verified => false
+  }
+}
+
 // A build as a whole gets the worst of its platforms' marks.
 pub fn overall_mark(lineage: Lineage, evidence: Evidence, build: Build) -> Mark {
   claim (result == :verified) == every platform in build.platforms {
@@ -82,6 +95,9 @@ pub fn overall_mark(lineage: Lineage, evidence: Evidence, build: Build) -> Mark 
     == any platform in build.platforms { mark_of(lineage, evidence, build.id, platform).is_open }
   claim result == :verified
     or any platform in build.platforms { mark_of(lineage, evidence, build.id, platform) == result }
+  claim every platform in build.platforms {
+    not is_worse(mark_of(lineage, evidence, build.id, platform), result)
+  }
 
   var worst = Mark.verified
   for platform in build.platforms {

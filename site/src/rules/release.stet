@@ -10,6 +10,12 @@ spec fn blocks(lineage: Lineage, bug: Bug, build: Build) -> Bool {
   }
 }
 
+spec fn is_unverified(lineage: Lineage, bug: Bug, build: Build) -> Bool {
+  bug.severity == :blocker and any platform in build.platforms {
+    mark_of(lineage, bug.evidence, build.id, platform) != :verified
+  }
+}
+
 // The blockers that are seen or presumed present on any of the build's platforms.
 pub fn blockers(lineage: Lineage, bugs: [Bug], build: Build) -> List<Bug> {
   claim result == bugs.filter(bug => blocks(lineage, bug, build))
@@ -26,6 +32,9 @@ pub fn verdict(lineage: Lineage, bugs: [Bug], build: Build) -> Verdict {
   claim (result is :blocked(_)) == any bug in bugs { blocks(lineage, bug, build) }
 
   claim if result is :blocked(count) { count == bugs.count(bug => blocks(lineage, bug, build)) }
+  claim if result is :unproven(count) {
+    count == bugs.count(bug => is_unverified(lineage, bug, build))
+  }
 
   // Nobody is told that a build is clear on the strength of a presumption.
   claim (result == :clear) == every bug in bugs {
@@ -48,7 +57,14 @@ pub fn verdict(lineage: Lineage, bugs: [Bug], build: Build) -> Verdict {
 pub data Retest { bug: BugId, platform: PlatformId, points: Int }
 
 pub fn points_of(lineage: Lineage, bug: Bug, build: Build, platform: PlatformId) -> Int {
+  spec weight = match bug.severity {
+    :blocker => 5
+    :major => 2
+    :minor => 1
+  }
+
   claim result >= 0
+  claim result == weight * doubt_of(reason_for(lineage, bug.evidence, build.id, platform))
   claim (result == 0) == (mark_of(lineage, bug.evidence, build.id, platform) is :seen | :verified)
 
   doubt_of(reason_for(lineage, bug.evidence, build.id, platform)) * Int(bug.severity.weight)

@@ -21,6 +21,17 @@ test "a build is clear only once every blocker has passed on every platform" {
   expect verdict(two_lines(), [], candidate) == :clear
 }
 
+test "each blocker that's still to verify counts once, whether it's presumed fixed or absent" {
+  bugs = [
+    bug(1, :blocker, [:seen(1, pc), :fixed(2)]),
+    bug(2, :blocker, [:seen(5, pc), :passed(3, pc), :passed(3, console)]),
+    bug(3, :blocker, [:fixed(2), :passed(8, console)]),
+    bug(4, :blocker, [:fixed(2), :passed(8, pc), :passed(8, console)]),
+    bug(5, :major, [:fixed(2)]),
+  ]
+  expect verdict(two_lines(), bugs, candidate) == :unproven(3)
+}
+
 test "retests are ranked by doubt and severity, and leave out what's settled" {
   bugs = [
     bug(1, :minor, [:seen(5, pc)]),
