@@ -7,8 +7,42 @@ pub data Description { title: Text, severity: Severity, details: Text = "" }
 // What a tester found on one build and platform.
 pub data Finding { build: BuildId, platform: PlatformId, note: Text = "", at: Moment }
 
+spec fn has_bug(register: Register, id: BugId) -> Bool {
+  any bug in register.bugs { bug.id == id }
+}
+
+spec fn Register.evidence_of(self, id: BugId) -> Evidence {
+  @bugs.first_where(it => it.id == id)?.evidence else Evidence {}
+}
+
+spec fn changes_only_bugs(was: Register, now: Register) -> Bool {
+  now.game == was.game and now.platforms == was.platforms and now.builds == was.builds
+}
+
+// Whether all is as it was, but for one bug's evidence.
+spec fn changes_only_evidence(was: Register, now: Register, id: BugId) -> Bool {
+  changes_only_bugs(was, now) and now.bugs.size == was.bugs.size and every at, bug in was.bugs {
+    now.bugs[at] == if bug.id == id { Bug { ..bug, evidence: now.bugs[at].evidence } } else { bug }
+  }
+}
+
+spec fn is_described_by(bug: Bug, description: Description) -> Bool {
+  bug.title == unicode.trim(description.title)
+    and bug.severity == description.severity
+    and bug.details == unicode.trim(description.details)
+}
+
 pub fn Register.add_bug(edit self, description: Description) -> BugId {
   claim if fails { identical(self, old self) }
+  claim fails == unicode.trim(description.title).is_empty()
+  claim changes_only_bugs(old self, self)
+  claim if succeeds {
+    @bugs.last() is some(added)
+      and @bugs == old @bugs + [added]
+      and added.id == result
+      and is_described_by(added, description)
+      and added.evidence == Evidence {}
+  }
 
   id = BugId(@next_bug)
   Description { title, severity, details } = description.tidied()
@@ -19,6 +53,21 @@ pub fn Register.add_bug(edit self, description: Description) -> BugId {
 
 pub fn Register.change_bug(edit self, id: BugId, description: Description) {
   claim if fails { identical(self, old self) }
+  claim succeeds == (has_bug(old self, id) and not unicode.trim(description.title).is_empty())
+
+  // It keeps its number and its evidence, and no other bug changes.
+  claim changes_only_bugs(old self, self) and @bugs.size == old @bugs.size
+  claim if succeeds {
+    every at, was in old @bugs {
+      if was.id == id {
+        @bugs[at].id == id
+          and @bugs[at].evidence == was.evidence
+          and is_described_by(@bugs[at], description)
+      } else {
+        @bugs[at] == was
+      }
+    }
+  }
 
   Description { title, severity, details } = description.tidied()
   edit bug = @bugs[@position_of(id)]
@@ -33,14 +82,37 @@ fn Description.tidied(self) -> Description {
   Description { title, severity: @severity, details: unicode.trim(@details) }
 }
 
-pub fn Register.remove_bug(edit self, id: BugId) { _ = @bugs.remove(@position_of(id)) }
+pub fn Register.remove_bug(edit self, id: BugId) {
+  claim if fails { identical(self, old self) }
+  claim succeeds == has_bug(old self, id)
+  claim changes_only_bugs(old self, self) and @bugs == (old @bugs).filter(it => it.id != id)
+
+  _ = @bugs.remove(@position_of(id))
+}
+
+// Whether `now` is `was`, and then a report of this finding.
+spec fn adds_report(was: [Report], now: [Report], finding: Finding) -> Bool {
+  now.last() is some(added)
+    and now == was + [added]
+    and added.build == finding.build
+    and added.platform == finding.platform
+    and added.note == unicode.trim(finding.note)
+    and added.at == finding.at
+}
 
 pub fn Register.log_sighting(edit self, id: BugId, finding: Finding) {
+  spec was = old @evidence_of(id)
+
   claim if fails { identical(self, old self) }
 
   // It's refused only if the bug, the build or the platform isn't there.
-  claim succeeds
-    == ((old @bugs).any(bug => bug.id == id) and is_made(@builds, finding.build, finding.platform))
+  claim succeeds == (has_bug(old self, id) and is_made(@builds, finding.build, finding.platform))
+
+  claim changes_only_evidence(old self, self, id)
+  claim @evidence_of(id).passes == was.passes and @evidence_of(id).fixes == was.fixes
+  claim if succeeds {
+    adds_report(was.sightings, @evidence_of(id).sightings, finding)
+  }
 
   // Whatever was fixed or verified before, the bug is now open on every platform of every build
   // that descends from this one, but for those with a fix that this one didn't have.
@@ -78,17 +150,20 @@ spec fn has_newer_fix(
 }
 
 pub fn Register.log_pass(edit self, id: BugId, finding: Finding) {
+  spec was = old @evidence_of(id)
+
   claim if fails { identical(self, old self) }
+  claim succeeds == (has_bug(old self, id) and is_made(@builds, finding.build, finding.platform))
 
   // It adds one pass, of just the build and the platform that were tried.
+  claim changes_only_evidence(old self, self, id)
+  claim @evidence_of(id).sightings == was.sightings and @evidence_of(id).fixes == was.fixes
+  claim if succeeds { adds_report(was.passes, @evidence_of(id).passes, finding) }
+
+  // That build is now verified on that platform, unless the bug has been seen there.
   claim if succeeds {
-    every at, bug in @bugs {
-      if bug.id == id {
-        bug.evidence.passes.size == (old @bugs)[at].evidence.passes.size + 1
-          and bug.evidence.passes.last() is some(pass)
-          and pass.build == finding.build
-          and pass.platform == finding.platform
-      }
+    every lineage: Lineage {
+      marks.mark_of(lineage, @evidence_of(id), finding.build, finding.platform) is :seen | :verified
     }
   }
 
@@ -105,16 +180,24 @@ pub fn Register.log_fix(
   note: Str,
   at: Moment,
 ) -> ReportId {
-  claim if fails { identical(self, old self) }
+  spec was = old @evidence_of(id)
+  spec are_known = has_build(old @builds, build)
+    and every it in copies { has_build(old @builds, it) }
 
-  // The fix has just the build and the copies that were named.
+  claim if fails { identical(self, old self) }
+  claim succeeds == (has_bug(old self, id) and are_known)
+
+  // It adds one fix, with just the build and the copies that were named.
+  claim changes_only_evidence(old self, self, id)
+  claim @evidence_of(id).sightings == was.sightings and @evidence_of(id).passes == was.passes
   claim if succeeds {
-    any bug in @bugs {
-      bug.id == id
-        and bug.evidence.fixes.last() is some(logged)
-        and logged.build == build
-        and logged.copies == copies
-    }
+    @evidence_of(id).fixes.last() is some(logged)
+      and @evidence_of(id).fixes == was.fixes + [logged]
+      and logged.id == result
+      and logged.build == build
+      and logged.copies == copies
+      and logged.note == unicode.trim(note)
+      and logged.at == at
   }
 
   position = @position_of(id)
