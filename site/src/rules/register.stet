@@ -86,7 +86,25 @@ pub type Register {
   // allow(slow-guard): each report is compared only with the others of its own bug.
   claim every bug in @bugs { has_distinct_ids(bug.evidence) }
 
+  // A report is lost only when someone withdraws it or deletes its bug. This and the next claim
+  // cover changes that are added later, too.
+  claim every method except [withdraw, remove_bug] { keeps_reports(old @bugs, @bugs) }
+
+  // So a number isn't given out again after what had it has gone.
+  claim every method { @next_bug >= old @next_bug and @next_id >= old @next_id }
+
 pub Register is Json
+
+spec fn keeps_reports(was: [Bug], now: [Bug]) -> Bool {
+  now.size >= was.size and every at, bug in was {
+    now[at].id == bug.id
+      and (every it in bug.evidence.sightings { now[at].evidence.sightings.has(it) })
+      and (every it in bug.evidence.passes { now[at].evidence.passes.has(it) })
+      and every fix in bug.evidence.fixes {
+        any kept in now[at].evidence.fixes { kept.id == fix.id and kept.build == fix.build }
+      }
+  }
+}
 
 fn is_made_for_known(build: Build, platforms: [Platform]) -> Bool {
   not build.platforms.is_empty() and build.platforms.all(id => platforms.any(it => it.id == id))

@@ -40,6 +40,7 @@ pub fn Register.add_bug(edit self, description: Description) -> BugId {
     @bugs.last() is some(added)
       and @bugs == old @bugs + [added]
       and added.id == result
+      and Int(result) == old @next_bug
       and is_described_by(added, description)
       and added.evidence == Evidence {}
   }
@@ -211,9 +212,35 @@ pub fn Register.log_fix(
   fix.id
 }
 
+spec fn has_fix(evidence: Evidence, id: ReportId) -> Bool {
+  any fix in evidence.fixes { fix.id == id }
+}
+
+spec fn copies_of(evidence: Evidence, id: ReportId) -> [BuildId] {
+  evidence.fixes.first_where(it => it.id == id)?.copies else []
+}
+
+// Whether all is as it was, but for where one fix is copied.
+spec fn changes_only_copies(was: Evidence, now: Evidence, id: ReportId) -> Bool {
+  now == Evidence { ..was, fixes: now.fixes }
+    and now.fixes.size == was.fixes.size
+    and every at, fix in was.fixes {
+      now.fixes[at] == if fix.id == id { Fix { ..fix, copies: now.fixes[at].copies } } else { fix }
+    }
+}
+
 // Copying a fix twice to one build is the same as copying it once.
 pub fn Register.copy_fix(edit self, id: BugId, fix: ReportId, to: BuildId) {
+  spec was = old @evidence_of(id)
+  spec had = copies_of(was, fix)
+
   claim if fails { identical(self, old self) }
+  claim succeeds == (has_fix(was, fix) and has_build(@builds, to))
+  claim changes_only_evidence(old self, self, id)
+  claim changes_only_copies(was, @evidence_of(id), fix)
+  claim if succeeds {
+    copies_of(@evidence_of(id), fix) == if had.has(to) { had } else { had + [to] }
+  }
 
   at = @position_of(id)
   fix_at = @bugs[at].evidence.fixes.find_where(it => it.id == fix) else fail Refusal.gone
@@ -223,19 +250,65 @@ pub fn Register.copy_fix(edit self, id: BugId, fix: ReportId, to: BuildId) {
 }
 
 pub fn Register.withdraw_copy(edit self, id: BugId, fix: ReportId, from: BuildId) {
+  spec was = old @evidence_of(id)
+
   claim if fails { identical(self, old self) }
+  claim succeeds == has_fix(was, fix)
+  claim changes_only_evidence(old self, self, id)
+  claim changes_only_copies(was, @evidence_of(id), fix)
+  claim copies_of(@evidence_of(id), fix) == copies_of(was, fix).filter(it => it != from)
 
   at = @position_of(id)
   fix_at = @bugs[at].evidence.fixes.find_where(it => it.id == fix) else fail Refusal.gone
   @bugs[at].evidence.fixes[fix_at].copies.retain(it => it != from)
 }
 
+spec fn report_count(evidence: Evidence) -> Int {
+  evidence.sightings.size + evidence.passes.size + evidence.fixes.size
+}
+
 // Takes back a sighting, a pass or a fix notice that was logged by mistake.
 pub fn Register.withdraw(edit self, id: BugId, report: ReportId) {
+  spec was = old @evidence_of(id)
+
+  claim if fails { identical(self, old self) }
+  claim succeeds == has_bug(old self, id)
+  claim changes_only_evidence(old self, self, id)
+  claim @evidence_of(id).sightings == was.sightings.filter(it => it.id != report)
+  claim @evidence_of(id).passes == was.passes.filter(it => it.id != report)
+  claim @evidence_of(id).fixes == was.fixes.filter(it => it.id != report)
+
+  // No other report goes with it.
+  claim report_count(@evidence_of(id)) >= report_count(was) - 1
+
+  proof one_id_names_one_report(was, report)
   edit evidence = @bugs[@position_of(id)].evidence
   evidence.sightings.retain(it => it.id != report)
   evidence.passes.retain(it => it.id != report)
   evidence.fixes.retain(it => it.id != report)
+}
+
+proof fn one_id_names_one_report(evidence: Evidence, id: ReportId) {
+  require has_distinct_ids(evidence)
+
+  claim evidence.sightings.count(it => it.id != id)
+      + evidence.passes.count(it => it.id != id)
+      + evidence.fixes.count(it => it.id != id)
+    >= report_count(evidence) - 1
+
+  Evidence { sightings, passes, fixes } = evidence
+  prove every n in 0..=sightings.size {
+    sightings[..n].count(it => it.id != id)
+      == n - if has_report(sightings[..n], id) { 1 } else { 0 }
+  }
+
+  prove every n in 0..=passes.size {
+    passes[..n].count(it => it.id != id) == n - if has_report(passes[..n], id) { 1 } else { 0 }
+  }
+
+  prove every n in 0..=fixes.size {
+    fixes[..n].count(it => it.id != id) == n - if fixes[..n].any(it => it.id == id) { 1 } else { 0 }
+  }
 }
 
 fn Register.position_of(self, id: BugId) -> Size {
