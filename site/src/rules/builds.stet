@@ -40,9 +40,12 @@ pub fn put_parents_first(builds: [Build]) -> List<Build>? {
     has_parents_first(ordered) and is_permutation(ordered, builds)
   }
 
+  claim if has_parents_first(builds) { result is some(ordered) and ordered == builds }
+
   var ordered = List<Build>(), waiting = copy builds
   while not waiting.is_empty() {
     invariant has_parents_first(ordered) and is_permutation(ordered + waiting, builds)
+    invariant if has_parents_first(builds) { ordered + waiting == builds }
 
     at = try waiting.find_where(build => can_follow(build, ordered))
     ordered.push(waiting.remove(at))

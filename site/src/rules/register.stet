@@ -165,7 +165,12 @@ pub fn Register.platforms_of(self, build: Build) -> List<Platform> {
   @platforms.filter(platform => build.platforms.has(platform.id))
 }
 
-pub fn Register.rename_game(edit self, name: Str) { @game = tidy_name(name) }
+pub fn Register.rename_game(edit self, name: Str) {
+  claim identical(self, Register { ..old self, game: @game })
+  claim @game == if succeeds { unicode.trim(name) } else { old @game }
+
+  @game = tidy_name(name)
+}
 
 fn tidy_name(typed: Str, taken: [Text] = []) -> Text {
   name = unicode.trim(typed)

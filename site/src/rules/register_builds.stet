@@ -3,6 +3,10 @@ part of register
 
 pub fn Register.add_platform(edit self, typed: Str) -> PlatformId {
   claim if fails { identical(self, old self) }
+  claim @game == old @game and @builds == old @builds and @bugs == old @bugs
+  claim if succeeds {
+    @platforms == old @platforms + [Platform { id: result, name: unicode.trim(typed) }]
+  }
 
   name = tidy_name(typed, taken: @platforms.map(it => it.name))
   id = PlatformId(@next_id)
@@ -13,6 +17,13 @@ pub fn Register.add_platform(edit self, typed: Str) -> PlatformId {
 
 pub fn Register.rename_platform(edit self, id: PlatformId, typed: Str) {
   claim if fails { identical(self, old self) }
+  claim identical(self, Register { ..old self, platforms: @platforms })
+  claim @platforms.size == old @platforms.size
+  claim if succeeds {
+    every at, was in old @platforms {
+      @platforms[at] == if was.id == id { Platform { id, name: unicode.trim(typed) } } else { was }
+    }
+  }
 
   at = @platforms.find_where(it => it.id == id) else fail Refusal.gone
   others = @platforms.filter(it => it.id != id).map(it => it.name)
@@ -22,6 +33,16 @@ pub fn Register.rename_platform(edit self, id: PlatformId, typed: Str) {
 pub fn Register.remove_platform(edit self, id: PlatformId) {
   claim if fails { identical(self, old self) }
   claim identical(@bugs, old @bugs)
+
+  // Each build loses that platform, and nothing else.
+  claim @game == old @game and @builds.size == old @builds.size
+  claim if succeeds { @platforms == (old @platforms).filter(it => it.id != id) }
+  claim if succeeds {
+    every at, was in old @builds {
+      @builds[at] == Build { ..was, platforms: @builds[at].platforms }
+        and @builds[at].platforms == was.platforms.filter(it => it != id)
+    }
+  }
 
   at = @platforms.find_where(it => it.id == id) else fail Refusal.gone
   if @bugs.any(bug => bug.evidence.mentions_platform(id)) { fail Refusal.has_reports }
@@ -34,9 +55,42 @@ pub fn Register.remove_platform(edit self, id: PlatformId) {
     @builds.map(build => Build { ..build, platforms: build.platforms.filter(it => it != id) })
 }
 
+// Whether a build has all that was asked for. Its line may be spelled as an older build's is.
+spec fn is_as_drafted(build: Build, draft: Build) -> Bool {
+  build.parents == draft.parents
+    and build.platforms == draft.platforms
+    and build.stage == draft.stage
+    and build.name == unicode.trim(draft.name)
+    and unicode.name_key(build.line) == unicode.name_key(unicode.trim(draft.line))
+}
+
+// Whether a draft has a name that no build but `id` has, a line, and known parents and platforms.
+spec fn is_complete(register: Register, draft: Build, id: BuildId) -> Bool {
+  name = unicode.trim(draft.name)
+  not (name.is_empty() or unicode.trim(draft.line).is_empty() or draft.platforms.is_empty())
+    and (every it in register.builds {
+      it.id == id or unicode.name_key(it.name) != unicode.name_key(name)
+    })
+    and (every parent in draft.parents {
+      any it in register.builds { it.id == parent }
+    })
+    and (every platform in draft.platforms {
+      any it in register.platforms { it.id == platform }
+    })
+    and draft.platforms.all_distinct(it => it)
+}
+
 // The new build has all of `draft` but its id.
 pub fn Register.add_build(edit self, draft: Build) -> BuildId {
   claim if fails { identical(self, old self) }
+  claim succeeds == is_complete(old self, draft, BuildId(old @next_id))
+  claim @game == old @game and @platforms == old @platforms and @bugs == old @bugs
+  claim if succeeds {
+    @builds.last() is some(added)
+      and @builds == old @builds + [added]
+      and added.id == result
+      and is_as_drafted(added, draft)
+  }
 
   id = BuildId(@next_id)
   build = @tidy_build(Build { ..draft, id })
@@ -49,15 +103,46 @@ pub fn Register.change_build(edit self, draft: Build) {
   claim if fails { identical(self, old self) }
   claim identical(@bugs, old @bugs)
 
+  // It gets what was asked for. The other builds may move, but don't change.
+  claim @game == old @game and @platforms == old @platforms and @builds.size == old @builds.size
+  claim if succeeds {
+    any it in @builds { it.id == draft.id and is_as_drafted(it, draft) }
+  }
+
+  claim every was in old @builds { was.id == draft.id or @builds.has(was) }
+
+  // A complete draft is accepted if it has only older builds as parents, and drops no platform.
+  claim every at, was in old @builds {
+    if was.id == draft.id
+        and is_complete(old self, draft, draft.id)
+        and (every parent in draft.parents { has_build((old @builds)[..at], parent) })
+        and (every platform in was.platforms { draft.platforms.has(platform) }) {
+      succeeds
+    }
+  }
+
   at = @builds.find_where(it => it.id == draft.id) else fail Refusal.gone
   var changed = copy @builds
   changed[at] = @tidy_build(draft)
   ordered = put_parents_first(changed) else fail Refusal.cycle
+  prove ordered.has(changed[at])
+  prove every it in @builds { it.id == draft.id or ordered.has(it) }
+  prove if every platform in @builds[at].platforms { draft.platforms.has(platform) } {
+    every id: BuildId {
+      (if has_build(@builds, id) { has_build(ordered, id) }) and every platform: PlatformId {
+        if is_made(@builds, id, platform) { is_made(ordered, id, platform) }
+      }
+    }
+  }
+
   if not @bugs.all(bug => is_about(bug.evidence, ordered)) { fail Refusal.platform_reported }
   @builds = ordered
 }
 
 fn Register.tidy_build(self, draft: Build) -> Build {
+  claim succeeds == is_complete(self, draft, draft.id)
+  claim if succeeds { result.id == draft.id and is_as_drafted(result, draft) }
+
   others = @builds.filter(it => it.id != draft.id)
   name = tidy_name(draft.name, taken: others.map(it => it.name))
   line = unicode.trim(draft.line)
@@ -79,10 +164,27 @@ pub fn Register.remove_build(edit self, id: BuildId) {
   claim @bugs.size == old @bugs.size
   claim every at, bug in @bugs { bug.evidence.sightings == (old @bugs)[at].evidence.sightings }
 
+  // The build goes, with the copies of fixes that were made to it, and nothing else does.
+  claim @game == old @game and @platforms == old @platforms
+  claim if succeeds { @builds == (old @builds).filter(it => it.id != id) }
+  claim if succeeds {
+    every at, was in old @bugs { loses_only_copies(was, @bugs[at], id) }
+  }
+
   at = @builds.find_where(it => it.id == id) else fail Refusal.gone
   if @builds.any(build => build.parents.has(id)) { fail Refusal.has_children }
   if @bugs.any(bug => bug.evidence.mentions_build(id)) { fail Refusal.has_reports }
 
   _ = @builds.remove(at)
   @bugs = @bugs.map(bug => Bug { ..bug, evidence: bug.evidence.without_copies_in(id) })
+}
+
+spec fn loses_only_copies(was: Bug, now: Bug, build: BuildId) -> Bool {
+  fixes = now.evidence.fixes
+  now == Bug { ..was, evidence: Evidence { ..was.evidence, fixes } }
+    and fixes.size == was.evidence.fixes.size
+    and every at, fix in was.evidence.fixes {
+      fixes[at] == Fix { ..fix, copies: fixes[at].copies }
+        and fixes[at].copies == fix.copies.filter(it => it != build)
+    }
 }
