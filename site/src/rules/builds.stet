@@ -69,6 +69,11 @@ pub fn Lineage.new(builds: [Build]) -> Lineage {
     }
   }
 
+  // No build descends from itself.
+  claim every build in builds {
+    every parent in build.parents { not result.contains(parent, build.id) }
+  }
+
   var histories = Map<BuildId, Set<BuildId>>()
   for at, build in builds {
     invariant every id: BuildId { histories.has(id) == has_build(builds[..at], id) }
@@ -81,6 +86,16 @@ pub fn Lineage.new(builds: [Build]) -> Lineage {
         lists(histories, done.id, other)
           == (other == done.id or any parent in done.parents { lists(histories, parent, other) })
       }
+    }
+
+    invariant every id: BuildId {
+      every other: BuildId {
+        if lists(histories, id, other) { histories.has(other) }
+      }
+    }
+
+    invariant every done in builds[..at] {
+      every parent in done.parents { not lists(histories, parent, done.id) }
     }
 
     histories[build.id] = history_of(build, histories)

@@ -19,7 +19,8 @@ pub spec fn is_in_reach(lineage: Lineage, fix: Fix, build: BuildId) -> Bool {
   lineage.contains(build, fix.build) or any copied in fix.copies { copied == build }
 }
 
-// Whether a build has this fix, or a copy of it, in its history.
+// Whether a build has this fix, or a copy of it, in its history. That takes in the descendants of a
+// copy, where the fix doesn't count, so a sighting there is held against the fix too.
 pub spec fn is_after(lineage: Lineage, build: BuildId, fix: Fix) -> Bool {
   lineage.contains(build, fix.build) or any copied in fix.copies { lineage.contains(build, copied) }
 }
@@ -45,8 +46,24 @@ pub fn mark_of(lineage: Lineage, evidence: Evidence, build: BuildId, platform: P
     }
   }
 
+  // It takes one fix that has never been seen to fail on the way here. So a merge of two lines,
+  // each with a fix that failed, isn't fixed.
+  claim if result == :presumed_fixed {
+    any fix in in_reach {
+      every sighting in upstream { not is_after(lineage, sighting.build, fix) }
+    }
+  }
+
   // Only a pass of this very build, on this very platform, verifies it.
   claim if result == :verified { not passes.is_empty() }
+
+  // And it does so just if it's newer than every sighting upstream, or there's such a fix.
+  claim (result == :verified)
+    == (result != :seen and any pass in passes {
+      (every sighting in upstream { sighting.id <= pass.id }) or any fix in in_reach {
+        every sighting in upstream { not is_after(lineage, sighting.build, fix) }
+      }
+    })
 
   // A sighting leaves the bug open until there's a newer fix or a newer pass.
   claim every sighting in upstream {
@@ -134,6 +151,26 @@ pub proof fn fixes_stay_in_reach(
 ) {
   require after.sightings == evidence.sightings and after.passes == evidence.passes
   require after.fixes == evidence.fixes + [fix] and not is_in_reach(lineage, fix, build)
+  require mark_of(lineage, evidence, build, platform).is_open
+
+  claim mark_of(lineage, after, build, platform) == mark_of(lineage, evidence, build, platform)
+}
+
+// A new copy of a fix closes the bug in no build but the one that it was copied to.
+pub proof fn copies_are_not_passed_on(
+  lineage: Lineage,
+  evidence: Evidence,
+  at: Int,
+  to: BuildId,
+  after: Evidence,
+  build: BuildId,
+  platform: PlatformId,
+) {
+  require after.sightings == evidence.sightings and after.passes == evidence.passes
+  require 0 <= at < evidence.fixes.size and after.fixes.size == evidence.fixes.size
+  require after.fixes == evidence.fixes.with_item_at(at, after.fixes[at])
+  require after.fixes[at].build == evidence.fixes[at].build
+  require after.fixes[at].copies == evidence.fixes[at].copies + [to] and build != to
   require mark_of(lineage, evidence, build, platform).is_open
 
   claim mark_of(lineage, after, build, platform) == mark_of(lineage, evidence, build, platform)

@@ -48,6 +48,17 @@ test "a sighting after a fix reopens its own line, on every platform" {
   expect marks([:fixed(4), :copied(6), :copied(8), :seen(7, pc)]) == "pppff fSp"
 }
 
+test "a sighting below one copy of a fix is held against the later copies too" {
+  // dev 1 and dev 2 are 1 and 2. RC1, RC2 and RC3 are 3, 4 and 5, and RC2 has no copy.
+  lineage = Lineage([build(1, []), build(2, [1]), build(3, [1]), build(4, [3]), build(5, [4])])
+  both = logged([:fixed(2), :copied(3), :copied(5), :seen(4, pc)])
+  expect lineage.builds.map(it => letter(mark_of(lineage, both, it.id, pc))).join("") == "pffSp"
+
+  // Without the copy in RC1, the sighting is from before the fix.
+  last = logged([:fixed(2), :copied(5), :seen(4, pc)])
+  expect lineage.builds.map(it => letter(mark_of(lineage, last, it.id, pc))).join("") == "pfpSf"
+}
+
 test "a sighting reopens builds that were verified, until they pass again" {
   events: List<Event> = [:fixed(2), :passed(5, pc), :seen(4, console)]
   expect marks(events) == "pffpp fff"
@@ -64,6 +75,9 @@ test "a merge brings in a fix, and also a sighting that reopens one" {
   lineage = Lineage([build(1, []), build(2, [1]), build(3, [1]), build(4, [2, 3])])
   expect mark_of(lineage, logged([:seen(2, pc), :fixed(3)]), BuildId(4), pc) == :presumed_fixed
   expect mark_of(lineage, logged([:fixed(1), :seen(3, pc)]), BuildId(4), pc) == :presumed_present
+
+  both_failed = logged([:fixed(2), :seen(2, pc), :fixed(3), :seen(3, pc)])
+  expect mark_of(lineage, both_failed, BuildId(4), pc) == :presumed_present
 }
 
 test "a pass from before the bug came in rules out what it covers, on that platform" {

@@ -116,7 +116,8 @@ pub fn Register.log_sighting(edit self, id: BugId, finding: Finding) {
   }
 
   // Whatever was fixed or verified before, the bug is now open on every platform of every build
-  // that descends from this one, but for those with a fix that this one didn't have.
+  // that descends from this one, but for those with a fix that's nowhere in this one's history,
+  // even as a copy.
   claim if succeeds {
     any bug in @bugs { bug.id == id and is_open_from(bug.evidence, finding.build) }
   }
