@@ -56,6 +56,20 @@ pub fn put_parents_first(builds: [Build]) -> List<Build>? {
 
 // A build's history is the build itself and all of its ancestors.
 pub type Lineage { pub readonly builds: List<Build>, histories: Map<BuildId, Set<BuildId>> }
+  claim has_whole_histories(@histories)
+
+// Whether each build has all of its ancestors' ancestors.
+spec fn has_whole_histories(histories: Map<BuildId, Set<BuildId>>) -> Bool {
+  every build: BuildId {
+    every ancestor: BuildId {
+      every other: BuildId {
+        if lists(histories, build, ancestor) and lists(histories, ancestor, other) {
+          lists(histories, build, other)
+        }
+      }
+    }
+  }
+}
 
 pub fn Lineage.new(builds: [Build]) -> Lineage {
   require has_parents_first(builds)
@@ -76,6 +90,7 @@ pub fn Lineage.new(builds: [Build]) -> Lineage {
 
   var histories = Map<BuildId, Set<BuildId>>()
   for at, build in builds {
+    invariant has_whole_histories(histories)
     invariant every id: BuildId { histories.has(id) == has_build(builds[..at], id) }
     invariant every done in builds[..at] {
       every parent in done.parents { histories.has(parent) }
@@ -98,7 +113,19 @@ pub fn Lineage.new(builds: [Build]) -> Lineage {
       every parent in done.parents { not lists(histories, parent, done.id) }
     }
 
+    prove not histories.has(build.id)
+    spec before = histories
     histories[build.id] = history_of(build, histories)
+    prove every id: BuildId {
+      every other: BuildId {
+        lists(histories, id, other)
+          == if id == build.id {
+            other == id or any parent in build.parents { lists(before, parent, other) }
+          } else {
+            lists(before, id, other)
+          }
+      }
+    }
   }
 
   Lineage { builds: copy builds, histories }

@@ -79,6 +79,9 @@ pub fn Evidence.rules_out(self, lineage: Lineage, pass: Report, build: BuildId) 
   if @fixes.any(fix => fix.comes_before(lineage, pass.build)) { return false }
   if @is_seen_by(lineage, pass.build) or @is_seen_by(lineage, build) { return false }
 
+  // With no sighting to go by, the bug could have come in anywhere after the pass.
+  if @sightings.is_empty() { return lineage.contains(pass.build, build) }
+
   lineage.are_related(build, pass.build)
     and @sightings.all(seen => lineage.covers_shared(pass.build, build, seen.build))
 }

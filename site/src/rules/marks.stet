@@ -25,6 +25,29 @@ pub spec fn is_after(lineage: Lineage, build: BuildId, fix: Fix) -> Bool {
   lineage.contains(build, fix.build) or any copied in fix.copies { lineage.contains(build, copied) }
 }
 
+// Whether `passed` has no fix or sighting in its history, is related to `build`, and has every
+// ancestor of `build` at which the bug could have come in.
+spec fn clears(lineage: Lineage, evidence: Evidence, passed: BuildId, build: BuildId) -> Bool {
+  opaque
+
+  (every fix in evidence.fixes { not is_after(lineage, passed, fix) })
+    and (every sighting in evidence.sightings { not lineage.contains(passed, sighting.build) })
+    and if evidence.sightings.is_empty() {
+      lineage.contains(passed, build)
+    } else {
+      (any it in lineage.builds {
+        lineage.contains(build, it.id) and lineage.contains(passed, it.id)
+      })
+        and every it in lineage.builds {
+          every sighting in evidence.sightings {
+            if lineage.contains(build, it.id) and lineage.contains(sighting.build, it.id) {
+              lineage.contains(passed, it.id)
+            }
+          }
+        }
+    }
+}
+
 pub fn mark_of(lineage: Lineage, evidence: Evidence, build: BuildId, platform: PlatformId) -> Mark {
   spec upstream = evidence.sightings.filter(it => lineage.contains(build, it.build))
   spec in_reach = evidence.fixes.filter(fix => is_in_reach(lineage, fix, build))
@@ -77,6 +100,14 @@ pub fn mark_of(lineage: Lineage, evidence: Evidence, build: BuildId, platform: P
   // on.
   claim if result == :presumed_absent {
     upstream.is_empty() and any pass in evidence.passes { pass.platform == platform }
+  }
+
+  // Where nothing else marks it, it's presumed absent just if such a pass clears it.
+  claim if result is :presumed_absent | :presumed_present {
+    (result == :presumed_absent)
+      == (upstream.is_empty() and any pass in evidence.passes {
+        pass.platform == platform and clears(lineage, evidence, pass.build, build)
+      })
   }
 
   if evidence.sightings.any(it => it.is_of(build, platform)) { return :seen }
@@ -191,4 +222,25 @@ pub proof fn other_lines_stay_fixed(
   require mark_of(lineage, evidence, build, platform) is :presumed_fixed | :verified
 
   claim mark_of(lineage, after, build, platform) == mark_of(lineage, evidence, build, platform)
+}
+
+// Say that the bug came in at `origin`, and that the reports are true: it's been seen only in
+// builds that descend from there, and those have passed only after a fix. Then none of them is
+// presumed absent, which would take it off their blockers.
+pub proof fn absence_is_never_wrong(
+  lineage: Lineage,
+  evidence: Evidence,
+  origin: Build,
+  build: BuildId,
+  platform: PlatformId,
+) {
+  require lineage.builds.has(origin) and lineage.contains(build, origin.id)
+  require every sighting in evidence.sightings { lineage.contains(sighting.build, origin.id) }
+  require every pass in evidence.passes {
+    if pass.platform == platform and lineage.contains(pass.build, origin.id) {
+      any fix in evidence.fixes { is_after(lineage, pass.build, fix) }
+    }
+  }
+
+  claim mark_of(lineage, evidence, build, platform) != :presumed_absent
 }

@@ -87,6 +87,11 @@ test "a pass from before the bug came in rules out what it covers, on that platf
   expect marks([:seen(5, pc), :passed(3, pc)], platform: console) == "ppppp ppp"
 }
 
+test "once every sighting is withdrawn, a pass says nothing of the builds that came after it" {
+  expect marks([:passed(3, pc)]) == "--Vpp ppp"
+  expect marks([:passed(1, pc), :fixed(5)]) == "Vpppf ppp"
+}
+
 test "a pass rules nothing out if a fix explains it, or if the bug was already there" {
   expect marks([:seen(5, pc), :fixed(6), :passed(7, pc)]) == "ppppS fVf"
   expect marks([:seen(2, pc), :passed(4, pc)]) == "pSpVp ppp"

@@ -91,11 +91,14 @@ fn expected_mark(builds: [Build], evidence: Evidence, id: BuildId, on: PlatformI
   if is_fixed { return :presumed_fixed }
 
   // The bug came in at some ancestor of a sighting. A pass that nothing else explains clears its
-  // own.
-  suspects = Set.of(evidence.sightings.flat_map(it => history(builds, it.build).into_list()))
-  touched = Set.of(
-    evidence.sightings.map(it => it.build) + evidence.fixes.flat_map(it => it.copies + [it.build])
+  // own. If there's no sighting, it could have come in anywhere.
+  sighted = evidence.sightings.map(it => it.build)
+  suspects = Set.of(
+    (if sighted.is_empty() { builds.map(it => it.id) } else { sighted }).flat_map(
+      it => history(builds, it).into_list()
+    )
   )
+  touched = Set.of(sighted + evidence.fixes.flat_map(it => it.copies + [it.build]))
   is_cleared = passes.any(pass => {
     cleared = history(builds, pass.build)
     not cleared.has_any(touched)

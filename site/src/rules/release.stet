@@ -44,7 +44,10 @@ pub fn verdict(lineage: Lineage, bugs: [Bug], build: Build) -> Verdict {
   }
 
   var open = 0, presumed = 0
-  for bug in bugs {
+  for at, bug in bugs {
+    // Without this, the proof of the second count is a long search.
+    invariant open + presumed == bugs[..at].count(it => is_unverified(lineage, it, build))
+
     if bug.severity != :blocker { continue }
     mark = overall_mark(lineage, bug.evidence, build)
     if mark.is_open { open += 1 } else if mark != :verified { presumed += 1 }
