@@ -1,0 +1,117 @@
+// Changes each number of a saved register in turn, as a slip in a text editor would. The file has
+// to be refused just if that breaks a rule, which is judged here without the register's own checks.
+import json { Json }
+import ./builds { Build, BuildId }
+import ./evidence { Evidence }
+import ./helpers { build, console, pc }
+import ./register { Bug, Description, Finding, Platform, Register }
+import ./release
+import ./suggestions
+
+// What a file holds, with no rules.
+data Contents is Json {
+  platforms: List<Platform>,
+  builds: List<Build>,
+  bugs: List<Bug>,
+  next_bug: Int,
+  next_id: Int,
+}
+
+fn sample() -> Register {
+  var register = Register("Game")
+  _ = register.add_platform("Console")
+  _ = register.add_platform("Deck")
+  root = register.add_build(Build { ..build(0, []), name: "root" })
+  side =
+    register.add_build(Build { ..build(0, []), name: "side", parents: [root], platforms: [pc] })
+  merge = register.add_build(Build { ..build(0, []), name: "merge", parents: [root, side] })
+  _ = register.add_build(Build { ..build(0, []), name: "unused", parents: [merge] })
+
+  at = Moment.from_ms(0)
+  for title in ["Crash", "Hang"] {
+    bug = register.add_bug(Description { title, severity: :blocker })
+    _ = register.log_fix(bug, merge, [side], "", at)
+    register.log_pass(bug, Finding { build: merge, platform: console, at })
+    register.log_sighting(bug, Finding { build: root, platform: console, at })
+  }
+
+  register
+}
+
+// Where each of the file's numbers starts and ends.
+fn numbers_in(text: Str) -> List<(Int, Int)> {
+  var found = List<(Int, Int)>(), is_quoted = false
+  for at, byte in text.bytes {
+    if byte == '"' { is_quoted = not is_quoted }
+    if is_quoted or not byte.is_digit() { continue }
+    if text[at - 1].is_digit() { found[found.size - 1].1 += 1 } else { found.push((at, at + 1)) }
+  }
+
+  found
+}
+
+fn are_distinct_below(ids: [Int], limit: Int) -> Bool {
+  Set.of(ids).size == ids.size and ids.all(id => id < limit)
+}
+
+fn is_whole(file: Contents) -> Bool {
+  platforms = file.platforms.map(it => Int(it.id))
+  var made = Map<BuildId, List<Int>>()
+  for it in file.builds {
+    own = it.platforms.map(id => Int(id))
+    if not (it.parents.all(id => made.has(id)) and own.all(id => platforms.has(id))) {
+      return false
+    }
+
+    if not are_distinct_below(own, file.next_id) { return false }
+    made[it.id] = own
+  }
+
+  for bug in file.bugs {
+    Evidence { sightings, passes, fixes } = bug.evidence
+    reports = sightings + passes
+    ids = reports.map(it => Int(it.id)) + fixes.map(it => Int(it.id))
+    if not are_distinct_below(ids, file.next_id) { return false }
+    if not reports.all(it => made.get(it.build) is some(own) and own.has(Int(it.platform))) {
+      return false
+    }
+
+    if not fixes.flat_map(it => it.copies + [it.build]).all(id => made.has(id)) { return false }
+  }
+
+  are_distinct_below(platforms, file.next_id)
+    and are_distinct_below(file.builds.map(it => Int(it.id)), file.next_id)
+    and are_distinct_below(file.bugs.map(it => Int(it.id)), file.next_bug)
+}
+
+test "a file with one number changed is refused just if it breaks a rule, and otherwise works" {
+  text = json.encode(sample())
+  var opened = 0, refused = 0
+  for (from, to) in numbers_in(text) {
+    for number in -1..=15 {
+      edited = "{text[..from]}{number}{text[to..]}"
+      read = json.try_decode<Register>(edited)
+      expect (read is not none) == is_whole(json.decode<Contents>(edited))
+      register = read else {
+        refused += 1
+        continue
+      }
+
+      opened += 1
+      lineage = register.lineage()
+      for it in register.builds {
+        listed = release.retests(lineage, register.bugs, it).map(one => (one.bug, one.platform))
+        expect Set.of(listed).size == listed.size
+      }
+
+      for bug in register.bugs { _ = suggestions.next_check(lineage, bug.evidence) }
+    }
+  }
+
+  expect opened > 100 and refused > 100
+}
+
+test "a file is refused if a build has no platform" {
+  text = json.encode(sample())
+  expect json.try_decode<Register>(text.replace(`"platforms":[1]`, `"platforms":[]`)) is none
+}
