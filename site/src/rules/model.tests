@@ -5,7 +5,7 @@ import ./builds { Build, BuildId, PlatformId }
 import ./evidence { Evidence }
 import ./lines { lines_of }
 import ./marks { Mark, mark_of }
-import ./register { Description, Finding, Register }
+import ./register { Description, Finding, Refusal, Register }
 import ./suggestions { next_check }
 
 type Pick = Int where 0 <= it <= 5
@@ -20,6 +20,9 @@ type Step =
   | fix(Pick)
   | copy_fix(to: Pick)
   | withdraw(Pick)
+  | withdraw_pass(Pick)
+  | withdraw_fix(Pick)
+  | withdraw_copy(from: Pick)
 
 fn picked(register: Register, pick: Pick) -> Build { register.builds[pick % register.builds.size] }
 
@@ -58,6 +61,13 @@ fn take_step(edit register: Register, step: Step, name: Str) {
       register.copy_fix(bug, fix.id, picked(register, to).id)
     }
     :withdraw(it) => if evidence.sightings.get(it) is some(seen) { register.withdraw(bug, seen.id) }
+    :withdraw_pass(it) => if evidence.passes.get(it) is some(pass) {
+      register.withdraw(bug, pass.id)
+    }
+    :withdraw_fix(it) => if evidence.fixes.get(it) is some(fix) { register.withdraw(bug, fix.id) }
+    :withdraw_copy(from) => if evidence.fixes.last() is some(fix) {
+      register.withdraw_copy(bug, fix.id, picked(register, from).id)
+    }
   }
 }
 
@@ -70,6 +80,26 @@ fn history(builds: [Build], id: BuildId) -> Set<BuildId> {
   }
 
   found
+}
+
+fn expected_refusal(register: Register, step: Step) -> Refusal? {
+  match step {
+    :set_parent(of, to) => {
+      if history(register.builds, picked(register, to).id).has(picked(register, of).id) {
+        return :cycle
+      }
+    }
+    :remove(pick) if register.builds.size > 1 => {
+      id = picked(register, pick).id
+      Evidence { sightings, passes, fixes } = register.bugs[0].evidence
+      reported = (sightings + passes).map(it => it.build) + fixes.map(it => it.build)
+      if register.builds.any(it => it.parents.has(id)) { return :has_children }
+      if reported.has(id) { return :has_reports }
+    }
+    else => {}
+  }
+
+  none
 }
 
 fn expected_mark(builds: [Build], evidence: Evidence, id: BuildId, on: PlatformId) -> Mark {
@@ -109,17 +139,7 @@ fn expected_mark(builds: [Build], evidence: Evidence, id: BuildId, on: PlatformI
   if is_cleared { :presumed_absent } else { :presumed_present }
 }
 
-test "every mark agrees with the model, whatever has been done" (steps: [Step; 14]) {
-  var register = Register("Game")
-  _ = register.add_platform("Console")
-  _ = register.add_bug(Description { title: "Bug", severity: :blocker })
-  add(edit register, "first", "main", [])
-  for number, step in steps {
-    take_step(edit register, step, "{number}") catch refusal {
-      expect refusal is :cycle | :has_children | :has_reports
-    }
-  }
-
+fn expect_marks_of_model(register: Register) {
   (lineage, evidence) = (register.lineage(), register.bugs[0].evidence)
   for build in register.builds {
     for on in build.platforms {
@@ -127,6 +147,22 @@ test "every mark agrees with the model, whatever has been done" (steps: [Step; 1
         == expected_mark(register.builds, evidence, build.id, on)
     }
   }
+}
+
+test "every mark and refusal agrees with the model, after each step" (steps: [Step; 20]) {
+  var register = Register("Game")
+  _ = register.add_platform("Console")
+  _ = register.add_bug(Description { title: "Bug", severity: :blocker })
+  add(edit register, "first", "main", [])
+  for number, step in steps {
+    expected = expected_refusal(register, step)
+    var refused: Refusal? = none
+    take_step(edit register, step, "{number}") catch refusal { refused = refusal }
+    expect refused == expected
+    expect_marks_of_model(register)
+  }
+
+  (lineage, evidence) = (register.lineage(), register.bugs[0].evidence)
 
   // A suggestion is always of something that nobody has tried yet.
   if next_check(lineage, evidence) is some(check) {
