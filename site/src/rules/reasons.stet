@@ -28,12 +28,54 @@ pub table doubt_of(reason: Reason) -> Doubt {
   :never_seen_on_line or :fix_failed_elsewhere(_)            => 4
 }
 
+// Whether a reason suits the mark, and the report that it cites is there.
+spec fn is_true_of(
+  reason: Reason,
+  lineage: Lineage,
+  evidence: Evidence,
+  build: BuildId,
+  platform: PlatformId,
+) -> Bool {
+  mark = mark_of(lineage, evidence, build, platform)
+  Evidence { sightings, passes, fixes } = evidence
+  match reason {
+    :seen_here => mark == :seen
+    :passed_here | :passed_without_fix => mark == :verified
+    :seen_earlier(earlier) => mark == :presumed_present
+      and lineage.contains(build, earlier)
+      and has_report(sightings, earlier, platform)
+    :seen_on_other_platform(earlier, other) => mark == :presumed_present
+      and other != platform
+      and lineage.contains(build, earlier)
+      and has_report(sightings, earlier, other)
+    :passed_earlier_without_fix(earlier) => mark == :presumed_present
+      and lineage.contains(build, earlier)
+      and has_report(passes, earlier, platform)
+    :never_seen_on_line => mark == :presumed_present
+      and every it in sightings { not lineage.contains(build, it.build) }
+    :fix_passed_nearby(nearby) => mark == :presumed_fixed and has_report(passes, nearby, platform)
+    :fix_untested(fixed) => mark == :presumed_fixed and any fix in fixes { fix.build == fixed }
+    :fix_failed_elsewhere(other) => mark == :presumed_fixed
+      and any it in sightings { it.build == other }
+    :ruled_out(passed) => mark == :presumed_absent and has_report(passes, passed, platform)
+  }
+}
+
+spec fn has_report(reports: [Report], build: BuildId, platform: PlatformId) -> Bool {
+  any it in reports { it.build == build and it.platform == platform }
+}
+
 pub fn reason_for(
   lineage: Lineage,
   evidence: Evidence,
   build: BuildId,
   platform: PlatformId,
 ) -> Reason {
+  // A panic here would blank a build's retests.
+  claim never panics
+
+  claim is_true_of(result, lineage, evidence, build, platform)
+
   // There's doubt just where nobody has looked.
   claim (doubt_of(result) == 0)
     == (mark_of(lineage, evidence, build, platform) is :seen | :verified)
@@ -57,6 +99,9 @@ fn why_present(
   build: BuildId,
   platform: PlatformId,
 ) -> Reason {
+  proved require mark_of(lineage, evidence, build, platform) == :presumed_present
+  claim is_true_of(result, lineage, evidence, build, platform)
+
   sightings = sightings_that_stand(lineage, evidence, build)
   latest = sightings.last() else return :never_seen_on_line
 
@@ -84,6 +129,9 @@ fn sightings_that_stand(lineage: Lineage, evidence: Evidence, build: BuildId) ->
 }
 
 fn why_fixed(lineage: Lineage, evidence: Evidence, build: BuildId, platform: PlatformId) -> Reason {
+  proved require mark_of(lineage, evidence, build, platform) == :presumed_fixed
+  claim is_true_of(result, lineage, evidence, build, platform)
+
   fix = evidence.fixes.last_where(it => evidence.holds(lineage, it, build))
     else panic("a bug is only presumed fixed where a fix holds")
   passes =
@@ -114,6 +162,9 @@ fn why_absent(
   build: BuildId,
   platform: PlatformId,
 ) -> Reason {
+  proved require mark_of(lineage, evidence, build, platform) == :presumed_absent
+  claim is_true_of(result, lineage, evidence, build, platform)
+
   pass = evidence.passes.last_where(
     it => it.platform == platform and evidence.rules_out(lineage, it, build)
   ) else panic("a bug is only presumed absent where a pass rules it out")
