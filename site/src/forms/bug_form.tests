@@ -46,6 +46,15 @@ test "a bug that's made less severe stops blocking" {
   expect tab.texts(css(".candidate strong"))[0] == "Blocked by 1 bug"
 }
 
+test "changing a blocker's title leaves its severity and its details alone" {
+  tab = open_tab("/bugs/1")
+  tab.click("Edit")
+  tab.type("Title", "Ferry eats saves")
+  tab.click("Save")
+  expect tab.texts(css(".details"))
+    == ["#1 Blocker Board the ferry at Gull Quay, and quit before it docks."]
+}
+
 test "a deleted bug comes back with Undo, evidence and all" {
   tab = open_tab("/bugs/1")
   tab.click("Edit")

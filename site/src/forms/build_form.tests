@@ -69,6 +69,36 @@ test "the parent follows the line until it's chosen by hand" {
   expect board_row(tab, 8) == "ppppppSppfppfpf"
 }
 
+test "a merge isn't offered a fix that either parent has" {
+  tab = open_build("1.0 RC2")
+  tab.click("Add the next build")
+  expect tab.count(css(".offers label")) == 4
+  pick_build(tab, "Built from", "dev 45")
+  expect tab.texts(css(".offers label")) == ["#5 Player two's lantern casts no light from co-op 2"]
+}
+
+test "the build after a release starts as an internal one, with just the platforms that are ticked" {
+  tab = open_build("Demo 1")
+  tab.click("Add the next build")
+  tab.type("Name", "Demo patch")
+  tab.click(role(:checkbox, "Switch"))
+  tab.click("Add it")
+  tab.click("Builds")
+  expect tab.texts(css("tbody tr:first-child td"))[..5]
+    == ["Demo patch", "demo", "Demo 1", "PC, Switch", "Internal"]
+}
+
+test "an old build's parents change when they're picked, and not when its line is renamed" {
+  tab = open_build("1.0 RC2")
+  tab.click("Edit")
+  tab.type("Line", "main")
+  expect tab.texts(css(".chip")) == ["1.0 RC1 ×"]
+  pick_build(tab, "Built from", "dev 45")
+  tab.click("Save")
+  expect tab.texts(css(".origin a")) == ["1.0 RC1", "dev 45"]
+  expect tab.texts(css(".blocker h3")) == ["#2 Crash on waking in the Moth Queen fight"]
+}
+
 test "a build's mistakes are explained" {
   tab = open_build("1.0 RC2")
   tab.click("Edit")

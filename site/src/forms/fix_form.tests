@@ -47,6 +47,34 @@ test "a fix's copies can be changed" {
   expect tab.texts(css(".stop:has(.copy) .name")) == ["Demo 2"]
 }
 
+test "a second fix keeps its note, and has copies of its own" {
+  tab = open_tab("/bugs/8")
+  tab.click("Log a fix")
+  tab.type("What changed", " Shorter words. ")
+  tab.click("Log the fix")
+  tab.click("Copies: Fixed in dev 47")
+  pick_build(tab, "Also copied to", "Demo 2")
+  tab.click("Save")
+  expect tab.texts(css(".history li:has(button.small:not(.icon)) div")) == [
+    "Fixed in dev 47, and copied to Demo 2 Shorter words.",
+    "Fixed in 1.0 RC1 Break long words.",
+  ]
+}
+
+test "two tabs that change a fix's copies at once keep each other's changes" {
+  (first, second) = (open_tab("/bugs/4"), open_tab("/bugs/4"))
+  first.click("Copies: Fixed in dev 45, and copied to 1.0 RC1")
+  pick_build(first, "Also copied to", "Demo 1")
+
+  second.click("Copies: Fixed in dev 45, and copied to 1.0 RC1")
+  second.click(css(".chip-remove"))
+  pick_build(second, "Also copied to", "Demo 2")
+  second.click("Save")
+
+  first.click("Save")
+  expect second.texts(css(".stop:has(.copy) .name")) == ["Demo 1", "Demo 2"]
+}
+
 test "a candidate's blocker is cleared by saying that its fix was copied there" {
   tab = open_build("1.0 RC2")
   tab.click("Log a copy in this build: #1")
