@@ -1,4 +1,4 @@
-import test_tabs { css, open_tab }
+import test_tabs { css, open_tab, wait }
 import ./screens/helpers { board_row, inspected }
 
 with test_tabs
@@ -43,6 +43,31 @@ test "withdrawing a sighting closes the bug again, and that can be undone and re
   expect inspected(tab) == ["Presumed fixed", "Presumed fixed", "Presumed fixed"]
 }
 
+test "Undo goes back 100 changes, and names each" {
+  set_time_limit(120s)
+  tab = open_tab("/game")
+  for number in 1..=101 {
+    tab.type(css(".platform-list li:nth-child(2) input"), "PS5 {number}")
+    tab.press("enter")
+    wait(5s)
+  }
+
+  for number in reverse 1..=100 {
+    tab.click("Undo")
+    expect tab.is_visible("Undone: Renamed PS5 {number}.")
+    wait(5s)
+  }
+
+  expect tab.is_disabled("Undo") and tab.value("Name of PS5 1") == "PS5 1"
+}
+
+test "a change that changes nothing isn't a step of Undo" {
+  tab = open_tab("/bugs/1")
+  tab.click("Edit")
+  tab.click("Save")
+  expect tab.count(css("dialog")) == 0 and tab.is_disabled("Undo")
+}
+
 test "two tabs keep each other's results, and neither can undo the other's" {
   first = open_tab("/bugs/6")
   second = open_tab("/bugs/6")
@@ -70,6 +95,18 @@ test "a damaged register is offered for download, and isn't replaced without ask
   expect tab.downloads()[0].text() == "\{ half a regis"
   tab.click("Start a new game")
   expect tab.is_visible("Replace it")
+}
+
+test "a saved register that breaks a rule is offered for download, and is kept after a change" {
+  tab = open_tab("/bugs/6")
+  tab.click("Passed: #6 in dev 44 on PC")
+  text = tab.stored(:local, "register") else panic("it was saved")
+  broken = text.replace(`"platforms":[1]`, `"platforms":[1,1]`)
+  tab.store(:local, "register", broken)
+  tab.click("download what was saved")
+  expect tab.downloads()[0].text() == broken
+  tab.click("Passed: #6 in dev 44 on PS5")
+  expect tab.stored(:local, "register.unread") == broken
 }
 
 test "a change that can't be saved stays on the screen, with a warning" {

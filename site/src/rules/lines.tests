@@ -25,3 +25,9 @@ test "a line that's been merged back is no longer current" {
   expect names(current_builds(Lineage(builds))) == "b1 b2"
   expect names(current_builds(Lineage(builds + [build(3, [1, 2])]))) == "b3"
 }
+
+test "a line stays current when it's another that's been merged back" {
+  sides = [build(2, [1], line: "co-op"), build(3, [1], line: "demo")]
+  lineage = Lineage([build(1, []), sides[0], sides[1], build(4, [1, 2])])
+  expect names(current_builds(lineage)) == "b4 b3"
+}

@@ -30,6 +30,20 @@ test "it says how many builds a check is sure to inform" {
   expect check == Check { build: BuildId(4), platform: pc, points: 13, informs: 4 }
 }
 
+test "the number of builds that it's sure to inform is that of the less useful outcome" {
+  // A pass of 4 clears four builds, but a sighting there explains only 4, 5 and 6.
+  check = next_check(chain(7), logged([:seen(7, pc)]))
+  expect check.map(it => (Int(it.build), it.informs)) == some((4, 3))
+}
+
+test "a current build is tried, however long the history that came after it" {
+  var builds = copy chain(40).builds
+  builds.insert(1, Build { ..build(99, [1], line: "demo"), platforms: [pc] })
+  doubts = doubts_on(Lineage(builds), logged([:seen(40, pc)]), pc, [])
+  expect not worth_trying(doubts, []).has(BuildId(99))
+  expect worth_trying(doubts, [BuildId(99)]).has(BuildId(99))
+}
+
 test "there's nothing to suggest once every build has been tried" {
   expect suggested(chain(2), [:seen(1, pc), :fixed(2)]) == 2
   expect suggested(chain(2), [:seen(1, pc), :fixed(2), :passed(2, pc)]) is none

@@ -45,6 +45,15 @@ test "its retests are ranked, and can be narrowed to one platform" {
   expect tab.has_text(css(".summary"), "5 retests would settle 29 points of doubt.")
 }
 
+test "each retest gives the mark and the reason of its own platform" {
+  tab = open_build("1.0 RC2")
+  tab.click("PS5")
+  expect ranked(tab)
+    == ["10: #2 PS5", "8: #6 PS5", "6: #4 PS5", "5: #1 PS5", "5: #3 PS5", "2: #5 PS5"]
+  expect tab.texts(css(".retests .what p"))[4]
+    == "Blocker Presumed fixed. The same fix passed on this platform in 1.0 RC1."
+}
+
 test "a double click doesn't pass the retest that moves up under the pointer" {
   tab = open_build("1.0 RC2")
   pressed = tab.bounding_box("Passed: #3 in 1.0 RC2 on Switch")
@@ -65,6 +74,15 @@ test "a build is clear only when each blocker has passed, and a sighting blocks 
   tab.click("Saw it: #3 in Demo 2 on PC")
   tab.click(css(".inspector h2 a"))
   expect tab.texts(css(".verdict h2")) == ["Blocked by 1 bug"]
+}
+
+test "a verdict looks verified only when it's clear" {
+  expect open_build("1.0 RC2").attribute(css(".verdict"), "data-mark") == "seen"
+  tab = open_build("Demo 2")
+  tab.click("Passed: #3 in Demo 2 on PC")
+  expect tab.attribute(css(".verdict"), "data-mark") == "presumed_fixed"
+  tab.click("Passed: #2 in Demo 2 on PC")
+  expect tab.attribute(css(".verdict"), "data-mark") == "verified"
 }
 
 test "every bug is listed with its marks, and the worst come first" {

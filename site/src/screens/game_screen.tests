@@ -67,6 +67,18 @@ test "a file whose next id is a sighting's is refused, since one withdrawal woul
   expect board_row(other, 2) == "ppVSpffpfSf-Sf"
 }
 
+test "a file replaces someone's own work only if they agree" {
+  tab = open_tab("/game")
+  tab.click("Download")
+  enter(tab, "The game's name", "Moth Night")
+  open_file(tab, tab.downloads()[0].text())
+  tab.click("Cancel")
+  expect tab.value("The game's name") == "Moth Night"
+  open_file(tab, tab.downloads()[0].text())
+  tab.click("Replace it")
+  expect tab.texts(css("h1")) == ["Lanternfall (example)"]
+}
+
 test "someone's own work is replaced only if they agree, and Undo brings it back" {
   tab = open_tab("/game")
   enter(tab, "The game's name", "Moth Night")

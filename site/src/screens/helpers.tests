@@ -21,6 +21,17 @@ pub fn board_row(tab: BrowserTab, bug: Int) -> Text {
     .join("")
 }
 
+// The pips of a cell or a station that has this label, in the same letters.
+pub fn pips(tab: BrowserTab, label: Str) -> Text {
+  all = "[aria-label='{label}'] .pips i"
+  List
+    .filled_by(
+      tab.count(css(all)),
+      at => letter(tab.attribute(css("{all}:nth-child({at + 1})"), "data-mark")),
+    )
+    .join("")
+}
+
 // The marks that the open bug has on each platform of the selected build.
 pub fn inspected(tab: BrowserTab) -> List<Text> { tab.texts(css(".platforms .mark-label")) }
 

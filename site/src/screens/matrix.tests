@@ -1,7 +1,7 @@
 import json
 import test_tabs { css, open_tab }
 import ../example { example }
-import ./helpers { board_row }
+import ./helpers { board_row, pips }
 
 with test_tabs
 
@@ -18,6 +18,15 @@ test "the board marks each bug in every build" {
     == "PC: Verified · PS5: Verified · Switch: Presumed fixed"
   expect tab.count(css("[aria-label='#1 in dev 46: Presumed fixed'] i[data-mark=verified]")) == 2
   expect tab.count(css("[aria-label='#1 in Demo 2: Verified'] i[data-mark]")) == 1
+}
+
+test "a build's pips are in the order of the platforms, on the board and on a bug's map" {
+  tab = open_tab("/")
+  expect pips(tab, "#1 in dev 46: Presumed fixed") == "VVf"
+  expect pips(tab, "#5 in co-op 1: Seen") == "pS "
+  tab.click("#1 in dev 46: Presumed fixed")
+  expect pips(tab, "dev 46: Presumed fixed") == "VVf"
+  expect pips(tab, "Demo 2: Verified") == "V  "
 }
 
 test "one platform's marks leave out the builds that aren't made for it" {
