@@ -177,6 +177,12 @@ pub fn Register.remove_build(edit self, id: BuildId) {
 
   _ = @builds.remove(at)
   @bugs = @bugs.map(bug => Bug { ..bug, evidence: bug.evidence.without_copies_in(id) })
+
+  // A fix keeps its id when it loses a copy. Without these steps, finding that is a long search.
+  prove every i in 0..@bugs.size { loses_only_copies((old @bugs)[i], @bugs[i], id) }
+  prove every i in 0..@bugs.size { has_distinct_ids(@bugs[i].evidence) } by {
+    keeps_distinct_ids((old @bugs)[i], @bugs[i], id)
+  }
 }
 
 spec fn loses_only_copies(was: Bug, now: Bug, build: BuildId) -> Bool {
@@ -187,4 +193,10 @@ spec fn loses_only_copies(was: Bug, now: Bug, build: BuildId) -> Bool {
       fixes[at] == Fix { ..fix, copies: fixes[at].copies }
         and fixes[at].copies == fix.copies.filter(it => it != build)
     }
+}
+
+proof fn keeps_distinct_ids(was: Bug, now: Bug, build: BuildId) {
+  require has_distinct_ids(was.evidence) and loses_only_copies(was, now, build)
+
+  claim has_distinct_ids(now.evidence)
 }
