@@ -296,20 +296,6 @@ proof fn one_id_names_one_report(evidence: Evidence, id: ReportId) {
       + evidence.passes.count(it => it.id != id)
       + evidence.fixes.count(it => it.id != id)
     >= report_count(evidence) - 1
-
-  Evidence { sightings, passes, fixes } = evidence
-  prove every n in 0..=sightings.size {
-    sightings[..n].count(it => it.id != id)
-      == n - if has_report(sightings[..n], id) { 1 } else { 0 }
-  }
-
-  prove every n in 0..=passes.size {
-    passes[..n].count(it => it.id != id) == n - if has_report(passes[..n], id) { 1 } else { 0 }
-  }
-
-  prove every n in 0..=fixes.size {
-    fixes[..n].count(it => it.id != id) == n - if fixes[..n].any(it => it.id == id) { 1 } else { 0 }
-  }
 }
 
 fn Register.position_of(self, id: BugId) -> Size {

@@ -53,6 +53,17 @@ pub fn Register.remove_platform(edit self, id: PlatformId) {
   _ = @platforms.remove(at)
   @builds =
     @builds.map(build => Build { ..build, platforms: build.platforms.filter(it => it != id) })
+
+  // Without this step, finding that a shorter list has no repeats either is a long search.
+  prove every i in 0..@builds.size { has_distinct_platforms(@builds[i]) } by {
+    keeps_distinct_platforms((old @builds)[i], @builds[i], id)
+  }
+}
+
+proof fn keeps_distinct_platforms(was: Build, now: Build, removed: PlatformId) {
+  require has_distinct_platforms(was) and now.platforms == was.platforms.filter(it => it != removed)
+
+  claim has_distinct_platforms(now)
 }
 
 // Whether a build has all that was asked for. Its line may be spelled as an older build's is.
@@ -182,6 +193,15 @@ pub fn Register.remove_build(edit self, id: BuildId) {
   prove every i in 0..@bugs.size { loses_only_copies((old @bugs)[i], @bugs[i], id) }
   prove every i in 0..@bugs.size { has_distinct_ids(@bugs[i].evidence) } by {
     keeps_distinct_ids((old @bugs)[i], @bugs[i], id)
+  }
+
+  // And so is finding that every other build is still there.
+  prove every other: BuildId {
+    if other != id {
+      has_build(@builds, other) == has_build(old @builds, other) and every platform: PlatformId {
+        is_made(@builds, other, platform) == is_made(old @builds, other, platform)
+      }
+    }
   }
 }
 
