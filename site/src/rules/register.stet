@@ -147,7 +147,12 @@ pub fn Register.new(game: Str) -> Register {
   Register { game, platforms: [Platform { id: PlatformId(1), name: "PC" }], next_id: 2 }
 }
 
-pub fn Register.lineage(self) -> Lineage { Lineage(@builds) }
+pub fn Register.lineage(self) -> Lineage {
+  claim result.builds == @builds
+
+  Lineage(@builds)
+}
+
 pub fn Register.bug(self, id: BugId) -> read Bug? { @bugs.first_where(it => it.id == id) }
 pub fn Register.build(self, id: BuildId) -> read Build? { @builds.first_where(it => it.id == id) }
 
