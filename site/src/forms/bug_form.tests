@@ -63,3 +63,17 @@ test "a deleted bug comes back with Undo, evidence and all" {
   tab.click("Undo")
   expect board_row(tab, 1) == "pSppppppfSfVpf"
 }
+
+test "retitling a bug doesn't undo another tab's making it a blocker" {
+  (first, second) = (open_tab("/bugs/4"), open_tab("/bugs/4"))
+  first.click("Edit")
+  first.type("Title", "Horse climbs ladders")
+
+  second.click("Edit")
+  second.click(role(:radio, "Blocker"))
+  second.click("Save")
+
+  first.click("Save")
+  expect second.texts(css("h1")) == ["Horse climbs ladders"]
+  expect second.texts(css(".details .badge")) == ["Blocker"]
+}
