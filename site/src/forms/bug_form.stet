@@ -1,6 +1,7 @@
 // The forms that report a bug, and that change or delete one.
 import router
 import ../rules/builds { BuildId, PlatformId }
+import ../rules/edits { save_bug }
 import ../rules/register { Bug, Description, Finding, Severity }
 import ../store
 import ./form_dialog { BuildSelect, FormDialog }
@@ -68,12 +69,13 @@ pub view NewBugForm(first_build: BuildId, on.close) {
 }
 
 pub view EditBugForm(bug: Bug, on.close) {
-  var description = Description { title: bug.title, severity: bug.severity, details: bug.details }
+  var opened = Description { title: bug.title, severity: bug.severity, details: bug.details }
+  var description = @opened
   var problem: Text? = none
 
   fn save() {
-    (id, described) = (bug.id, @description)
-    store.change("Changed #{id}.", it => it.change_bug(id, described)) catch refusal {
+    (id, was, typed) = (bug.id, @opened, @description)
+    store.change("Changed #{id}.", it => save_bug(edit it, id, was, typed)) catch refusal {
       @problem = refusal.message
       return
     }

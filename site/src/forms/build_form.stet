@@ -1,6 +1,7 @@
 // The forms that add a build, and that change or delete one.
 import router
 import ../rules/builds { Build }
+import ../rules/edits { save_build }
 import ../rules/evidence { ReportId }
 import ../rules/offers { Offer, offers_for }
 import ../rules/register { BugId }
@@ -67,12 +68,16 @@ pub view NewBuildForm(parent: Build?, on.close) {
 }
 
 pub view EditBuildForm(build: Build, on.close) {
+  var opened = build
   var draft = build
   var problem: Text? = none
 
   fn save() {
-    changed = @draft
-    store.change("Changed {changed.name.trim()}.", it => it.change_build(changed)) catch refusal {
+    (was, typed) = (@opened, @draft)
+    store.change(
+      "Changed {typed.name.trim()}.",
+      it => save_build(edit it, was, typed),
+    ) catch refusal {
       @problem = refusal.message
       return
     }
