@@ -119,3 +119,15 @@ test "a change that can't be saved stays on the screen, with a warning" {
   tab.click("Undo")
   expect inspected(tab) == ["Verified", "Presumed present", "Presumed present"]
 }
+
+test "Undo in a tab that couldn't save doesn't erase what another tab has saved since" {
+  (first, second) = (open_tab("/bugs/6"), open_tab("/bugs/6"))
+  first.click("Passed: #6 in dev 44 on PS5")
+  first.set_storage_full(true)
+  first.click("Passed: #6 in dev 44 on PC")
+  first.set_storage_full(false)
+  second.click("Saw it: #6 in dev 44 on Switch")
+  first.click("Undo")
+  expect second.texts(css(".history strong"))[0] == "Seen in dev 44 on Switch"
+  expect first.has_text(css("main .alert"), "This browser couldn't save your last change.")
+}
