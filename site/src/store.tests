@@ -131,3 +131,33 @@ test "Undo in a tab that couldn't save doesn't erase what another tab has saved 
   expect second.texts(css(".history strong"))[0] == "Seen in dev 44 on Switch"
   expect first.has_text(css("main .alert"), "This browser couldn't save your last change.")
 }
+
+type Act = log | undo | redo | log_while_full
+
+test "whatever one tab does, a sighting that the other has saved stays saved" (
+  steps: [(Bool, Act); 8],
+) {
+  set_time_limit(120s)
+  tabs = [open_tab("/bugs/6?build=6"), open_tab("/bugs/6?build=6")]
+  for number, (is_first, act) in steps {
+    (tab, own, others) = if is_first { (tabs[0], "A", "B") } else { (tabs[1], "B", "A") }
+    before = tab.stored(:local, "register") else ""
+    match act {
+      :undo => if not tab.is_disabled("Undo") { tab.click("Undo") }
+      :redo => if not tab.is_disabled("Redo") { tab.click("Redo") }
+      :log | :log_while_full => {
+        tab.set_storage_full(act == :log_while_full)
+        tab.type("Note for the next result", "note {own}{number}")
+        tab.click("Saw it: #6 in Demo 1 on PC")
+        tab.set_storage_full(false)
+      }
+    }
+
+    after = tab.stored(:local, "register") else ""
+    for note in List.filled_by(number, at => "note {others}{at}") {
+      if before.contains(note) { expect after.contains(note) }
+    }
+
+    wait(5s)
+  }
+}
