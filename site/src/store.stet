@@ -74,8 +74,10 @@ fn newest_version() -> Version {
   Version { register: @register, summary: @latest_summary }
 }
 
+// A tab that couldn't save has stopped hearing the others. `set` would write over what they've
+// saved since, and `change` doesn't.
 fn restore(version: Version) {
-  @saved.set(version.register)
+  @saved.change(it => it = copy version.register)
   @latest_summary = version.summary
 }
 

@@ -129,7 +129,10 @@ test "Undo in a tab that couldn't save doesn't erase what another tab has saved 
   second.click("Saw it: #6 in dev 44 on Switch")
   first.click("Undo")
   expect second.texts(css(".history strong"))[0] == "Seen in dev 44 on Switch"
-  expect first.has_text(css("main .alert"), "This browser couldn't save your last change.")
+
+  // With its unsaved change undone, the first tab has caught up.
+  expect inspected(first) == ["Presumed present", "Presumed present", "Seen"]
+  expect first.is_disabled("Undo") and first.is_disabled("Redo")
 }
 
 type Act = log | undo | redo | log_while_full
