@@ -1,6 +1,8 @@
 import json
 import test_tabs { css, open_tab }
 import ../example { example }
+import ../rules/builds { Build, BuildId }
+import ../rules/register { Register }
 
 with test_tabs
 
@@ -11,4 +13,23 @@ test "typing a build's whole name and pressing Enter picks that build" {
   tab.type("Also copied to", "dev 4")
   tab.press("enter")
   expect tab.texts(css(".chip")) == ["dev 4 ×"]
+}
+
+// Each is part of another, and the last two differ only by an accent, which the search ignores.
+const names: List<Text> = ["RC1", "RC10", "1.0 RC1", "1.0", "beta", "béta"]
+
+test "each name picks its own build, whichever was added first, and however it's capitalized" {
+  (is_reversed, wanted) = (each(false, true), names[each(0..6)])
+  var register = Register("Game")
+  platforms = register.platforms.map(it => it.id)
+  for name in (if is_reversed { names.reversed() } else { names }) + ["newest"] {
+    _ = register.add_build(Build { id: BuildId(0), name, line: "main", parents: [], platforms })
+  }
+
+  tab = open_tab("/builds")
+  tab.store(:local, "register", json.encode(register))
+  tab.click("Add a build")
+  tab.type("Built from", wanted.lower_ascii())
+  tab.press("enter")
+  expect tab.texts(css(".chip")) == ["newest ×", "{wanted} ×"]
 }
