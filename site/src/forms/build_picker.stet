@@ -1,5 +1,6 @@
 // A field for choosing several builds by typing.
 import text_search
+import unicode
 import widgets/combobox { MultiSelect, Option }
 import ../rules/builds { Build, BuildId }
 
@@ -12,7 +13,12 @@ pub view BuildPicker(
 ) {
   var search = ""
 
-  live options = offered.filter(it => text_search.contains(it.name, @search)).reversed()
+  // Enter picks the first, so a build with just that name goes before the newer ones that contain
+  // it.
+  live options = offered
+    .filter(it => text_search.contains(it.name, @search))
+    .reversed()
+    .sorted_by(it => unicode.name_key(it.name) != unicode.name_key(@search))
   live picked = @chosen.filter_map(id_chosen => offered.first_where(it => it.id == id_chosen))
 
   <div class="stack picker">
