@@ -33,3 +33,19 @@ test "each name picks its own build, whichever was added first, and however it's
   tab.press("enter")
   expect tab.texts(css(".chip")) == ["newest ×", "{wanted} ×"]
 }
+
+test "a parent that's been typed but not picked isn't left out in silence" {
+  tab = open_tab("/builds")
+  tab.click("Add a build")
+  tab.type("Name", "dev 48")
+  tab.type("Built from", "1.0 RC2")
+  tab.press("tab")
+  tab.click("Add it")
+  expect tab.count(css("dialog")) == 1 and tab.stored(:local, "register") is none
+
+  tab.type("Built from", "1.0 RC2")
+  tab.press("enter")
+  tab.press("tab")
+  tab.click("Add it")
+  expect tab.texts(css("tbody tr:first-child td"))[..3] == ["dev 48", "main", "dev 47 + 1.0 RC2"]
+}
