@@ -49,3 +49,21 @@ test "a parent that's been typed but not picked isn't left out in silence" {
   tab.click("Add it")
   expect tab.texts(css("tbody tr:first-child td"))[..3] == ["dev 48", "main", "dev 47 + 1.0 RC2"]
 }
+
+test "no form is saved while a name is waiting in its picker, and each is once that's cleared" {
+  (address, opener, field, accept) = each(
+    ("/builds", "Add a build", "Built from", "Add it"),
+    ("/builds/16", "Edit", "Built from", "Save"),
+    ("/bugs/8", "Log a fix", "Also copied to", "Log the fix"),
+    ("/bugs/8", "Copies: Fixed in 1.0 RC1", "Also copied to", "Save"),
+  )
+  tab = open_tab(address)
+  tab.click(opener)
+  if field == "Built from" { tab.type("Name", "Gold") }
+  for (typed, dialogs) in [("Demo 2", 1), ("no such build", 1), ("", 0)] {
+    tab.type(field, typed)
+    tab.press("tab")
+    tab.click(accept)
+    expect tab.count(css("dialog")) == dialogs
+  }
+}
