@@ -23,8 +23,11 @@ pub view BuildPicker(
 
   <div class="stack picker">
     <label for={id}>{label}</label>
+    // With this pattern, the browser won't send the form while a name is waiting to be picked.
     <MultiSelect
       id={id}
+      pattern=" *"
+      title="Pick a build from the list, or leave this empty."
       chosen={@picked.map(it => option_of(it))}
       options={@options.map(it => option_of(it))}
       no_options="No build has that name."
