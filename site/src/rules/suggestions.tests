@@ -85,3 +85,11 @@ test "a build from before the fix isn't worth checking for its own sake" {
 test "a long history is split near its middle" {
   expect suggested(chain(200), [:seen(200, pc)]) is some(build) and 90 <= build <= 110
 }
+
+test "an old side line is still suggested, however many builds a fix has replaced" {
+  var builds = copy chain(200).builds
+  builds.insert(3, Build { ..build(901, [3], line: "demo"), platforms: [pc] })
+  builds.insert(4, Build { ..build(902, [901], line: "demo"), platforms: [pc] })
+  events: List<Event> = [:seen(1, pc), :fixed(200), :passed(200, pc), :seen(902, pc)]
+  expect suggested(Lineage(builds), events) == 901
+}
