@@ -93,3 +93,23 @@ test "an old side line is still suggested, however many builds a fix has replace
   events: List<Event> = [:seen(1, pc), :fixed(200), :passed(200, pc), :seen(902, pc)]
   expect suggested(Lineage(builds), events) == 901
 }
+
+type Place = Int where 1 <= it <= 40
+
+test "there's a suggestion just while a build that no fix has replaced is untried" (
+  fork: Place,
+  fixed: Place,
+  tried_side: [Bool; 2],
+) {
+  var builds = copy chain(40).builds
+  builds.insert(fork, Build { ..build(91, [fork], line: "demo"), platforms: [pc] })
+  builds.insert(fork + 1, Build { ..build(92, [91], line: "demo"), platforms: [pc] })
+
+  var events: List<Event> = [:seen(1, pc), :fixed(fixed)]
+  for number in fixed..=40 { events.push(:passed(number, pc)) }
+  for at, is_tried in tried_side {
+    if is_tried { events.push(:seen(91 + at, pc)) }
+  }
+
+  expect (suggested(Lineage(builds), events) is none) == tried_side.all(it => it)
+}
