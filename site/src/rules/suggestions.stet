@@ -72,9 +72,15 @@ const most_tries = 16
 // spread of the rest, with the newest first. The spread gets finer as retests narrow the search.
 fn worth_trying(doubts: [InDoubt], current: [BuildId]) -> List<BuildId> {
   stride = doubts.size.ceil_div(most_tries)
+
+  // The spread may fall wholly on builds that are worth nothing, so this one is tried too.
+  newest_of_worth = doubts.last_where(it => it.weight > 0)?.build
+
   var builds = List<BuildId>()
   for at, it in doubts.reversed() {
-    if at % stride == 0 or current.has(it.build) { builds.push(it.build) }
+    if at % stride == 0 or current.has(it.build) or it.build == newest_of_worth {
+      builds.push(it.build)
+    }
   }
 
   builds
