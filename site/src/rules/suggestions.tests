@@ -113,3 +113,10 @@ test "there's a suggestion just while a build that no fix has replaced is untrie
 
   expect (suggested(Lineage(builds), events) is none) == tried_side.all(it => it)
 }
+
+// This sets no time limit, so that the limit on a test's steps applies.
+test "a bug with many reports gets its suggestion without a long wait, on a long history" {
+  var events = List<Event>()
+  for at in 1..=30 { events += [:passed(20 * at, pc), :seen(1000 - 5 * at, pc)] }
+  expect suggested(chain(1000), events) is some(build) and 690 <= build <= 760
+}
