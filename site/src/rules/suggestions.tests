@@ -120,3 +120,28 @@ test "a bug with many reports gets its suggestion without a long wait, on a long
   for at in 1..=30 { events += [:passed(20 * at, pc), :seen(1000 - 5 * at, pc)] }
   expect suggested(chain(1000), events) is some(build) and 690 <= build <= 760
 }
+
+test "the wait is short too where side lines branch off, whether or not they're merged back" {
+  is_merged = each(false, true)
+  var builds = List<Build>()
+  for it in chain(600).builds {
+    number = Int(it.id)
+    merged: List<BuildId> = if is_merged and number % 50 == 0 {
+      [BuildId(number + 960)]
+    } else {
+      []
+    }
+
+    builds.push(Build { ..it, parents: it.parents + merged })
+    if number % 50 == 10 {
+      builds.push(Build {
+        ..build(1000 + number, [number], line: "side {number}"),
+        platforms: [pc],
+      })
+    }
+  }
+
+  var events = List<Event>()
+  for at in 1..=40 { events += [:passed(10 * at, pc), :seen(600 - 2 * at, pc)] }
+  expect suggested(Lineage(builds), events) is not none
+}
