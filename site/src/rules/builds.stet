@@ -57,6 +57,11 @@ pub fn put_parents_first(builds: [Build]) -> List<Build>? {
 // A build's history is the build itself and all of its ancestors.
 pub type Lineage { pub readonly builds: List<Build>, histories: Map<BuildId, Set<BuildId>> }
   claim has_whole_histories(@histories)
+  claim every id: BuildId {
+    every other: BuildId {
+      if lists(@histories, id, other) { has_build(@builds, other) }
+    }
+  }
 
 // Whether each build has all of its ancestors' ancestors.
 spec fn has_whole_histories(histories: Map<BuildId, Set<BuildId>>) -> Bool {
@@ -160,11 +165,21 @@ pub fn Lineage.are_related(self, first: BuildId, second: BuildId) -> Bool {
   @builds.any(it => @contains(first, it.id) and @contains(second, it.id))
 }
 
-// Whether `build` contains all the history that `first` and `second` have in common.
-pub fn Lineage.covers_shared(self, build: BuildId, first: BuildId, second: BuildId) -> Bool {
-  @builds.all(
-    it => @contains(build, it.id) or not (@contains(first, it.id) and @contains(second, it.id))
-  )
+// Whether `build` contains all the history that `first` has in common with any of `others`.
+pub fn Lineage.covers_shared(self, build: BuildId, first: BuildId, others: [BuildId]) -> Bool {
+  claim result == every it in @builds {
+    every other in others {
+      if @contains(first, it.id) and @contains(other, it.id) { @contains(build, it.id) }
+    }
+  }
+
+  history = @histories.get(first) else return true
+
+  // A suggestion asks this very many times, and on one line these two settle it without a search.
+  if @contains(build, first) { return true }
+  if history.has(first) and others.any(other => @contains(other, first)) { return false }
+
+  history.all(id => @contains(build, id) or not others.any(other => @contains(other, id)))
 }
 
 fn lists(histories: Map<BuildId, Set<BuildId>>, build: BuildId, other: BuildId) -> Bool {

@@ -83,7 +83,7 @@ pub fn Evidence.rules_out(self, lineage: Lineage, pass: Report, build: BuildId) 
   if @sightings.is_empty() { return lineage.contains(pass.build, build) }
 
   lineage.are_related(build, pass.build)
-    and @sightings.all(seen => lineage.covers_shared(pass.build, build, seen.build))
+    and lineage.covers_shared(pass.build, build, @sightings.map(seen => seen.build))
 }
 
 // Whether the bug has been seen in `build` or one of its ancestors.
