@@ -56,3 +56,13 @@ test "a build is drawn level with its line's name, and to the right of its paren
   child = tab.bounding_box("1.0 RC2: Presumed present")
   expect line.y < child.y < line.y + line.height and child.y == parent.y and child.x > parent.x
 }
+
+test "a build that has passed isn't said to be untried when an old sighting reopens it" {
+  tab = open_tab("/bugs/2?build=16")
+  tab.click("Passed: #2 in 1.0 RC2 on PC")
+  tab.click("dev 42: Presumed present")
+  tab.click("Saw it: #2 in dev 42 on Switch")
+  tab.click("1.0 RC2: Seen")
+  expect tab.texts(css(".platforms .mark-label"))[0] == "Presumed present"
+  expect not tab.has_text(css(".platforms li:first-child p"), "not tried here")
+}
