@@ -9,10 +9,10 @@ pub fn explain(register: Register, reason: Reason) -> Text {
     :seen_here => "A tester saw it in this build."
     :passed_here => "It has the fix, and passed a retest."
     :passed_without_fix => "It passed a retest, though no fix accounts for that."
-    :seen_earlier(build) => "Seen in {register.build_name(build)}, and not fixed since."
-    :seen_on_other_platform(build, platform) => "Seen in {register.build_name(build)} on {register.platform_name(platform)}, and not tried here since."
+    :seen_earlier(build) => "Seen in {register.build_name(build)}, and no fix holds here."
+    :seen_on_other_platform(build, platform) => "Seen in {register.build_name(build)} on {register.platform_name(platform)}, and no fix holds here."
     :passed_earlier_without_fix(build) =>
-      "It passed in {register.build_name(build)}, but no fix counts in this build."
+      "It passed in {register.build_name(build)}, but no fix holds here."
     :never_seen_on_line => "Never seen in this build's history, but nothing rules it out."
     :fix_passed_nearby(build) =>
       "The same fix passed on this platform in {register.build_name(build)}."

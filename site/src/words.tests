@@ -14,7 +14,7 @@ fn events_of(step: Step) -> List<Event> {
   }
 }
 
-// Only its names are used. It numbers the first build 1, as `two_lines` does.
+// A register that has the names of the builds in `two_lines`.
 fn named() -> Register {
   builds = json.encode(two_lines().builds)
   platforms = `[{"id":1,"name":"PC"},{"id":2,"name":"Console"}]`
@@ -29,7 +29,6 @@ test "whatever a reason's sentence says is so" (steps: [Step; 6]) {
   for build in lineage.builds {
     sentence = explain(register, reason_for(lineage, evidence, build.id, pc))
     upstream = evidence.sightings.filter(it => lineage.contains(build.id, it.build))
-    counted = evidence.fixes.filter(it => it.counts_in(lineage, build.id))
     passes = evidence.passes.filter(it => it.build == build.id)
     is_fixed = evidence.is_fixed_in(lineage, build.id)
     cited = upstream.filter(it => sentence.starts_with("Seen in b{it.build}"))
@@ -40,12 +39,6 @@ test "whatever a reason's sentence says is so" (steps: [Step; 6]) {
       ("It has the fix", is_fixed),
       ("no fix accounts", not is_fixed),
       ("no fix holds", not is_fixed),
-      ("no fix counts", counted.is_empty()),
-      ("not tried here since", cited.any(seen => passes.all(it => it.id < seen.id))),
-      (
-        "not fixed since",
-        cited.any(seen => not counted.any(it => it.was_made_after(lineage, seen.build))),
-      ),
     ] {
       expect not sentence.contains(words) or is_so
     }

@@ -12,7 +12,7 @@ test "a cell of the board opens its bug at that build, with a reason for each pl
   expect tab.texts(css(".platforms .mark-label"))
     == ["Presumed present", "Presumed present", "Seen"]
   expect tab.texts(css(".platforms li:first-child p"))
-    == ["Seen in 1.0 RC2 on Switch, and not tried here since."]
+    == ["Seen in 1.0 RC2 on Switch, and no fix holds here."]
 
   tab.click("dev 47: Presumed fixed")
   expect tab.count(css(".news")) == 0
@@ -64,5 +64,6 @@ test "a build that has passed isn't said to be untried when an old sighting reop
   tab.click("Saw it: #2 in dev 42 on Switch")
   tab.click("1.0 RC2: Seen")
   expect tab.texts(css(".platforms .mark-label"))[0] == "Presumed present"
-  expect not tab.has_text(css(".platforms li:first-child p"), "not tried here")
+  expect tab.texts(css(".platforms li:first-child p"))
+    == ["Seen in 1.0 RC2 on Switch, and no fix holds here."]
 }
