@@ -91,3 +91,16 @@ test "someone's own work is replaced only if they agree, and Undo brings it back
   tab.click("Undo")
   expect tab.texts(css("h1")) == ["Moth Night"]
 }
+
+fn downloaded_example() -> Text {
+  tab = open_tab("/game", browser: "colleague")
+  tab.click("Download")
+  tab.downloads()[0].text()
+}
+
+test "a file with a misspelled field is refused, and isn't opened without what that held" {
+  tab = open_tab("/game")
+  open_file(tab, downloaded_example().replace(`"sightings"`, `"sigthings"`))
+  expect tab.texts(css(".alert"))
+    == ["That file isn't a register from this page, or it's been damaged. Nothing has changed."]
+}
