@@ -90,7 +90,7 @@ test "a file with one number changed is refused just if it breaks a rule, and ot
   for (from, to) in numbers_in(text) {
     for number in -1..=15 {
       edited = "{text[..from]}{number}{text[to..]}"
-      read = json.try_decode<Register>(edited)
+      read = read_register(edited)
       expect (read is not none) == is_whole(json.decode<Contents>(edited))
       register = read else {
         refused += 1
@@ -113,5 +113,5 @@ test "a file with one number changed is refused just if it breaks a rule, and ot
 
 test "a file is refused if a build has no platform" {
   text = json.encode(sample())
-  expect json.try_decode<Register>(text.replace(`"platforms":[1]`, `"platforms":[]`)) is none
+  expect read_register(text.replace(`"platforms":[1]`, `"platforms":[]`)) is none
 }

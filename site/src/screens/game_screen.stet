@@ -8,6 +8,7 @@ import widgets/dialog
 import widgets/toasts
 import ../app { Shell }
 import ../example { example }
+import ../rules/files { read_register }
 import ../rules/register { Platform, Register }
 import ../store
 
@@ -89,7 +90,7 @@ view Backup() {
 
     @problem = none
     text = await Files.read_text(file) else ""
-    opened = json.try_decode<Register>(text) else {
+    opened = read_register(text) else {
       @problem =
         "That file isn't a register from this page, or it's been damaged. Nothing has changed."
       return
