@@ -104,3 +104,21 @@ test "a file with a misspelled field is refused, and isn't opened without what t
   expect tab.texts(css(".alert"))
     == ["That file isn't a register from this page, or it's been damaged. Nothing has changed."]
 }
+
+test "a file that leaves no numbers for new reports is refused" {
+  (text, tab) = (downloaded_example(), open_tab("/game"))
+  next_id = json.parse(text).at("next_id").int()
+  open_file(tab, text.replace(`"next_id":` + "{next_id}", `"next_id":` + "{Int.max_value()}"))
+  expect tab.count(css(".alert")) == 1 and tab.is_disabled("Undo")
+}
+
+test "a file that numbers its builds from 0 can have builds added to it" {
+  tab = open_tab("/game")
+  first = `{"id":0,"name":"one","line":"main","parents":[],"platforms":[1]}`
+  open_file(
+    tab,
+    `{"game":"G","next_id":2,"platforms":[{"id":1,"name":"PC"}],"builds":[` + first + "]}",
+  )
+  tab.click("Add a build")
+  expect tab.texts(css(".chip")) == ["one ×"]
+}
