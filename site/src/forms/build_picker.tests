@@ -67,3 +67,21 @@ test "no form is saved while a name is waiting in its picker, and each is once t
     expect tab.count(css("dialog")) == dialogs
   }
 }
+
+test "a new build is offered every build as a parent, wherever a file starts their numbers" {
+  first = each(-2..=1)
+  builds = List.filled_by(3, at => Build {
+    id: BuildId(first + at),
+    name: "b{at}",
+    line: "main",
+    parents: if at == 0 { [] } else { [BuildId(first + at - 1)] },
+    platforms: Register("Game").platforms.map(it => it.id),
+  })
+
+  tab = open_tab("/builds")
+  start = `{"game":"Game","next_id":9,"platforms":[{"id":1,"name":"PC"}],"builds":`
+  tab.store(:local, "register", start + json.encode(builds) + "}")
+  tab.click("Add a build")
+  tab.type("Built from", "b")
+  expect tab.texts(css(".chip")) + tab.texts(css("[role=option]")) == ["b2 ×", "b1", "b0"]
+}

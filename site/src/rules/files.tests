@@ -115,3 +115,23 @@ test "a file is refused if a build has no platform" {
   text = json.encode(sample())
   expect read_register(text.replace(`"platforms":[1]`, `"platforms":[]`)) is none
 }
+
+test "whatever one number of a file is, the file is refused or can be added to" {
+  text = json.encode(sample())
+  number = each(Int.min_value(), 0, 1_000_000, Int.max_value() - 1, Int.max_value())
+  var opened = 0
+  for (from, to) in numbers_in(text) {
+    var register = read_register("{text[..from]}{number}{text[to..]}") else continue
+    opened += 1
+    for name in ["one", "two"] {
+      platform = register.add_platform(name)
+      added = register.add_build(Build { ..build(0, []), name, platforms: [platform] })
+      bug = register.add_bug(Description { title: name, severity: :minor })
+      register.log_sighting(bug, Finding { build: added, platform, at: Moment.from_ms(0) })
+    }
+
+    expect read_register(json.encode(register)) == register
+  }
+
+  expect opened > 0 or number > 1_000_000
+}
