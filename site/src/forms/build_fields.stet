@@ -6,9 +6,9 @@ import ../rules/builds { Build, BuildId, PlatformId, Stage }
 import ../store
 import ./build_picker { BuildPicker }
 
-// With `follows_line`, naming a line makes its newest build the parent, until the person has chosen
+// For a new build, naming a line makes its newest build the parent, until the person has chosen
 // the parents. Otherwise a release could be left descending from main, with all of main's fixes.
-pub view BuildFields(edit draft: Build, follows_line: Bool) {
+pub view BuildFields(edit draft: Build, is_new: Bool) {
   var first = @draft
   var proposed = @draft
 
@@ -22,7 +22,7 @@ pub view BuildFields(edit draft: Build, follows_line: Bool) {
 
   fn set_line(line: Str) {
     @draft.line = line
-    if not follows_line or @draft.parents != @proposed.parents { return }
+    if not is_new or @draft.parents != @proposed.parents { return }
 
     was = replace(edit @proposed, proposal_for(line, @first))
     @draft.parents = @proposed.parents
@@ -58,7 +58,7 @@ pub view BuildFields(edit draft: Build, follows_line: Bool) {
       id="parents"
       label="Built from"
       hint="It inherits their bugs and fixes. Name two for a merge."
-      offered={@builds.filter(it => not store.lineage.contains(it.id, @draft.id))}
+      offered={@builds.filter(it => is_new or not store.lineage.contains(it.id, @draft.id))}
       chosen={edit @draft.parents}
     />
   }

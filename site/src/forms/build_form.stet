@@ -40,7 +40,7 @@ pub view NewBuildForm(parent: Build?, on.close) {
     on.accept={save()}
     on.close={on.close()}
   >
-    <BuildFields key={@draft.id} draft={edit @draft} follows_line={true}/>
+    <BuildFields key={@draft.id} draft={edit @draft} is_new={true}/>
     if not @offers.is_empty() {
       <fieldset>
         <legend>"Fixes that were copied into it"</legend>
@@ -102,7 +102,7 @@ pub view EditBuildForm(build: Build, on.close) {
     on.accept={save()}
     on.close={on.close()}
   >
-    <BuildFields key={@draft.id} draft={edit @draft} follows_line={false}/>
+    <BuildFields key={@draft.id} draft={edit @draft} is_new={false}/>
     view other_button() {
       <button type="button" class="ghost danger" on.click={delete()}>"Delete build"</button>
     }

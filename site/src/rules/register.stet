@@ -147,6 +147,11 @@ pub fn Register.new(game: Str) -> Register {
   Register { game, platforms: [Platform { id: PlatformId(1), name: "PC" }], next_id: 2 }
 }
 
+// No team could count this far, or from there to where an Int overflows.
+const highest_number = Int.max_value() / 2
+
+pub fn Register.has_numbers_left(self) -> Bool { max(@next_id, @next_bug) <= highest_number }
+
 pub fn Register.lineage(self) -> Lineage {
   claim result.builds == @builds
 

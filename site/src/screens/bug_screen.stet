@@ -33,7 +33,7 @@ view BugDetails(bug: Bug, asked_for: BuildId?, on.select: BuildId) {
   // It opens at the suggestion, but doesn't follow it, or each result would move the buttons to
   // another build.
   var opened_at = @check?.build
-  live selected = store.register.build(asked_for else @opened_at else BuildId(0))
+  live selected = store.register.builds.first_where(it => it.id == (asked_for else @opened_at))
     else store.register.builds.last()
 
   // A fix is most likely in the newest build, unless the person has picked one where it could be.
