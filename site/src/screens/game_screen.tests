@@ -122,3 +122,12 @@ test "a file that numbers its builds from 0 can have builds added to it" {
   tab.click("Add a build")
   expect tab.texts(css(".chip")) == ["one ×"]
 }
+
+test "a saved register that can't be read can still be downloaded after a change" {
+  tab = open_tab("/bugs/6")
+  tab.store(:local, "register", "\{ half a regis")
+  tab.click("Passed: #6 in dev 44 on PC")
+  tab.click("Game")
+  tab.click("download what was saved")
+  expect tab.downloads()[0].text() == "\{ half a regis"
+}
