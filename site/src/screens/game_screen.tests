@@ -131,3 +131,26 @@ test "a saved register that can't be read can still be downloaded after a change
   tab.click("download what was saved")
   expect tab.downloads()[0].text() == "\{ half a regis"
 }
+
+test "whatever replaces it, it can be downloaded at once, after a reload and in another tab" {
+  (tab, other) = (open_tab("/game"), open_tab("/game"))
+  text = downloaded_example()
+  tab.store(:local, "register", "\{ half a regis")
+  match each("rename", "start over", "open") {
+    "rename" => enter(tab, "The game's name", "Moth Night")
+    "start over" => tab.click("Start a new game")
+    else => open_file(tab, text)
+  }
+
+  if tab.is_visible("Replace it") {
+    tab.click("Replace it")
+    tab.click("Game")
+  }
+
+  expect tab.stored(:local, "register") != "\{ half a regis"
+  if each(false, true) { tab.reload() }
+  for it in [tab, other] {
+    it.click("download what was saved")
+    expect it.downloads()[0].text() == "\{ half a regis"
+  }
+}
