@@ -7,7 +7,7 @@ pub view StorageNotice() {
     <p class="alert danger" role="alert">
       <span>
         "The register that's saved here can't be read, so you're seeing the example. Before you change anything, "
-        <button class="link" on.click={download()}>"download what was saved"</button>
+        <DownloadButton storage_key={store.storage_key}/>
         "."
       </span>
     </p>
@@ -23,7 +23,31 @@ pub view StorageNotice() {
   }
 }
 
-fn download() {
-  text = Storage.get(:local, store.storage_key) else return
-  Files.download(File([text], "unreadable-register.json"))
+// The slot moves a register that it couldn't read to this key, when it saves over it.
+const set_aside_key = "{store.storage_key}.unread"
+
+pub view SetAsideNotice() {
+  var has_one = false
+
+  task look {
+    restart on store.is_unreadable
+
+    @has_one = not store.is_unreadable and Storage.get(:local, set_aside_key) is not none
+  }
+
+  if not @has_one { return }
+  <p class="muted">
+    "An earlier register couldn't be read, and has been set aside. You can still "
+    <DownloadButton storage_key={set_aside_key}/>
+    "."
+  </p>
+}
+
+view DownloadButton(storage_key: Str) {
+  fn download() {
+    text = Storage.get(:local, storage_key) else return
+    Files.download(File([text], "unreadable-register.json"))
+  }
+
+  <button class="link" on.click={download()}>"download what was saved"</button>
 }

@@ -8,6 +8,7 @@ import widgets/dialog
 import widgets/toasts
 import ../app { Shell }
 import ../example { example }
+import ../parts/storage_notice { SetAsideNotice }
 import ../rules/files { read_register }
 import ../rules/register { Platform, Register }
 import ../store
@@ -115,6 +116,7 @@ view Backup() {
       </uploads.FileButton>
     </div>
     if @problem is some(message) { <p class="alert danger" role="alert">{message}</p> }
+    <SetAsideNotice/>
     <h2>"Start over"</h2>
     <div class="row">
       <button on.click={await replace_with(Register(store.new_game_name), "Started a new game.")}>

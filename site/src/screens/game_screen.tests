@@ -11,6 +11,7 @@ fn enter(tab: BrowserTab, field: Str, text: Str) {
 
 fn open_file(tab: BrowserTab, text: Str) {
   tab.add_file("register.json", "application/json", text.bytes)
+  tab.click("Open a file")
   tab.type(css("input[type=file]"), "register.json")
 }
 
@@ -134,15 +135,16 @@ test "a saved register that can't be read can still be downloaded after a change
 
 test "whatever replaces it, it can be downloaded at once, after a reload and in another tab" {
   (tab, other) = (open_tab("/game"), open_tab("/game"))
-  text = downloaded_example()
+  text = downloaded_example().replace("Lanternfall", "Moth Night")
   tab.store(:local, "register", "\{ half a regis")
-  match each("rename", "start over", "open") {
+  way = each("rename", "start over", "open")
+  match way {
     "rename" => enter(tab, "The game's name", "Moth Night")
     "start over" => tab.click("Start a new game")
     else => open_file(tab, text)
   }
 
-  if tab.is_visible("Replace it") {
+  if way != "rename" {
     tab.click("Replace it")
     tab.click("Game")
   }
