@@ -164,3 +164,13 @@ test "whatever one tab does, a sighting that the other has saved stays saved" (
     wait(5s)
   }
 }
+
+test "a reload asks before it throws away a change that couldn't be saved, and a link doesn't" {
+  tab = open_tab("/bugs/6")
+  tab.set_storage_full(true)
+  tab.click("Passed: #6 in dev 44 on PC")
+  tab.reload()
+  expect inspected(tab)[0] == "Verified"
+  tab.click("download the register")
+  expect tab.address() == "/game"
+}

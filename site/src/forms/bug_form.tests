@@ -77,3 +77,13 @@ test "retitling a bug doesn't undo another tab's making it a blocker" {
   expect second.texts(css("h1")) == ["Horse climbs ladders"]
   expect second.texts(css(".details .badge")) == ["Blocker"]
 }
+
+test "Back asks before it throws away a report that's half written" {
+  tab = open_tab("/builds")
+  tab.click("Bugs")
+  tab.click("Report a bug")
+  tab.type("How to make it happen", "Stack eleven cats, and then save.")
+  tab.back()
+  expect tab.address() == "/"
+  expect tab.value("How to make it happen") == "Stack eleven cats, and then save."
+}

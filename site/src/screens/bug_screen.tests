@@ -67,3 +67,12 @@ test "a build that has passed isn't said to be untried when an old sighting reop
   expect tab.texts(css(".platforms li:first-child p"))
     == ["Seen in 1.0 RC2 on Switch, and no fix holds here."]
 }
+
+test "a note that's typed before the right build is picked goes with the next result" {
+  tab = open_tab("/bugs/6")
+  tab.type("Note for the next result", "Only by the fountain.")
+  tab.click("dev 45: Presumed present")
+  tab.click("Saw it: #6 in dev 45 on Switch")
+  expect tab.texts(css(".history li:first-child div"))
+    == ["Seen in dev 45 on Switch Only by the fountain."]
+}
