@@ -169,8 +169,10 @@ test "a reload asks before it throws away a change that couldn't be saved, and a
   tab = open_tab("/bugs/6")
   tab.set_storage_full(true)
   tab.click("Passed: #6 in dev 44 on PC")
-  tab.reload()
-  expect inspected(tab)[0] == "Verified"
   tab.click("download the register")
-  expect tab.address() == "/game"
+  expect tab.address() == "/game" and tab.browser_messages().is_empty()
+  tab.click("Bugs")
+  expect tab.address() == "/"
+  tab.reload()
+  expect tab.browser_messages() == ["Leave site?"]
 }

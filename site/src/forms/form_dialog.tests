@@ -2,7 +2,7 @@ import test_tabs { css, open_tab }
 
 with test_tabs
 
-test "every form is kept through Back and a reload once it's been typed in, and not before" {
+test "every form asks before Back or a reload once it's been typed in, and not before" {
   (address, opener, field) = each(
     ("/", "Report a bug", "Title"),
     ("/", "Add a build", "Name"),
@@ -20,6 +20,8 @@ test "every form is kept through Back and a reload once it's been typed in, and 
   if is_typed_in { tab.type(field, "Half a thought") }
   if is_reloaded { tab.reload() } else { tab.back() }
 
-  expect tab.count(css("dialog")) == if is_typed_in { 1 } else { 0 }
-  if is_typed_in { expect tab.value(field) == "Half a thought" }
+  expect tab.browser_messages().size == if is_typed_in { 1 } else { 0 }
+
+  // A test's tab agrees to a reload, and declines Back.
+  if is_typed_in and not is_reloaded { expect tab.value(field) == "Half a thought" }
 }
