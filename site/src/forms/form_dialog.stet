@@ -1,4 +1,5 @@
 // The frame and the fields that the forms share.
+import router
 import widgets/dialog
 import ../rules/builds { BuildId }
 import ../rules/lines { lines_of }
@@ -14,8 +15,16 @@ pub view FormDialog(
   children: view(),
   other_button: view(),
 ) {
+  var is_touched = false
+
+  task keep_typing {
+    run while @is_touched
+
+    await router.ask_before_leaving("Leave without saving this form?")
+  }
+
   <dialog.AlertDialog role="dialog" class="form-dialog" aria-label={title} on.close={on.close()}>
-    <form on.submit={on.accept()}>
+    <form on.submit={on.accept()} on.input={@is_touched = true}>
       <h2>{title}</h2>
       children()
       if problem is some(message) { <p class="alert danger" role="alert">{message}</p> }

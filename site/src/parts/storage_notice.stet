@@ -1,8 +1,18 @@
 // Warns when what's on the screen isn't what the browser has saved.
 import browser
+import router
 import ../store
 
 pub view StorageNotice() {
+  // Leaving the page would lose what isn't saved, but going to another of its screens doesn't.
+  live leaving = router.hold_before_leaving(store.has_save_failed, "Leave without saving?")
+
+  task allow_other_screens {
+    run while @leaving.is_held
+
+    @leaving.go_on()
+  }
+
   if store.is_unreadable {
     <p class="alert danger" role="alert">
       <span>

@@ -69,7 +69,7 @@ view BugDetails(bug: Bug, asked_for: BuildId?, on.select: BuildId) {
       />
       <Legend/>
     </section>
-    if @selected is some(build) { <Inspector key={build.id} bug={bug} build={build}/> }
+    if @selected is some(build) { <Inspector key={bug.id} bug={bug} build={build}/> }
     <History bug={bug}/>
   </div>
 }
