@@ -76,3 +76,9 @@ test "a note that's typed before the right build is picked goes with the next re
   expect tab.texts(css(".history li:first-child div"))
     == ["Seen in dev 45 on Switch Only by the fountain."]
 }
+
+test "a report's date can be read without a mouse" {
+  tab = open_tab("/bugs/6")
+  tab.click("Saw it: #6 in dev 44 on Switch")
+  expect tab.has_text(css(".history li:first-child"), "Mar 1, 2027")
+}
