@@ -15,3 +15,5 @@
 .history strong { font-weight: 550 }
 .history p { margin: 0; color: var(--muted-foreground) }
 .history > li > button { margin-block: -0.15rem }
+.when { text-align: end; white-space: nowrap }
+.when small { display: block; line-height: 1rem }

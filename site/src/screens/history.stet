@@ -66,7 +66,10 @@ pub view History(bug: Bug) {
               "Copies"
             </button>
           }
-          <RelativeTime at={entry.at} is_past={true} class="muted wide-only"/>
+          <span class="when muted wide-only">
+            <RelativeTime at={entry.at} is_past={true}/>
+            <small>{locale.date_time(entry.at)}</small>
+          </span>
           <button
             class="ghost icon small"
             aria-label="Withdraw: {entry.headline}"
