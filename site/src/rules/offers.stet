@@ -1,6 +1,7 @@
 // The fixes that could be copied into a build that's about to be added.
 import ./builds { BuildId, Lineage }
 import ./evidence { Fix, ReportId }
+import ./marks { is_after }
 import ./register { Bug, BugId }
 
 // `is_carried` says that a parent has a copy, which the new build most likely has too. It takes
@@ -14,6 +15,17 @@ pub fn offers_for(lineage: Lineage, bugs: [Bug], parents: [BuildId]) -> List<Off
     any bug in bugs {
       bug.id == it.bug and any fix in bug.evidence.fixes {
         fix.id == it.fix and it.is_carried == any parent in parents { fix.copies.has(parent) }
+      }
+    }
+  }
+
+  // No fix is left out unless a parent descends from it, or has a sighting after it in its history.
+  claim every bug in bugs {
+    every fix in bug.evidence.fixes {
+      (any it in result { it.bug == bug.id and it.fix == fix.id }) or any parent in parents {
+        lineage.contains(parent, fix.build) or any seen in bug.evidence.sightings {
+          lineage.contains(parent, seen.build) and is_after(lineage, seen.build, fix)
+        }
       }
     }
   }
