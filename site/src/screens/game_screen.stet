@@ -134,8 +134,7 @@ fn download() {
 }
 
 fn replace_with(register: Register, summary: Str) {
-  detail =
-    "Undo can bring it back until you reload or close this tab. To keep it, download it first."
+  detail = "Undo can bring it back until you reload or close this tab, or change something in another. To keep it, download it first."
   if not store.is_first_visit
       and not await dialog.confirm(
         "Replace {store.register.game}?",
