@@ -108,10 +108,11 @@ fn Story.tell_lesser_bugs(edit self) {
   @passed("1.0 RC2", ["PS5"])
 }
 
-// Reports go to the latest bug, and refer to builds and platforms by name.
-type Story { register: Register, at: Moment, latest: BugId = BugId(0) }
+// Reports go to the latest bug, and refer to builds and platforms by name. Tests write their
+// games this way too.
+pub data Story { register: Register, at: Moment, latest: BugId = BugId(0) }
 
-fn Story.build(
+pub fn Story.build(
   edit self,
   name: Str,
   line: Str,
@@ -129,23 +130,23 @@ fn Story.build(
   })
 }
 
-fn Story.bug(edit self, title: Str, severity: Severity, details: Str) {
+pub fn Story.bug(edit self, title: Str, severity: Severity, details: Str) {
   @latest = @register.add_bug(Description { title, severity, details })
 }
 
-fn Story.seen(edit self, build: Str, platform: Str, note: Str = "") {
+pub fn Story.seen(edit self, build: Str, platform: Str, note: Str = "") {
   finding = @finding(build, platform, note)
   @register.log_sighting(@latest, finding)
 }
 
-fn Story.passed(edit self, build: Str, platforms: [Str]) {
+pub fn Story.passed(edit self, build: Str, platforms: [Str]) {
   for platform in platforms {
     finding = @finding(build, platform, "")
     @register.log_pass(@latest, finding)
   }
 }
 
-fn Story.fixed(edit self, build: Str, copies: [Str], note: Str) {
+pub fn Story.fixed(edit self, build: Str, copies: [Str], note: Str) {
   @at += 5h
   _ = @register.log_fix(@latest, @build_named(build), copies.map(it => @build_named(it)), note, @at)
 }

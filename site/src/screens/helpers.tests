@@ -1,5 +1,32 @@
-// Ways to read the page back, which the screens' tests share.
+// Ways to set up a game and read the page back, which the screens' tests share.
+import json
 import test_tabs { BrowserTab, css, open_tab }
+import ../example { Story }
+import ../rules/register { Register }
+
+pub const all_three: [Str; 3] = ["PC", "PS5", "Switch"]
+
+// A game with those platforms and one blocker, and no builds yet.
+pub fn one_blocker() -> Story {
+  var game = Story { register: Register("Game"), at: Moment.from_ms(0) }
+  for name in all_three[1..] { _ = game.register.add_platform(name) }
+  game.bug("Crash", :blocker, "")
+  game
+}
+
+pub fn open_board(register: Register) -> BrowserTab {
+  tab = open_tab("/")
+  tab.store(:local, "register", json.encode(register))
+  tab
+}
+
+// The states that the board's bugs are in, each with its number of bugs.
+pub fn board_states(tab: BrowserTab) -> List<Text> {
+  tab.click("Filter by State")
+  states = tab.texts(css("label:has([type=checkbox])"))
+  tab.press("escape")
+  states
+}
 
 table letter(mark: Text?) -> Text {
   some("seen")             => "S"

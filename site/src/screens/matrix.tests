@@ -1,7 +1,7 @@
 import json
 import test_tabs { css, open_tab }
 import ../example { example }
-import ./helpers { board_row, pips }
+import ./helpers { all_three, board_row, board_states, one_blocker, open_board, pips }
 
 with test_tabs
 
@@ -79,4 +79,37 @@ test "the board goes back to all platforms if the chosen one is taken away" {
   expect board_row(tab, 1).is_blank()
   tab.click("Undo")
   expect board_row(tab, 1) == "pSppppppfSfVpf"
+}
+
+test "a bug that's only presumed absent from a current build is waiting for retests" {
+  var game = one_blocker()
+  game.build("dev 1", "main", [])
+  game.build("dev 2", "main", ["dev 1"])
+  game.build("dev 3", "main", ["dev 2"])
+  game.build("demo", "demo", ["dev 1"])
+  game.seen("dev 2", "PC")
+  game.fixed("dev 3", [], "")
+  game.passed("dev 1", all_three)
+  game.passed("dev 3", all_three)
+  tab = open_board(game.register)
+  expect board_row(tab, 1) == "VSV-"
+  expect board_states(tab) == ["Waiting for retests 1"]
+
+  game.passed("demo", all_three)
+  expect board_states(open_board(game.register)) == ["Verified in all current builds 1"]
+}
+
+test "a bug is waiting for retests until it has passed on every platform" {
+  var game = one_blocker()
+  game.build("dev 1", "main", [])
+  game.build("dev 2", "main", ["dev 1"])
+  game.seen("dev 1", "PC")
+  game.fixed("dev 2", [], "")
+  for platform in ["PC", "PS5"] {
+    game.passed("dev 2", [platform])
+    expect board_states(open_board(game.register)) == ["Waiting for retests 1"]
+  }
+
+  game.passed("dev 2", ["Switch"])
+  expect board_states(open_board(game.register)) == ["Verified in all current builds 1"]
 }
