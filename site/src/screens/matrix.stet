@@ -9,6 +9,7 @@ import ../rules/builds { Build, PlatformId }
 import ../rules/lines { current_builds }
 import ../rules/marks { Mark, mark_of, overall_mark }
 import ../rules/register { Bug, BugId, Severity }
+import ../rules/states { state_of }
 import ../store
 
 const grid = Grid { across: 58, down: 28 }
@@ -35,21 +36,12 @@ const columns = [
 live current = current_builds(store.lineage)
 
 fn row_of(bug: Bug) -> BugRow {
-  marks = @current.map(build => overall_mark(store.lineage, bug.evidence, build))
-  state = if marks.any(mark => mark.is_open) {
-    "Open in a current build"
-  } else if marks.all(mark => mark == :verified) {
-    "Verified in all current builds"
-  } else {
-    "Waiting for retests"
-  }
-
   BugRow {
     number: Int(bug.id),
     title: bug.title,
     details: bug.details,
     severity: bug.severity,
-    state,
+    state: state_of(store.lineage, bug.evidence, @current).label,
   }
 }
 

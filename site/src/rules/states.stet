@@ -1,0 +1,28 @@
+// Where a bug stands in the game as a whole, which goes by the current builds.
+import ./builds { Build, Lineage }
+import ./evidence { Evidence }
+import ./marks { mark_of, overall_mark }
+
+pub table State | label: Str {
+  open          | "Open in a current build"
+  waiting       | "Waiting for retests"
+  verified      | "Verified in all current builds"
+}
+
+pub fn state_of(lineage: Lineage, evidence: Evidence, current: [Build]) -> State {
+  claim (result == :verified) == every build in current {
+    every platform in build.platforms {
+      mark_of(lineage, evidence, build.id, platform) == :verified
+    }
+  }
+
+  claim (result == :open) == any build in current { is_open_in(lineage, evidence, build) }
+
+  marks = current.map(build => overall_mark(lineage, evidence, build))
+  if marks.any(mark => mark.is_open) { return :open }
+  if marks.all(mark => mark == :verified) { :verified } else { :waiting }
+}
+
+spec fn is_open_in(lineage: Lineage, evidence: Evidence, build: Build) -> Bool {
+  any platform in build.platforms { mark_of(lineage, evidence, build.id, platform).is_open }
+}
