@@ -66,6 +66,18 @@ test "the next session is where the most doubt is, but a candidate goes first an
   expect next_session(two_lines(), []) is none
 }
 
+test "a release that players still have is worth checking, though a fix has come after it" {
+  var builds = copy chain(3).builds
+  builds[1].stage = :shipped
+  events: List<Event> = [:seen(1, pc), :fixed(3), :passed(3, pc)]
+  expect suggested(Lineage(builds), events) == 2
+  expect next_session(Lineage(builds), [bug(1, :blocker, events)])?.build == BuildId(2)
+
+  builds[2].stage = :shipped
+  expect suggested(Lineage(builds), events) is none
+  expect next_session(Lineage(builds), [bug(1, :blocker, events)]) is none
+}
+
 test "a bug is looked for first on the platform that it's been seen on" {
   platform = each(pc, console)
   expect next_check(two_lines(), logged([:seen(5, platform)]))?.platform == platform

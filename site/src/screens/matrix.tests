@@ -1,6 +1,7 @@
 import json
 import test_tabs { css, open_tab }
 import ../example { example }
+import ../rules/lines { current_builds }
 import ./helpers { all_three, board_row, board_states, one_blocker, open_board, pips }
 
 with test_tabs
@@ -52,7 +53,14 @@ test "bugs can be searched and filtered" {
   tab.type("Search bugs", "")
   tab.click("Filter by State")
   tab.click(css("label", showing: "Waiting for retests"))
-  expect tab.texts(css("tbody th small")) == ["#3 Blocker", "#5 Major", "#7 Minor"]
+  expect tab.texts(css("tbody th small")) == ["#5 Major", "#7 Minor"]
+}
+
+test "a candidate doesn't replace the demo that players have" {
+  tab = open_tab("/")
+  tab.click("Filter by State")
+  tab.click(css("label", showing: "Open only in a shipped build"))
+  expect tab.texts(css("tbody th small")) == ["#3 Blocker"]
 }
 
 test "a long history shows its recent builds and its current ones, until all are asked for" {
@@ -64,8 +72,8 @@ test "a long history shows its recent builds and its current ones, until all are
 
   tab = open_tab("/")
   tab.store(:local, "register", json.encode(register))
-  expect tab.texts(css("th.build"))[..3] == ["Demo 2", "1.0 RC2", "dev 48"]
-  expect board_row(tab, 1) == "Vp{"f".repeat(15)}"
+  expect tab.texts(css("th.build"))[..4] == ["Demo 1", "Demo 2", "1.0 RC2", "dev 48"]
+  expect board_row(tab, 1) == "SVp{"f".repeat(15)}"
   tab.click("Show all 29 builds")
   expect board_row(tab, 1) == "pSppppppfSfVp{"f".repeat(16)}"
 }
@@ -112,4 +120,33 @@ test "a bug is waiting for retests until it has passed on every platform" {
 
   game.passed("dev 2", ["Switch"])
   expect board_states(open_board(game.register)) == ["Verified in all current builds 1"]
+}
+
+test "a release that's been merged back keeps its bug open, until the next one ships" {
+  var game = one_blocker()
+  game.build("dev 1", "main", [])
+  game.build("1.0", "release", ["dev 1"], stage: :shipped)
+  game.build("dev 2", "main", ["dev 1", "1.0"])
+  game.seen("1.0", "PC")
+  game.fixed("dev 2", [], "")
+  game.passed("dev 2", all_three)
+  expect board_states(open_board(game.register)) == ["Open only in a shipped build 1"]
+
+  game.build("1.1", "main", ["dev 2"], stage: :shipped)
+  expect current_builds(game.register.lineage()).map(it => it.name) == ["1.1"]
+  expect board_states(open_board(game.register)) == ["Waiting for retests 1"]
+}
+
+test "a release keeps its bug open until it's been patched on every platform" {
+  var game = one_blocker()
+  game.build("1.0", "main", [], stage: :shipped)
+  game.build("1.0.1", "main", ["1.0"], stage: :shipped, only: ["PC"])
+  game.seen("1.0", "Switch")
+  game.fixed("1.0.1", [], "")
+  game.passed("1.0.1", ["PC"])
+  expect board_states(open_board(game.register)) == ["Open only in a shipped build 1"]
+
+  game.build("1.0.2", "main", ["1.0.1"], stage: :shipped, only: ["PS5", "Switch"])
+  expect current_builds(game.register.lineage()).map(it => it.name).sorted() == ["1.0.1", "1.0.2"]
+  expect board_states(open_board(game.register)) == ["Waiting for retests 1"]
 }
