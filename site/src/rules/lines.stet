@@ -30,8 +30,25 @@ pub fn open_candidates(lineage: Lineage) -> List<Build> {
     .filter(build => build.stage == :candidate)
 }
 
+// Whether each of a build's platforms has a shipped descendant that's made for it.
+pub spec fn is_replaced(lineage: Lineage, build: Build) -> Bool {
+  every platform in build.platforms {
+    any later in lineage.builds {
+      later.id != build.id
+        and lineage.contains(later.id, build.id)
+        and later.stage == :shipped
+        and later.platforms.has(platform)
+    }
+  }
+}
+
 // The open candidates, and then the newest build of each line that hasn't been merged back.
 pub fn current_builds(lineage: Lineage) -> List<Build> {
+  // Whatever players may still have is current.
+  claim every build in lineage.builds {
+    if build.stage == :shipped and not is_replaced(lineage, build) { result.has(build) }
+  }
+
   lines = lines_of(lineage)
   var current = open_candidates(lineage)
   for at, line in lines {

@@ -1,4 +1,5 @@
-import ./helpers { build }
+import ./builds { BuildId, Stage }
+import ./helpers { build, console, pc }
 
 fn names(builds: [Build]) -> Text { builds.map(it => it.name).join(" ") }
 
@@ -30,4 +31,54 @@ test "a line stays current when it's another that's been merged back" {
   sides = [build(2, [1], line: "co-op"), build(3, [1], line: "demo")]
   lineage = Lineage([build(1, []), sides[0], sides[1], build(4, [1, 2])])
   expect names(current_builds(lineage)) == "b4 b3"
+}
+
+type Pick = Int where 0 <= it <= 5
+data Drawn { parents: [Pick; 2], line: Pick, stage: Stage, only_pc: Bool? }
+
+fn lineage_of(drawn: [Drawn]) -> Lineage {
+  Lineage(List.filled_by(drawn.size, at => {
+    it = drawn[at]
+    parents: List<Int> = if at == 0 { [] } else { it.parents.map(pick => pick % at) }
+    Build {
+      ..build(at, parents, line: "line {it.line % 3}"),
+      stage: it.stage,
+      platforms: match it.only_pc {
+        some(true) => [pc]
+        some(false) => [console]
+        none => [pc, console]
+      },
+    }
+  }))
+}
+
+// Ships the builds in turn. On each of its platforms, a release updates those that it descends
+// from.
+fn with_players(lineage: Lineage) -> List<Build> {
+  [pc, console].flat_map(platform => {
+    var installed = List<Build>()
+    for it in lineage.builds {
+      if it.stage != :shipped or not it.platforms.has(platform) { continue }
+      installed.retain(earlier => not lineage.contains(it.id, earlier.id))
+      installed.push(it)
+    }
+
+    installed
+  })
+}
+
+test "the current builds are just those that players have or the team is working on, once each" (
+  drawn: [Drawn; 7],
+) {
+  lineage = lineage_of(drawn)
+  var expected = with_players(lineage) + open_candidates(lineage)
+  var merged = List<BuildId>()
+  for line in lines_of(lineage) {
+    newest = line.builds[line.builds.size - 1]
+    if not merged.has(newest.id) { expected.push(newest) }
+    merged += line.builds.flat_map(it => it.parents)
+  }
+
+  expect names(current_builds(lineage).sorted_by(it => Int(it.id)))
+    == names(lineage.builds.filter(it => expected.has(it)))
 }

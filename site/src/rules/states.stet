@@ -1,6 +1,7 @@
 // Where a bug stands in the game as a whole, which goes by the current builds.
 import ./builds { Build, Lineage }
 import ./evidence { Evidence }
+import ./lines { current_builds, is_replaced }
 import ./marks { mark_of, overall_mark }
 
 pub table State | label: Str {
@@ -25,4 +26,14 @@ pub fn state_of(lineage: Lineage, evidence: Evidence, current: [Build]) -> State
 
 spec fn is_open_in(lineage: Lineage, evidence: Evidence, build: Build) -> Bool {
   any platform in build.platforms { mark_of(lineage, evidence, build.id, platform).is_open }
+}
+
+// A bug that players may still have is never called verified, or just waiting for retests.
+pub proof fn players_are_not_forgotten(lineage: Lineage, evidence: Evidence, release: Build) {
+  require lineage.builds.has(release) and release.stage == :shipped
+  require is_open_in(lineage, evidence, release) and not is_replaced(lineage, release)
+
+  claim if current_builds(lineage) returns current {
+    state_of(lineage, evidence, current) is not (:verified | :waiting)
+  }
 }
