@@ -1,5 +1,5 @@
-// Groups builds into lines, and picks out the builds that are still being worked on.
-import ./builds { Build, Lineage }
+// Groups builds into lines, and picks out the builds that are still being worked on or played.
+import ./builds { Build, Lineage, PlatformId }
 
 // Each of its builds descends from the one before.
 pub data Line { name: Text, builds: List<Build> }
@@ -42,7 +42,8 @@ pub spec fn is_replaced(lineage: Lineage, build: Build) -> Bool {
   }
 }
 
-// The open candidates, and then the newest build of each line that hasn't been merged back.
+// The open candidates, then the newest build of each line that hasn't been merged back, and then
+// any other releases that players still have.
 pub fn current_builds(lineage: Lineage) -> List<Build> {
   // Whatever players may still have is current.
   claim every build in lineage.builds {
@@ -57,5 +58,16 @@ pub fn current_builds(lineage: Lineage) -> List<Build> {
     if not (is_merged_back or current.has(newest)) { current.push(newest) }
   }
 
-  current
+  current + played_releases(lineage).filter(build => not current.has(build))
+}
+
+fn played_releases(lineage: Lineage) -> List<Build> {
+  releases = lineage.builds.filter(build => build.stage == :shipped)
+  releases.filter(
+    build => build.platforms.any(on => not releases.any(it => updates(lineage, it, build, on)))
+  )
+}
+
+fn updates(lineage: Lineage, later: Build, build: Build, platform: PlatformId) -> Bool {
+  later.id != build.id and later.platforms.has(platform) and lineage.contains(later.id, build.id)
 }

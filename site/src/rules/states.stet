@@ -4,10 +4,11 @@ import ./evidence { Evidence }
 import ./lines { current_builds, is_replaced }
 import ./marks { mark_of, overall_mark }
 
-pub table State | label: Str {
-  open          | "Open in a current build"
-  waiting       | "Waiting for retests"
-  verified      | "Verified in all current builds"
+pub table State   | label: Str {
+  open            | "Open in a current build"
+  open_in_shipped | "Open only in a shipped build"
+  waiting         | "Waiting for retests"
+  verified        | "Verified in all current builds"
 }
 
 pub fn state_of(lineage: Lineage, evidence: Evidence, current: [Build]) -> State {
@@ -17,11 +18,16 @@ pub fn state_of(lineage: Lineage, evidence: Evidence, current: [Build]) -> State
     }
   }
 
-  claim (result == :open) == any build in current { is_open_in(lineage, evidence, build) }
+  claim (result is :open | :open_in_shipped)
+    == any build in current { is_open_in(lineage, evidence, build) }
+  claim (result == :open) == any build in current {
+    build.stage != :shipped and is_open_in(lineage, evidence, build)
+  }
 
-  marks = current.map(build => overall_mark(lineage, evidence, build))
-  if marks.any(mark => mark.is_open) { return :open }
-  if marks.all(mark => mark == :verified) { :verified } else { :waiting }
+  marks = current.map(build => (build.stage, overall_mark(lineage, evidence, build)))
+  if marks.any(((stage, mark)) => mark.is_open and stage != :shipped) { return :open }
+  if marks.any(((_, mark)) => mark.is_open) { return :open_in_shipped }
+  if marks.all(((_, mark)) => mark == :verified) { :verified } else { :waiting }
 }
 
 spec fn is_open_in(lineage: Lineage, evidence: Evidence, build: Build) -> Bool {

@@ -73,7 +73,7 @@ test "a long history shows its recent builds and its current ones, until all are
   tab = open_tab("/")
   tab.store(:local, "register", json.encode(register))
   expect tab.texts(css("th.build"))[..4] == ["Demo 1", "Demo 2", "1.0 RC2", "dev 48"]
-  expect board_row(tab, 1) == "SVp{"f".repeat(15)}"
+  expect board_row(tab, 1) == "pVp{"f".repeat(15)}"
   tab.click("Show all 29 builds")
   expect board_row(tab, 1) == "pSppppppfSfVp{"f".repeat(16)}"
 }
