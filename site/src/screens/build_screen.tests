@@ -1,5 +1,5 @@
 import test_tabs { BrowserTab, css, open_tab }
-import ./helpers { open_build }
+import ./helpers { all_three, one_blocker, open_board, open_build }
 
 with test_tabs
 
@@ -10,6 +10,11 @@ fn ranked(tab: BrowserTab) -> List<Text> {
     points.size,
     at => "{points[at]}: {titles[at].cut(' ').0} {titles[at].cut_last(' ').1 else ""}",
   )
+}
+
+// The headings and the bugs of the Blockers panel, in order.
+fn listed(tab: BrowserTab) -> List<Text> {
+  tab.texts(css(".build-layout > :first-child :is(h3, h4)"))
 }
 
 test "a candidate lists its blockers, and says why each is still there" {
@@ -92,4 +97,23 @@ test "every bug is listed with its marks, and the worst come first" {
   expect tab.texts(css(".every-bug tbody tr:nth-child(5) .mark-label"))
     == ["Presumed fixed", "Verified", "Presumed fixed", "Presumed fixed"]
   expect open_tab("/builds/999").is_visible("There's no such build")
+}
+
+test "a blocker that merely failed to show is counted and listed, until it has a fix" {
+  var game = one_blocker()
+  game.build("RC1", "main", [], stage: :candidate)
+  game.build("RC2", "main", ["RC1"], stage: :candidate)
+  game.seen("RC1", "PC")
+  game.passed("RC2", all_three)
+  is_fixed = each(false, true)
+  if is_fixed { game.fixed("RC2", [], "") }
+  verdict = if is_fixed { "Clear of blockers" } else { "Clear of blockers, 1 with no fix" }
+
+  tab = open_board(game.register)
+  expect tab.texts(css(".candidate strong")) == [verdict]
+  tab.click("Builds")
+  expect tab.texts(css("tbody strong")) == [verdict, "Blocked by 1 bug"]
+  tab.click("RC2")
+  expect tab.texts(css(".verdict h2")) == [verdict]
+  expect listed(tab) == if is_fixed { [] } else { ["Passed with no fix", "#1 Crash"] }
 }
