@@ -1,6 +1,6 @@
 // What stands between a build and its release.
 import ./builds { Build, Lineage, PlatformId }
-import ./marks { mark_of, overall_mark }
+import ./marks { is_after, is_in_reach, mark_of, overall_mark }
 import ./reasons { doubt_of, reason_for }
 import ./register { Bug, BugId, Register }
 
@@ -13,6 +13,15 @@ spec fn blocks(lineage: Lineage, bug: Bug, build: Build) -> Bool {
 spec fn is_unverified(lineage: Lineage, bug: Bug, build: Build) -> Bool {
   bug.severity == :blocker and any platform in build.platforms {
     mark_of(lineage, bug.evidence, build.id, platform) != :verified
+  }
+}
+
+// Whether the bug was never seen in the build's history, or a fix holds there.
+spec fn is_accounted_for(lineage: Lineage, bug: Bug, build: Build) -> Bool {
+  upstream = bug.evidence.sightings.filter(it => lineage.contains(build.id, it.build))
+  upstream.is_empty() or any fix in bug.evidence.fixes {
+    is_in_reach(lineage, fix, build.id)
+      and every sighting in upstream { not is_after(lineage, sighting.build, fix) }
   }
 }
 
@@ -40,6 +49,13 @@ pub fn verdict(lineage: Lineage, bugs: [Bug], build: Build) -> Verdict {
   claim (result == :clear) == every bug in bugs {
     bug.severity != :blocker or every platform in build.platforms {
       mark_of(lineage, bug.evidence, build.id, platform) == :verified
+    }
+  }
+
+  // Nor does a blocker that merely failed to show leave it reading as if that had been fixed.
+  claim if result == :clear {
+    every bug in bugs {
+      bug.severity != :blocker or is_accounted_for(lineage, bug, build)
     }
   }
 
