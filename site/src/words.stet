@@ -38,19 +38,20 @@ pub fn verdict_title(verdict: Verdict) -> Text {
   match verdict {
     :blocked(count) => "Blocked by {count.with_noun("bug", "bugs")}"
     :unproven(count) => "{count.with_noun("blocker", "blockers")} still to verify"
-    :clear => "Clear of blockers"
+    :clear(0) => "Clear of blockers"
+    :clear(count) => "Clear of blockers, {count} with no fix"
   }
 }
 
 pub table verdict_detail(verdict: Verdict) -> Text {
   :blocked(_)  => "A blocker is seen or presumed present in this build."
   :unproven(_) => "No blocker is thought to be here, but that's partly a presumption."
-  :clear       => "Every blocker in the register has passed a retest on each of this build's platforms."
+  :clear(_)    => "Every blocker in the register has passed a retest on each of this build's platforms."
 }
 
 // The mark whose color and icon a verdict borrows.
 pub table verdict_sign(verdict: Verdict) -> Mark {
   :blocked(_)  => :seen
   :unproven(_) => :presumed_fixed
-  :clear       => :verified
+  :clear(_)    => :verified
 }

@@ -25,6 +25,12 @@ spec fn is_accounted_for(lineage: Lineage, bug: Bug, build: Build) -> Bool {
   }
 }
 
+spec fn has_merely_passed(lineage: Lineage, bug: Bug, build: Build) -> Bool {
+  bug.severity == :blocker
+    and not is_unverified(lineage, bug, build)
+    and not is_accounted_for(lineage, bug, build)
+}
+
 // The blockers that are seen or presumed present on any of the build's platforms.
 pub fn blockers(lineage: Lineage, bugs: [Bug], build: Build) -> List<Bug> {
   claim result == bugs.filter(bug => blocks(lineage, bug, build))
@@ -34,8 +40,25 @@ pub fn blockers(lineage: Lineage, bugs: [Bug], build: Build) -> List<Bug> {
   )
 }
 
+// The blockers that are verified on every platform, but may only have failed to show.
+pub fn passed_with_no_fix(lineage: Lineage, bugs: [Bug], build: Build) -> List<Bug> {
+  claim result == bugs.filter(bug => has_merely_passed(lineage, bug, build))
+
+  bugs.filter(
+    bug => bug.severity == :blocker
+      and overall_mark(lineage, bug.evidence, build) == :verified
+      and lacks_fix(lineage, bug, build)
+  )
+}
+
+fn lacks_fix(lineage: Lineage, bug: Bug, build: Build) -> Bool {
+  claim result != is_accounted_for(lineage, bug, build)
+
+  bug.evidence.is_seen_by(lineage, build.id) and not bug.evidence.is_fixed_in(lineage, build.id)
+}
+
 // Each holds the number of blockers that are in that state.
-pub type Verdict = blocked(Int) | unproven(Int) | clear
+pub type Verdict = blocked(Int) | unproven(Int) | clear(with_no_fix: Int)
 
 pub fn verdict(lineage: Lineage, bugs: [Bug], build: Build) -> Verdict {
   claim (result is :blocked(_)) == any bug in bugs { blocks(lineage, bug, build) }
@@ -45,31 +68,47 @@ pub fn verdict(lineage: Lineage, bugs: [Bug], build: Build) -> Verdict {
     count == bugs.count(bug => is_unverified(lineage, bug, build))
   }
 
+  claim if result is :clear(count) {
+    count == bugs.count(bug => has_merely_passed(lineage, bug, build))
+  }
+
   // Nobody is told that a build is clear on the strength of a presumption.
-  claim (result == :clear) == every bug in bugs {
+  claim (result is :clear(_)) == every bug in bugs {
     bug.severity != :blocker or every platform in build.platforms {
       mark_of(lineage, bug.evidence, build.id, platform) == :verified
     }
   }
 
   // Nor does a blocker that merely failed to show leave it reading as if that had been fixed.
-  claim if result == :clear {
+  claim if result == :clear(0) {
     every bug in bugs {
       bug.severity != :blocker or is_accounted_for(lineage, bug, build)
     }
   }
 
-  var open = 0, presumed = 0
+  var open = 0, presumed = 0, unfixed = 0
   for at, bug in bugs {
     // Without this, the proof of the second count is a long search.
     invariant open + presumed == bugs[..at].count(it => is_unverified(lineage, it, build))
 
     if bug.severity != :blocker { continue }
     mark = overall_mark(lineage, bug.evidence, build)
-    if mark.is_open { open += 1 } else if mark != :verified { presumed += 1 }
+    if mark.is_open {
+      open += 1
+    } else if mark != :verified {
+      presumed += 1
+    } else if lacks_fix(lineage, bug, build) {
+      unfixed += 1
+    }
   }
 
-  if open > 0 { :blocked(open) } else if presumed > 0 { :unproven(presumed) } else { :clear }
+  if open > 0 {
+    :blocked(open)
+  } else if presumed > 0 {
+    :unproven(presumed)
+  } else {
+    :clear(unfixed)
+  }
 }
 
 // `points` is the doubt that it would settle, weighted by the bug's severity.

@@ -25,9 +25,10 @@
   .build-layout { grid-template-columns: minmax(0, 1fr) }
 }
 
+.list-title { margin-top: 0.75rem }
 .blocker { display: grid; gap: 0.7rem; padding-top: 1rem; border-top: 1px solid var(--border) }
-.blocker h3 { margin: 0; font-size: 1rem; overflow-wrap: anywhere }
-.blocker h3 a { color: inherit }
+.blocker :is(h3, h4) { margin: 0; font-size: 1rem; overflow-wrap: anywhere }
+.blocker :is(h3, h4) a { color: inherit }
 .blocker dl { display: grid; grid-template-columns: auto 1fr; align-items: center; gap: 0.3rem 1.25rem; margin: 0 }
 .blocker dl > div { display: contents }
 .blocker dt { color: var(--muted-foreground) }

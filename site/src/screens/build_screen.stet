@@ -7,6 +7,7 @@ import ../parts/badges { MarkIcon, MarkLabel }
 import ../parts/news { News }
 import ../rules/builds { Build, BuildId, PlatformId }
 import ../rules/marks { mark_of }
+import ../rules/register { Bug }
 import ../rules/release
 import ../store
 import ../words
@@ -69,6 +70,7 @@ view Verdict(build: Build) {
 
 view Blockers(build: Build) {
   live blockers = release.blockers(store.lineage, store.register.bugs, build)
+  live with_no_fix = release.passed_with_no_fix(store.lineage, store.register.bugs, build)
 
   <section class="panel stack">
     <h2>"Blockers"</h2>
@@ -77,19 +79,37 @@ view Blockers(build: Build) {
     }
     for bug in @blockers {
       <article class="blocker">
-        <h3><a href="/bugs/{bug.id}?build={build.id}">"#{bug.id} {bug.title}"</a></h3>
-        <dl>
-          for platform in store.register.platforms_of(build) {
-            <div>
-              <dt>{platform.name}</dt>
-              <dd>
-                <MarkLabel mark={mark_of(store.lineage, bug.evidence, build.id, platform.id)}/>
-              </dd>
-            </div>
-          }
-        </dl>
+        <h3><BugLink bug={bug} build={build}/></h3>
+        <PlatformMarks bug={bug} build={build}/>
         <News bug={bug} build={build}/>
       </article>
     }
+    <BlockerList title="Passed with no fix" bugs={@with_no_fix} build={build}/>
   </section>
+}
+
+view BlockerList(title: Str, bugs: [Bug], build: Build) {
+  if bugs.is_empty() { return }
+  <h3 class="eyebrow list-title">{title}</h3>
+  for bug in bugs {
+    <article class="blocker">
+      <h4><BugLink bug={bug} build={build}/></h4>
+      <PlatformMarks bug={bug} build={build}/>
+    </article>
+  }
+}
+
+view BugLink(bug: Bug, build: Build) {
+  <a href="/bugs/{bug.id}?build={build.id}">"#{bug.id} {bug.title}"</a>
+}
+
+view PlatformMarks(bug: Bug, build: Build) {
+  <dl>
+    for platform in store.register.platforms_of(build) {
+      <div>
+        <dt>{platform.name}</dt>
+        <dd><MarkLabel mark={mark_of(store.lineage, bug.evidence, build.id, platform.id)}/></dd>
+      </div>
+    }
+  </dl>
 }
