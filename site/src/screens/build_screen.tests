@@ -117,3 +117,23 @@ test "a blocker that merely failed to show is counted and listed, until it has a
   expect tab.texts(css(".verdict h2")) == [verdict]
   expect listed(tab) == if is_fixed { [] } else { ["Passed with no fix", "#1 Crash"] }
 }
+
+test "a blocker that's presumed absent is listed as still to verify, until it passes" {
+  var game = one_blocker()
+  game.build("dev 1", "main", [])
+  game.build("dev 2", "main", ["dev 1"])
+  game.build("demo", "demo", ["dev 1"])
+  game.build("RC1", "release", ["dev 1"], stage: :candidate)
+  game.seen("demo", "PC")
+  game.passed("dev 2", all_three)
+  tab = open_board(game.register)
+  tab.click(css(".candidate"))
+  expect tab.texts(css(".verdict h2")) == ["1 blocker still to verify"]
+  expect listed(tab) == ["Still to verify", "#1 Crash"]
+  expect tab.texts(css(".blocker dt")) == ["PC", "PS5", "Switch"]
+  expect tab.texts(css(".blocker dd")) == ["Presumed absent", "Presumed absent", "Presumed absent"]
+
+  for platform in all_three { tab.click("Passed: #1 in RC1 on {platform}") }
+  expect tab.texts(css(".verdict h2")) == ["Clear of blockers"]
+  expect listed(tab).is_empty()
+}
