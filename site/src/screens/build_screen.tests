@@ -1,4 +1,5 @@
 import test_tabs { BrowserTab, css, open_tab }
+import ../rules/marks { Mark }
 import ./helpers { all_three, one_blocker, open_board, open_build }
 
 with test_tabs
@@ -136,4 +137,52 @@ test "a blocker that's presumed absent is listed as still to verify, until it pa
   for platform in all_three { tab.click("Passed: #1 in RC1 on {platform}") }
   expect tab.texts(css(".verdict h2")) == ["Clear of blockers"]
   expect listed(tab).is_empty()
+}
+
+type Place = Int where 0 <= it <= 3
+data Drawn { is_major: Bool, seen: Place, fixed: Place?, passed: Place, passes: Place }
+
+test "the panel has each blocker that isn't settled, once, in its own list and with its marks" (
+  bugs: [Drawn; 12],
+) {
+  names: [Str; 4] = ["dev 1", "dev 2", "RC1", "RC2"]
+  var game = one_blocker()
+  game.build("dev 1", "main", [])
+  game.build("dev 2", "main", ["dev 1"])
+  game.build("RC1", "release", ["dev 1"])
+  game.build("RC2", "release", ["RC1"])
+  for it in bugs {
+    game.bug("Drawn", if it.is_major { :major } else { :blocker }, "")
+    game.seen(names[it.seen], "PS5")
+    if it.fixed is some(at) { game.fixed(names[at], [], "") }
+    game.passed(names[it.passed], all_three)
+    game.passed("RC2", all_three[..it.passes])
+  }
+
+  (tab, lineage) = (open_board(game.register), game.register.lineage())
+  for build in game.register.builds {
+    var headings = List<Text>(), labels = List<Text>()
+    for title in ["", "Still to verify", "Passed with no fix"] {
+      for bug in game.register.bugs {
+        marks = build.platforms.map(on => mark_of(lineage, bug.evidence, build.id, on))
+        is_accounted_for = bug.evidence.is_fixed_in(lineage, build.id)
+          or not bug.evidence.is_seen_by(lineage, build.id)
+        if bug.severity != :blocker or list_for(marks, is_accounted_for) != title { continue }
+        if title != "" and not headings.has(title) { headings.push(title) }
+        headings.push("#{bug.id} {bug.title}")
+        for mark in marks { labels.push(mark.label) }
+      }
+    }
+
+    tab.visit("/builds/{build.id}")
+    expect listed(tab) == headings
+    expect tab.texts(css(".blocker dd")) == labels
+  }
+}
+
+// The open blockers' list has no title.
+fn list_for(marks: [Mark], is_accounted_for: Bool) -> Text? {
+  if marks.any(it => it.is_open) { return "" }
+  if marks.any(it => it != :verified) { return "Still to verify" }
+  if is_accounted_for { none } else { "Passed with no fix" }
 }
