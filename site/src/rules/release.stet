@@ -40,6 +40,17 @@ pub fn blockers(lineage: Lineage, bugs: [Bug], build: Build) -> List<Bug> {
   )
 }
 
+// The blockers that aren't open on any platform, but are only presumed gone on some.
+pub fn still_to_verify(lineage: Lineage, bugs: [Bug], build: Build) -> List<Bug> {
+  claim result
+    == bugs.filter(bug => is_unverified(lineage, bug, build) and not blocks(lineage, bug, build))
+
+  bugs.filter(
+    bug => bug.severity == :blocker
+      and overall_mark(lineage, bug.evidence, build) is :presumed_fixed | :presumed_absent
+  )
+}
+
 // The blockers that are verified on every platform, but may only have failed to show.
 pub fn passed_with_no_fix(lineage: Lineage, bugs: [Bug], build: Build) -> List<Bug> {
   claim result == bugs.filter(bug => has_merely_passed(lineage, bug, build))
@@ -55,6 +66,18 @@ fn lacks_fix(lineage: Lineage, bug: Bug, build: Build) -> Bool {
   claim result != is_accounted_for(lineage, bug, build)
 
   bug.evidence.is_seen_by(lineage, build.id) and not bug.evidence.is_fixed_in(lineage, build.id)
+}
+
+// A blocker is in at most one of those three lists, and in none only if it's really been settled.
+pub proof fn no_blocker_drops_out(lineage: Lineage, bugs: [Bug], build: Build, bug: Bug) {
+  require bugs.has(bug) and bug.severity == :blocker
+
+  claim if blockers(lineage, bugs, build) returns open
+      and still_to_verify(lineage, bugs, build) returns presumed
+      and passed_with_no_fix(lineage, bugs, build) returns unfixed {
+    is_settled = not is_unverified(lineage, bug, build) and is_accounted_for(lineage, bug, build)
+    [open.has(bug), presumed.has(bug), unfixed.has(bug), is_settled].count(it => it) == 1
+  }
 }
 
 // Each holds the number of blockers that are in that state.

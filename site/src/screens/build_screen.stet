@@ -70,6 +70,7 @@ view Verdict(build: Build) {
 
 view Blockers(build: Build) {
   live blockers = release.blockers(store.lineage, store.register.bugs, build)
+  live to_verify = release.still_to_verify(store.lineage, store.register.bugs, build)
   live with_no_fix = release.passed_with_no_fix(store.lineage, store.register.bugs, build)
 
   <section class="panel stack">
@@ -84,6 +85,7 @@ view Blockers(build: Build) {
         <News bug={bug} build={build}/>
       </article>
     }
+    <BlockerList title="Still to verify" bugs={@to_verify} build={build}/>
     <BlockerList title="Passed with no fix" bugs={@with_no_fix} build={build}/>
   </section>
 }

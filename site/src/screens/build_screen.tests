@@ -1,5 +1,6 @@
 import test_tabs { BrowserTab, css, open_tab }
 import ../rules/marks { Mark }
+import ../rules/register { Severity }
 import ./helpers { all_three, one_blocker, open_board, open_build }
 
 with test_tabs
@@ -25,8 +26,11 @@ test "a candidate lists its blockers, and says why each is still there" {
   expect tab.texts(css(".verdict h2")) == ["Blocked by 2 bugs"]
   expect tab.texts(css(".blocker h3"))
     == ["#1 Quitting on the ferry wipes the save", "#2 Crash on waking in the Moth Queen fight"]
-  expect tab.texts(css(".blocker:last-child dd"))
+  expect tab.texts(css(".blocker:nth-of-type(2) dd"))
     == ["Presumed present", "Presumed present", "Seen"]
+  expect listed(tab)[2..] == ["Still to verify", "#3 Lighthouse door eats its key"]
+  expect tab.texts(css(".blocker:last-child dd"))
+    == ["Verified", "Presumed fixed", "Presumed fixed"]
   expect tab.texts(css(".blocker .news p")) == [
     "The fix from dev 45 hasn't reached this build.",
     "Reopened: it was seen in 1.0 RC2, after the fix from dev 44. It needs a new fix.",
@@ -139,24 +143,28 @@ test "a blocker that's presumed absent is listed as still to verify, until it pa
   expect listed(tab).is_empty()
 }
 
-type Place = Int where 0 <= it <= 3
-data Drawn { is_major: Bool, seen: Place, fixed: Place?, passed: Place, passes: Place }
-
-test "the panel has each blocker that isn't settled, once, in its own list and with its marks" (
-  bugs: [Drawn; 12],
-) {
+test "the panel has each blocker that isn't settled, once, in its own list and with its marks" {
   names: [Str; 4] = ["dev 1", "dev 2", "RC1", "RC2"]
   var game = one_blocker()
   game.build("dev 1", "main", [])
   game.build("dev 2", "main", ["dev 1"])
   game.build("RC1", "release", ["dev 1"])
   game.build("RC2", "release", ["RC1"])
-  for it in bugs {
-    game.bug("Drawn", if it.is_major { :major } else { :blocker }, "")
-    game.seen(names[it.seen], "PS5")
-    if it.fixed is some(at) { game.fixed(names[at], [], "") }
-    game.passed(names[it.passed], all_three)
-    game.passed("RC2", all_three[..it.passes])
+
+  // There's a bug for every place that a sighting, a fix and a pass could each be in.
+  seen_in = names[each(0..4)]
+  for severity in [Severity.blocker, :major] {
+    for fixed in 0..=4 {
+      for passed_in in names {
+        for passes in 0..=3 {
+          game.bug("Bug", severity, "")
+          game.seen(seen_in, "PS5")
+          if names.get(fixed) is some(fixed_in) { game.fixed(fixed_in, [], "") }
+          game.passed(passed_in, all_three)
+          game.passed("RC2", all_three[..passes])
+        }
+      }
+    }
   }
 
   (tab, lineage) = (open_board(game.register), game.register.lineage())
