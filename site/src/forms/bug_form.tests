@@ -87,3 +87,17 @@ test "Back asks before it throws away a report that's half written" {
   expect tab.address() == "/"
   expect tab.value("How to make it happen") == "Stack eleven cats, and then save."
 }
+
+test "Escape asks before it throws away a report that's been typed in" {
+  tab = open_tab("/")
+  tab.click("Report a bug")
+  tab.press("escape")
+  expect tab.count(css("dialog")) == 0
+
+  tab.click("Report a bug")
+  tab.type("Title", "Half a thought")
+  tab.press("escape")
+  expect tab.is_visible("Leave without saving this form?")
+  tab.click("Keep editing")
+  expect tab.value("Title") == "Half a thought" and tab.is_focused("Title")
+}
