@@ -25,3 +25,58 @@ test "every form asks before Back or a reload once it's been typed in, and not b
   // A test's tab agrees to a reload, and declines Back.
   if is_typed_in and not is_reloaded { expect tab.value(field) == "Half a thought" }
 }
+
+test "every form asks at Escape once it's been typed in, and not before, and never at Cancel" {
+  (address, opener, field) = each(
+    ("/", "Report a bug", "Title"),
+    ("/", "Add a build", "Name"),
+    ("/bugs/8", "Edit", "How to make it happen"),
+    ("/bugs/8", "Log a fix", "What changed"),
+    ("/bugs/8", "Copies: Fixed in 1.0 RC1", "Also copied to"),
+    ("/builds/16", "Edit", "Name"),
+  )
+  (is_typed_in, is_escaped) = (each(false, true), each(false, true))
+  tab = open_tab(address)
+  tab.click(opener)
+  if is_typed_in {
+    tab.type(field, "Half a thought")
+    tab.press("tab")
+  }
+
+  if is_escaped { tab.press("escape") } else { tab.click("Cancel") }
+  if is_typed_in and is_escaped {
+    tab.click("Keep editing")
+    expect tab.value(field) == "Half a thought"
+    tab.press("escape")
+    tab.click("Leave")
+  }
+
+  expect tab.count(css("dialog")) == 0 and tab.stored(:local, "register") is none
+}
+
+test "Escape in an open list closes just the list" {
+  (field, typed) = each(("Line", "re"), ("Built from", "dev"))
+  tab = open_tab("/")
+  tab.click("Add a build")
+  tab.type(field, typed)
+  expect tab.count(css("[role=option]")) > 0
+  tab.press("escape")
+  expect tab.count(css("[role=option]")) == 0 and tab.count(css("dialog")) == 1
+}
+
+// Chromium closes a dialog by itself if a page refuses Escape twice running.
+test "a form outlasts any number of Escapes" {
+  tab = open_tab("/")
+  tab.click("Report a bug")
+  tab.type("Title", "Half a thought")
+  for presses in 1..=6 {
+    tab.press("escape")
+    expect tab.count(css("dialog[open]")) == 1 + presses % 2
+  }
+
+  tab.press("escape")
+  tab.click("Keep editing")
+
+  // Asking for its size runs this in Chromium.
+  expect tab.bounding_box("Title").width > 0.0 and tab.value("Title") == "Half a thought"
+}
