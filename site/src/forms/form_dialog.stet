@@ -5,6 +5,8 @@ import ../rules/builds { BuildId }
 import ../rules/lines { lines_of }
 import ../store
 
+const question = "Leave without saving this form?"
+
 // A click outside doesn't close it, since that would lose what's been typed.
 pub view FormDialog(
   title: Str,
@@ -20,10 +22,23 @@ pub view FormDialog(
   task keep_typing {
     run while @is_touched
 
-    await router.ask_before_leaving("Leave without saving this form?")
+    await router.ask_before_leaving(question)
   }
 
-  <dialog.AlertDialog role="dialog" class="form-dialog" aria-label={title} on.close={on.close()}>
+  action escape() {
+    skip if running
+
+    may_close = not @is_touched
+      or await dialog.confirm(
+        question,
+        accept: "Leave",
+        decline: "Keep editing",
+        is_destructive: true,
+      )
+    if may_close { await on.close() }
+  }
+
+  <dialog.AlertDialog role="dialog" class="form-dialog" aria-label={title} on.close={escape()}>
     <form on.submit={on.accept()} on.input={@is_touched = true}>
       <h2>{title}</h2>
       children()

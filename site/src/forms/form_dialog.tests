@@ -55,23 +55,29 @@ test "every form asks at Escape once it's been typed in, and not before, and nev
 }
 
 test "Escape in an open list closes just the list" {
-  (field, typed) = each(("Line", "re"), ("Built from", "dev"))
+  (field, typed, list) = each(
+    ("Line", "re", css("[role=option]")),
+    ("Built from", "dev", css("[role=option]")),
+    ("Line", "patch", css("dialog *", text: "This starts a new line.")),
+  )
   tab = open_tab("/")
   tab.click("Add a build")
   tab.type(field, typed)
-  expect tab.count(css("[role=option]")) > 0
+  expect tab.count(list) > 0
   tab.press("escape")
-  expect tab.count(css("[role=option]")) == 0 and tab.count(css("dialog")) == 1
+  expect tab.count(list) == 0 and tab.count(css("dialog")) == 1
 }
 
-// Chromium closes a dialog by itself if a page refuses Escape twice running.
+// Chromium limits how many Escapes in a row a page can refuse. After three, the question just
+// stays.
 test "a form outlasts any number of Escapes" {
   tab = open_tab("/")
   tab.click("Report a bug")
   tab.type("Title", "Half a thought")
   for presses in 1..=6 {
     tab.press("escape")
-    expect tab.count(css("dialog[open]")) == 1 + presses % 2
+    expect tab.count(css(".form-dialog[open]")) == 1
+    if presses <= 3 { expect tab.count(css("dialog[open]")) == 1 + presses % 2 }
   }
 
   tab.press("escape")
