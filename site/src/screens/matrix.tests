@@ -56,6 +56,12 @@ test "bugs can be searched and filtered" {
   expect tab.texts(css("tbody th small")) == ["#5 Major", "#7 Minor"]
 }
 
+test "a bug is found by its number, as the board writes it" {
+  tab = open_tab("/")
+  tab.type("Search bugs", "#3")
+  expect tab.texts(css("tbody th a")) == ["Lighthouse door eats its key"]
+}
+
 test "a candidate doesn't replace the demo that players have" {
   tab = open_tab("/")
   tab.click("Filter by State")
