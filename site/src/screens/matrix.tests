@@ -62,6 +62,23 @@ test "a bug is found by its number, as the board writes it" {
   expect tab.texts(css("tbody th a")) == ["Lighthouse door eats its key"]
 }
 
+test "each bug is found by its number, and not by one that its own merely begins with" {
+  var game = one_blocker()
+  game.build("dev 1", "main", [])
+  for _ in 2..=120 { game.bug("Crash", :blocker, "") }
+  game.bug("Freeze", :minor, "It may be the same as #120.")
+  tab = open_board(game.register)
+  for number in 1..120 {
+    tab.type("Search bugs", if number % 3 == 0 { " crash #{number} " } else { "#{number}" })
+    expect tab.texts(css("tbody th small")) == ["#{number} Blocker"]
+  }
+
+  for typed in ["#120", "120"] {
+    tab.type("Search bugs", typed)
+    expect tab.texts(css("tbody th small")) == ["#120 Blocker", "#121 Minor"]
+  }
+}
+
 test "a candidate doesn't replace the demo that players have" {
   tab = open_tab("/")
   tab.click("Filter by State")
