@@ -17,11 +17,19 @@ const grid = Grid { across: 58, down: 28 }
 // Older builds are left out until they're asked for, unless they're still current.
 const recent_count = 15
 
-data BugRow { number: Int, title: Text, details: Text, severity: Severity, state: Text }
+data BugRow {
+  number: Int,
+  title: Text,
+  details: Text,
+  severity: Severity,
+  state: Text,
+  tag: Text = "",
+}
+
 BugRow is fields.Fields
 
 const columns = [
-  data_table.column("number", "Number"),
+  data_table.column("number", "Number", also_shows: ["tag"]),
   data_table.column("title", "Bug", also_shows: ["details"]),
   data_table.column(
     "severity",
@@ -45,14 +53,30 @@ fn row_of(bug: Bug) -> BugRow {
   }
 }
 
+// The search matches any part of a text. So a row has its "#30" only while that's a whole word of
+// the search, or "#3" would find it too.
+fn tagged(row: BugRow, words: [Text]) -> BugRow {
+  tag = "#{row.number}"
+  if words.has(tag) { BugRow { ..row, tag } } else { row }
+}
+
 pub view Matrix() {
   var asked_for: PlatformId? = none
   var shows_all = false
+  var query = data_table.Query {}
 
   live platform = store.register.platforms.first_where(it => it.id == @asked_for)?.id
   live rows = store.register.bugs.map(bug => row_of(bug))
-  live table =
-    data_table.table(@rows, row => "{row.number}", columns, default_sort: "severity,number")
+  live tags = @query.search_words().filter(word => word.starts_with("#"))
+  live tagged_rows = @rows.map(row => tagged(row, @tags))
+  live table = data_table.table(
+    @tagged_rows,
+    row => "{row.number}",
+    columns,
+    @query,
+    default_sort: "severity,number",
+    on.query: @query = value,
+  )
   live older_count = max(store.register.builds.size - recent_count, 0)
   live recent = store.register.builds[..@older_count].filter(build => @current.has(build))
     + store.register.builds[@older_count..]

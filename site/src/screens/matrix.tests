@@ -68,15 +68,16 @@ test "each bug is found by its number, and not by one that its own merely begins
   for _ in 2..=120 { game.bug("Crash", :blocker, "") }
   game.bug("Freeze", :minor, "It may be the same as #120.")
   tab = open_board(game.register)
-  for number in 1..120 {
-    tab.type("Search bugs", if number % 3 == 0 { " crash #{number} " } else { "#{number}" })
-    expect tab.texts(css("tbody th small")) == ["#{number} Blocker"]
+  for number in 1..=120 {
+    tab.type("Search bugs", if number % 7 == 0 { " crash #{number} " } else { "#{number}" })
+
+    // Details are still found by any part of their text.
+    mentions: List<Text> = if number is 1 | 12 | 120 { ["#121 Minor"] } else { [] }
+    expect tab.texts(css("tbody th small")) == ["#{number} Blocker"] + mentions
   }
 
-  for typed in ["#120", "120"] {
-    tab.type("Search bugs", typed)
-    expect tab.texts(css("tbody th small")) == ["#120 Blocker", "#121 Minor"]
-  }
+  tab.type("Search bugs", "120")
+  expect tab.texts(css("tbody th small")) == ["#120 Blocker", "#121 Minor"]
 }
 
 test "a candidate doesn't replace the demo that players have" {
