@@ -29,6 +29,9 @@
   white-space: nowrap;
 }
 
+/* A verdict can be too long for a phone. */
+strong.mark-label { white-space: normal }
+
 .pips { display: flex; flex-wrap: wrap; justify-content: center; gap: 2px }
 .pips i { width: 7px; height: 4px; border-radius: 2px }
 .pips i[data-mark] { background: var(--glow, var(--tone)) }

@@ -118,6 +118,8 @@ test "a blocker that merely failed to show is counted and listed, until it has a
   expect tab.texts(css(".candidate strong")) == [verdict]
   tab.click("Builds")
   expect tab.texts(css("tbody strong")) == [verdict, "Blocked by 1 bug"]
+  tab.resize(390, 800)
+  expect not tab.overflows_horizontally(css("tbody tr:first-child"))
   tab.click("RC2")
   expect tab.texts(css(".verdict h2")) == [verdict]
   expect listed(tab) == if is_fixed { [] } else { ["Passed with no fix", "#1 Crash"] }
