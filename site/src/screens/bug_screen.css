@@ -1,4 +1,5 @@
 .details { white-space: pre-line; overflow-wrap: anywhere }
+.state { color: var(--foreground); font-weight: 550 }
 
 .bug-layout {
   display: grid;

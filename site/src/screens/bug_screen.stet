@@ -6,7 +6,9 @@ import ../forms/fix_form { NewFixForm }
 import ../map/bug_map { BugMap }
 import ../parts/badges { Legend, SeverityBadge }
 import ../rules/builds { BuildId }
+import ../rules/lines { current_builds }
 import ../rules/register { Bug, BugId }
+import ../rules/states { state_of }
 import ../rules/suggestions { Check, next_check }
 import ../store
 import ./history { History }
@@ -28,6 +30,7 @@ view BugDetails(bug: Bug, asked_for: BuildId?, on.select: BuildId) {
   var is_editing = false
   var is_fixing = false
 
+  live state = state_of(store.lineage, bug.evidence, current_builds(store.lineage))
   live check = next_check(store.lineage, bug.evidence)
 
   // It opens at the suggestion, but doesn't follow it, or each result would move the buttons to
@@ -46,6 +49,7 @@ view BugDetails(bug: Bug, asked_for: BuildId?, on.select: BuildId) {
     <hgroup>
       <h1>{bug.title}</h1>
       <p class="details">"#{bug.id} " <SeverityBadge severity={bug.severity}/> " {bug.details}"</p>
+      <p class="state">{@state.label}</p>
     </hgroup>
     <button on.click={@is_editing = true}><Icon name={icons.pencil}/>"Edit"</button>
     <button class="primary" disabled={@selected is none} on.click={@is_fixing = true}>
@@ -81,7 +85,9 @@ view Suggestion(check: Check?, selected: BuildId?, on.show: BuildId) {
       name = store.register.build_name(next.build)
       <p>
         <strong>"Check {name} on {store.register.platform_name(next.platform)} next. "</strong>
-        "Whichever way it goes, you'll know more about at least {next.informs.with_noun("build", "builds")}."
+        if next.informs > 1 {
+          "Whichever way it goes, you'll know more about at least {next.informs} builds."
+        }
       </p>
       if selected != next.build {
         <button class="small" on.click={on.show(next.build)}>"Go to {name}"</button>

@@ -1,4 +1,5 @@
 import test_tabs { css, open_tab }
+import ./helpers { one_blocker, open_board }
 
 with test_tabs
 
@@ -81,4 +82,30 @@ test "a report's date can be read without a mouse" {
   tab = open_tab("/bugs/6")
   tab.click("Saw it: #6 in dev 44 on Switch")
   expect tab.has_text(css(".history li:first-child"), "Mar 1, 2027")
+}
+
+test "a bug's screen has its state, which follows the results" {
+  expect open_tab("/bugs/1").texts(css(".state")) == ["Open in a current build"]
+  tab = open_tab("/bugs/3")
+  expect tab.texts(css(".state")) == ["Open only in a shipped build"]
+  tab.click("dev 47: Presumed fixed")
+  tab.click("Saw it: #3 in dev 47 on PC")
+  expect tab.texts(css(".state")) == ["Open in a current build"]
+}
+
+test "a suggestion says how many builds it tells of, unless that's just its own" {
+  var game = one_blocker()
+  game.build("dev 1", "main", [], only: ["PC"])
+  tab = open_board(game.register)
+  tab.visit("/bugs/1")
+  expect tab.texts(css(".suggestion p")) == ["Check dev 1 on PC next."]
+
+  for number in 2..=4 {
+    game.build("dev {number}", "main", ["dev {number - 1}"], only: ["PC"])
+  }
+
+  game.seen("dev 4", "PC")
+  open_board(game.register).close()
+  expect tab.texts(css(".suggestion p"))
+    == ["Check dev 2 on PC next. Whichever way it goes, you'll know more about at least 2 builds."]
 }
