@@ -4,6 +4,7 @@ import locale
 import ../app { Missing, Shell }
 import ../forms/build_form { EditBuildForm, NewBuildForm }
 import ../parts/badges { MarkIcon, MarkLabel }
+import ../parts/fold_button { FoldButton, first_count }
 import ../parts/news { News }
 import ../rules/builds { Build, BuildId, PlatformId }
 import ../rules/marks { mark_of }
@@ -69,8 +70,11 @@ view Verdict(build: Build) {
 }
 
 view Blockers(build: Build) {
+  var shows_all = false
+
   live blockers = release.blockers(store.lineage, store.register.bugs, build)
   live to_verify = release.still_to_verify(store.lineage, store.register.bugs, build)
+  live shown = if @shows_all { @to_verify } else { @to_verify[..min(first_count, @to_verify.size)] }
   live with_no_fix = release.passed_with_no_fix(store.lineage, store.register.bugs, build)
 
   <section class="panel stack">
@@ -85,7 +89,8 @@ view Blockers(build: Build) {
         <News bug={bug} build={build}/>
       </article>
     }
-    <BlockerList title="Still to verify" bugs={@to_verify} build={build}/>
+    <BlockerList title="Still to verify" bugs={@shown} build={build}/>
+    <FoldButton total={@to_verify.size} shows_all={edit @shows_all}/>
     <BlockerList title="Passed with no fix" bugs={@with_no_fix} build={build}/>
   </section>
 }

@@ -19,6 +19,9 @@ fn listed(tab: BrowserTab) -> List<Text> {
   tab.texts(css(".build-layout > :first-child :is(h3, h4)"))
 }
 
+// The button under "Still to verify".
+const fold = css(".build-layout > :first-child > button")
+
 test "a candidate lists its blockers, and says why each is still there" {
   tab = open_build("1.0 RC2")
   expect tab.texts(css(".origin"))
@@ -185,9 +188,39 @@ test "the panel has each blocker that isn't settled, once, in its own list and w
     }
 
     tab.visit("/builds/{build.id}")
+    if tab.count(fold) == 1 { tab.click(fold) }
     expect listed(tab) == headings
     expect tab.texts(css(".blocker dd")) == labels
   }
+}
+
+test "the blockers that are still to verify are folded after six" {
+  var game = one_blocker()
+  game.build("dev 1", "main", [])
+  game.build("dev 2", "main", ["dev 1"])
+  count = each(6, 7)
+  for number in 1..=count {
+    if number > 1 { game.bug("Crash", :blocker, "") }
+    game.seen("dev 1", "PC")
+    game.fixed("dev 2", [], "")
+  }
+
+  tab = open_board(game.register)
+  tab.click(css("th.build a", text: "dev 2"))
+  six = ["Still to verify"] + List.filled_by(6, at => "#{at + 1} Crash")
+  expect tab.texts(css(".verdict h2")) == ["{count} blockers still to verify"]
+  expect listed(tab) == six
+  expect tab.texts(fold) == if count == 7 { ["Show all 7"] } else { [] }
+  if count == 6 { return }
+
+  tab.click("Show all 7")
+  expect listed(tab) == six + ["#7 Crash"]
+  tab.click("Show the first 6")
+  expect listed(tab) == six
+
+  // The open blockers aren't folded.
+  tab.click("dev 1")
+  expect listed(tab).size == 7
 }
 
 // The open blockers' list has no title.

@@ -1,5 +1,6 @@
 // The retests that would settle the most doubt about a build.
 import ../parts/badges { SeverityBadge }
+import ../parts/fold_button { FoldButton, first_count }
 import ../parts/platform_picker { PlatformPicker }
 import ../parts/result_buttons { ResultButtons }
 import ../rules/builds { Build, PlatformId }
@@ -8,8 +9,6 @@ import ../rules/reasons { reason_for }
 import ../rules/release { Retest, retests }
 import ../store
 import ../words
-
-const first_count = 6
 
 pub view Retests(build: Build, asked_for: PlatformId?, on.choose: PlatformId?) {
   var shows_all = false
@@ -42,11 +41,7 @@ pub view Retests(build: Build, asked_for: PlatformId?, on.choose: PlatformId?) {
         <RetestRow build={build} retest={retest} most={@waiting.first()?.points else 1}/>
       }
     </ol>
-    if @waiting.size > first_count {
-      <button class="small" on.click={@shows_all = not @shows_all}>
-        if @shows_all { "Show the first {first_count}" } else { "Show all {@waiting.size}" }
-      </button>
-    }
+    <FoldButton total={@waiting.size} shows_all={edit @shows_all}/>
   </section>
 }
 
