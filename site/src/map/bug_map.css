@@ -1,7 +1,18 @@
 .bug-map { display: flex; min-width: 0 }
-.scroller { flex: 1; overflow-x: auto; scroll-padding: 6rem; padding-bottom: 0.9rem }
+.viewport { position: relative; flex: 1; min-width: 0 }
+.scroller { container-type: scroll-state; overflow-x: auto; scroll-padding: 6rem; padding-bottom: 0.9rem }
 .sheet { position: relative }
 svg { display: block; max-width: none }
+
+/* The map fades out at a side where there's more of it. */
+.edge { position: absolute; inset-block: 0; z-index: 2; display: flex; align-items: start; width: 2.5rem; padding: 2px; pointer-events: none }
+.edge.earlier { left: 0; background: linear-gradient(to right, var(--card), transparent) }
+.edge.later { right: 0; justify-content: end; background: linear-gradient(to left, var(--card), transparent) }
+.edge button { border-radius: 50%; background: var(--selected); color: var(--primary-text); box-shadow: 0 0 0 1.5px; pointer-events: auto }
+
+/* A browser that can't tell keeps both edges. */
+@container not scroll-state(scrollable: left) { .edge.earlier { visibility: hidden } }
+@container not scroll-state(scrollable: right) { .edge.later { visibility: hidden } }
 
 path { fill: none }
 path.casing { stroke: var(--card); stroke-width: 11 }

@@ -1,4 +1,6 @@
 // Draws one bug's marks on the map of the builds, so that you can see it spread and stop.
+import icons { Icon }
+import page
 import ../parts/badges { MarkIcon, Pips }
 import ../rules/builds { BuildId }
 import ../rules/marks { overall_mark }
@@ -24,8 +26,8 @@ pub view BugMap(bug: Bug, selected: BuildId?, suggested: BuildId?, on.select: Bu
 
   <div class="bug-map">
     <LineNames layout={@layout} grid={grid}/>
-    <div class="scroller">
-      <div class="sheet" style.width="{@width}px" style.height="{@height}px">
+    <Scroller>
+      <div class="sheet" id="map-sheet" style.width="{@width}px" style.height="{@height}px">
         <svg width={@width} height={@height} aria-hidden="true">
           // The straight tracks go on top, in a casing, so that a crossing doesn't look like a
           // junction.
@@ -44,7 +46,33 @@ pub view BugMap(bug: Bug, selected: BuildId?, suggested: BuildId?, on.select: Bu
           />
         }
       </div>
+    </Scroller>
+  </div>
+}
+
+// Many browsers hide a scroll bar until it's used, so this has an arrow at each side. The styles
+// show one just where there's more to see.
+view Scroller(children: view()) {
+  <div class="viewport">
+    <div class="scroller" id="map-frame">
+      children()
+      <Arrow side="earlier" icon={icons.chevron_left} frames={-0.7}/>
+      <Arrow side="later" icon={icons.chevron_right} frames={0.7}/>
     </div>
+  </div>
+}
+
+view Arrow(side: Literal, icon: icons.Drawing, frames: F64) {
+  fn scroll() {
+    (some(frame), some(sheet)) = (page.rect("#map-frame"), page.rect("#map-sheet")) else return
+    left = frame.x - sheet.x + frames * frame.width
+    Window.scroll("map-frame", left.to_int_clamped(0, Int.max_value()), 0)
+  }
+
+  <div class="edge {side}">
+    <button class="icon small" aria-label="Scroll to {side} builds" on.click={scroll()}>
+      <Icon name={icon}/>
+    </button>
   </div>
 }
 

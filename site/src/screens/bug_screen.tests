@@ -1,4 +1,4 @@
-import test_tabs { css, open_tab }
+import test_tabs { BrowserTab, css, open_tab, wait }
 import ./helpers { one_blocker, open_board }
 
 with test_tabs
@@ -108,4 +108,31 @@ test "a suggestion says how many builds it tells of, unless that's just its own"
   open_board(game.register).close()
   expect tab.texts(css(".suggestion p"))
     == ["Check dev 2 on PC next. Whichever way it goes, you'll know more about at least 2 builds."]
+}
+
+test "a long map has an arrow on each side where there's more, and a short one has none" {
+  var game = one_blocker()
+  game.build("dev 1", "main", [])
+  tab = open_board(game.register)
+  tab.resize(1280, 800)
+  tab.visit("/bugs/1?build={game.register.builds[0].id}")
+  wait(1s)
+  expect not tab.overflows_horizontally(css(".scroller")) and arrows(tab) == (false, false)
+
+  for number in 2..=10 { game.build("dev {number}", "main", ["dev {number - 1}"]) }
+  open_board(game.register).close()
+  wait(1s)
+  expect arrows(tab) == (false, true)
+  tab.click("Scroll to later builds")
+  wait(1s)
+  expect arrows(tab) == (true, false)
+
+  tab.resize(390, 800)
+  tab.click("Scroll to earlier builds")
+  wait(1s)
+  expect arrows(tab) == (true, true)
+}
+
+fn arrows(tab: BrowserTab) -> (Bool, Bool) {
+  (tab.is_visible("Scroll to earlier builds"), tab.is_visible("Scroll to later builds"))
 }
