@@ -1,6 +1,6 @@
 // The made-up game that a first visit opens with. Each of its bugs shows a different situation.
 import ./rules/builds { Build, BuildId, PlatformId, Stage }
-import ./rules/register { BugId, Description, Finding, Register, Severity }
+import ./rules/register { Author, BugId, Description, Finding, Register, Severity }
 
 pub fn example(now: Moment) -> Register {
   var story = Story { register: Register("Lanternfall (example)"), at: now - 240h }
@@ -110,7 +110,12 @@ fn Story.tell_lesser_bugs(edit self) {
 
 // Reports go to the latest bug, and refer to builds and platforms by name. Tests write their
 // games this way too.
-pub data Story { register: Register, at: Moment, latest: BugId = BugId(0) }
+pub data Story {
+  register: Register,
+  at: Moment,
+  latest: BugId = BugId(0),
+  by: Author = Author { name: "" },
+}
 
 pub fn Story.build(
   edit self,
@@ -148,12 +153,19 @@ pub fn Story.passed(edit self, build: Str, platforms: [Str]) {
 
 pub fn Story.fixed(edit self, build: Str, copies: [Str], note: Str) {
   @at += 5h
-  _ = @register.log_fix(@latest, @build_named(build), copies.map(it => @build_named(it)), note, @at)
+  copied = copies.map(it => @build_named(it))
+  _ = @register.log_fix(@latest, @build_named(build), copied, note, @at, @by)
 }
 
 fn Story.finding(edit self, build: Str, platform: Str, note: Str) -> Finding {
   @at += 5h
-  Finding { build: @build_named(build), platform: @platform_named(platform), note, at: @at }
+  Finding {
+    build: @build_named(build),
+    platform: @platform_named(platform),
+    note,
+    at: @at,
+    by: @by,
+  }
 }
 
 fn Story.build_named(self, name: Str) -> BuildId {

@@ -5,7 +5,7 @@ import widgets/toasts
 import ./example { example }
 import ./rules/builds { Build }
 import ./rules/marks { Mark, mark_of }
-import ./rules/register { Bug, Refusal, Register }
+import ./rules/register { Author, Bug, Refusal, Register }
 
 pub const storage_key = "register"
 pub const new_game_name = "My game"
@@ -25,6 +25,10 @@ live saved = storage.slot(
   on.outside_change: @history.clear(),
 )
 
+// This is kept apart from the register, so that files and Undo don't change it.
+live saved_name = storage.slot<Text>("name", "")
+
+pub live own_name = @saved_name.value
 pub live register = @saved.value
 pub live lineage = @register.lineage()
 pub live is_first_visit = @saved.found is none and not @saved.is_unreadable
@@ -32,6 +36,10 @@ pub live is_unreadable = @saved.is_unreadable
 pub live has_save_failed = @saved.has_failed
 pub live can_undo = @history.can_undo()
 pub live can_redo = @history.can_redo()
+
+pub fn set_own_name(name: Text) { @saved_name.set(name) }
+
+pub fn author() -> Author { Author { name: @own_name } }
 
 // Makes a change as one step of Undo, and tells the person its summary. If it's refused, none of it
 // is made.

@@ -24,9 +24,9 @@ pub view NewFixForm(bug: Bug, first_build: BuildId, on.close) {
   }
 
   fn save() {
-    (id, fix, now) = (bug.id, @draft, Clock.now())
+    (id, fix, now, by) = (bug.id, @draft, Clock.now(), store.author())
     store.change("Logged a fix for #{id}.", it => {
-      _ = it.log_fix(id, fix.build, fix.copies, fix.note, now)
+      _ = it.log_fix(id, fix.build, fix.copies, fix.note, now, by)
     }) catch refusal {
       @problem = refusal.message
       return

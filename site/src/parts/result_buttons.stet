@@ -13,7 +13,8 @@ pub view ResultButtons(bug: Bug, build: Build, platform: PlatformId, note: Str =
     // A double click is one result.
     if event.click_count > 1 { return }
 
-    (id, finding) = (bug.id, Finding { build: build.id, platform, note, at: Clock.now() })
+    id = bug.id
+    finding = Finding { build: build.id, platform, note, at: Clock.now(), by: store.author() }
     if was_seen {
       store.change_or_tell("Saw {@subject}.", it => it.log_sighting(id, finding))
     } else {

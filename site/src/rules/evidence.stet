@@ -12,6 +12,7 @@ pub data Report is Json {
   platform: PlatformId,
   note: Text = "",
   at: Moment,
+  by: Text = "",
 }
 
 // A fix notice. The fix was made in `build`, and copied by hand to each of `copies`.
@@ -21,6 +22,7 @@ pub data Fix is Json {
   copies: List<BuildId> = [],
   note: Text = "",
   at: Moment,
+  by: Text = "",
 }
 
 // A retest that finds the bug is a sighting, and one that doesn't is a pass.

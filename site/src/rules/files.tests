@@ -3,7 +3,7 @@
 import json { Json }
 import ./builds { Build, BuildId }
 import ./evidence { Evidence }
-import ./helpers { build, console, pc }
+import ./helpers { me, build, console, pc }
 import ./register { Bug, Description, Finding, Platform, Register }
 import ./release
 import ./suggestions
@@ -30,9 +30,9 @@ fn sample() -> Register {
   at = Moment.from_ms(0)
   for title in ["Crash", "Hang"] {
     bug = register.add_bug(Description { title, severity: :blocker })
-    _ = register.log_fix(bug, merge, [side], "", at)
-    register.log_pass(bug, Finding { build: merge, platform: console, at })
-    register.log_sighting(bug, Finding { build: root, platform: console, at })
+    _ = register.log_fix(bug, merge, [side], "", at, me)
+    register.log_pass(bug, Finding { build: merge, platform: console, at, by: me })
+    register.log_sighting(bug, Finding { build: root, platform: console, at, by: me })
   }
 
   register
@@ -127,7 +127,7 @@ test "whatever one number of a file is, the file is refused or can be added to" 
       platform = register.add_platform(name)
       added = register.add_build(Build { ..build(0, []), name, platforms: [platform] })
       bug = register.add_bug(Description { title: name, severity: :minor })
-      register.log_sighting(bug, Finding { build: added, platform, at: Moment.from_ms(0) })
+      register.log_sighting(bug, Finding { build: added, platform, at: Moment.from_ms(0), by: me })
     }
 
     expect read_register(json.encode(register)) == register

@@ -1,10 +1,11 @@
 // Short ways to write builds and evidence in the rules' tests.
 import ./builds { Build, BuildId, Lineage, PlatformId }
 import ./evidence { Evidence, Fix, Report, ReportId }
-import ./register { Bug, BugId, Severity }
+import ./register { Author, Bug, BugId, Severity }
 
 pub const pc = PlatformId(1)
 pub const console = PlatformId(2)
+pub const me = Author { name: "" }
 
 pub fn build(id: Int, parents: [Int], line: Str = "main") -> Build {
   Build {

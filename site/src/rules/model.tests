@@ -3,6 +3,7 @@
 import json
 import ./builds { Build, BuildId, PlatformId }
 import ./evidence { Evidence }
+import ./helpers { me }
 import ./lines { lines_of }
 import ./marks { Mark, mark_of }
 import ./register { Description, Finding, Refusal, Register }
@@ -50,13 +51,15 @@ fn take_step(edit register: Register, step: Step, name: Str) {
       build: picked(register, it).id,
       platform: platform(on_pc),
       at,
+      by: me,
     })
     :pass(it, on_pc) => register.log_pass(bug, Finding {
       build: picked(register, it).id,
       platform: platform(on_pc),
       at,
+      by: me,
     })
-    :fix(it) => _ = register.log_fix(bug, picked(register, it).id, [], "", at)
+    :fix(it) => _ = register.log_fix(bug, picked(register, it).id, [], "", at, me)
     :copy_fix(to) => if evidence.fixes.last() is some(fix) {
       register.copy_fix(bug, fix.id, picked(register, to).id)
     }

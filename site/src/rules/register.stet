@@ -29,6 +29,9 @@ pub data Bug is Json {
   evidence: Evidence = Evidence {},
 }
 
+// Who is making a change. The name may be empty.
+pub data Author { name: Text }
+
 // A change that's refused leaves the register as it was.
 pub table Refusal   | message: Str {
   no_name           | "Give it a name."

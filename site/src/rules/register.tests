@@ -1,4 +1,4 @@
-import ./helpers { build, pc }
+import ./helpers { me, build, pc }
 
 fn add(edit register: Register, name: Str, parents: [BuildId], line: Str = "main") -> BuildId {
   register.add_build(Build { id: BuildId(0), name, line, parents, platforms: [pc] })
@@ -79,12 +79,12 @@ test "a bug is seen, fixed, verified and reopened, and each report can be withdr
   b = add(edit register, "b", [a])
   c = add(edit register, "c", [b])
   bug = register.add_bug(Description { title: "Crash", severity: :blocker })
-  register.log_sighting(bug, Finding { build: a, platform: pc, at: noon })
-  fix = register.log_fix(bug, b, [], "", noon)
-  register.log_pass(bug, Finding { build: c, platform: pc, at: noon })
+  register.log_sighting(bug, Finding { build: a, platform: pc, at: noon, by: me })
+  fix = register.log_fix(bug, b, [], "", noon, me)
+  register.log_pass(bug, Finding { build: c, platform: pc, at: noon, by: me })
   expect mark(register, c) == :verified
 
-  register.log_sighting(bug, Finding { build: b, platform: pc, at: noon })
+  register.log_sighting(bug, Finding { build: b, platform: pc, at: noon, by: me })
   expect mark(register, c) == :presumed_present
   register.withdraw(bug, register.bugs[0].evidence.sightings[1].id)
   expect mark(register, c) == :verified
@@ -100,8 +100,14 @@ test "what has reports stays, and a copy of a fix goes with its build" {
   a = register.add_build(Build { ..build(0, []), platforms: [pc, deck] })
   b = add(edit register, "b", [])
   bug = register.add_bug(Description { title: "Crash", severity: :minor })
-  register.log_sighting(bug, Finding { build: a, platform: deck, at: noon })
-  expect register.log_pass(bug, Finding { build: b, platform: deck, at: noon }) fails Refusal.gone
+  register.log_sighting(bug, Finding { build: a, platform: deck, at: noon, by: me })
+  expect register.log_pass(bug, Finding {
+    build: b,
+    platform: deck,
+    at: noon,
+    by: me,
+  }) fails Refusal.gone
+
   expect register.remove_build(a) fails Refusal.has_reports
   expect register.remove_platform(deck) fails Refusal.has_reports
   expect register.change_build(Build {
@@ -109,7 +115,7 @@ test "what has reports stays, and a copy of a fix goes with its build" {
     platforms: [pc],
   }) fails Refusal.platform_reported
 
-  fix = register.log_fix(bug, a, [b], "", noon)
+  fix = register.log_fix(bug, a, [b], "", noon, me)
   register.copy_fix(bug, fix, b)
   expect register.bugs[0].evidence.fixes[0].copies == [b]
   register.remove_build(b)
@@ -141,9 +147,9 @@ fn file_ending_with(newest: Int) -> Text {
   bug = register.add_bug(Description { title: "Crash", severity: :blocker })
   for turn in 1..=6 {
     match (newest + turn) % 3 {
-      0 => register.log_sighting(bug, Finding { build: b, platform: pc, at: noon })
-      1 => register.log_pass(bug, Finding { build: a, platform: pc, at: noon })
-      else => _ = register.log_fix(bug, a, [b], "", noon)
+      0 => register.log_sighting(bug, Finding { build: b, platform: pc, at: noon, by: me })
+      1 => register.log_pass(bug, Finding { build: a, platform: pc, at: noon, by: me })
+      else => _ = register.log_fix(bug, a, [b], "", noon, me)
     }
   }
 

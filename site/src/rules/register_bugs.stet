@@ -5,7 +5,7 @@ part of register
 pub data Description { title: Text, severity: Severity, details: Text = "" }
 
 // What a tester found on one build and platform.
-pub data Finding { build: BuildId, platform: PlatformId, note: Text = "", at: Moment }
+pub data Finding { build: BuildId, platform: PlatformId, note: Text = "", at: Moment, by: Author }
 
 spec fn has_bug(register: Register, id: BugId) -> Bool {
   any bug in register.bugs { bug.id == id }
@@ -99,6 +99,7 @@ spec fn adds_report(was: [Report], now: [Report], finding: Finding) -> Bool {
     and added.platform == finding.platform
     and added.note == unicode.trim(finding.note)
     and added.at == finding.at
+    and added.by == unicode.trim(finding.by.name)
 }
 
 pub fn Register.log_sighting(edit self, id: BugId, finding: Finding) {
@@ -181,6 +182,7 @@ pub fn Register.log_fix(
   copies: [BuildId],
   note: Str,
   at: Moment,
+  by: Author,
 ) -> ReportId {
   spec was = old @evidence_of(id)
   spec are_known = has_build(old @builds, build)
@@ -200,6 +202,7 @@ pub fn Register.log_fix(
       and logged.copies == copies
       and logged.note == unicode.trim(note)
       and logged.at == at
+      and logged.by == unicode.trim(by.name)
   }
 
   position = @position_of(id)
@@ -207,7 +210,15 @@ pub fn Register.log_fix(
     fail Refusal.gone
   }
 
-  fix = Fix { id: ReportId(@next_id), build, copies, note: unicode.trim(note), at }
+  fix = Fix {
+    id: ReportId(@next_id),
+    build,
+    copies,
+    note: unicode.trim(note),
+    at,
+    by: unicode.trim(by.name),
+  }
+
   @next_id += 1
   @bugs[position].evidence.fixes.push(fix)
   fix.id
@@ -303,8 +314,15 @@ fn Register.position_of(self, id: BugId) -> Size {
 }
 
 fn Register.new_report(edit self, finding: Finding) -> Report {
-  Finding { build, platform, note, at } = finding
+  Finding { build, platform, note, at, by } = finding
   if not is_made(@builds, build, platform) { fail Refusal.gone }
   @next_id += 1
-  Report { id: ReportId(@next_id - 1), build, platform, note: unicode.trim(note), at }
+  Report {
+    id: ReportId(@next_id - 1),
+    build,
+    platform,
+    note: unicode.trim(note),
+    at,
+    by: unicode.trim(by.name),
+  }
 }

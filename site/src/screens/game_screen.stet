@@ -1,4 +1,4 @@
-// The game's name and platforms, and the register as a file.
+// The tester's name, the game's name and platforms, and the register as a file.
 import browser
 import icons { Icon }
 import json
@@ -44,6 +44,20 @@ view Names() {
   }
 
   <section class="panel stack">
+    <div class="stack own-name">
+      <label>
+        "Your name"
+        <input
+          placeholder="Optional"
+          aria-describedby="name-hint"
+          value={store.own_name}
+          on.input={store.set_own_name(value)}
+        />
+      </label>
+      <small class="muted" id="name-hint">
+        "It goes on each sighting, pass and fix that you log in this browser."
+      </small>
+    </div>
     <label>
       "The game's name" <input value={store.register.game} on.change={rename_game(value)}/>
     </label>

@@ -1,5 +1,5 @@
 import json
-import test_tabs { BrowserTab, css, open_tab }
+import test_tabs { BrowserTab, css, open_tab, role }
 import ./helpers { board_row }
 
 with test_tabs
@@ -155,4 +155,46 @@ test "whatever replaces it, it can be downloaded at once, after a reload and in 
     it.click("download what was saved")
     expect it.downloads()[0].text() == "\{ half a regis"
   }
+}
+
+test "each new sighting, pass and fix carries the tester's name, if there is one" {
+  tab = open_tab("/bugs/6")
+  tab.click("Passed: #6 in dev 44 on PS5")
+  tab.click("Game")
+  tab.type("Your name", " Ann ")
+  tab.visit("/bugs/6?build=9")
+  tab.click("Passed: #6 in dev 44 on PC")
+  tab.click("Saw it: #6 in dev 44 on Switch")
+  tab.click("Log a fix")
+  tab.click("Log the fix")
+  expect tab.texts(css(".history li > div"))[..4] == [
+    "Fixed in dev 47 by Ann",
+    "Seen in dev 44 on Switch by Ann",
+    "Passed in dev 44 on PC by Ann",
+    "Passed in dev 44 on PS5",
+  ]
+
+  tab.click("Bugs")
+  tab.click("Report a bug")
+  tab.type("Title", "Map is blank")
+  tab.click(role(:radio, "PC"))
+  tab.click("Report it")
+  expect tab.texts(css(".history li > div")) == ["Seen in dev 47 on PC by Ann"]
+}
+
+test "the name belongs to the browser, so files and Undo don't change it" {
+  other = open_tab("/game", browser: "colleague")
+  other.type("Your name", "Ben")
+  enter(other, "The game's name", "Moth Night")
+  other.click("Download")
+
+  tab = open_tab("/game")
+  tab.type("Your name", "Ann")
+  expect tab.is_disabled("Undo")
+  open_file(tab, other.downloads()[0].text())
+  tab.click("Game")
+  expect tab.value("Your name") == "Ann"
+  tab.type("Your name", "Ann B")
+  tab.click("Undo")
+  expect tab.value("Your name") == "Ann B" and open_tab("/game").value("Your name") == "Ann B"
 }

@@ -9,7 +9,7 @@ import ../rules/marks { Mark }
 import ../rules/register { Bug }
 import ../store
 
-data Entry { key id: ReportId, sign: Mark, headline: Text, note: Text, at: Moment }
+data Entry { key id: ReportId, sign: Mark, headline: Text, note: Text, at: Moment, by: Text }
 
 fn entries_of(bug: Bug) -> List<Entry> {
   sightings = bug.evidence.sightings.map(it => report_entry(it, :seen, "Seen"))
@@ -20,7 +20,7 @@ fn entries_of(bug: Bug) -> List<Entry> {
 
 fn report_entry(report: Report, sign: Mark, verb: Str) -> Entry {
   headline = "{verb} in {store.register.build_name(report.build)} on {store.register.platform_name(report.platform)}"
-  Entry { id: report.id, sign, headline, note: report.note, at: report.at }
+  Entry { id: report.id, sign, headline, note: report.note, at: report.at, by: report.by }
 }
 
 fn fix_entry(fix: Fix) -> Entry {
@@ -31,7 +31,7 @@ fn fix_entry(fix: Fix) -> Entry {
     )
   }
 
-  Entry { id: fix.id, sign: :presumed_fixed, headline, note: fix.note, at: fix.at }
+  Entry { id: fix.id, sign: :presumed_fixed, headline, note: fix.note, at: fix.at, by: fix.by }
 }
 
 pub view History(bug: Bug) {
@@ -55,6 +55,7 @@ pub view History(bug: Bug) {
           <MarkIcon mark={entry.sign}/>
           <div>
             <strong>{entry.headline}</strong>
+            if not entry.by.is_empty() { <span class="by muted">" by {entry.by}"</span> }
             if not entry.note.is_empty() { <p>{entry.note}</p> }
           </div>
           if entry.sign == :presumed_fixed {
