@@ -1,9 +1,10 @@
 // The made-up game that a first visit opens with. Each of its bugs shows a different situation.
 import ./rules/builds { Build, BuildId, PlatformId, Stage }
+import ./rules/origins { first_stamp }
 import ./rules/register { Author, BugId, Description, Finding, Register, Severity }
 
-pub fn example(now: Moment) -> Register {
-  var story = Story { register: Register("Lanternfall (example)"), at: now - 240h }
+pub fn example(now: Moment, identity: Int) -> Register {
+  var story = Story { register: Register("Lanternfall (example)", identity), at: now - 240h }
   {
     story.tell_builds()
     story.tell_blockers()
@@ -16,8 +17,8 @@ pub fn example(now: Moment) -> Register {
 }
 
 fn Story.tell_builds(edit self) {
-  _ = @register.add_platform("PS5")
-  _ = @register.add_platform("Switch")
+  _ = @register.add_platform("PS5", @by)
+  _ = @register.add_platform("Switch", @by)
   @build("dev 41", "main", [])
   @build("dev 42", "main", ["dev 41"])
   @build("Demo 1", "demo", ["dev 42"], stage: :shipped, only: ["PC"])
@@ -114,7 +115,7 @@ pub data Story {
   register: Register,
   at: Moment,
   latest: BugId = BugId(0),
-  by: Author = Author { name: "" },
+  by: Author = Author { name: "", stamp: first_stamp },
 }
 
 pub fn Story.build(
@@ -125,18 +126,21 @@ pub fn Story.build(
   stage: Stage = :internal,
   only: [Str] = ["PC", "PS5", "Switch"],
 ) {
-  _ = @register.add_build(Build {
-    id: BuildId(0),
-    name,
-    line,
-    parents: parents.map(parent => @build_named(parent)),
-    platforms: only.map(platform => @platform_named(platform)),
-    stage,
-  })
+  _ = @register.add_build(
+    Build {
+      id: BuildId(0),
+      name,
+      line,
+      parents: parents.map(parent => @build_named(parent)),
+      platforms: only.map(platform => @platform_named(platform)),
+      stage,
+    },
+    @by,
+  )
 }
 
 pub fn Story.bug(edit self, title: Str, severity: Severity, details: Str) {
-  @latest = @register.add_bug(Description { title, severity, details })
+  @latest = @register.add_bug(Description { title, severity, details }, @by)
 }
 
 pub fn Story.seen(edit self, build: Str, platform: Str, note: Str = "") {

@@ -1,26 +1,30 @@
 // The register that's open, which is saved in the browser and shared by its tabs.
+import clock
 import storage
 import extra/undo
 import widgets/toasts
 import ./example { example }
 import ./rules/builds { Build }
+import ./rules/files { read_saved }
 import ./rules/marks { Mark, mark_of }
+import ./rules/origins { first_stamp, stamp_limit }
 import ./rules/register { Author, Bug, Refusal, Register }
 
 pub const storage_key = "register"
-pub const new_game_name = "My game"
+const new_game_name = "My game"
 
 // A version of the register, and the change that led to it.
 data Version { register: Register, summary: Text }
 
-var opened_at = Clock.now()
+var first_example = new_example()
 var history = undo.History<Version>.new(max_steps: 100)
 var latest_summary = ""
 
 // Undo would erase what another tab has saved, so its history ends there.
 live saved = storage.slot(
   storage_key,
-  example(@opened_at),
+  @first_example,
+  from_text: read_saved,
   shows_notice: false,
   on.outside_change: @history.clear(),
 )
@@ -39,7 +43,13 @@ pub live can_redo = @history.can_redo()
 
 pub fn set_own_name(name: Text) { @saved_name.set(name) }
 
-pub fn author() -> Author { Author { name: @own_name } }
+// Each change needs one of its own.
+pub fn author() -> Author { Author { name: @own_name, stamp: new_stamp() } }
+
+pub fn new_game() -> Register { Register(new_game_name, new_stamp()) }
+pub fn new_example() -> Register { example(Clock.now(), new_stamp()) }
+
+fn new_stamp() -> Int { max(clock.random_id(stamp_limit), first_stamp + 1) }
 
 // Makes a change as one step of Undo, and tells the person its summary. If it's refused, none of it
 // is made.
@@ -61,6 +71,13 @@ pub fn change<R: Owned>(summary: Str, make_change: pure fn(edit Register) -> R f
 // The same, for a button that has no form in which to show a refusal.
 pub fn change_or_tell(summary: Str, make_change: pure fn(edit Register) fails Refusal) {
   change(summary, make_change) catch refusal { toasts.show(refusal.message, kind: :error) }
+}
+
+// Each visit makes its own example until one is saved. So it's saved before it's handed out, or the
+// files that came back would be of another game.
+pub fn save_example() {
+  @saved.read_again()
+  if @is_first_visit { @saved.set(@register) }
 }
 
 pub fn undo_change() {

@@ -1,4 +1,5 @@
-import test_tabs { css, open_tab, wait }
+import json
+import test_tabs { BrowserTab, css, open_tab, wait }
 import ./screens/helpers { board_row, inspected }
 
 with test_tabs
@@ -175,4 +176,33 @@ test "a reload asks before it throws away a change that couldn't be saved, and a
   expect tab.address() == "/"
   tab.reload()
   expect tab.browser_messages() == ["Leave site?"]
+}
+
+fn downloaded(tab: BrowserTab) -> Register {
+  tab.click("Game")
+  tab.click("Download")
+  json.decode<Register>(tab.downloads().last()?.text() else "")
+}
+
+test "an example that's been handed out stays the same game, and no other is" {
+  tab = open_tab("/")
+  first = downloaded(tab)
+  tab.reload()
+  expect downloaded(tab) == first
+  expect downloaded(open_tab("/", browser: "colleague")).identity != first.identity
+
+  tab.click("Load the example")
+  tab.click("Replace it")
+  expect downloaded(tab).identity != first.identity
+}
+
+test "a report that takes the id of one that was undone has another origin" {
+  tab = open_tab("/bugs/6")
+  tab.click("Passed: #6 in dev 44 on PC")
+  first = downloaded(tab).bugs[5].evidence.passes[1]
+  tab.click("Undo")
+  tab.visit("/bugs/6")
+  tab.click("Passed: #6 in dev 44 on PC")
+  second = downloaded(tab).bugs[5].evidence.passes[1]
+  expect second.id == first.id and second.origin != first.origin
 }

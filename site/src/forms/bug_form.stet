@@ -30,7 +30,7 @@ pub view NewBugForm(first_build: BuildId, on.close) {
     described = @description
     finding = Finding { build: @build, platform: seen_on, at: Clock.now(), by: store.author() }
     id = store.change("Reported “{described.title.trim()}”.", it => {
-      added = it.add_bug(described)
+      added = it.add_bug(described, finding.by)
       it.log_sighting(added, finding)
       added
     }) catch refusal {

@@ -19,9 +19,9 @@ pub view NewBuildForm(parent: Build?, on.close) {
   fn is_ticked(offer: Offer) -> Bool { @ticks.get((offer.bug, offer.fix)) else offer.is_carried }
 
   fn save() {
-    (build, copied) = (@draft, @offers.filter(offer => is_ticked(offer)))
+    (build, copied, by) = (@draft, @offers.filter(offer => is_ticked(offer)), store.author())
     id = store.change("Added {build.name.trim()}.", it => {
-      added = it.add_build(build)
+      added = it.add_build(build, by)
       for offer in copied { it.copy_fix(offer.bug, offer.fix, added) }
       added
     }) catch refusal {

@@ -34,7 +34,7 @@ test "a copy that's unticked isn't carried over" {
 }
 
 test "ticking one bug's fix doesn't copy another's that a file has given the same id" {
-  register = example(Clock.now())
+  register = example(Clock.now(), 1)
   (ferry, horse) = (register.bugs[0].evidence.fixes[0], register.bugs[3].evidence.fixes[0])
   tab = open_build("1.0 RC2")
   text = json.encode(register).replace(`"id":` + "{horse.id},", `"id":` + "{ferry.id},")

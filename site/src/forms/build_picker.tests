@@ -2,13 +2,14 @@ import json
 import test_tabs { css, open_tab }
 import ../example { example }
 import ../rules/builds { Build, BuildId }
+import ../rules/helpers { me }
 import ../rules/register { Register }
 
 with test_tabs
 
 test "typing a build's whole name and pressing Enter picks that build" {
   tab = open_tab("/bugs/8")
-  tab.store(:local, "register", json.encode(example(Clock.now())).replace("dev 41", "dev 4"))
+  tab.store(:local, "register", json.encode(example(Clock.now(), 1)).replace("dev 41", "dev 4"))
   tab.click("Log a fix")
   tab.type("Also copied to", "dev 4")
   tab.press("enter")
@@ -20,10 +21,10 @@ const names: List<Text> = ["RC1", "RC10", "1.0 RC1", "1.0", "beta", "béta"]
 
 test "each name picks its own build, whichever was added first, and however it's capitalized" {
   (is_reversed, wanted) = (each(false, true), names[each(0..6)])
-  var register = Register("Game")
+  var register = Register("Game", 1)
   platforms = register.platforms.map(it => it.id)
   for name in (if is_reversed { names.reversed() } else { names }) + ["newest"] {
-    _ = register.add_build(Build { id: BuildId(0), name, line: "main", parents: [], platforms })
+    _ = register.add_build(Build { id: BuildId(0), name, line: "main", parents: [], platforms }, me)
   }
 
   tab = open_tab("/builds")
@@ -75,7 +76,7 @@ test "a new build is offered every build as a parent, wherever a file starts the
     name: "b{at}",
     line: "main",
     parents: if at == 0 { [] } else { [BuildId(first + at - 1)] },
-    platforms: Register("Game").platforms.map(it => it.id),
+    platforms: Register("Game", 1).platforms.map(it => it.id),
   })
 
   tab = open_tab("/builds")

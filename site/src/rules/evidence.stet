@@ -1,6 +1,7 @@
 // What testers and developers have reported about one bug.
 import json { Json }
 import ./builds { BuildId, Lineage, PlatformId }
+import ./origins { Origin, no_origin }
 
 // These count up, so a greater id was logged later.
 pub type ReportId = distinct Int
@@ -13,6 +14,7 @@ pub data Report is Json {
   note: Text = "",
   at: Moment,
   by: Text = "",
+  origin: Origin = no_origin,
 }
 
 // A fix notice. The fix was made in `build`, and copied by hand to each of `copies`.
@@ -23,6 +25,7 @@ pub data Fix is Json {
   note: Text = "",
   at: Moment,
   by: Text = "",
+  origin: Origin = no_origin,
 }
 
 // A retest that finds the bug is a sighting, and one that doesn't is a pass.
@@ -30,6 +33,10 @@ pub data Evidence is Json {
   sightings: List<Report> = [],
   passes: List<Report> = [],
   fixes: List<Fix> = [],
+}
+
+pub fn Evidence.origins(self) -> List<Origin> {
+  @sightings.map(it => it.origin) + @passes.map(it => it.origin) + @fixes.map(it => it.origin)
 }
 
 pub fn Report.is_of(self, build: BuildId, platform: PlatformId) -> Bool {

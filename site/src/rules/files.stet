@@ -1,10 +1,42 @@
-// Reads a register from a file, which anyone may have edited.
+// Reads a register from a file or from the browser's storage, which anyone may have edited.
+import fnv
 import json
-import ./register { Register }
+import ./origins { Link, Origin, no_origin, stamp_limit }
+import ./register { Register, upgraded }
+
+pub fn read_register(text: Str) -> Register? { up_to_date(try read_as_written(text), text) }
+
+pub fn read_saved(text: Str) -> Register? { up_to_date(try json.try_decode<Register>(text), text) }
 
 // A field that isn't known is refused. If it were skipped, a slip in its name would lose all that
 // it held, since most fields have a default.
-pub fn read_register(text: Str) -> Register? {
+fn read_as_written(text: Str) -> Register? {
   register = json.decode_strict<Register>(text) catch _ { return none }
-  if register.has_numbers_left() { register } else { none }
+  is_sound = register.has_numbers_left() and (register.identity is none or has_origins(register))
+  if is_sound { register } else { none }
+}
+
+// A merge couldn't recognize a thing that had lost its origin, and would double it.
+fn has_origins(register: Register) -> Bool {
+  register.bugs.all(bug => bug.origin != no_origin and not bug.evidence.origins().has(no_origin))
+    and are_linked(register.platforms.map(it => it.id), register.ledger.platforms)
+    and are_linked(register.builds.map(it => it.id), register.ledger.builds)
+}
+
+// Whether each has an origin that no earlier link has.
+fn are_linked<Id: Key + Copy>(ids: [Id], links: [Link<Id>]) -> Bool {
+  var origins = Set<Origin>(), linked = Set<Id>()
+  for link in links {
+    if ids.has(link.id) and origins.add(link.origin) { linked.add(link.id) }
+  }
+
+  linked.size == ids.size
+}
+
+// An old register's identity comes from its text, so every tab and every visit agrees on it. Two
+// old copies that have drifted apart become separate games, since they use one id for different
+// things.
+fn up_to_date(take register: Register, text: Str) -> Register {
+  if register.identity is not none { return register }
+  upgraded(register, Int(fnv.hash_64(text) % stamp_limit))
 }

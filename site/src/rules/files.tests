@@ -3,7 +3,9 @@
 import json { Json }
 import ./builds { Build, BuildId }
 import ./evidence { Evidence }
-import ./helpers { me, build, console, pc }
+import ./helpers { me, build, console, old_file, pc }
+import ./marks { mark_of }
+import ./origins { Ledger }
 import ./register { Bug, Description, Finding, Platform, Register }
 import ./release
 import ./suggestions
@@ -15,21 +17,23 @@ data Contents is Json {
   bugs: List<Bug>,
   next_bug: Int,
   next_id: Int,
+  ledger: Ledger,
+  next_origin: Int,
 }
 
 fn sample() -> Register {
-  var register = Register("Game")
-  _ = register.add_platform("Console")
-  _ = register.add_platform("Deck")
-  root = register.add_build(Build { ..build(0, []), name: "root" })
+  var register = Register("Game", 1)
+  _ = register.add_platform("Console", me)
+  _ = register.add_platform("Deck", me)
+  root = register.add_build(Build { ..build(0, []), name: "root" }, me)
   side =
-    register.add_build(Build { ..build(0, []), name: "side", parents: [root], platforms: [pc] })
-  merge = register.add_build(Build { ..build(0, []), name: "merge", parents: [root, side] })
-  _ = register.add_build(Build { ..build(0, []), name: "unused", parents: [merge] })
+    register.add_build(Build { ..build(0, []), name: "side", parents: [root], platforms: [pc] }, me)
+  merge = register.add_build(Build { ..build(0, []), name: "merge", parents: [root, side] }, me)
+  _ = register.add_build(Build { ..build(0, []), name: "unused", parents: [merge] }, me)
 
   at = Moment.from_ms(0)
   for title in ["Crash", "Hang"] {
-    bug = register.add_bug(Description { title, severity: :blocker })
+    bug = register.add_bug(Description { title, severity: :blocker }, me)
     _ = register.log_fix(bug, merge, [side], "", at, me)
     register.log_pass(bug, Finding { build: merge, platform: console, at, by: me })
     register.log_sighting(bug, Finding { build: root, platform: console, at, by: me })
@@ -52,6 +56,30 @@ fn numbers_in(text: Str) -> List<(Int, Int)> {
 
 fn are_distinct_below(ids: [Int], limit: Int) -> Bool {
   Set.of(ids).size == ids.size and ids.all(id => id < limit)
+}
+
+fn are_sound(origins: [Origin], limit: Int) -> Bool {
+  Set.of(origins).size == origins.size and origins.all(it => it.1 < limit)
+}
+
+// In the sample, each build and platform has one link.
+fn has_sound_origins(file: Contents) -> Bool {
+  Ledger { platforms, builds, .. } = file.ledger
+  for bug in file.bugs {
+    Evidence { sightings, passes, fixes } = bug.evidence
+    kinds = [
+      sightings.map(it => it.origin),
+      passes.map(it => it.origin),
+      fixes.map(it => it.origin),
+    ]
+    if not kinds.all(it => are_sound(it, file.next_origin)) { return false }
+  }
+
+  are_sound(file.bugs.map(it => it.origin), file.next_origin)
+    and platforms.map(it => it.id) == file.platforms.map(it => it.id)
+    and builds.map(it => it.id) == file.builds.map(it => it.id)
+    and are_sound(platforms.map(it => it.origin), Int.max_value())
+    and are_sound(builds.map(it => it.origin), Int.max_value())
 }
 
 fn is_whole(file: Contents) -> Bool {
@@ -79,7 +107,8 @@ fn is_whole(file: Contents) -> Bool {
     if not fixes.flat_map(it => it.copies + [it.build]).all(id => made.has(id)) { return false }
   }
 
-  are_distinct_below(platforms, file.next_id)
+  has_sound_origins(file)
+    and are_distinct_below(platforms, file.next_id)
     and are_distinct_below(file.builds.map(it => Int(it.id)), file.next_id)
     and are_distinct_below(file.bugs.map(it => Int(it.id)), file.next_bug)
 }
@@ -124,9 +153,9 @@ test "whatever one number of a file is, the file is refused or can be added to" 
     var register = read_register("{text[..from]}{number}{text[to..]}") else continue
     opened += 1
     for name in ["one", "two"] {
-      platform = register.add_platform(name)
-      added = register.add_build(Build { ..build(0, []), name, platforms: [platform] })
-      bug = register.add_bug(Description { title: name, severity: :minor })
+      platform = register.add_platform(name, me)
+      added = register.add_build(Build { ..build(0, []), name, platforms: [platform] }, me)
+      bug = register.add_bug(Description { title: name, severity: :minor }, me)
       register.log_sighting(bug, Finding { build: added, platform, at: Moment.from_ms(0), by: me })
     }
 
@@ -134,4 +163,20 @@ test "whatever one number of a file is, the file is refused or can be added to" 
   }
 
   expect opened > 0 or number > 1_000_000
+}
+
+test "a file is refused if something in it has lost its origin" {
+  text = json.encode(sample())
+  origin = `,"origin":[7,` + "{each(8..=11)}]"
+  expect text.contains(origin) and read_register(text.replace(origin, "")) is none
+}
+
+test "an old register opens with its marks, and is the same game wherever it's read" {
+  register = read_register(old_file) else panic("it opens")
+  (lineage, evidence) = (register.lineage(), register.bugs[0].evidence)
+  expect register.builds.map(it => mark_of(lineage, evidence, it.id, pc))
+    == [:seen, :presumed_present, :verified]
+  expect register.identity is not none and read_saved(old_file) == register
+  expect read_register(json.encode(register)) == register
+  expect read_saved(old_file.replace("Again.", "Twice."))?.identity != register.identity
 }

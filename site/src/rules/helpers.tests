@@ -5,7 +5,7 @@ import ./register { Author, Bug, BugId, Severity }
 
 pub const pc = PlatformId(1)
 pub const console = PlatformId(2)
-pub const me = Author { name: "" }
+pub const me = Author { name: "", stamp: 7 }
 
 pub fn build(id: Int, parents: [Int], line: Str = "main") -> Build {
   Build {
@@ -53,3 +53,16 @@ pub fn logged(events: [Event]) -> Evidence {
 pub fn bug(id: Int, severity: Severity, events: [Event]) -> Bug {
   Bug { id: BugId(id), title: "Bug {id}", severity, evidence: logged(events) }
 }
+
+// A register as the page saved and downloaded it before there was merging. Its bug was seen in
+// dev 1, passed in dev 2, seen again in dev 1, and passed in dev 3.
+pub const old_file = `{"game":"Old","platforms":[{"id":1,"name":"PC"}],"builds":[`
+  + `{"id":2,"name":"dev 1","line":"main","parents":[],"platforms":[1],"stage":"internal"},`
+  + `{"id":3,"name":"dev 2","line":"main","parents":[2],"platforms":[1],"stage":"internal"},`
+  + `{"id":4,"name":"dev 3","line":"main","parents":[3],"platforms":[1],"stage":"candidate"}],`
+  + `"bugs":[{"id":1,"title":"Crash","severity":"blocker","details":"","evidence":{"sightings":[`
+  + `{"id":5,"build":2,"platform":1,"note":"","at":"2026-12-01T10:00:00Z"},`
+  + `{"id":7,"build":2,"platform":1,"note":"Again.","at":"2026-12-01T12:00:00Z"}],"passes":[`
+  + `{"id":6,"build":3,"platform":1,"note":"","at":"2026-12-01T11:00:00Z"},`
+  + `{"id":8,"build":4,"platform":1,"note":"","at":"2026-12-01T13:00:00Z"}],"fixes":[]}}],`
+  + `"next_bug":2,"next_id":9}`

@@ -33,7 +33,7 @@ fn platform(on_pc: Bool) -> PlatformId {
 
 fn add(edit register: Register, name: Str, line: Str, parents: [BuildId]) {
   platforms = [platform(true), platform(false)]
-  _ = register.add_build(Build { id: BuildId(0), name, line, parents, platforms })
+  _ = register.add_build(Build { id: BuildId(0), name, line, parents, platforms }, me)
 }
 
 fn take_step(edit register: Register, step: Step, name: Str) {
@@ -153,9 +153,9 @@ fn expect_marks_of_model(register: Register) {
 }
 
 test "every mark and refusal agrees with the model, after each step" (steps: [Step; 20]) {
-  var register = Register("Game")
-  _ = register.add_platform("Console")
-  _ = register.add_bug(Description { title: "Bug", severity: :blocker })
+  var register = Register("Game", 1)
+  _ = register.add_platform("Console", me)
+  _ = register.add_bug(Description { title: "Bug", severity: :blocker }, me)
   add(edit register, "first", "main", [])
   for number, step in steps {
     expected = expected_refusal(register, step)

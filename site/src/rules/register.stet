@@ -6,9 +6,11 @@ import ./builds {
 }
 import ./evidence { Evidence, Fix, Report, ReportId }
 import ./marks
+import ./origins { Ledger, Link, Origin, first_stamp, no_origin }
 
 part register_bugs
 part register_builds
+part register_upgrade
 
 pub type BugId = distinct Int
 
@@ -27,10 +29,12 @@ pub data Bug is Json {
   severity: Severity,
   details: Text = "",
   evidence: Evidence = Evidence {},
+  origin: Origin = no_origin,
 }
 
-// Who is making a change. The name may be empty.
-pub data Author { name: Text }
+// Who is making a change. The name may be empty. The stamp is drawn afresh for each change, since
+// after Undo, or in another copy, the same numbers are given out again.
+pub data Author { name: Text, stamp: Int }
 
 // A change that's refused leaves the register as it was.
 pub table Refusal   | message: Str {
@@ -56,6 +60,11 @@ pub type Register {
   pub readonly bugs: List<Bug> = [],
   next_bug: Int = 1,
   next_id: Int,
+
+  // All the copies of a game share this. It's none in one that has yet to be upgraded.
+  pub readonly identity: Int? = none,
+  pub readonly ledger: Ledger = Ledger {},
+  next_origin: Int = 1,
 }
   claim has_parents_first(@builds)
 
@@ -89,12 +98,21 @@ pub type Register {
   // allow(slow-guard): each report is compared only with the others of its own bug.
   claim every bug in @bugs { has_distinct_ids(bug.evidence) }
 
+  // So whatever is made next has an origin of its own.
+  claim every bug in @bugs { was_made_before(bug, @next_origin) }
+
+  // No bug is here twice, and no bug has a report twice.
+  // allow(slow-guard): these compare no more pairs than the checks of the ids do.
+  claim @identity is none or has_nothing_twice(@bugs)
+
   // A report is lost only when someone withdraws it or deletes its bug. This and the next claim
   // cover changes that are added later, too.
   claim every method except [withdraw, remove_bug] { keeps_reports(old @bugs, @bugs) }
 
   // So a number isn't given out again after what had it has gone.
   claim every method { @next_bug >= old @next_bug and @next_id >= old @next_id }
+
+  claim every method { @identity == old @identity }
 
 pub Register is Json
 
@@ -146,14 +164,43 @@ fn has_distinct_ids(evidence: Evidence) -> Bool {
 
 fn has_report(reports: [Report], id: ReportId) -> Bool { reports.any(it => it.id == id) }
 
-pub fn Register.new(game: Str) -> Register {
-  Register { game, platforms: [Platform { id: PlatformId(1), name: "PC" }], next_id: 2 }
+fn was_made_before(bug: Bug, next_origin: Int) -> Bool {
+  bug.origin.1 < next_origin
+    and bug.evidence.sightings.all(it => it.origin.1 < next_origin)
+    and bug.evidence.passes.all(it => it.origin.1 < next_origin)
+    and bug.evidence.fixes.all(it => it.origin.1 < next_origin)
+}
+
+fn has_nothing_twice(bugs: [Bug]) -> Bool {
+  every at, bug in bugs {
+    has_distinct_origins(bug.evidence) and not bugs[..at].any(it => it.origin == bug.origin)
+  }
+}
+
+fn has_distinct_origins(evidence: Evidence) -> Bool {
+  Evidence { sightings, passes, fixes } = evidence
+  (every at, report in sightings { not sightings[..at].any(it => it.origin == report.origin) })
+    and (every at, report in passes { not passes[..at].any(it => it.origin == report.origin) })
+    and every at, fix in fixes { not fixes[..at].any(it => it.origin == fix.origin) }
+}
+
+pub fn Register.new(game: Str, identity: Int) -> Register {
+  pc = Platform { id: PlatformId(1), name: "PC" }
+  ledger = Ledger { platforms: [Link { origin: (first_stamp, 1), id: pc.id }] }
+  Register { game, platforms: [pc], next_id: 2, identity, ledger, next_origin: 2 }
+}
+
+fn Register.new_origin(edit self, by: Author) -> Origin {
+  @next_origin += 1
+  (by.stamp, @next_origin - 1)
 }
 
 // No team could count this far, or from there to where an Int overflows.
 const highest_number = Int.max_value() / 2
 
-pub fn Register.has_numbers_left(self) -> Bool { max(@next_id, @next_bug) <= highest_number }
+pub fn Register.has_numbers_left(self) -> Bool {
+  max(max(@next_id, @next_bug), @next_origin) <= highest_number
+}
 
 pub fn Register.lineage(self) -> Lineage {
   claim result.builds == @builds

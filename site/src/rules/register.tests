@@ -1,30 +1,30 @@
 import ./helpers { me, build, pc }
 
 fn add(edit register: Register, name: Str, parents: [BuildId], line: Str = "main") -> BuildId {
-  register.add_build(Build { id: BuildId(0), name, line, parents, platforms: [pc] })
+  register.add_build(Build { id: BuildId(0), name, line, parents, platforms: [pc] }, me)
 }
 
 fn names(register: Register) -> List<Text> { register.builds.map(it => it.name) }
 
 test "a build needs a name of its own, a line, a platform and known parents" {
-  var register = Register("Game")
+  var register = Register("Game", 1)
   first = add(edit register, " Alpha ", [])
   expect names(register) == ["Alpha"]
   expect add(edit register, " ", [first]) fails Refusal.no_name
   expect add(edit register, "ALPHA", [first]) fails Refusal.name_taken
   expect add(edit register, "Beta", [first], line: " ") fails Refusal.no_line
   expect add(edit register, "Beta", [BuildId(99)]) fails Refusal.gone
-  expect register.add_build(Build { ..build(0, []), platforms: [] }) fails Refusal.no_platform
+  expect register.add_build(Build { ..build(0, []), platforms: [] }, me) fails Refusal.no_platform
 
   _ = add(edit register, "Beta", [first], line: "Main ")
   expect register.builds.map(it => it.line) == ["main", "main"]
 }
 
 test "a build can't be given a platform twice, by a change or by a file" {
-  var register = Register("Game")
+  var register = Register("Game", 1)
   _ = add(edit register, "a", [])
   twice = Build { ..register.builds[0], name: "b", platforms: [pc, pc] }
-  expect register.add_build(twice) fails Refusal.platform_twice
+  expect register.add_build(twice, me) fails Refusal.platform_twice
   expect register.change_build(twice) fails Refusal.platform_twice
 
   text = json.encode(register).replace(`"platforms":[1]`, `"platforms":[1,1]`)
@@ -32,7 +32,7 @@ test "a build can't be given a platform twice, by a change or by a file" {
 }
 
 test "a forgotten build can be slotted in, but no build can become its own ancestor" {
-  var register = Register("Game")
+  var register = Register("Game", 1)
   a = add(edit register, "a", [])
   c = add(edit register, "c", [a])
   b = add(edit register, "b", [a])
@@ -43,7 +43,7 @@ test "a forgotten build can be slotted in, but no build can become its own ances
 }
 
 test "only a build without children can be removed" {
-  var register = Register("Game")
+  var register = Register("Game", 1)
   a = add(edit register, "a", [])
   b = add(edit register, "b", [a])
   expect register.remove_build(a) fails Refusal.has_children
@@ -53,15 +53,15 @@ test "only a build without children can be removed" {
 }
 
 test "a platform that's removed leaves the builds that have others" {
-  var register = Register("Game")
+  var register = Register("Game", 1)
   expect register.remove_platform(pc) fails Refusal.only_platform
-  deck = register.add_platform("Deck")
+  deck = register.add_platform("Deck", me)
   expect register.rename_platform(deck, "pc") fails Refusal.name_taken
   register.rename_platform(deck, "DECK")
   expect register.platform_name(deck) == "DECK"
 
   _ = add(edit register, "a", [])
-  _ = register.add_build(Build { ..build(0, []), platforms: [pc, deck] })
+  _ = register.add_build(Build { ..build(0, []), platforms: [pc, deck] }, me)
   expect register.remove_platform(pc) fails Refusal.only_platform
   register.remove_platform(deck)
   expect register.builds.all(it => it.platforms == [pc])
@@ -74,11 +74,11 @@ fn mark(register: Register, build: BuildId) -> marks.Mark {
 }
 
 test "a bug is seen, fixed, verified and reopened, and each report can be withdrawn" {
-  var register = Register("Game")
+  var register = Register("Game", 1)
   a = add(edit register, "a", [])
   b = add(edit register, "b", [a])
   c = add(edit register, "c", [b])
-  bug = register.add_bug(Description { title: "Crash", severity: :blocker })
+  bug = register.add_bug(Description { title: "Crash", severity: :blocker }, me)
   register.log_sighting(bug, Finding { build: a, platform: pc, at: noon, by: me })
   fix = register.log_fix(bug, b, [], "", noon, me)
   register.log_pass(bug, Finding { build: c, platform: pc, at: noon, by: me })
@@ -95,11 +95,11 @@ test "a bug is seen, fixed, verified and reopened, and each report can be withdr
 }
 
 test "what has reports stays, and a copy of a fix goes with its build" {
-  var register = Register("Game")
-  deck = register.add_platform("Deck")
-  a = register.add_build(Build { ..build(0, []), platforms: [pc, deck] })
+  var register = Register("Game", 1)
+  deck = register.add_platform("Deck", me)
+  a = register.add_build(Build { ..build(0, []), platforms: [pc, deck] }, me)
   b = add(edit register, "b", [])
-  bug = register.add_bug(Description { title: "Crash", severity: :minor })
+  bug = register.add_bug(Description { title: "Crash", severity: :minor }, me)
   register.log_sighting(bug, Finding { build: a, platform: deck, at: noon, by: me })
   expect register.log_pass(bug, Finding {
     build: b,
@@ -123,13 +123,13 @@ test "what has reports stays, and a copy of a fix goes with its build" {
 }
 
 test "a removed bug's number isn't given out again" {
-  var register = Register("Game")
-  register.remove_bug(register.add_bug(Description { title: "One", severity: :minor }))
-  expect register.add_bug(Description { title: "Two", severity: :minor }) == BugId(2)
+  var register = Register("Game", 1)
+  register.remove_bug(register.add_bug(Description { title: "One", severity: :minor }, me))
+  expect register.add_bug(Description { title: "Two", severity: :minor }, me) == BugId(2)
 }
 
 test "a register reads back, unless it's been edited so that it breaks a rule" {
-  var register = Register("Game")
+  var register = Register("Game", 1)
   a = add(edit register, "a", [])
   _ = add(edit register, "b", [a])
   text = json.encode(register)
@@ -141,10 +141,10 @@ test "a register reads back, unless it's been edited so that it breaks a rule" {
 // A register as a file. It has the builds 2 and 3, and two reports of each kind, with the ids 4 to
 // 9. The newest is a sighting, a pass or a fix, as `newest` is 0, 1 or 2.
 fn file_ending_with(newest: Int) -> Text {
-  var register = Register("Game")
+  var register = Register("Game", 1)
   a = add(edit register, "a", [])
   b = add(edit register, "b", [a])
-  bug = register.add_bug(Description { title: "Crash", severity: :blocker })
+  bug = register.add_bug(Description { title: "Crash", severity: :blocker }, me)
   for turn in 1..=6 {
     match (newest + turn) % 3 {
       0 => register.log_sighting(bug, Finding { build: b, platform: pc, at: noon, by: me })

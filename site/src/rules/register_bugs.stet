@@ -32,7 +32,7 @@ spec fn is_described_by(bug: Bug, description: Description) -> Bool {
     and bug.details == unicode.trim(description.details)
 }
 
-pub fn Register.add_bug(edit self, description: Description) -> BugId {
+pub fn Register.add_bug(edit self, description: Description, by: Author) -> BugId {
   claim if fails { identical(self, old self) }
   claim fails == unicode.trim(description.title).is_empty()
   claim changes_only_bugs(old self, self)
@@ -47,8 +47,9 @@ pub fn Register.add_bug(edit self, description: Description) -> BugId {
 
   id = BugId(@next_bug)
   Description { title, severity, details } = description.tidied()
+  origin = @new_origin(by)
   @next_bug += 1
-  @bugs.push(Bug { id, title, severity, details })
+  @bugs.push(Bug { id, title, severity, details, origin })
   id
 }
 
@@ -210,6 +211,7 @@ pub fn Register.log_fix(
     fail Refusal.gone
   }
 
+  origin = @new_origin(by)
   fix = Fix {
     id: ReportId(@next_id),
     build,
@@ -217,6 +219,7 @@ pub fn Register.log_fix(
     note: unicode.trim(note),
     at,
     by: unicode.trim(by.name),
+    origin,
   }
 
   @next_id += 1
@@ -316,6 +319,7 @@ fn Register.position_of(self, id: BugId) -> Size {
 fn Register.new_report(edit self, finding: Finding) -> Report {
   Finding { build, platform, note, at, by } = finding
   if not is_made(@builds, build, platform) { fail Refusal.gone }
+  origin = @new_origin(by)
   @next_id += 1
   Report {
     id: ReportId(@next_id - 1),
@@ -324,5 +328,6 @@ fn Register.new_report(edit self, finding: Finding) -> Report {
     note: unicode.trim(note),
     at,
     by: unicode.trim(by.name),
+    origin,
   }
 }

@@ -1,7 +1,7 @@
 // Changes to a register's platforms and builds.
 part of register
 
-pub fn Register.add_platform(edit self, typed: Str) -> PlatformId {
+pub fn Register.add_platform(edit self, typed: Str, by: Author) -> PlatformId {
   claim if fails { identical(self, old self) }
   claim @game == old @game and @builds == old @builds and @bugs == old @bugs
   claim if succeeds {
@@ -10,8 +10,10 @@ pub fn Register.add_platform(edit self, typed: Str) -> PlatformId {
 
   name = tidy_name(typed, taken: @platforms.map(it => it.name))
   id = PlatformId(@next_id)
+  origin = @new_origin(by)
   @next_id += 1
   @platforms.push(Platform { id, name })
+  @ledger.platforms.push(Link { origin, id })
   id
 }
 
@@ -92,7 +94,7 @@ spec fn is_complete(register: Register, draft: Build, id: BuildId) -> Bool {
 }
 
 // The new build has all of `draft` but its id.
-pub fn Register.add_build(edit self, draft: Build) -> BuildId {
+pub fn Register.add_build(edit self, draft: Build, by: Author) -> BuildId {
   claim if fails { identical(self, old self) }
   claim succeeds == is_complete(old self, draft, BuildId(old @next_id))
   claim @game == old @game and @platforms == old @platforms and @bugs == old @bugs
@@ -105,8 +107,10 @@ pub fn Register.add_build(edit self, draft: Build) -> BuildId {
 
   id = BuildId(@next_id)
   build = @tidy_build(Build { ..draft, id })
+  origin = @new_origin(by)
   @next_id += 1
   @builds.push(build)
+  @ledger.builds.push(Link { origin, id })
   id
 }
 

@@ -50,7 +50,8 @@ fn totals(register: Register) -> Text {
 
 view Welcome() {
   fn start() {
-    store.change_or_tell("Started a new game.", it => it = Register(store.new_game_name))
+    game = store.new_game()
+    store.change_or_tell("Started a new game.", it => it = copy game)
   }
 
   <p class="welcome">

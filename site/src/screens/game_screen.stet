@@ -7,7 +7,6 @@ import uploads
 import widgets/dialog
 import widgets/toasts
 import ../app { Shell }
-import ../example { example }
 import ../parts/storage_notice { SetAsideNotice }
 import ../rules/files { read_register }
 import ../rules/register { Platform, Register }
@@ -34,8 +33,8 @@ view Names() {
   }
 
   fn add_platform() {
-    name = @new_platform
-    _ = store.change("Added {name.trim()}.", it => it.add_platform(name)) catch refusal {
+    (name, by) = (@new_platform, store.author())
+    _ = store.change("Added {name.trim()}.", it => it.add_platform(name, by)) catch refusal {
       toasts.show(refusal.message, kind: :error)
       return
     }
@@ -133,10 +132,10 @@ view Backup() {
     <SetAsideNotice/>
     <h2>"Start over"</h2>
     <div class="row">
-      <button on.click={await replace_with(Register(store.new_game_name), "Started a new game.")}>
+      <button on.click={await replace_with(store.new_game(), "Started a new game.")}>
         "Start a new game"
       </button>
-      <button on.click={await replace_with(example(Clock.now()), "Loaded the example.")}>
+      <button on.click={await replace_with(store.new_example(), "Loaded the example.")}>
         "Load the example"
       </button>
     </div>
@@ -144,6 +143,7 @@ view Backup() {
 }
 
 fn download() {
+  store.save_example()
   Files.download(File([json.encode(store.register)], "bug-register.json"))
 }
 

@@ -2,14 +2,15 @@
 import json
 import test_tabs { BrowserTab, css, open_tab }
 import ../example { Story }
+import ../rules/helpers { me }
 import ../rules/register { Register }
 
 pub const all_three: [Str; 3] = ["PC", "PS5", "Switch"]
 
 // A game with those platforms and one blocker, and no builds yet.
 pub fn one_blocker() -> Story {
-  var game = Story { register: Register("Game"), at: Moment.from_ms(0) }
-  for name in all_three[1..] { _ = game.register.add_platform(name) }
+  var game = Story { register: Register("Game", 1), at: Moment.from_ms(0) }
+  for name in all_three[1..] { _ = game.register.add_platform(name, me) }
   game.bug("Crash", :blocker, "")
   game
 }

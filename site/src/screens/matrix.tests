@@ -2,6 +2,7 @@ import json
 import test_tabs { css, open_tab }
 import ../example { example }
 import ../rules/lines { current_builds }
+import ../rules/helpers as rules { me }
 import ./helpers { all_three, board_row, board_states, one_blocker, open_board, pips }
 
 with test_tabs
@@ -88,10 +89,10 @@ test "a candidate doesn't replace the demo that players have" {
 }
 
 test "a long history shows its recent builds and its current ones, until all are asked for" {
-  var register = example(Clock.now())
+  var register = example(Clock.now(), 1)
   for number in 48..=62 {
     newest = register.builds[register.builds.size - 1]
-    _ = register.add_build(Build { ..newest, name: "dev {number}", parents: [newest.id] })
+    _ = register.add_build(Build { ..newest, name: "dev {number}", parents: [newest.id] }, me)
   }
 
   tab = open_tab("/")

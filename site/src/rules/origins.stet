@@ -1,0 +1,29 @@
+// How a thing is known in every copy of a register. Its id and its name hold in just one.
+import json { Json }
+import ./builds { BuildId, PlatformId }
+
+// The stamp of the change that made a thing, and a number that counts up in the register where that
+// was. It's a pair, and not a record, since a register saves a great many.
+pub type Origin = (Int, Int)
+
+// What a thing has when it's read from a register that was saved before there were origins.
+pub const no_origin: Origin = (0, 0)
+
+// The stamp of all that a game began with. There were no copies of it yet, so nothing can clash.
+pub const first_stamp = 1
+
+// A stamp is drawn at random from below this, so that any reader of JSON keeps all of its digits.
+pub const stamp_limit = 1_000_000_000_000_000
+
+// Says that what was added with this origin has this id here.
+pub data Link<Id> { origin: Origin, id: Id }
+
+pub Link<Id: Json> is Json
+
+// What a register remembers for the sake of merging. Nothing is ever taken out of it.
+pub data Ledger is Json {
+  // A build or a platform has several links if it was added separately in several registers. If it
+  // has links and isn't there, it was deleted.
+  platforms: List<Link<PlatformId>> = [],
+  builds: List<Link<BuildId>> = [],
+}
