@@ -3,7 +3,7 @@ import json { Json }
 import ./builds { BuildId, Lineage, PlatformId }
 import ./origins { Origin, no_origin }
 
-// These count up, so a greater id was logged later.
+// These count up, so a greater id was logged or merged into this register later.
 pub type ReportId = distinct Int
 
 // Someone tried one build on one platform.
@@ -15,6 +15,10 @@ pub data Report is Json {
   at: Moment,
   by: Text = "",
   origin: Origin = no_origin,
+
+  // For a pass, the bug's sightings that the register had when it was logged. It's newer than
+  // those, and older than every other.
+  had: List<Origin> = [],
 }
 
 // A fix notice. The fix was made in `build`, and copied by hand to each of `copies`.
@@ -74,11 +78,11 @@ pub fn Evidence.is_fixed_in(self, lineage: Lineage, build: BuildId) -> Bool {
   @fixes.any(fix => @holds(lineage, fix, build))
 }
 
-// A pass is out of date once the bug is seen again in its build's history, unless a newer fix
-// stands between the two.
+// A pass is out of date once its build's history has a sighting that it was logged without, unless
+// a newer fix stands between the two.
 pub fn Evidence.is_up_to_date(self, lineage: Lineage, pass: Report) -> Bool {
   @is_fixed_in(lineage, pass.build)
-    or not @sightings.any(seen => seen.id > pass.id and lineage.contains(pass.build, seen.build))
+    or @sightings.all(it => not lineage.contains(pass.build, it.build) or pass.had.has(it.origin))
 }
 
 // Whether this pass shows that the bug hadn't yet come into the code that `build` has. The pass

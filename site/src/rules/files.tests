@@ -72,6 +72,7 @@ fn has_sound_origins(file: Contents) -> Bool {
       passes.map(it => it.origin),
       fixes.map(it => it.origin),
     ]
+    if passes.flat_map(it => it.had).any(it => it.1 >= file.next_origin) { return false }
     if not kinds.all(it => are_sound(it, file.next_origin)) { return false }
   }
 

@@ -37,12 +37,14 @@ pub fn logged(events: [Event]) -> Evidence {
   var evidence = Evidence {}
   for position, event in events {
     (id, at) = (ReportId(position), Moment.from_ms(0))
+    origin = (me.stamp, position)
+    had = evidence.sightings.map(it => it.origin)
     match event {
       :seen(number, platform) =>
-        evidence.sightings.push(Report { id, build: BuildId(number), platform, at })
+        evidence.sightings.push(Report { id, build: BuildId(number), platform, at, origin })
       :passed(number, platform) =>
-        evidence.passes.push(Report { id, build: BuildId(number), platform, at })
-      :fixed(number) => evidence.fixes.push(Fix { id, build: BuildId(number), at })
+        evidence.passes.push(Report { id, build: BuildId(number), platform, at, origin, had })
+      :fixed(number) => evidence.fixes.push(Fix { id, build: BuildId(number), at, origin })
       :copied(number) => evidence.fixes[evidence.fixes.size - 1].copies.push(BuildId(number))
     }
   }

@@ -80,10 +80,10 @@ pub fn mark_of(lineage: Lineage, evidence: Evidence, build: BuildId, platform: P
   // Only a pass of this very build, on this very platform, verifies it.
   claim if result == :verified { not passes.is_empty() }
 
-  // And it does so just if it's newer than every sighting upstream, or there's such a fix.
+  // And it does so just if it was logged with every sighting upstream, or there's such a fix.
   claim (result == :verified)
     == (result != :seen and any pass in passes {
-      (every sighting in upstream { sighting.id <= pass.id }) or any fix in in_reach {
+      (every sighting in upstream { pass.had.has(sighting.origin) }) or any fix in in_reach {
         every sighting in upstream { not is_after(lineage, sighting.build, fix) }
       }
     })
@@ -91,7 +91,7 @@ pub fn mark_of(lineage: Lineage, evidence: Evidence, build: BuildId, platform: P
   // A sighting leaves the bug open until there's a newer fix or a newer pass.
   claim every sighting in upstream {
     if (every fix in in_reach { is_after(lineage, sighting.build, fix) })
-        and (every pass in passes { pass.id < sighting.id }) {
+        and (every pass in passes { not pass.had.has(sighting.origin) }) {
       result.is_open
     }
   }

@@ -1,3 +1,4 @@
+import ./evidence { ReportId }
 import ./helpers { Event, build, console, logged, pc, two_lines }
 
 table letter(mark: Mark) -> Str {
@@ -64,6 +65,15 @@ test "a sighting reopens builds that were verified, until they pass again" {
   expect marks(events) == "pffpp fff"
   expect marks(events + [:passed(5, pc)]) == "pffpV fff"
   expect marks([:seen(4, pc), :passed(4, pc)]) == "pppSp ppp"
+}
+
+test "a pass is newer than just the sightings that it was logged with, whatever their ids" {
+  var evidence = logged([:seen(2, pc), :seen(3, console), :passed(4, pc)])
+  expect mark_of(two_lines(), evidence, BuildId(4), pc) == :verified
+  evidence.sightings[1].id = ReportId(99)
+  expect mark_of(two_lines(), evidence, BuildId(4), pc) == :verified
+  _ = evidence.passes[0].had.remove(each(0, 1))
+  expect mark_of(two_lines(), evidence, BuildId(4), pc) == :presumed_present
 }
 
 test "a newer fix closes it again, and an old sighting that's logged late doesn't undo that" {

@@ -98,7 +98,7 @@ pub type Register {
   // allow(slow-guard): each report is compared only with the others of its own bug.
   claim every bug in @bugs { has_distinct_ids(bug.evidence) }
 
-  // So whatever is made next has an origin of its own.
+  // So whatever is made next has an origin of its own, and no pass has had it.
   claim every bug in @bugs { was_made_before(bug, @next_origin) }
 
   // No bug is here twice, and no bug has a report twice.
@@ -168,6 +168,7 @@ fn was_made_before(bug: Bug, next_origin: Int) -> Bool {
   bug.origin.1 < next_origin
     and bug.evidence.sightings.all(it => it.origin.1 < next_origin)
     and bug.evidence.passes.all(it => it.origin.1 < next_origin)
+    and bug.evidence.passes.all(pass => pass.had.all(it => it.1 < next_origin))
     and bug.evidence.fixes.all(it => it.origin.1 < next_origin)
 }
 

@@ -164,6 +164,12 @@ pub fn Register.log_pass(edit self, id: BugId, finding: Finding) {
   claim @evidence_of(id).sightings == was.sightings and @evidence_of(id).fixes == was.fixes
   claim if succeeds { adds_report(was.passes, @evidence_of(id).passes, finding) }
 
+  // It's newer than the sightings that are here now, and than no others.
+  claim if succeeds {
+    @evidence_of(id).passes.last() is some(added)
+      and added.had == was.sightings.map(it => it.origin)
+  }
+
   // That build is now verified on that platform, unless the bug has been seen there.
   claim if succeeds {
     every lineage: Lineage {
@@ -172,7 +178,8 @@ pub fn Register.log_pass(edit self, id: BugId, finding: Finding) {
   }
 
   at = @position_of(id)
-  pass = @new_report(finding)
+  had = @bugs[at].evidence.sightings.map(it => it.origin)
+  pass = Report { ..@new_report(finding), had }
   @bugs[at].evidence.passes.push(pass)
 }
 

@@ -20,9 +20,15 @@ fn upgraded_bug(bug: Bug) -> Bug {
   Evidence { sightings, passes, fixes } = bug.evidence
   evidence = Evidence {
     sightings: sightings.map(it => Report { ..it, origin: (first_stamp, Int(it.id)) }),
-    passes: passes.map(it => Report { ..it, origin: (first_stamp, Int(it.id)) }),
+    passes: passes.map(it => upgraded_pass(it, sightings)),
     fixes: fixes.map(it => Fix { ..it, origin: (first_stamp, Int(it.id)) }),
   }
 
   Bug { ..bug, evidence, origin: (first_stamp, Int(bug.id)) }
+}
+
+// Everything was logged in this one register, so the ids say what came first.
+fn upgraded_pass(pass: Report, sightings: [Report]) -> Report {
+  had = sightings.filter(it => it.id < pass.id).map(it => (first_stamp, Int(it.id)))
+  Report { ..pass, origin: (first_stamp, Int(pass.id)), had }
 }

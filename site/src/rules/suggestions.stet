@@ -119,7 +119,8 @@ fn try_out(
   doubts: [InDoubt],
 ) -> Check {
   report = Report { id: ReportId(Int.max_value()), build, platform, at: Moment.from_ms(0) }
-  if_passed = Evidence { ..evidence, passes: evidence.passes + [report] }
+  pass = Report { ..report, had: evidence.sightings.map(it => it.origin) }
+  if_passed = Evidence { ..evidence, passes: evidence.passes + [pass] }
   if_seen = Evidence { ..evidence, sightings: evidence.sightings + [report] }
   (pass_points, pass_informs) = settled(lineage, if_passed, platform, doubts)
   (seen_points, seen_informs) = settled(lineage, if_seen, platform, doubts)
