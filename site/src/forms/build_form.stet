@@ -86,8 +86,8 @@ pub view EditBuildForm(build: Build, on.close) {
   }
 
   fn delete() {
-    id = build.id
-    store.change("Deleted {build.name}.", it => it.remove_build(id)) catch refusal {
+    (id, by) = (build.id, store.author())
+    store.change("Deleted {build.name}.", it => it.remove_build(id, by)) catch refusal {
       @problem = refusal.message
       return
     }

@@ -56,12 +56,12 @@ pub view CopiesForm(bug: Bug, fix: Fix, on.close) {
   var first_copies = fix.copies
 
   fn save() {
-    (id, fix_id) = (bug.id, fix.id)
+    (id, fix_id, by) = (bug.id, fix.id, store.author())
     added = @copies.filter(it => not @first_copies.has(it))
     dropped = @first_copies.filter(it => not @copies.has(it))
     store.change("Changed where the fix for #{id} is copied.", it => {
       for build in added { it.copy_fix(id, fix_id, build) }
-      for build in dropped { it.withdraw_copy(id, fix_id, build) }
+      for build in dropped { it.withdraw_copy(id, fix_id, build, by) }
     }) catch refusal {
       @problem = refusal.message
       return

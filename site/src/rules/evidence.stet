@@ -43,6 +43,12 @@ pub fn Evidence.origins(self) -> List<Origin> {
   @sightings.map(it => it.origin) + @passes.map(it => it.origin) + @fixes.map(it => it.origin)
 }
 
+pub fn Evidence.origin_of(self, id: ReportId) -> Origin? {
+  @sightings.first_where(it => it.id == id)?.origin
+    else @passes.first_where(it => it.id == id)?.origin
+    else @fixes.first_where(it => it.id == id)?.origin
+}
+
 pub fn Report.is_of(self, build: BuildId, platform: PlatformId) -> Bool {
   @build == build and @platform == platform
 }

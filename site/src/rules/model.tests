@@ -46,7 +46,9 @@ fn take_step(edit register: Register, step: Step, name: Str) {
       add(edit register, name, "main", [picked(register, a).id, picked(register, b).id])
     :set_parent(of, to) =>
       register.change_build(Build { ..picked(register, of), parents: [picked(register, to).id] })
-    :remove(it) => if register.builds.size > 1 { register.remove_build(picked(register, it).id) }
+    :remove(it) => if register.builds.size > 1 {
+      register.remove_build(picked(register, it).id, me)
+    }
     :see(it, on_pc) => register.log_sighting(bug, Finding {
       build: picked(register, it).id,
       platform: platform(on_pc),
@@ -69,7 +71,7 @@ fn take_step(edit register: Register, step: Step, name: Str) {
     }
     :withdraw_fix(it) => if evidence.fixes.get(it) is some(fix) { register.withdraw(bug, fix.id) }
     :withdraw_copy(from) => if evidence.fixes.last() is some(fix) {
-      register.withdraw_copy(bug, fix.id, picked(register, from).id)
+      register.withdraw_copy(bug, fix.id, picked(register, from).id, me)
     }
   }
 }

@@ -20,10 +20,22 @@ pub data Link<Id> { origin: Origin, id: Id }
 
 pub Link<Id: Json> is Json
 
+pub data ReportOf is Json { bug: Origin, report: Origin }
+
+// `reports` are those that it had when it was deleted.
+pub data DeletedBug is Json { origin: Origin, reports: List<Origin> }
+
+// A copy that was withdrawn, or went with its build. `stamp` is that of the change.
+pub data DroppedCopy is Json { fix: ReportOf, build: BuildId, stamp: Int }
+
 // What a register remembers for the sake of merging. Nothing is ever taken out of it.
 pub data Ledger is Json {
   // A build or a platform has several links if it was added separately in several registers. If it
   // has links and isn't there, it was deleted.
   platforms: List<Link<PlatformId>> = [],
   builds: List<Link<BuildId>> = [],
+
+  withdrawn: List<ReportOf> = [],
+  deleted_bugs: List<DeletedBug> = [],
+  dropped_copies: List<DroppedCopy> = [],
 }

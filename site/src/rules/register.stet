@@ -6,7 +6,7 @@ import ./builds {
 }
 import ./evidence { Evidence, Fix, Report, ReportId }
 import ./marks
-import ./origins { Ledger, Link, Origin, first_stamp, no_origin }
+import ./origins { DeletedBug, DroppedCopy, Ledger, Link, Origin, ReportOf, first_stamp, no_origin }
 
 part register_bugs
 part register_builds

@@ -46,10 +46,10 @@ test "only a build without children can be removed" {
   var register = Register("Game", 1)
   a = add(edit register, "a", [])
   b = add(edit register, "b", [a])
-  expect register.remove_build(a) fails Refusal.has_children
-  register.remove_build(b)
+  expect register.remove_build(a, me) fails Refusal.has_children
+  register.remove_build(b, me)
   expect names(register) == ["a"]
-  expect register.remove_build(b) fails Refusal.gone
+  expect register.remove_build(b, me) fails Refusal.gone
 }
 
 test "a platform that's removed leaves the builds that have others" {
@@ -108,7 +108,7 @@ test "what has reports stays, and a copy of a fix goes with its build" {
     by: me,
   }) fails Refusal.gone
 
-  expect register.remove_build(a) fails Refusal.has_reports
+  expect register.remove_build(a, me) fails Refusal.has_reports
   expect register.remove_platform(deck) fails Refusal.has_reports
   expect register.change_build(Build {
     ..register.builds[0],
@@ -118,8 +118,31 @@ test "what has reports stays, and a copy of a fix goes with its build" {
   fix = register.log_fix(bug, a, [b], "", noon, me)
   register.copy_fix(bug, fix, b)
   expect register.bugs[0].evidence.fixes[0].copies == [b]
-  register.remove_build(b)
+  register.remove_build(b, me)
   expect register.bugs[0].evidence.fixes[0].copies.is_empty()
+}
+
+test "the ledger remembers what was withdrawn or deleted, and only if it was there" {
+  var register = Register("Game", 1)
+  a = add(edit register, "a", [])
+  b = add(edit register, "b", [])
+  c = add(edit register, "c", [])
+  bug = register.add_bug(Description { title: "Crash", severity: :minor }, me)
+  register.log_sighting(bug, Finding { build: a, platform: pc, at: noon, by: me })
+  fix = register.log_fix(bug, a, [b, c], "", noon, me)
+  Bug { origin, evidence, .. } = copy register.bugs[0]
+
+  for _ in 0..2 {
+    register.withdraw(bug, evidence.sightings[0].id)
+    register.withdraw_copy(bug, fix, b, me)
+  }
+
+  for it in [b, c] { register.remove_build(it, me) }
+  register.remove_bug(bug)
+  Ledger { withdrawn, dropped_copies, deleted_bugs, .. } = register.ledger
+  expect withdrawn == [ReportOf { bug: origin, report: evidence.sightings[0].origin }]
+  expect dropped_copies.map(it => it.build) == [b, c]
+  expect deleted_bugs == [DeletedBug { origin, reports: [evidence.fixes[0].origin] }]
 }
 
 test "a removed bug's number isn't given out again" {

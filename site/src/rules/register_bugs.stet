@@ -89,7 +89,8 @@ pub fn Register.remove_bug(edit self, id: BugId) {
   claim succeeds == has_bug(old self, id)
   claim changes_only_bugs(old self, self) and @bugs == (old @bugs).filter(it => it.id != id)
 
-  _ = @bugs.remove(@position_of(id))
+  bug = @bugs.remove(@position_of(id))
+  @ledger.deleted_bugs.push(DeletedBug { origin: bug.origin, reports: bug.evidence.origins() })
 }
 
 // Whether `now` is `was`, and then a report of this finding.
@@ -271,7 +272,7 @@ pub fn Register.copy_fix(edit self, id: BugId, fix: ReportId, to: BuildId) {
   if not copies.has(to) { copies.push(to) }
 }
 
-pub fn Register.withdraw_copy(edit self, id: BugId, fix: ReportId, from: BuildId) {
+pub fn Register.withdraw_copy(edit self, id: BugId, fix: ReportId, from: BuildId, by: Author) {
   spec was = old @evidence_of(id)
 
   claim if fails { identical(self, old self) }
@@ -282,7 +283,14 @@ pub fn Register.withdraw_copy(edit self, id: BugId, fix: ReportId, from: BuildId
 
   at = @position_of(id)
   fix_at = @bugs[at].evidence.fixes.find_where(it => it.id == fix) else fail Refusal.gone
+  @ledger.dropped_copies += copies_in(@bugs[at], @bugs[at].evidence.fixes[fix_at], from, by)
   @bugs[at].evidence.fixes[fix_at].copies.retain(it => it != from)
+}
+
+// What to remember when a fix loses its copy in a build, if it has one.
+fn copies_in(bug: Bug, fix: Fix, build: BuildId, by: Author) -> List<DroppedCopy> {
+  if not fix.copies.has(build) { return [] }
+  [DroppedCopy { fix: ReportOf { bug: bug.origin, report: fix.origin }, build, stamp: by.stamp }]
 }
 
 spec fn report_count(evidence: Evidence) -> Int {
@@ -304,7 +312,12 @@ pub fn Register.withdraw(edit self, id: BugId, report: ReportId) {
   claim report_count(@evidence_of(id)) >= report_count(was) - 1
 
   proof one_id_names_one_report(was, report)
-  edit evidence = @bugs[@position_of(id)].evidence
+  at = @position_of(id)
+  if @bugs[at].evidence.origin_of(report) is some(origin) {
+    @ledger.withdrawn.push(ReportOf { bug: @bugs[at].origin, report: origin })
+  }
+
+  edit evidence = @bugs[at].evidence
   evidence.sightings.retain(it => it.id != report)
   evidence.passes.retain(it => it.id != report)
   evidence.fixes.retain(it => it.id != report)

@@ -174,7 +174,7 @@ fn Register.tidy_build(self, draft: Build) -> Build {
 }
 
 // A build with reports can't be removed, since losing a sighting could close a bug unnoticed.
-pub fn Register.remove_build(edit self, id: BuildId) {
+pub fn Register.remove_build(edit self, id: BuildId, by: Author) {
   claim if fails { identical(self, old self) }
   claim @bugs.size == old @bugs.size
   claim every at, bug in @bugs { bug.evidence.sightings == (old @bugs)[at].evidence.sightings }
@@ -190,6 +190,9 @@ pub fn Register.remove_build(edit self, id: BuildId) {
   if @builds.any(build => build.parents.has(id)) { fail Refusal.has_children }
   if @bugs.any(bug => bug.evidence.mentions_build(id)) { fail Refusal.has_reports }
 
+  @ledger.dropped_copies += @bugs.flat_map(
+    bug => bug.evidence.fixes.flat_map(fix => copies_in(bug, fix, id, by))
+  )
   _ = @builds.remove(at)
   @bugs = @bugs.map(bug => Bug { ..bug, evidence: bug.evidence.without_copies_in(id) })
 
