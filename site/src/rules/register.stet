@@ -6,10 +6,13 @@ import ./builds {
 }
 import ./evidence { Evidence, Fix, Report, ReportId }
 import ./marks
+import ./matching { Named, Roster, match_up }
 import ./origins { DeletedBug, DroppedCopy, Ledger, Link, Origin, ReportOf, first_stamp, no_origin }
+import ./pooling { Pool }
 
 part register_bugs
 part register_builds
+part register_merging
 part register_upgrade
 
 pub type BugId = distinct Int

@@ -1,0 +1,155 @@
+// Merges another copy of a register into it.
+part of register
+
+// A clash has the file's names for each group of its builds, or its platforms, that would be one.
+pub type MergeRefusal =
+  | damaged
+  | too_old
+  | other_game
+  | builds_clash(List<List<Text>>)
+  | platforms_clash(List<List<Text>>)
+
+// The register that a merge gives, and how the file was read to get it.
+pub data Merge { register: Register, pool: Pool }
+
+pub fn Register.merged_with(self, file: Register) -> Merge fails MergeRefusal {
+  if file.identity is none { fail MergeRefusal.too_old }
+  if file.identity != @identity { fail MergeRefusal.other_game }
+
+  pool = @pool_with(file)
+  numbered = @bugs + @new_bugs(file, pool)
+  bugs = numbered.map(bug => with_reports_from(file, pool, bug))
+  builds = @builds_for(bugs, file, pool)
+  platforms = @platforms_for(builds, file, pool)
+
+  new_reports = count_reports(bugs) - count_reports(@bugs)
+  next_id = pool.first_id + new_reports
+  next_bug = @next_bug + (bugs.size - @bugs.size)
+  next_origin = if bugs == @bugs { @next_origin } else { max(@next_origin, file.next_origin) }
+  if not is_whole(platforms, builds, bugs, next_bug, next_id, next_origin) {
+    fail MergeRefusal.damaged
+  }
+
+  ledger = Ledger { ..@ledger, platforms: pool.platforms.links, builds: pool.builds.links }
+  register = Register { ..self, platforms, builds, bugs, ledger, next_bug, next_id, next_origin }
+  Merge { register, pool }
+}
+
+fn Register.pool_with(self, file: Register) -> Pool {
+  platforms = match_up(@platform_roster(), file.platform_roster(), @next_id, it => PlatformId(it))
+  builds = match_up(@build_roster(), file.build_roster(), platforms.next_id, it => BuildId(it))
+  Pool { ledger: @ledger, file_ledger: file.ledger, first_id: builds.next_id, platforms, builds }
+}
+
+fn Register.platform_roster(self) -> Roster<PlatformId> {
+  Roster {
+    things: @platforms.map(it => Named { id: it.id, name: it.name }),
+    links: @ledger.platforms,
+  }
+}
+
+fn Register.build_roster(self) -> Roster<BuildId> {
+  Roster { things: @builds.map(it => Named { id: it.id, name: it.name }), links: @ledger.builds }
+}
+
+pub fn Register.bug_from(self, origin: Origin) -> read Bug? {
+  @bugs.first_where(it => it.origin == origin)
+}
+
+// The bugs that come in, with my next numbers and no reports yet.
+fn Register.new_bugs(self, file: Register, pool: Pool) -> List<Bug> {
+  coming = file.bugs.filter(
+    bug => @bug_from(bug.origin) is none and not pool.stays_deleted(bug.origin, bug.evidence)
+  )
+  List.filled_by(coming.size, at => Bug {
+    ..coming[at],
+    id: BugId(@next_bug + at),
+    evidence: Evidence {},
+  })
+}
+
+fn with_reports_from(file: Register, pool: Pool, bug: Bug) -> Bug {
+  theirs = file.bug_from(bug.origin) else return bug
+  Bug { ..bug, evidence: pool.pooled(bug.origin, bug.evidence, theirs.evidence) }
+}
+
+// My builds and then those that come in, each with the platforms that its reports need.
+fn Register.builds_for(self, bugs: [Bug], file: Register, pool: Pool) -> List<Build> {
+  var reported_on = Map<BuildId, Set<PlatformId>>(), needed = Set<BuildId>()
+  for bug in bugs {
+    for it in bug.evidence.sightings + bug.evidence.passes {
+      reported_on.get_or_insert(it.build, Set()).add(it.platform)
+      needed.add(it.build)
+    }
+
+    for fix in bug.evidence.fixes { needed.extend(fix.copies + [fix.build]) }
+  }
+
+  // Children come first this way round, so a build that comes back brings its own parents too.
+  for _, build in reverse file.builds {
+    if pool.builds.comes_in(build.id, needed) {
+      needed.extend(build.parents.map(it => pool.builds.id_of(it)))
+    }
+  }
+
+  clashes = pool.builds.clashes(needed)
+  if not clashes.is_empty() { fail MergeRefusal.builds_clash(clashes) }
+
+  coming = file.builds.filter(it => pool.builds.comes_in(it.id, needed))
+  (@builds + coming.map(it => @placed_build(it, pool))).map(build => {
+    reported = reported_on.get(build.id).map(it => it.into_list()) else []
+    Build {
+      ..build,
+      platforms: build.platforms + reported.filter(it => not build.platforms.has(it)),
+    }
+  })
+}
+
+// One of the file's builds, in my ids and with my spelling of its line.
+pub fn Register.placed_build(self, build: Build, pool: Pool) -> Build {
+  line_key = unicode.name_key(build.line)
+  Build {
+    ..build,
+    id: pool.builds.id_of(build.id),
+    line: @builds.first_where(it => unicode.name_key(it.line) == line_key)?.line else build.line,
+    parents: build.parents.map(it => pool.builds.id_of(it)),
+    platforms: build.platforms.map(it => pool.platforms.id_of(it)),
+  }
+}
+
+fn Register.platforms_for(self, builds: [Build], file: Register, pool: Pool) -> List<Platform> {
+  needed = Set.of(builds.flat_map(it => it.platforms))
+  clashes = pool.platforms.clashes(needed)
+  if not clashes.is_empty() { fail MergeRefusal.platforms_clash(clashes) }
+
+  coming = file.platforms.filter(it => pool.platforms.comes_in(it.id, needed))
+  @platforms + coming.map(it => Platform { ..it, id: pool.platforms.id_of(it.id) })
+}
+
+pub fn count_reports(bugs: [Bug]) -> Int { bugs.sum(it => it.evidence.origins().size) }
+
+// The register's own rules. Only a file that's been tampered with should make a merge break one.
+fn is_whole(
+  platforms: [Platform],
+  builds: [Build],
+  bugs: [Bug],
+  next_bug: Int,
+  next_id: Int,
+  next_origin: Int,
+) -> Bool {
+  has_parents_first(builds)
+    and has_nothing_twice(bugs)
+    and (every at, a in platforms {
+      Int(a.id) < next_id and platforms[..at].all(b => a.id != b.id)
+    })
+    and (every at, a in bugs { Int(a.id) < next_bug and bugs[..at].all(b => a.id != b.id) })
+    and (builds.all(it => {
+      Int(it.id) < next_id and is_made_for_known(it, platforms) and has_distinct_platforms(it)
+    }))
+    and bugs.all(bug => {
+      is_about(bug.evidence, builds)
+        and is_older_than(bug.evidence, next_id)
+        and has_distinct_ids(bug.evidence)
+        and was_made_before(bug, next_origin)
+    })
+}
