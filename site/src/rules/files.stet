@@ -1,7 +1,7 @@
 // Reads a register from a file or from the browser's storage, which anyone may have edited.
 import fnv
 import json
-import ./origins { Link, Origin, no_origin, stamp_limit }
+import ./origins { no_origin, stamp_limit }
 import ./register { Register, upgraded }
 
 pub fn read_register(text: Str) -> Register? { up_to_date(try read_as_written(text), text) }
@@ -18,19 +18,11 @@ fn read_as_written(text: Str) -> Register? {
 
 // A merge couldn't recognize a thing that had lost its origin, and would double it.
 fn has_origins(register: Register) -> Bool {
+  platforms = Set.of(register.ledger.platforms.values())
+  builds = Set.of(register.ledger.builds.values())
   register.bugs.all(bug => bug.origin != no_origin and not bug.evidence.origins().has(no_origin))
-    and are_linked(register.platforms.map(it => it.id), register.ledger.platforms)
-    and are_linked(register.builds.map(it => it.id), register.ledger.builds)
-}
-
-// Whether each has an origin that no earlier link has.
-fn are_linked<Id: Key + Copy>(ids: [Id], links: [Link<Id>]) -> Bool {
-  var origins = Set<Origin>(), linked = Set<Id>()
-  for link in links {
-    if ids.has(link.id) and origins.add(link.origin) { linked.add(link.id) }
-  }
-
-  linked.size == ids.size
+    and register.platforms.all(it => platforms.has(it.id))
+    and register.builds.all(it => builds.has(it.id))
 }
 
 // An old register's identity comes from its text, so every tab and every visit agrees on it. Two

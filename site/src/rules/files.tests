@@ -5,7 +5,7 @@ import ./builds { Build, BuildId }
 import ./evidence { Evidence }
 import ./helpers { me, build, console, old_file, pc }
 import ./marks { mark_of }
-import ./origins { Ledger }
+import ./origins { Ledger, Origin }
 import ./register { Bug, Description, Finding, Platform, Register }
 import ./release
 import ./suggestions
@@ -62,7 +62,7 @@ fn are_sound(origins: [Origin], limit: Int) -> Bool {
   Set.of(origins).size == origins.size and origins.all(it => it.1 < limit)
 }
 
-// In the sample, each build and platform has one link.
+// In the sample, each build and platform has one origin.
 fn has_sound_origins(file: Contents) -> Bool {
   Ledger { platforms, builds, .. } = file.ledger
   for bug in file.bugs {
@@ -77,10 +77,8 @@ fn has_sound_origins(file: Contents) -> Bool {
   }
 
   are_sound(file.bugs.map(it => it.origin), file.next_origin)
-    and platforms.map(it => it.id) == file.platforms.map(it => it.id)
-    and builds.map(it => it.id) == file.builds.map(it => it.id)
-    and are_sound(platforms.map(it => it.origin), Int.max_value())
-    and are_sound(builds.map(it => it.origin), Int.max_value())
+    and platforms.values() == file.platforms.map(it => it.id)
+    and builds.values() == file.builds.map(it => it.id)
 }
 
 fn is_whole(file: Contents) -> Bool {
@@ -121,7 +119,10 @@ test "a file with one number changed is refused just if it breaks a rule, and ot
     for number in -1..=15 {
       edited = "{text[..from]}{number}{text[to..]}"
       read = read_register(edited)
-      expect (read is not none) == is_whole(json.decode<Contents>(edited))
+
+      // Only an origin that's in the ledger twice makes even this unreadable.
+      contents = json.try_decode<Contents>(edited)
+      expect (read is not none) == (contents.map(it => is_whole(it)) else false)
       register = read else {
         refused += 1
         continue

@@ -1,11 +1,11 @@
 // Works out which of a file's builds or platforms are which of mine.
 import unicode
-import ./origins { Link, Origin }
+import ./origins { Origin }
 
 pub data Named<Id> { id: Id, name: Text }
 
 // One register's builds, or its platforms.
-pub data Roster<Id> { things: List<Named<Id>>, links: List<Link<Id>> }
+pub data Roster<Id> { things: List<Named<Id>>, origins: Map<Origin, Id> }
 
 pub type Standing = here | deleted | new
 
@@ -13,8 +13,8 @@ pub type Standing = here | deleted | new
 // be called here.
 pub data Match<Id> { id: Id, standing: Standing, name: Text, final_name: Text }
 
-// `matches` goes by the file's ids. `links` are mine, with all that the file adds to them.
-pub data Matching<Id: Key> { matches: Map<Id, Match<Id>>, links: List<Link<Id>>, next_id: Int }
+// `matches` goes by the file's ids. `origins` are mine, with all that the file adds to them.
+pub data Matching<Id: Key> { matches: Map<Id, Match<Id>>, origins: Map<Origin, Id>, next_id: Int }
 
 // A common origin counts before a name, so two builds that have swapped names are still told apart.
 pub fn match_up<Id: Key + Copy + Owned>(
@@ -46,41 +46,35 @@ pub fn match_up<Id: Key + Copy + Owned>(
     }
   }
 
-  Matching { links: learned(mine, file, matches), matches, next_id }
+  Matching { origins: learned(mine, file, matches), matches, next_id }
 }
 
 // For each of the file's, those of mine that share an origin with it, deleted or not. There can be
 // several, if the file has taken two as one and I haven't. Its oldest origin then comes first.
 fn ids_by_origin<Id: Key + Copy + Owned>(mine: Roster<Id>, file: Roster<Id>) -> Map<Id, List<Id>> {
-  var linked = Map<Origin, List<Id>>()
-  for link in mine.links { linked.get_or_insert(link.origin, []).push(link.id) }
-
   var known = Map.of(file.things, it => (it.id, List<Id>()))
-  for link in file.links {
-    if edit known.get(link.id) is some(ids) { ids.extend(linked.get(link.origin) else []) }
+  for origin, id in file.origins {
+    own = mine.origins.get(origin) else continue
+    if edit known.get(id) is some(ids) { ids.push(own) }
   }
 
   known
 }
 
-// An origin that already leads to something that's here isn't given to another.
+// An origin that leads to something that I still have isn't given to another.
 fn learned<Id: Key + Copy + Owned>(
   mine: Roster<Id>,
   file: Roster<Id>,
   matches: Map<Id, Match<Id>>,
-) -> List<Link<Id>> {
+) -> Map<Origin, Id> {
   here = Set.of(mine.things.map(it => it.id))
-  var links = copy mine.links
-  var settled = Set.of(links.filter(it => here.has(it.id)).map(it => it.origin))
-  for Link { origin, id } in file.links {
-    found = matches.get(id) else continue
-    link = Link { origin, id: found.id }
-    if settled.has(origin) or links.has(link) { continue }
-    links.push(link)
-    if found.standing != :deleted { settled.add(origin) }
+  var origins = copy mine.origins
+  for origin, id in file.origins {
+    if mine.origins.get(origin) is some(own) and here.has(own) { continue }
+    if matches.get(id) is some(found) { origins[origin] = found.id }
   }
 
-  links
+  origins
 }
 
 pub fn Matching.id_of<Id: Key + Copy>(self, in_file: Id) -> Id {
@@ -91,12 +85,6 @@ pub fn Matching.id_of<Id: Key + Copy>(self, in_file: Id) -> Id {
 pub fn Matching.comes_in<Id: Key + Copy>(self, in_file: Id, needed: Set<Id>) -> Bool {
   @matches.get(in_file) is some(found)
     and (found.standing == :new or found.standing == :deleted and needed.has(found.id))
-}
-
-// Whether two of my ids have stood for one thing, as when a build was deleted and added again.
-pub fn Matching.are_one<Id: Key + Copy>(self, first: Id, second: Id) -> Bool {
-  origins = @links.filter(it => it.id == first).map(it => it.origin)
-  first == second or @links.any(it => it.id == second and origins.has(it.origin))
 }
 
 // The file's names for each group of its own that would become one here.

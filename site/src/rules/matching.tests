@@ -1,8 +1,13 @@
 // Each thing is an id, a name and the numbers of its origins. One with no name has been deleted.
 fn roster(things: [(Int, Str, [Int])]) -> Roster<Int> {
+  var origins = Map<Origin, Int>()
+  for (id, _, numbers) in things {
+    for number in numbers { origins[(1, number)] = id }
+  }
+
   Roster {
     things: things.filter(it => it.1 != "").map(((id, name, _)) => Named { id, name }),
-    links: things.flat_map(((id, _, origins)) => origins.map(it => Link { origin: (1, it), id })),
+    origins,
   }
 }
 
@@ -26,8 +31,9 @@ test "two that were added separately are one if their names match, and stay one"
   first = matched(roster([(1, "éTÉ", [1])]), file)
   expect ids(first) == [1]
 
-  again = matched(Roster { things: [Named { id: 1, name: "Summer" }], links: first.links }, file)
-  expect ids(again) == [1] and again.links == first.links
+  again =
+    matched(Roster { things: [Named { id: 1, name: "Summer" }], origins: first.origins }, file)
+  expect ids(again) == [1] and again.origins == first.origins
 }
 
 test "two of the file's that would become one are named" {
@@ -40,7 +46,7 @@ test "two of the file's that would become one are named" {
 test "two of mine stay two, though the file has them as one" {
   mine = roster([(1, "a", [1]), (2, "b", [2])])
   matching = matched(mine, roster([(7, "b", [2, 1])]))
-  expect ids(matching) == [2] and matching.links == mine.links
+  expect ids(matching) == [2] and matching.origins == mine.origins
 }
 
 test "one that I deleted comes in, or clashes, only if it's needed" {
@@ -52,5 +58,12 @@ test "one that I deleted comes in, or clashes, only if it's needed" {
 
 test "one that I deleted and added again is the one that I have now" {
   matching = matched(roster([(1, "", [1]), (2, "a", [2]), (3, "b", [3])]), roster([(7, "a", [1])]))
-  expect ids(matching) == [2] and matching.are_one(1, 2) and not matching.are_one(1, 3)
+  expect ids(matching) == [2] and matching.origins.get((1, 1)) == 2
+}
+
+test "a file matches the same way again, after one that had shared an origin has come back" {
+  file = roster([(7, "a", [1, 3]), (8, "b", [2])])
+  first = matched(roster([(1, "", [1, 2]), (2, "a", [3])]), file)
+  again = matched(Roster { ..roster([(1, "b", []), (2, "a", [])]), origins: first.origins }, file)
+  expect ids(first) == [2, 1] and ids(again) == [2, 1]
 }

@@ -108,6 +108,18 @@ test "a copy that I withdrew comes in again only if it was logged after that" {
   expect mark(mine, 3, "Demo 2") == :presumed_present
 }
 
+test "a build that I deleted and added again doesn't get back the copies that it had" {
+  var (mine, _, _) = three_copies()
+  mine.build("dev 48", "main", ["dev 47"])
+  fix = mine.register.bugs[7].evidence.fixes[0].id
+  mine.register.copy_fix(BugId(8), fix, named(mine, "dev 48").id)
+  ann = handed(mine.register, 20)
+  mine.register.remove_build(named(mine, "dev 48").id, mine.by)
+  mine.build("dev 48", "main", ["dev 46"])
+  merge(edit mine, ann)
+  expect newest_names(mine) == ["dev 47", "dev 48"] and mark(mine, 8, "dev 48") != :presumed_fixed
+}
+
 test "a bug that comes back leaves out what I withdrew, and can get the rest from other files" {
   var (mine, ann, ben) = three_copies()
   ann.seen("dev 46", "PC", note: "Ann's")

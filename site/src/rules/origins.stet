@@ -15,27 +15,29 @@ pub const first_stamp = 1
 // A stamp is drawn at random from below this, so that any reader of JSON keeps all of its digits.
 pub const stamp_limit = 1_000_000_000_000_000
 
-// Says that what was added with this origin has this id here.
-pub data Link<Id> { origin: Origin, id: Id }
-
-pub Link<Id: Json> is Json
-
 pub data ReportOf is Json { bug: Origin, report: Origin }
 
 // `reports` are those that it had when it was deleted.
 pub data DeletedBug is Json { origin: Origin, reports: List<Origin> }
 
-// A copy that was withdrawn, or went with its build. `stamp` is that of the change.
-pub data DroppedCopy is Json { fix: ReportOf, build: BuildId, stamp: Int }
+// A copy that was withdrawn, or went with its build. It has that build's origins, and the stamp of
+// the change.
+pub data DroppedCopy is Json { fix: ReportOf, build: List<Origin>, stamp: Int }
 
-// What a register remembers for the sake of merging. Nothing is ever taken out of it.
+// What a register remembers for the sake of merging.
 pub data Ledger is Json {
-  // A build or a platform has several links if it was added separately in several registers. If it
-  // has links and isn't there, it was deleted.
-  platforms: List<Link<PlatformId>> = [],
-  builds: List<Link<BuildId>> = [],
+  // A build or a platform has several origins if it was added separately in several registers. If
+  // it has one and isn't there, it was deleted.
+  platforms: Map<Origin, PlatformId> = Map(),
+  builds: Map<Origin, BuildId> = Map(),
 
   withdrawn: List<ReportOf> = [],
   deleted_bugs: List<DeletedBug> = [],
   dropped_copies: List<DroppedCopy> = [],
+}
+
+// Remembers that a fix has lost its copy in a build.
+pub fn Ledger.drop_copy(edit self, fix: ReportOf, from: BuildId, stamp: Int) {
+  build = @builds.keys().filter(origin => @builds.get(origin) == from)
+  @dropped_copies.push(DroppedCopy { fix, build, stamp })
 }

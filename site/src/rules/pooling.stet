@@ -20,17 +20,18 @@ pub fn Pool.was_withdrawn(self, bug: Origin, report: Origin) -> Bool {
 
 // Whether I deleted this bug, and none of the file's reports about it is new to me.
 pub fn Pool.stays_deleted(self, bug: Origin, theirs: Evidence) -> Bool {
-  @ledger.deleted_bugs.any(it => it.origin == bug) and theirs.origins().all(
-    report => @was_withdrawn(bug, report)
-      or @ledger.deleted_bugs.any(it => it.origin == bug and it.reports.has(report))
-  )
+  @ledger.deleted_bugs.any(it => it.origin == bug)
+    and theirs.origins().all(
+      report => @was_withdrawn(bug, report)
+        or @ledger.deleted_bugs.any(it => it.origin == bug and it.reports.has(report))
+    )
 }
 
 // A file that descends from my withdrawal of a copy, and has the copy anyway, has logged it anew.
 pub fn Pool.stays_dropped(self, fix: ReportOf, build: BuildId) -> Bool {
   @ledger.dropped_copies.any(
     dropped => dropped.fix == fix
-      and @builds.are_one(dropped.build, build)
+      and dropped.build.any(origin => @builds.origins.get(origin) == build)
       and not @file_ledger.dropped_copies.any(it => it.fix == fix and it.stamp == dropped.stamp)
   )
 }

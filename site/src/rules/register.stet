@@ -7,7 +7,7 @@ import ./builds {
 import ./evidence { Evidence, Fix, Report, ReportId }
 import ./marks
 import ./matching { Named, Roster, match_up }
-import ./origins { DeletedBug, DroppedCopy, Ledger, Link, Origin, ReportOf, first_stamp, no_origin }
+import ./origins { DeletedBug, Ledger, Origin, ReportOf, first_stamp, no_origin }
 import ./pooling { Pool }
 
 part register_bugs
@@ -190,7 +190,7 @@ fn has_distinct_origins(evidence: Evidence) -> Bool {
 
 pub fn Register.new(game: Str, identity: Int) -> Register {
   pc = Platform { id: PlatformId(1), name: "PC" }
-  ledger = Ledger { platforms: [Link { origin: (first_stamp, 1), id: pc.id }] }
+  ledger = Ledger { platforms: Map.of([pc], it => ((first_stamp, 1), it.id)) }
   Register { game, platforms: [pc], next_id: 2, identity, ledger, next_origin: 2 }
 }
 

@@ -141,7 +141,7 @@ test "the ledger remembers what was withdrawn or deleted, and only if it was the
   register.remove_bug(bug)
   Ledger { withdrawn, dropped_copies, deleted_bugs, .. } = register.ledger
   expect withdrawn == [ReportOf { bug: origin, report: evidence.sightings[0].origin }]
-  expect dropped_copies.map(it => it.build) == [b, c]
+  expect dropped_copies.map(it => register.ledger.builds.get(it.build[0]) else a) == [b, c]
   expect deleted_bugs == [DeletedBug { origin, reports: [evidence.fixes[0].origin] }]
 }
 

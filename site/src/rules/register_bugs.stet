@@ -283,14 +283,12 @@ pub fn Register.withdraw_copy(edit self, id: BugId, fix: ReportId, from: BuildId
 
   at = @position_of(id)
   fix_at = @bugs[at].evidence.fixes.find_where(it => it.id == fix) else fail Refusal.gone
-  @ledger.dropped_copies += copies_in(@bugs[at], @bugs[at].evidence.fixes[fix_at], from, by)
-  @bugs[at].evidence.fixes[fix_at].copies.retain(it => it != from)
-}
+  copied = @bugs[at].evidence.fixes[fix_at]
+  if copied.copies.has(from) {
+    @ledger.drop_copy(ReportOf { bug: @bugs[at].origin, report: copied.origin }, from, by.stamp)
+  }
 
-// What to remember when a fix loses its copy in a build, if it has one.
-fn copies_in(bug: Bug, fix: Fix, build: BuildId, by: Author) -> List<DroppedCopy> {
-  if not fix.copies.has(build) { return [] }
-  [DroppedCopy { fix: ReportOf { bug: bug.origin, report: fix.origin }, build, stamp: by.stamp }]
+  @bugs[at].evidence.fixes[fix_at].copies.retain(it => it != from)
 }
 
 spec fn report_count(evidence: Evidence) -> Int {

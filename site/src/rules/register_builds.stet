@@ -13,7 +13,7 @@ pub fn Register.add_platform(edit self, typed: Str, by: Author) -> PlatformId {
   origin = @new_origin(by)
   @next_id += 1
   @platforms.push(Platform { id, name })
-  @ledger.platforms.push(Link { origin, id })
+  @ledger.platforms[origin] = id
   id
 }
 
@@ -110,7 +110,7 @@ pub fn Register.add_build(edit self, draft: Build, by: Author) -> BuildId {
   origin = @new_origin(by)
   @next_id += 1
   @builds.push(build)
-  @ledger.builds.push(Link { origin, id })
+  @ledger.builds[origin] = id
   id
 }
 
@@ -190,9 +190,7 @@ pub fn Register.remove_build(edit self, id: BuildId, by: Author) {
   if @builds.any(build => build.parents.has(id)) { fail Refusal.has_children }
   if @bugs.any(bug => bug.evidence.mentions_build(id)) { fail Refusal.has_reports }
 
-  @ledger.dropped_copies += @bugs.flat_map(
-    bug => bug.evidence.fixes.flat_map(fix => copies_in(bug, fix, id, by))
-  )
+  for fix in fixes_copied_to(@bugs, id) { @ledger.drop_copy(fix, id, by.stamp) }
   _ = @builds.remove(at)
   @bugs = @bugs.map(bug => Bug { ..bug, evidence: bug.evidence.without_copies_in(id) })
 
@@ -210,6 +208,12 @@ pub fn Register.remove_build(edit self, id: BuildId, by: Author) {
       }
     }
   }
+}
+
+fn fixes_copied_to(bugs: [Bug], build: BuildId) -> List<ReportOf> {
+  bugs.flat_map(bug => bug.evidence.fixes
+    .filter(fix => fix.copies.has(build))
+    .map(fix => ReportOf { bug: bug.origin, report: fix.origin }))
 }
 
 spec fn loses_only_copies(was: Bug, now: Bug, build: BuildId) -> Bool {

@@ -30,7 +30,7 @@ pub fn Register.merged_with(self, file: Register) -> Merge fails MergeRefusal {
     fail MergeRefusal.damaged
   }
 
-  ledger = Ledger { ..@ledger, platforms: pool.platforms.links, builds: pool.builds.links }
+  ledger = Ledger { ..@ledger, platforms: pool.platforms.origins, builds: pool.builds.origins }
   register = Register { ..self, platforms, builds, bugs, ledger, next_bug, next_id, next_origin }
   Merge { register, pool }
 }
@@ -44,12 +44,12 @@ fn Register.pool_with(self, file: Register) -> Pool {
 fn Register.platform_roster(self) -> Roster<PlatformId> {
   Roster {
     things: @platforms.map(it => Named { id: it.id, name: it.name }),
-    links: @ledger.platforms,
+    origins: @ledger.platforms,
   }
 }
 
 fn Register.build_roster(self) -> Roster<BuildId> {
-  Roster { things: @builds.map(it => Named { id: it.id, name: it.name }), links: @ledger.builds }
+  Roster { things: @builds.map(it => Named { id: it.id, name: it.name }), origins: @ledger.builds }
 }
 
 pub fn Register.bug_from(self, origin: Origin) -> read Bug? {

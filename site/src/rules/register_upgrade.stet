@@ -8,8 +8,8 @@ pub fn upgraded(was: Register, identity: Int) -> Register {
   claim result.builds == was.builds and result.bugs.size == was.bugs.size
 
   ledger = Ledger {
-    platforms: was.platforms.map(it => Link { origin: (first_stamp, Int(it.id)), id: it.id }),
-    builds: was.builds.map(it => Link { origin: (first_stamp, Int(it.id)), id: it.id }),
+    platforms: Map.of(was.platforms, it => ((first_stamp, Int(it.id)), it.id)),
+    builds: Map.of(was.builds, it => ((first_stamp, Int(it.id)), it.id)),
   }
 
   bugs = was.bugs.map(bug => upgraded_bug(bug))
