@@ -53,8 +53,8 @@ fn new_stamp() -> Int { max(clock.random_id(stamp_limit), first_stamp + 1) }
 
 // Makes a change as one step of Undo, and tells the person its summary. If it's refused, none of it
 // is made.
-pub fn change<R: Owned>(summary: Str, make_change: pure fn(edit Register) -> R fails Refusal) -> R
-    fails Refusal {
+pub fn change<R: Owned, E>(summary: Str, make_change: pure fn(edit Register) -> R fails E) -> R
+    fails E {
   (before, outcome) = @saved.change(it => {
     was = copy it
     (was, make_change(edit it))

@@ -1,6 +1,6 @@
 import json
 import test_tabs { BrowserTab, css, open_tab, wait }
-import ./screens/helpers { board_row, inspected }
+import ./screens/helpers { board_row, download, inspected }
 
 with test_tabs
 
@@ -178,11 +178,7 @@ test "a reload asks before it throws away a change that couldn't be saved, and a
   expect tab.browser_messages() == ["Leave site?"]
 }
 
-fn downloaded(tab: BrowserTab) -> Register {
-  tab.click("Game")
-  tab.click("Download")
-  json.decode<Register>(tab.downloads().last()?.text() else "")
-}
+fn downloaded(tab: BrowserTab) -> Register { json.decode<Register>(download(tab)) }
 
 test "an example that's been handed out stays the same game, and no other is" {
   tab = open_tab("/")

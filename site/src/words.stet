@@ -1,7 +1,9 @@
 // Puts what the rules have worked out into sentences.
+import locale
 import ./rules/marks { Mark }
+import ./rules/preview { Counts }
 import ./rules/reasons { FixNews, Reason }
-import ./rules/register { Register }
+import ./rules/register { MergeRefusal, Register }
 import ./rules/release { Verdict }
 
 pub fn explain(register: Register, reason: Reason) -> Text {
@@ -54,4 +56,35 @@ pub table verdict_sign(verdict: Verdict) -> Mark {
   :blocked(_)  => :seen
   :unproven(_) => :presumed_fixed
   :clear(_)    => :verified
+}
+
+pub fn tell_counts(counts: Counts) -> Text {
+  kinds = [
+    (counts.platforms, "platform", "platforms"),
+    (counts.builds, "build", "builds"),
+    (counts.bugs, "bug", "bugs"),
+    (counts.reports, "report", "reports"),
+    (counts.copies, "copy of a fix", "copies of fixes"),
+  ]
+  locale.list(kinds.filter(it => it.0 > 0).map(((count, one, many)) => count.with_noun(one, many)))
+}
+
+pub const damaged_file =
+  "That file isn't a register from this page, or it's been damaged. Nothing has changed."
+
+pub fn tell_refusal(refusal: MergeRefusal) -> Text {
+  match refusal {
+    :damaged => damaged_file
+    :too_old => "That file was downloaded before this page could merge, so it can only be opened. Nothing has changed."
+    :other_game => "That file is of a game that was started separately, so it can only be opened. Nothing has changed."
+    :builds_clash(groups) => tell_clashes("builds", groups)
+    :platforms_clash(groups) => tell_clashes("platforms", groups)
+  }
+}
+
+fn tell_clashes(kind: Str, groups: [List<Text>]) -> Text {
+  clashes = groups.map(
+    names => "The file's {kind} {locale.list(names.map(it => "“{it}”"))} would become one here. "
+  )
+  "{clashes.join("")}Rename or delete one of them, or rename yours, and try again. Nothing has changed."
 }

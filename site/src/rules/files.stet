@@ -6,6 +6,9 @@ import ./register { Register, upgraded }
 
 pub fn read_register(text: Str) -> Register? { up_to_date(try read_as_written(text), text) }
 
+// A file from before there was merging is left as it is, so that the merge refuses it.
+pub fn read_for_merge(text: Str) -> Register? { read_as_written(text) }
+
 pub fn read_saved(text: Str) -> Register? { up_to_date(try json.try_decode<Register>(text), text) }
 
 // A field that isn't known is refused. If it were skipped, a slip in its name would lose all that

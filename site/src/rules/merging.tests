@@ -17,8 +17,8 @@ fn three_copies() -> (Story, Story, Story) {
 }
 
 fn merge(edit into: Story, from: Story) {
-  into.register = into.register.merged_with(from.register).register
-  expect into.register.merged_with(from.register).register == into.register
+  into.register = into.register.merged_with(from.register)
+  expect into.register.merged_with(from.register) == into.register
 }
 
 fn named(story: Story, name: Str) -> Build {

@@ -200,7 +200,7 @@ fn Tester.meet(edit self, file: Tester, after: Register) -> Map<Int, Int> {
 }
 
 fn Tester.merge(edit self, file: Tester) {
-  after = @register.merged_with(file.register).register catch refusal {
+  after = @register.merged_with(file.register) catch refusal {
     expect refusal is :builds_clash(_) | :platforms_clash(_)
     expect could_clash(self, file, refusal is :builds_clash(_))
     return
@@ -238,8 +238,8 @@ fn Tester.merge(edit self, file: Tester) {
     expect Build { ..after.builds[at], platforms: build.platforms } == build
   }
 
-  expect after.merged_with(file.register).register == after
-  expect after.merged_with(after).register == after
+  expect after.merged_with(file.register) == after
+  expect after.merged_with(after) == after
   expect read_register(json.encode(after)) == after
   @register = after
 }

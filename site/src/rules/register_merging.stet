@@ -9,10 +9,7 @@ pub type MergeRefusal =
   | builds_clash(List<List<Text>>)
   | platforms_clash(List<List<Text>>)
 
-// The register that a merge gives, and how the file was read to get it.
-pub data Merge { register: Register, pool: Pool }
-
-pub fn Register.merged_with(self, file: Register) -> Merge fails MergeRefusal {
+pub fn Register.merged_with(self, file: Register) -> Register fails MergeRefusal {
   if file.identity is none { fail MergeRefusal.too_old }
   if file.identity != @identity { fail MergeRefusal.other_game }
 
@@ -31,8 +28,7 @@ pub fn Register.merged_with(self, file: Register) -> Merge fails MergeRefusal {
   }
 
   ledger = Ledger { ..@ledger, platforms: pool.platforms.origins, builds: pool.builds.origins }
-  register = Register { ..self, platforms, builds, bugs, ledger, next_bug, next_id, next_origin }
-  Merge { register, pool }
+  Register { ..self, platforms, builds, bugs, ledger, next_bug, next_id, next_origin }
 }
 
 fn Register.pool_with(self, file: Register) -> Pool {
@@ -106,7 +102,7 @@ fn Register.builds_for(self, bugs: [Bug], file: Register, pool: Pool) -> List<Bu
 }
 
 // One of the file's builds, in my ids and with my spelling of its line.
-pub fn Register.placed_build(self, build: Build, pool: Pool) -> Build {
+fn Register.placed_build(self, build: Build, pool: Pool) -> Build {
   line_key = unicode.name_key(build.line)
   Build {
     ..build,

@@ -8,9 +8,11 @@ import widgets/dialog
 import widgets/toasts
 import ../app { Shell }
 import ../parts/storage_notice { SetAsideNotice }
-import ../rules/files { read_register }
+import ../rules/files { read_for_merge, read_register }
 import ../rules/register { Platform, Register }
 import ../store
+import ../words
+import ./merge_dialog { MergeDialog }
 
 view GameScreen() at "/game" in Shell {
   <title>"Game · Bugs Across Builds"</title>
@@ -98,6 +100,7 @@ view PlatformRow(platform: Platform) {
 
 view Backup() {
   var problem: Text? = none
+  var merging: Register? = none
 
   action open_file(file: File) {
     skip if running
@@ -105,18 +108,36 @@ view Backup() {
     @problem = none
     text = await Files.read_text(file) else ""
     opened = read_register(text) else {
-      @problem =
-        "That file isn't a register from this page, or it's been damaged. Nothing has changed."
+      @problem = words.damaged_file
       return
     }
 
     await replace_with(opened, "Opened {opened.game}.")
   }
 
+  action merge_file(file: File) {
+    skip if running
+
+    @problem = none
+    text = await Files.read_text(file) else ""
+    theirs = read_for_merge(text) else {
+      @problem = words.damaged_file
+      return
+    }
+
+    _ = store.register.merged_with(theirs) catch refusal {
+      @problem = words.tell_refusal(refusal)
+      return
+    }
+
+    @merging = theirs
+  }
+
   <section class="panel stack">
     <h2>"Back up and share"</h2>
     <p class="muted">
-      "Download the whole register to keep it safe, or to pass it to another tester."
+      "Download the whole register to keep it safe, or to hand it to other testers. "
+      "Opening a file replaces yours. Merging one adds a tester's results to it."
     </p>
     <div class="row">
       <button on.click={download()}><Icon name={icons.download}/>"Download"</button>
@@ -127,7 +148,15 @@ view Backup() {
       >
         <Icon name={icons.upload}/>"Open a file"
       </uploads.FileButton>
+      <uploads.FileButton
+        accept=".json,application/json"
+        multiple={false}
+        on.files={for file in value { merge_file(file) }}
+      >
+        <Icon name={icons.git_merge}/>"Merge a file"
+      </uploads.FileButton>
     </div>
+    if @merging is some(file) { <MergeDialog file={file} on.close={@merging = none}/> }
     if @problem is some(message) { <p class="alert danger" role="alert">{message}</p> }
     <SetAsideNotice/>
     <h2>"Start over"</h2>

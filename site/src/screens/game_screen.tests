@@ -1,6 +1,6 @@
 import json
 import test_tabs { BrowserTab, css, open_tab, role }
-import ./helpers { board_row }
+import ./helpers { board_row, choose_file }
 
 with test_tabs
 
@@ -9,11 +9,7 @@ fn enter(tab: BrowserTab, field: Str, text: Str) {
   tab.press("enter")
 }
 
-fn open_file(tab: BrowserTab, text: Str) {
-  tab.add_file("register.json", "application/json", text.bytes)
-  tab.click("Open a file")
-  tab.type(css("input[type=file]"), "register.json")
-}
+fn open_file(tab: BrowserTab, text: Str) { choose_file(tab, "Open a file", text) }
 
 test "the game and its platforms can be renamed, but not to nothing or to each other" {
   tab = open_tab("/game")

@@ -75,3 +75,18 @@ pub fn pick_build(tab: BrowserTab, field: Str, name: Str) {
   tab.type(field, name)
   tab.click(css("[role=option]", text: name))
 }
+
+pub fn download(tab: BrowserTab) -> Text {
+  tab.click("Game")
+  tab.click("Download")
+  tab.downloads().last()?.text() else panic("nothing was downloaded")
+}
+
+// Gives a file to one of the Game screen's buttons.
+pub fn choose_file(tab: BrowserTab, button: Str, text: Str) {
+  tab.click("Game")
+  tab.add_file("register.json", "application/json", text.bytes)
+  tab.click(button)
+  position = if button == "Open a file" { 1 } else { 2 }
+  tab.type(css("input[type=file]:nth-of-type({position})"), "register.json")
+}

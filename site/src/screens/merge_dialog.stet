@@ -1,0 +1,114 @@
+// Shows what merging a file would do, and then does it or not.
+import widgets/dialog
+import ../parts/badges { VerdictLabel }
+import ../rules/preview { Counts }
+import ../rules/register { Register }
+import ../store
+import ../words
+
+type Outcome = merged(Register) | refused(Text)
+
+fn outcome_of(mine: Register, file: Register) -> Outcome {
+  :merged(mine.merged_with(file) catch refusal { return :refused(words.tell_refusal(refusal)) })
+}
+
+pub view MergeDialog(file: Register, on.close) {
+  // This follows the register, so it stays true if another tab changes that.
+  live outcome = outcome_of(store.register, file)
+  live counts = if @outcome is :merged(after) {
+    preview.counts(store.register, after)
+  } else {
+    Counts {}
+  }
+
+  live brings_something = @counts != Counts {}
+  live title = match @outcome {
+    :refused(_) => "This file can't be merged"
+    :merged(_) => if @brings_something { "Merge this file?" } else { "Nothing new to merge" }
+  }
+
+  fn merge() {
+    theirs = file
+
+    // If it's refused, the register has just changed, and the dialog will give the reason.
+    store.change("Merged a file.", it => it = it.merged_with(theirs)) catch _ { return }
+    on.close()
+  }
+
+  <dialog.Dialog class="merge" aria-label="Merge a file" on.close={on.close()}>
+    <h2 tabindex="-1" autofocus>{@title}</h2>
+    match @outcome {
+      :refused(reason) => <p class="alert danger" role="alert">{reason}</p>
+      :merged(after) => <div class="stack sections" tabindex="0" role="group" aria-label="Preview">
+        if @brings_something {
+          <Arrivals counts={@counts} after={after} file={file}/>
+          <Verdicts after={after}/>
+        }
+      </div>
+    }
+    <footer>
+      if @brings_something {
+        <button class="ghost" on.click={on.close()}>"Cancel"</button>
+        <button class="primary" on.click={merge()}>"Merge"</button>
+      } else {
+        <button on.click={on.close()}>"Close"</button>
+      }
+    </footer>
+  </dialog.Dialog>
+}
+
+view Arrivals(counts: Counts, after: Register, file: Register) {
+  live bugs = preview.new_bugs(store.register, after, file)
+
+  <section class="arrivals">
+    <h3 class="eyebrow">"What comes in"</h3>
+    <p>{words.tell_counts(counts)}</p>
+    for (build, platform) in preview.gains(store.register, after) key (build, platform) {
+      <p>"{after.build_name(build)} gains {after.platform_name(platform)}, for a new report."</p>
+    }
+  </section>
+  if @bugs.is_empty() { return }
+  <section class="new-bugs">
+    <h3 class="eyebrow">"New bugs"</h3>
+    <ul>
+      for bug in @bugs {
+        <li>
+          <strong>
+            if bug.in_file == bug.id { "#{bug.id}" } else { "#{bug.in_file} becomes #{bug.id}" }
+          </strong>
+          " {bug.title}"
+          if bug.was_deleted {
+            <small class="muted">" You deleted it, but it has a new report."</small>
+          }
+        </li>
+      }
+    </ul>
+  </section>
+}
+
+view Verdicts(after: Register) {
+  live changes = preview.verdict_changes(store.register, after)
+
+  if @changes.is_empty() { return }
+  <section class="verdicts">
+    <h3 class="eyebrow">"Verdicts that change"</h3>
+    <ul>
+      for change in @changes {
+        <li>
+          <strong>{after.build_name(change.build)}</strong>
+          <dl>
+            <dt>"Before"</dt>
+            <dd>
+              match change.before {
+                some(verdict) => <VerdictLabel verdict={verdict}/>
+                none => "Not in your register"
+              }
+            </dd>
+            <dt>"After"</dt>
+            <dd><VerdictLabel verdict={change.after}/></dd>
+          </dl>
+        </li>
+      }
+    </ul>
+  </section>
+}

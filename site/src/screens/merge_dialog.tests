@@ -1,0 +1,240 @@
+// The ticket's cases, in which I hand the example to Ann and Ben.
+import test_tabs { BrowserTab, css, open_tab, role, wait }
+import ../rules/helpers as rules { old_file }
+import ./helpers { choose_file, download, inspected }
+
+with test_tabs
+
+fn tester(name: Str, file: Str) -> BrowserTab {
+  tab = open_tab("/game", browser: name)
+  tab.type("Your name", name)
+  choose_file(tab, "Open a file", file)
+  tab
+}
+
+// My tab, Ann's and Ben's.
+fn morning() -> (BrowserTab, BrowserTab, BrowserTab) {
+  me = open_tab("/game")
+  me.click("Load the example")
+  file = download(me)
+  (me, tester("Ann", file), tester("Ben", file))
+}
+
+fn preview_of(tab: BrowserTab, other: BrowserTab) {
+  choose_file(tab, "Merge a file", download(other))
+}
+
+fn merge_from(tab: BrowserTab, other: BrowserTab) {
+  preview_of(tab, other)
+  tab.click("Merge")
+}
+
+fn expect_nothing_new(tab: BrowserTab, other: BrowserTab) {
+  preview_of(tab, other)
+  expect tab.texts(css(".merge h2")) == ["Nothing new to merge"]
+    and not tab.is_visible(role(:button, "Merge"))
+  tab.click("Close")
+}
+
+fn go_to(tab: BrowserTab, bug: Int, build: Str) {
+  tab.click("Bugs")
+  tab.click(css("a[aria-label^='#{bug} in {build}:']"))
+}
+
+fn marks(tab: BrowserTab, bug: Int, build: Str) -> List<Text> {
+  go_to(tab, bug, build)
+  inspected(tab)
+}
+
+fn log(tab: BrowserTab, result: Str, bug: Int, build: Str, platform: Str) {
+  go_to(tab, bug, build)
+  tab.click("{result}: #{bug} in {build} on {platform}")
+}
+
+fn report(tab: BrowserTab, severity: Str, build: Str, platform: Str) {
+  tab.click("Bugs")
+  tab.click("Report a bug")
+  tab.type("Title", "Map is blank")
+  tab.click(role(:radio, severity))
+  tab.type("Seen in", build)
+  tab.click(role(:radio, platform))
+  tab.click("Report it")
+}
+
+fn open_build(tab: BrowserTab, name: Str) {
+  tab.click("Builds")
+  tab.click(css(".row-link", text: name))
+}
+
+fn rename_build(tab: BrowserTab, name: Str, to: Str) {
+  open_build(tab, name)
+  tab.click("Edit")
+  tab.type("Name", to)
+  tab.click("Save")
+}
+
+fn start_build(tab: BrowserTab, name: Str, from: Str) {
+  open_build(tab, from)
+  tab.click("Add the next build")
+  tab.type("Name", name)
+}
+
+fn totals(tab: BrowserTab) -> Text {
+  tab.click("Bugs")
+  tab.texts(css("main > header hgroup p"))[0]
+}
+
+fn history(tab: BrowserTab) -> List<Text> { tab.texts(css(".history li > div")) }
+fn arrivals(tab: BrowserTab) -> List<Text> { tab.texts(css(".arrivals p")) }
+
+test "case 1: two testers' passes verify a build between them" {
+  (me, ann, ben) = morning()
+  log(ann, "Passed", 3, "1.0 RC2", "PS5")
+  log(ben, "Passed", 3, "1.0 RC2", "Switch")
+  preview_of(me, ann)
+  expect arrivals(me) == ["1 report"] and me.count(css(".new-bugs, .verdicts")) == 0
+  me.click("Merge")
+  expect marks(me, 3, "1.0 RC2") == ["Verified", "Verified", "Presumed fixed"]
+
+  merge_from(me, ben)
+  expect marks(me, 3, "1.0 RC2") == ["Verified", "Verified", "Verified"]
+  expect history(me)[..3] == [
+    "Passed in 1.0 RC2 on Switch by Ben",
+    "Passed in 1.0 RC2 on PS5 by Ann",
+    "Passed in 1.0 RC2 on PC",
+  ]
+  expect_nothing_new(me, ann)
+}
+
+test "case 2: two bugs with one title and one number stay two" {
+  (me, ann, ben) = morning()
+  report(ann, "Blocker", "1.0 RC2", "PC")
+  report(ben, "Minor", "dev 46", "PS5")
+  preview_of(me, ann)
+  expect arrivals(me) == ["1 bug and 1 report"]
+  expect me.texts(css(".new-bugs li")) == ["#9 Map is blank"]
+  expect me.texts(css(".verdicts li > strong, .verdicts dd")) == [
+    "1.0 RC2", "Blocked by 2 bugs", "Blocked by 3 bugs",
+    "Demo 2", "2 blockers still to verify", "Blocked by 1 bug",
+  ]
+  me.click("Merge")
+  preview_of(me, ben)
+  expect me.texts(css(".new-bugs li")) == ["#9 becomes #10 Map is blank"]
+  me.click("Merge")
+
+  go_to(ben, 9, "dev 47")
+  ben.click("Log a fix")
+  ben.click("Log the fix")
+  merge_from(me, ben)
+  expect marks(me, 10, "dev 47") == List.filled(3, "Presumed fixed")
+  expect marks(me, 9, "dev 47") == List.filled(3, "Presumed present")
+
+  merge_from(ben, me)
+  go_to(ben, 10, "dev 47")
+  expect history(ben) == ["Seen in 1.0 RC2 on PC by Ann"]
+  for tab in [me, ben] {
+    expect totals(tab) == "10 bugs across 14 builds and 3 platforms"
+  }
+}
+
+test "case 5: a pass is newer than a sighting only if its tester had that" {
+  (me, ann, ben) = morning()
+  log(ann, "Saw it", 7, "dev 46", "PC")
+  wait(1h)
+  log(ben, "Passed", 7, "dev 47", "PC")
+  for other in (if each(false, true) { [ann, ben] } else { [ben, ann] }) { merge_from(me, other) }
+  merge_from(ben, ann)
+  for tab in [me, ben] {
+    expect marks(tab, 7, "dev 47") == List.filled(3, "Presumed present")
+  }
+
+  log(ben, "Passed", 7, "dev 47", "PC")
+  merge_from(me, ben)
+  expect marks(me, 7, "dev 47") == ["Verified", "Presumed present", "Presumed present"]
+}
+
+test "case 7: two of the file's builds can't become one" {
+  (me, ann, _) = morning()
+  rename_build(me, "dev 47", "dev 48")
+  start_build(ann, "dev 48", "dev 47")
+  ann.click("Add it")
+  preview_of(me, ann)
+  expect me.texts(css("main .alert")) == [
+    "The file's builds “dev 47” and “dev 48” would become one here. Rename or delete one of them, or rename yours, and try again. Nothing has changed.",
+  ]
+  expect me.count(css("dialog")) == 0
+
+  rename_build(me, "dev 48", "dev 47")
+  merge_from(me, ann)
+  expect totals(me) == "8 bugs across 15 builds and 3 platforms"
+}
+
+test "case 7: another game, an old file and a damaged one are refused, and the first two still open" {
+  (me, ann, _) = morning()
+  whole = download(ann)
+  ann.click("Start a new game")
+  ann.click("Replace it")
+  (file, reason, game) = match each(0..4) {
+    0 => (download(ann), "started separately", "My game")
+    1 => (download(open_tab("/", browser: "Cat")), "started separately", "Lanternfall (example)")
+    2 => (copy old_file, "downloaded before", "Old")
+    else => (whole.replace(`"parents":[4]`, `"parents":[99]`), "damaged", "")
+  }
+
+  before = me.stored(:local, "register")
+  choose_file(me, "Merge a file", file)
+  expect me.has_text(css("main .alert"), reason) and me.stored(:local, "register") == before
+  if game == "" { return }
+
+  choose_file(me, "Open a file", file)
+  me.click("Replace it")
+  expect me.texts(css("h1")) == [game]
+}
+
+test "case 7: a merge can be canceled, or undone in one step" {
+  (me, _, ben) = morning()
+  report(ben, "Minor", "dev 46", "PS5")
+  before = me.stored(:local, "register")
+  preview_of(me, ben)
+  me.click("Cancel")
+  expect me.stored(:local, "register") == before and me.count(css("dialog")) == 0
+
+  merge_from(me, ben)
+  me.click("Undo")
+  expect me.stored(:local, "register") == before
+  expect totals(me) == "8 bugs across 14 builds and 3 platforms"
+  preview_of(me, ben)
+  expect me.texts(css(".new-bugs li")) == ["#9 Map is blank"]
+}
+
+test "a register that was saved before there was merging can be handed out and merged" {
+  me = open_tab("/")
+  me.store(:local, "register", old_file)
+  ann = tester("Ann", download(me))
+  log(ann, "Passed", 1, "dev 2", "PC")
+  me.reload()
+  if each(false, true) { rename_build(me, "dev 1", "first") }
+  preview_of(me, ann)
+  expect arrivals(me) == ["1 report"]
+  me.click("Merge")
+  expect marks(me, 1, "dev 2") == ["Verified"] and history(me).size == 5
+}
+
+test "a preview follows what another tab does meanwhile, and the merge keeps that" {
+  (me, ann, _) = morning()
+  report(ann, "Minor", "dev 46", "PS5")
+  preview_of(me, ann)
+  second = open_tab("/")
+  report(second, "Major", "dev 47", "PC")
+  expect me.texts(css(".new-bugs li")) == ["#9 becomes #10 Map is blank"]
+  me.click("Merge")
+  expect totals(second) == "10 bugs across 14 builds and 3 platforms"
+
+  report(ann, "Minor", "dev 46", "PS5")
+  preview_of(me, ann)
+  second.click("Game")
+  second.click("Start a new game")
+  second.click("Replace it")
+  expect me.has_text(css(".merge .alert"), "started separately")
+    and not me.is_visible(role(:button, "Merge"))
+}
