@@ -1,5 +1,6 @@
 // Puts what the rules have worked out into sentences.
 import locale
+import ./rules/evidence { Report }
 import ./rules/marks { Mark }
 import ./rules/preview { Counts }
 import ./rules/reasons { FixNews, Reason }
@@ -24,6 +25,10 @@ pub fn explain(register: Register, reason: Reason) -> Text {
     :ruled_out(build) =>
       "The pass in {register.build_name(build)} shows that the bug came in elsewhere or later."
   }
+}
+
+pub fn tell_report(register: Register, report: Report, verb: Str) -> Text {
+  "{verb} in {register.build_name(report.build)} on {register.platform_name(report.platform)}"
 }
 
 pub fn tell_news(register: Register, news: FixNews) -> Text {

@@ -9,7 +9,14 @@ pub type MergeRefusal =
   | builds_clash(List<List<Text>>)
   | platforms_clash(List<List<Text>>)
 
+// What a merge would give, for a look before it's made.
 pub fn Register.merged_with(self, file: Register) -> Register fails MergeRefusal {
+  var merged = copy self
+  merged.merge(file)
+  merged
+}
+
+pub fn Register.merge(edit self, file: Register) fails MergeRefusal {
   if file.identity is none { fail MergeRefusal.too_old }
   if file.identity != @identity { fail MergeRefusal.other_game }
 
@@ -28,10 +35,10 @@ pub fn Register.merged_with(self, file: Register) -> Register fails MergeRefusal
   }
 
   ledger = Ledger { ..@ledger, platforms: pool.platforms.origins, builds: pool.builds.origins }
-  Register { ..self, platforms, builds, bugs, ledger, next_bug, next_id, next_origin }
+  self = Register { ..self, platforms, builds, bugs, ledger, next_bug, next_id, next_origin }
 }
 
-fn Register.pool_with(self, file: Register) -> Pool {
+pub fn Register.pool_with(self, file: Register) -> Pool {
   platforms = match_up(@platform_roster(), file.platform_roster(), @next_id, it => PlatformId(it))
   builds = match_up(@build_roster(), file.build_roster(), platforms.next_id, it => BuildId(it))
   Pool { ledger: @ledger, file_ledger: file.ledger, first_id: builds.next_id, platforms, builds }
@@ -102,7 +109,7 @@ fn Register.builds_for(self, bugs: [Bug], file: Register, pool: Pool) -> List<Bu
 }
 
 // One of the file's builds, in my ids and with my spelling of its line.
-fn Register.placed_build(self, build: Build, pool: Pool) -> Build {
+pub fn Register.placed_build(self, build: Build, pool: Pool) -> Build {
   line_key = unicode.name_key(build.line)
   Build {
     ..build,

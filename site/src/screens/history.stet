@@ -8,6 +8,7 @@ import ../rules/evidence { Fix, Report, ReportId }
 import ../rules/marks { Mark }
 import ../rules/register { Bug }
 import ../store
+import ../words
 
 data Entry { key id: ReportId, sign: Mark, headline: Text, note: Text, at: Moment, by: Text }
 
@@ -19,7 +20,7 @@ fn entries_of(bug: Bug) -> List<Entry> {
 }
 
 fn report_entry(report: Report, sign: Mark, verb: Str) -> Entry {
-  headline = "{verb} in {store.register.build_name(report.build)} on {store.register.platform_name(report.platform)}"
+  headline = words.tell_report(store.register, report, verb)
   Entry { id: report.id, sign, headline, note: report.note, at: report.at, by: report.by }
 }
 

@@ -1,5 +1,6 @@
 // Shows what merging a file would do, and then does it or not.
 import widgets/dialog
+import ../differences { differences }
 import ../parts/badges { VerdictLabel }
 import ../rules/preview { Counts }
 import ../rules/register { Register }
@@ -31,7 +32,7 @@ pub view MergeDialog(file: Register, on.close) {
     theirs = file
 
     // If it's refused, the register has just changed, and the dialog will give the reason.
-    store.change("Merged a file.", it => it = it.merged_with(theirs)) catch _ { return }
+    store.change("Merged a file.", it => it.merge(theirs)) catch _ { return }
     on.close()
   }
 
@@ -44,6 +45,7 @@ pub view MergeDialog(file: Register, on.close) {
           <Arrivals counts={@counts} after={after} file={file}/>
           <Verdicts after={after}/>
         }
+        <Differences after={after} file={file}/>
       </div>
     }
     <footer>
@@ -111,4 +113,32 @@ view Verdicts(after: Register) {
       }
     </ul>
   </section>
+}
+
+view Differences(after: Register, file: Register) {
+  live found = differences(after, file)
+
+  if @found.is_empty() { return }
+  <section class="differences">
+    <h3 class="eyebrow">
+      "{@found.size.with_noun("difference", "differences")}, where yours stands"
+    </h3>
+    <ul>
+      for at, it in @found key at {
+        <li>
+          <strong>{it.subject}</strong>
+          <dl>
+            <dt>"Yours"</dt>
+            <dd><Value text={it.mine}/></dd>
+            <dt>"The file's"</dt>
+            <dd><Value text={it.theirs}/></dd>
+          </dl>
+        </li>
+      }
+    </ul>
+  </section>
+}
+
+view Value(text: Str) {
+  if text.is_empty() { <span class="muted">"None"</span> } else { {text} }
 }

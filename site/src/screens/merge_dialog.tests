@@ -87,6 +87,11 @@ fn totals(tab: BrowserTab) -> Text {
 fn history(tab: BrowserTab) -> List<Text> { tab.texts(css(".history li > div")) }
 fn arrivals(tab: BrowserTab) -> List<Text> { tab.texts(css(".arrivals p")) }
 
+// Each has its subject, my value and the file's.
+fn differences_shown(tab: BrowserTab) -> List<Text> {
+  tab.texts(css(".differences :is(strong, dd)")).chunks(3).map(it => it.join(" | "))
+}
+
 test "case 1: two testers' passes verify a build between them" {
   (me, ann, ben) = morning()
   log(ann, "Passed", 3, "1.0 RC2", "PS5")
@@ -137,6 +142,71 @@ test "case 2: two bugs with one title and one number stay two" {
   }
 }
 
+test "case 3: where we differ mine stands, and her report finds its renamed bug and build" {
+  (me, ann, _) = morning()
+  go_to(me, 1, "dev 47")
+  me.click("Edit")
+  me.type("Title", "Ferry eats saves")
+  me.click("Save")
+  rename_build(me, "1.0 RC2", "1.0 gold")
+  go_to(ann, 4, "dev 47")
+  ann.click("Edit")
+  ann.click(role(:radio, "Blocker"))
+  ann.click("Save")
+  log(ann, "Saw it", 1, "1.0 RC2", "PC")
+
+  preview_of(me, ann)
+  expect arrivals(me) == ["1 report"]
+  expect differences_shown(me) == [
+    "Name of 1.0 gold | 1.0 gold | 1.0 RC2",
+    "Title of #1 | Ferry eats saves | Quitting on the ferry wipes the save",
+    "Severity of #4 | Major | Blocker",
+  ]
+  me.click("Merge")
+  expect totals(me) == "8 bugs across 14 builds and 3 platforms"
+  expect me.texts(css("tr[data-bug='4'] .badge")) == ["Major"]
+  expect marks(me, 1, "1.0 gold")[0] == "Seen" and me.texts(css("h1")) == ["Ferry eats saves"]
+}
+
+test "case 4: two builds with one name are one, and stay one" {
+  (me, ann, _) = morning()
+  start_build(me, "1.0 RC3", "1.0 RC2")
+  for platform in ["PS5", "Switch"] { me.click(role(:checkbox, platform)) }
+  me.click(css(".offers label:first-child input"))
+  me.click("Add it")
+  start_build(ann, "1.0 rc3", "1.0 RC2")
+  ann.click("Add it")
+  log(ann, "Passed", 3, "1.0 rc3", "Switch")
+  expect marks(me, 3, "1.0 RC3") == ["Presumed present"]
+
+  preview_of(me, ann)
+  expect arrivals(me) == ["1 report and 1 copy of a fix", "1.0 RC3 gains Switch, for a new report."]
+  expect differences_shown(me) == [
+    "Name of 1.0 RC3 | 1.0 RC3 | 1.0 rc3",
+    "Platforms of 1.0 RC3 | PC and Switch | PC, PS5, and Switch",
+  ]
+  me.click("Merge")
+  expect totals(me) == "8 bugs across 15 builds and 3 platforms"
+  expect marks(me, 3, "1.0 RC3") == ["Presumed fixed", "Verified"]
+  expect me.texts(css(".platforms h3")) == ["PC", "Switch"]
+
+  rename_build(me, "1.0 RC3", "1.0")
+  expect_nothing_new(me, ann)
+}
+
+test "a candidate that comes in is shown with its verdict" {
+  (me, ann, _) = morning()
+  start_build(ann, "1.0 RC3", "1.0 RC2")
+  ann.click("Add it")
+  ann.click("Game")
+  ann.type("New platform", "Xbox")
+  ann.click("Add platform")
+  preview_of(me, ann)
+  expect arrivals(me) == ["1 platform, 1 build, and 1 copy of a fix"]
+  expect me.texts(css(".verdicts li > strong, .verdicts dd"))
+    == ["1.0 RC3", "Not in your register", "Blocked by 2 bugs"]
+}
+
 test "case 5: a pass is newer than a sighting only if its tester had that" {
   (me, ann, ben) = morning()
   log(ann, "Saw it", 7, "dev 46", "PC")
@@ -151,6 +221,45 @@ test "case 5: a pass is newer than a sighting only if its tester had that" {
   log(ben, "Passed", 7, "dev 47", "PC")
   merge_from(me, ben)
   expect marks(me, 7, "dev 47") == ["Verified", "Presumed present", "Presumed present"]
+}
+
+test "case 6: what I've withdrawn stays gone, and a deleted bug comes back for a new report" {
+  (me, ann, ben) = morning()
+  go_to(me, 3, "dev 47")
+  me.click("Withdraw: Passed in 1.0 RC2 on PC")
+  me.click(css(".history button", text: "Copies"))
+  me.click("Remove: Demo 2")
+  me.click("Save")
+  go_to(me, 8, "dev 47")
+  me.click("Edit")
+  me.click("Delete bug")
+  go_to(ann, 2, "dev 47")
+  ann.click("Withdraw: Seen in 1.0 RC2 on Switch")
+
+  preview_of(me, ann)
+  expect me.texts(css(".merge h2")) == ["Nothing new to merge"]
+  expect differences_shown(me) == [
+    "#3: Passed in 1.0 RC2 on PC | Withdrawn | Kept",
+    "#3: The fix from dev 45, copied to Demo 2 | Withdrawn | Kept",
+    "The file's #8: German subtitles run off the screen | Deleted | Kept",
+    "#2: Seen in 1.0 RC2 on Switch | Kept | Withdrawn",
+  ]
+  me.click("Close")
+  expect marks(me, 2, "1.0 RC2")[2] == "Seen"
+
+  log(ben, "Saw it", 8, "dev 47", "PC")
+  preview_of(me, ben)
+  expect me.texts(css(".new-bugs strong")) == ["#8 becomes #9"]
+  me.click("Merge")
+  go_to(me, 9, "dev 47")
+  expect me.texts(css(".history strong")) == [
+    "Seen in dev 47 on PC",
+    "Passed in 1.0 RC2 on PS5",
+    "Fixed in 1.0 RC1",
+    "Seen in 1.0 beta on PS5",
+  ]
+  expect marks(me, 3, "1.0 RC2")[0] == "Presumed fixed"
+  expect marks(me, 3, "Demo 2") == ["Presumed present"]
 }
 
 test "case 7: two of the file's builds can't become one" {
