@@ -8,6 +8,7 @@ import ./rules/builds { Build }
 import ./rules/files { read_saved }
 import ./rules/marks { Mark, mark_of }
 import ./rules/origins { first_stamp, stamp_limit }
+import ./rules/preview { brings_nothing }
 import ./rules/register { Author, Bug, Refusal, Register }
 
 pub const storage_key = "register"
@@ -71,6 +72,16 @@ pub fn change<R: Owned, E>(summary: Str, make_change: pure fn(edit Register) -> 
 // The same, for a button that has no form in which to show a refusal.
 pub fn change_or_tell(summary: Str, make_change: pure fn(edit Register) fails Refusal) {
   change(summary, make_change) catch refusal { toasts.show(refusal.message, kind: :error) }
+}
+
+// A file that brings nothing has no merge to agree to, but its builds and platforms may still have
+// been matched to mine by name, and have to stay so. Nothing that shows is changed, so this isn't a
+// step of Undo.
+pub fn keep_matches(file: Register) {
+  @saved.change(it => {
+    after = it.merged_with(file) catch _ { return }
+    if brings_nothing(it, after) { it = after }
+  })
 }
 
 // Each visit makes its own example until one is saved. So it's saved before it's handed out, or the

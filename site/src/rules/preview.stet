@@ -22,6 +22,10 @@ pub fn counts(before: Register, after: Register) -> Counts {
   }
 }
 
+pub fn brings_nothing(before: Register, after: Register) -> Bool {
+  counts(before, after) == Counts {}
+}
+
 fn count_copies(bugs: [Bug]) -> Int {
   bugs.sum(bug => bug.evidence.fixes.sum(fix => fix.copies.size))
 }

@@ -9,6 +9,7 @@ import widgets/toasts
 import ../app { Shell }
 import ../parts/storage_notice { SetAsideNotice }
 import ../rules/files { read_for_merge, read_register }
+import ../rules/preview { brings_nothing }
 import ../rules/register { Platform, Register }
 import ../store
 import ../words
@@ -125,9 +126,13 @@ view Backup() {
       return
     }
 
-    _ = store.register.merged_with(theirs) catch refusal {
+    after = store.register.merged_with(theirs) catch refusal {
       @problem = words.tell_refusal(refusal)
       return
+    }
+
+    if after != store.register and brings_nothing(store.register, after) {
+      store.keep_matches(theirs)
     }
 
     @merging = theirs

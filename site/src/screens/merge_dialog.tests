@@ -194,6 +194,20 @@ test "case 4: two builds with one name are one, and stay one" {
   expect_nothing_new(me, ann)
 }
 
+test "two that were matched by name stay one, even if the file brought nothing" {
+  (me, ann, _) = morning()
+  for tab in [me, ann] {
+    start_build(tab, "dev 48", "dev 47")
+    tab.click("Add it")
+  }
+
+  expect_nothing_new(me, ann)
+  rename_build(me, "dev 48", "dev 49")
+  expect_nothing_new(me, ann)
+  for _ in 0..2 { me.click("Undo") }
+  expect totals(me) == "8 bugs across 14 builds and 3 platforms"
+}
+
 test "a candidate that comes in is shown with its verdict" {
   (me, ann, _) = morning()
   start_build(ann, "1.0 RC3", "1.0 RC2")
