@@ -87,8 +87,12 @@ pub fn Evidence.is_fixed_in(self, lineage: Lineage, build: BuildId) -> Bool {
 // A pass is out of date once its build's history has a sighting that it was logged without, unless
 // a newer fix stands between the two.
 pub fn Evidence.is_up_to_date(self, lineage: Lineage, pass: Report) -> Bool {
-  @is_fixed_in(lineage, pass.build)
-    or @sightings.all(it => not lineage.contains(pass.build, it.build) or pass.had.has(it.origin))
+  if @is_fixed_in(lineage, pass.build) { return true }
+
+  // Such a sighting is most likely one of the last, so a search from the end is much quicker.
+  @sightings.find_last_where(
+    it => lineage.contains(pass.build, it.build) and not pass.had.has(it.origin)
+  ) is none
 }
 
 // Whether this pass shows that the bug hadn't yet come into the code that `build` has. The pass
