@@ -36,7 +36,76 @@ pub fn Pool.stays_dropped(self, fix: ReportOf, build: BuildId) -> Bool {
   )
 }
 
+// Whether `now` is the file's report, on the build and the platform that its own were matched to.
+// All else is as it was logged, including the sightings that a pass had.
+spec fn is_report(pool: Pool, now: Report, theirs: Report) -> Bool {
+  now == Report { ..theirs, id: now.id, build: now.build, platform: now.platform }
+    and pool.builds.matches.get(theirs.build)?.id == now.build
+    and pool.platforms.matches.get(theirs.platform)?.id == now.platform
+}
+
+spec fn is_fix(pool: Pool, now: Fix, theirs: Fix) -> Bool {
+  now == Fix { ..theirs, id: now.id, build: now.build, copies: now.copies }
+    and pool.builds.matches.get(theirs.build)?.id == now.build
+}
+
+// Whether `now` has mine, each of the file's that I neither had nor withdrew, and no others.
+spec fn are_pooled(
+  pool: Pool,
+  bug: Origin,
+  own: [Report],
+  theirs: [Report],
+  now: [Report],
+) -> Bool {
+  (every it in own { now.has(it) })
+    and (every report in theirs {
+      pool.ledger.withdrawn.has(ReportOf { bug, report: report.origin })
+        or (any it in own { it.origin == report.origin })
+        or any it in now { is_report(pool, it, report) }
+    })
+    and every it in now {
+      own.has(it)
+        or not pool.ledger.withdrawn.has(ReportOf { bug, report: it.origin })
+          and any report in theirs { is_report(pool, it, report) }
+    }
+}
+
+// The same for fixes, though one of mine may gain copies.
+spec fn are_pooled_fixes(pool: Pool, bug: Origin, own: [Fix], theirs: [Fix], now: [Fix]) -> Bool {
+  (every fix in own {
+    any it in now { extends(it, fix) }
+  })
+    and (every fix in theirs {
+      pool.ledger.withdrawn.has(ReportOf { bug, report: fix.origin })
+        or (any it in own { it.origin == fix.origin })
+        or any it in now { is_fix(pool, it, fix) }
+    })
+    and every it in now {
+      (any fix in own { extends(it, fix) })
+        or not pool.ledger.withdrawn.has(ReportOf { bug, report: it.origin })
+          and any fix in theirs { is_fix(pool, it, fix) }
+    }
+}
+
+spec fn extends(now: Fix, was: Fix) -> Bool {
+  now == Fix { ..was, copies: now.copies } and every it in was.copies { now.copies.has(it) }
+}
+
+pub spec fn is_pooled(
+  pool: Pool,
+  bug: Origin,
+  own: Evidence,
+  theirs: Evidence,
+  now: Evidence,
+) -> Bool {
+  are_pooled(pool, bug, own.sightings, theirs.sightings, now.sightings)
+    and are_pooled(pool, bug, own.passes, theirs.passes, now.passes)
+    and are_pooled_fixes(pool, bug, own.fixes, theirs.fixes, now.fixes)
+}
+
 pub fn Pool.pooled(self, bug: Origin, own: Evidence, theirs: Evidence) -> Evidence {
+  claim is_pooled(self, bug, own, theirs, result)
+
   sightings = @new_reports(bug, own.sightings, theirs.sightings)
   passes = @new_reports(bug, own.passes, theirs.passes)
   fixes = theirs.fixes.filter(
@@ -45,10 +114,19 @@ pub fn Pool.pooled(self, bug: Origin, own: Evidence, theirs: Evidence) -> Eviden
 
   ids = sightings.map(it => it.id) + passes.map(it => it.id) + fixes.map(it => it.id)
   all_fixes = own.fixes + fixes.map(it => @placed_fix(it, ids))
+  copied = all_fixes.map(fix => @with_new_copies(bug, fix, theirs))
+  prove every at, fix in all_fixes { extends(copied[at], fix) }
+  prove every at, fix in own.fixes { extends(copied[at], fix) }
+  prove every at, fix in fixes { is_fix(self, copied[own.fixes.size + at], fix) }
+  prove every fix in fixes {
+    any it in copied { is_fix(self, it, fix) }
+  }
+
+  prove are_pooled_fixes(self, bug, own.fixes, theirs.fixes, copied)
   Evidence {
     sightings: own.sightings + sightings.map(it => @placed(it, ids)),
     passes: own.passes + passes.map(it => @placed(it, ids)),
-    fixes: all_fixes.map(fix => Fix { ..fix, copies: fix.copies + @new_copies(bug, fix, theirs) }),
+    fixes: copied,
   }
 }
 
@@ -78,10 +156,13 @@ fn Pool.renumbered(self, id: ReportId, new_ids: [ReportId]) -> ReportId {
   ReportId(@first_id + new_ids.count(it => it < id))
 }
 
-fn Pool.new_copies(self, bug: Origin, fix: Fix, theirs: Evidence) -> List<BuildId> {
-  in_file = theirs.fixes.first_where(it => it.origin == fix.origin) else return []
+fn Pool.with_new_copies(self, bug: Origin, fix: Fix, theirs: Evidence) -> Fix {
+  claim extends(result, fix)
+
+  in_file = theirs.fixes.first_where(it => it.origin == fix.origin) else return fix
   of = ReportOf { bug, report: fix.origin }
-  Set.of(in_file.copies.map(it => @builds.id_of(it)))
+  copies = Set.of(in_file.copies.map(it => @builds.id_of(it)))
     .into_list()
     .filter(build => not fix.copies.has(build) and not @stays_dropped(of, build))
+  Fix { ..fix, copies: fix.copies + copies }
 }

@@ -8,7 +8,7 @@ import ./evidence { Evidence, Fix, Report, ReportId }
 import ./marks
 import ./matching { Named, Roster, match_up }
 import ./origins { DeletedBug, Ledger, Origin, ReportOf, first_stamp, no_origin }
-import ./pooling { Pool }
+import ./pooling { Pool, is_pooled }
 
 part register_bugs
 part register_builds
@@ -116,6 +116,10 @@ pub type Register {
   claim every method { @next_bug >= old @next_bug and @next_id >= old @next_id }
 
   claim every method { @identity == old @identity }
+
+  // So a merge holds back only what was really withdrawn or deleted in this register.
+  claim every method except [withdraw] { @ledger.withdrawn == old @ledger.withdrawn }
+  claim every method except [remove_bug] { @ledger.deleted_bugs == old @ledger.deleted_bugs }
 
 pub Register is Json
 

@@ -88,6 +88,9 @@ pub fn Register.remove_bug(edit self, id: BugId) {
   claim if fails { identical(self, old self) }
   claim succeeds == has_bug(old self, id)
   claim changes_only_bugs(old self, self) and @bugs == (old @bugs).filter(it => it.id != id)
+  claim every gone in @ledger.deleted_bugs {
+    (old @ledger.deleted_bugs).has(gone) or gone.origin == (old @bug(id))?.origin
+  }
 
   bug = @bugs.remove(@position_of(id))
   @ledger.deleted_bugs.push(DeletedBug { origin: bug.origin, reports: bug.evidence.origins() })
@@ -306,6 +309,12 @@ pub fn Register.withdraw(edit self, id: BugId, report: ReportId) {
   claim @evidence_of(id).passes == was.passes.filter(it => it.id != report)
   claim @evidence_of(id).fixes == was.fixes.filter(it => it.id != report)
 
+  // A merge won't hold back any other report on account of it.
+  claim every gone in @ledger.withdrawn {
+    (old @ledger.withdrawn).has(gone)
+      or gone.bug == (old @bug(id))?.origin and gone.report == was.origin_of(report)
+  }
+
   // No other report goes with it.
   claim report_count(@evidence_of(id)) >= report_count(was) - 1
 
@@ -319,6 +328,17 @@ pub fn Register.withdraw(edit self, id: BugId, report: ReportId) {
   evidence.sightings.retain(it => it.id != report)
   evidence.passes.retain(it => it.id != report)
   evidence.fixes.retain(it => it.id != report)
+  proof stays_distinct_without((old @bugs)[at].evidence, @bugs[at].evidence, report)
+}
+
+// Without this, finding that shorter lists have no repeats either is a long search.
+proof fn stays_distinct_without(was: Evidence, now: Evidence, id: ReportId) {
+  require now.sightings == was.sightings.filter(it => it.id != id)
+  require now.passes == was.passes.filter(it => it.id != id)
+  require now.fixes == was.fixes.filter(it => it.id != id)
+
+  claim if has_distinct_ids(was) { has_distinct_ids(now) }
+  claim if has_distinct_origins(was) { has_distinct_origins(now) }
 }
 
 proof fn one_id_names_one_report(evidence: Evidence, id: ReportId) {

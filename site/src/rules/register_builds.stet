@@ -200,6 +200,12 @@ pub fn Register.remove_build(edit self, id: BuildId, by: Author) {
     keeps_distinct_ids((old @bugs)[i], @bugs[i], id)
   }
 
+  prove every i in 0..@bugs.size {
+    @identity is none or has_distinct_origins(@bugs[i].evidence)
+  } by {
+    keeps_distinct_origins((old @bugs)[i], @bugs[i], id)
+  }
+
   // And so is finding that every other build is still there.
   prove every other: BuildId {
     if other != id {
@@ -230,4 +236,10 @@ proof fn keeps_distinct_ids(was: Bug, now: Bug, build: BuildId) {
   require has_distinct_ids(was.evidence) and loses_only_copies(was, now, build)
 
   claim has_distinct_ids(now.evidence)
+}
+
+proof fn keeps_distinct_origins(was: Bug, now: Bug, build: BuildId) {
+  require loses_only_copies(was, now, build)
+
+  claim if has_distinct_origins(was.evidence) { has_distinct_origins(now.evidence) }
 }

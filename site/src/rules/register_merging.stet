@@ -17,28 +17,67 @@ pub fn Register.merged_with(self, file: Register) -> Register fails MergeRefusal
 }
 
 pub fn Register.merge(edit self, file: Register) fails MergeRefusal {
+  claim if fails { identical(self, old self) }
+  claim if succeeds { file.identity is not none and file.identity == @identity }
+  claim @game == old @game
+
+  claim keeps_bugs(old self, @bugs)
+  claim if succeeds { has_bugs_of(file, old @ledger, @bugs) }
+  claim if succeeds and (old self).pool_with(file) returns pool {
+    identical(pool.ledger, old @ledger)
+      and every at, bug in @bugs { has_pooled(pool, file, own_evidence(old @bugs, at), bug) }
+  }
+
   if file.identity is none { fail MergeRefusal.too_old }
   if file.identity != @identity { fail MergeRefusal.other_game }
 
   pool = @pool_with(file)
-  numbered = @bugs + @new_bugs(file, pool)
-  bugs = numbered.map(bug => with_reports_from(file, pool, bug))
+  bugs = @pooled_bugs(file, pool)
   builds = @builds_for(bugs, file, pool)
-  platforms = @platforms_for(builds, file, pool)
+  self = @with_contents(Contents {
+    platforms: @platforms_for(builds, file, pool),
+    ledger: Ledger {
+      ..copy @ledger,
+      platforms: pool.platforms.origins,
+      builds: pool.builds.origins,
+    },
+    next_bug: @next_bug + (bugs.size - @bugs.size),
+    next_id: pool.first_id + (count_reports(bugs) - count_reports(@bugs)),
+    next_origin: if bugs == @bugs { @next_origin } else { max(@next_origin, file.next_origin) },
+    builds,
+    bugs,
+  }) else fail MergeRefusal.damaged
+}
 
-  new_reports = count_reports(bugs) - count_reports(@bugs)
-  next_id = pool.first_id + new_reports
-  next_bug = @next_bug + (bugs.size - @bugs.size)
-  next_origin = if bugs == @bugs { @next_origin } else { max(@next_origin, file.next_origin) }
-  if not is_whole(platforms, builds, bugs, next_bug, next_id, next_origin) {
-    fail MergeRefusal.damaged
+// Whether my bugs keep their numbers and their words, and any new ones take my next numbers.
+spec fn keeps_bugs(was: Register, now: [Bug]) -> Bool {
+  now.size >= was.bugs.size
+    and (every at, bug in was.bugs { now[at] == Bug { ..bug, evidence: now[at].evidence } })
+    and every at in was.bugs.size..now.size { Int(now[at].id) == was.next_bug + at - was.bugs.size }
+}
+
+// Whether each of the file's bugs is there, unless I deleted it.
+spec fn has_bugs_of(file: Register, ledger: Ledger, bugs: [Bug]) -> Bool {
+  every theirs in file.bugs {
+    (any it in bugs { it.origin == theirs.origin })
+      or any it in ledger.deleted_bugs { it.origin == theirs.origin }
   }
+}
 
-  ledger = Ledger { ..@ledger, platforms: pool.platforms.origins, builds: pool.builds.origins }
-  self = Register { ..self, platforms, builds, bugs, ledger, next_bug, next_id, next_origin }
+spec fn own_evidence(bugs: [Bug], at: Int) -> Evidence { bugs.get(at)?.evidence else Evidence {} }
+
+// Whether a bug has my reports and the file's, and no others.
+spec fn has_pooled(pool: Pool, file: Register, own: Evidence, now: Bug) -> Bool {
+  (every theirs in file.bugs {
+    if theirs.origin == now.origin {
+      is_pooled(pool, now.origin, own, theirs.evidence, now.evidence)
+    }
+  }) and (now.evidence == own or any theirs in file.bugs { theirs.origin == now.origin })
 }
 
 pub fn Register.pool_with(self, file: Register) -> Pool {
+  claim identical(result.ledger, @ledger)
+
   platforms = match_up(@platform_roster(), file.platform_roster(), @next_id, it => PlatformId(it))
   builds = match_up(@build_roster(), file.build_roster(), platforms.next_id, it => BuildId(it))
   Pool { ledger: @ledger, file_ledger: file.ledger, first_id: builds.next_id, platforms, builds }
@@ -59,8 +98,26 @@ pub fn Register.bug_from(self, origin: Origin) -> read Bug? {
   @bugs.first_where(it => it.origin == origin)
 }
 
+// My bugs and then those that come in, each with the reports of both registers.
+fn Register.pooled_bugs(self, file: Register, pool: Pool) -> List<Bug> {
+  proved require file.identity is not none
+
+  claim keeps_reports(@bugs, result) and keeps_bugs(self, result)
+  claim has_bugs_of(file, pool.ledger, result)
+  claim every at, bug in result { has_pooled(pool, file, own_evidence(@bugs, at), bug) }
+
+  numbered = @bugs + @new_bugs(file, pool)
+  numbered.map(bug => with_reports_from(file, pool, bug))
+}
+
 // The bugs that come in, with my next numbers and no reports yet.
 fn Register.new_bugs(self, file: Register, pool: Pool) -> List<Bug> {
+  claim every at, bug in result {
+    Int(bug.id) == @next_bug + at and bug.evidence == Evidence {}
+  }
+
+  claim has_bugs_of(file, pool.ledger, @bugs + result)
+
   coming = file.bugs.filter(
     bug => @bug_from(bug.origin) is none and not pool.stays_deleted(bug.origin, bug.evidence)
   )
@@ -72,6 +129,12 @@ fn Register.new_bugs(self, file: Register, pool: Pool) -> List<Bug> {
 }
 
 fn with_reports_from(file: Register, pool: Pool, bug: Bug) -> Bug {
+  proved require file.identity is not none
+
+  claim result == Bug { ..bug, evidence: result.evidence }
+  claim has_pooled(pool, file, bug.evidence, result)
+  claim keeps_reports([bug], [result])
+
   theirs = file.bug_from(bug.origin) else return bug
   Bug { ..bug, evidence: pool.pooled(bug.origin, bug.evidence, theirs.evidence) }
 }
@@ -131,28 +194,49 @@ fn Register.platforms_for(self, builds: [Build], file: Register, pool: Pool) -> 
 
 pub fn count_reports(bugs: [Bug]) -> Int { bugs.sum(it => it.evidence.origins().size) }
 
-// The register's own rules. Only a file that's been tampered with should make a merge break one.
-fn is_whole(
-  platforms: [Platform],
-  builds: [Build],
-  bugs: [Bug],
+data Contents {
+  platforms: List<Platform>,
+  builds: List<Build>,
+  bugs: List<Bug>,
+  ledger: Ledger,
   next_bug: Int,
   next_id: Int,
   next_origin: Int,
-) -> Bool {
-  has_parents_first(builds)
+}
+
+// Returns none if they break one of a register's rules, as only a file that's been tampered with
+// should make them do.
+fn Register.with_contents(self, take contents: Contents) -> Register? {
+  claim if result is some(now) {
+    identical(now.bugs, contents.bugs)
+      and identical(now.ledger, contents.ledger)
+      and now.game == @game
+      and now.identity == @identity
+      and now.next_bug >= @next_bug
+      and now.next_id >= @next_id
+  }
+
+  Contents { platforms, builds, bugs, ledger, next_bug, next_id, next_origin } = take contents
+  is_whole = next_bug >= @next_bug
+    and next_id >= @next_id
+    and has_sound_ids(platforms, bugs, next_id, next_bug)
+    and has_parents_first(builds)
     and has_nothing_twice(bugs)
-    and (every at, a in platforms {
-      Int(a.id) < next_id and platforms[..at].all(b => a.id != b.id)
-    })
-    and (every at, a in bugs { Int(a.id) < next_bug and bugs[..at].all(b => a.id != b.id) })
-    and (builds.all(it => {
-      Int(it.id) < next_id and is_made_for_known(it, platforms) and has_distinct_platforms(it)
-    }))
-    and bugs.all(bug => {
-      is_about(bug.evidence, builds)
+    and builds.all(
+      it => Int(it.id) < next_id and is_made_for_known(it, platforms) and has_distinct_platforms(it)
+    )
+    and bugs.all(
+      bug => is_about(bug.evidence, builds)
         and is_older_than(bug.evidence, next_id)
         and has_distinct_ids(bug.evidence)
         and was_made_before(bug, next_origin)
-    })
+    )
+  if not is_whole { return none }
+  Register { ..self, platforms, builds, bugs, ledger, next_bug, next_id, next_origin }
+}
+
+fn has_sound_ids(platforms: [Platform], bugs: [Bug], next_id: Int, next_bug: Int) -> Bool {
+  (every at, a in platforms {
+    Int(a.id) < next_id and platforms[..at].all(b => a.id != b.id)
+  }) and every at, a in bugs { Int(a.id) < next_bug and bugs[..at].all(b => a.id != b.id) }
 }
