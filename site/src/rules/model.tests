@@ -6,7 +6,7 @@ import ./evidence { Evidence }
 import ./helpers { me }
 import ./lines { lines_of }
 import ./marks { Mark, mark_of }
-import ./register { Description, Finding, Refusal, Register }
+import ./register { Description, Finding, Refusal, Register, upgraded }
 import ./suggestions { next_check }
 
 type Pick = Int where 0 <= it <= 5
@@ -174,6 +174,9 @@ test "every mark and refusal agrees with the model, after each step" (steps: [St
     expect mark_of(lineage, evidence, check.build, check.platform) is not (:seen | :verified)
     expect check.informs >= 1
   }
+
+  // An upgrade goes by the ids alone, as it has to for an old register, and changes no mark.
+  expect_marks_of_model(upgraded(register, 2))
 
   expect lines_of(lineage).sum(line => line.builds.size) == register.builds.size
   expect json.try_decode<Register>(json.encode(register)) == register

@@ -217,21 +217,12 @@ fn Register.with_contents(self, take contents: Contents) -> Register? {
   }
 
   Contents { platforms, builds, bugs, ledger, next_bug, next_id, next_origin } = take contents
-  is_whole = next_bug >= @next_bug
-    and next_id >= @next_id
-    and has_sound_ids(platforms, bugs, next_id, next_bug)
-    and has_parents_first(builds)
-    and has_nothing_twice(bugs)
-    and builds.all(
-      it => Int(it.id) < next_id and is_made_for_known(it, platforms) and has_distinct_platforms(it)
-    )
-    and bugs.all(
-      bug => is_about(bug.evidence, builds)
-        and is_older_than(bug.evidence, next_id)
-        and has_distinct_ids(bug.evidence)
-        and was_made_before(bug, next_origin)
-    )
-  if not is_whole { return none }
+  if next_bug < @next_bug or next_id < @next_id { return none }
+  if not has_parents_first(builds) { return none }
+  if not has_sound_ids(platforms, bugs, next_id, next_bug) { return none }
+  if not has_nothing_twice(bugs) { return none }
+  if not builds.all(it => is_sound_build(it, platforms, next_id)) { return none }
+  if not bugs.all(it => is_sound_bug(it, builds, next_id, next_origin)) { return none }
   Register { ..self, platforms, builds, bugs, ledger, next_bug, next_id, next_origin }
 }
 
@@ -239,4 +230,15 @@ fn has_sound_ids(platforms: [Platform], bugs: [Bug], next_id: Int, next_bug: Int
   (every at, a in platforms {
     Int(a.id) < next_id and platforms[..at].all(b => a.id != b.id)
   }) and every at, a in bugs { Int(a.id) < next_bug and bugs[..at].all(b => a.id != b.id) }
+}
+
+fn is_sound_build(build: Build, platforms: [Platform], next_id: Int) -> Bool {
+  Int(build.id) < next_id and is_made_for_known(build, platforms) and has_distinct_platforms(build)
+}
+
+fn is_sound_bug(bug: Bug, builds: [Build], next_id: Int, next_origin: Int) -> Bool {
+  is_about(bug.evidence, builds)
+    and is_older_than(bug.evidence, next_id)
+    and has_distinct_ids(bug.evidence)
+    and was_made_before(bug, next_origin)
 }
