@@ -191,6 +191,7 @@ pub fn Register.remove_build(edit self, id: BuildId, by: Author) {
   if @bugs.any(bug => bug.evidence.mentions_build(id)) { fail Refusal.has_reports }
 
   for fix in fixes_copied_to(@bugs, id) { @ledger.drop_copy(fix, id, by.stamp) }
+  proof stays_in_order_without(@builds, at)
   _ = @builds.remove(at)
   @bugs = @bugs.map(bug => Bug { ..bug, evidence: bug.evidence.without_copies_in(id) })
 
@@ -214,6 +215,13 @@ pub fn Register.remove_build(edit self, id: BuildId, by: Author) {
       }
     }
   }
+}
+
+proof fn stays_in_order_without(builds: [Build], at: Int) {
+  require has_parents_first(builds) and 0 <= at < builds.size
+  require every build in builds { not build.parents.has(builds[at].id) }
+
+  claim has_parents_first(builds[..at] + builds[at + 1..])
 }
 
 fn fixes_copied_to(bugs: [Bug], build: BuildId) -> List<ReportOf> {
