@@ -38,6 +38,7 @@ fn expect_nothing_new(tab: BrowserTab, other: BrowserTab) {
 
 fn go_to(tab: BrowserTab, bug: Int, build: Str) {
   tab.click("Bugs")
+  wait(5s)  // In a real browser, a toast may be over the cell until then.
   tab.click(css("a[aria-label^='#{bug} in {build}:']"))
 }
 
