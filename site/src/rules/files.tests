@@ -3,7 +3,7 @@
 import json { Json }
 import ./builds { Build, BuildId }
 import ./evidence { Evidence }
-import ./helpers { me, build, console, old_file, pc }
+import ./helpers { me, build, console, file_before_retiring, old_file, pc }
 import ./marks { mark_of }
 import ./origins { Ledger, Origin }
 import ./register { Bug, Description, Finding, Platform, Register }
@@ -181,4 +181,18 @@ test "an old register opens with its marks, and is the same game wherever it's r
   expect register.identity is not none and read_saved(old_file) == register
   expect read_register(json.encode(register)) == register
   expect read_saved(old_file.replace("Again.", "Twice."))?.identity != register.identity
+}
+
+test "a file from before lines could be retired has none that is" {
+  expect read_register(file_before_retiring).map(it => it.retired_lines.size) == 0
+  expect read_saved(file_before_retiring) == read_register(file_before_retiring)
+}
+
+test "a retired line is read back, and a file is refused if no build is on it" {
+  var register = sample()
+  register.retire_line("main")
+  text = json.encode(register)
+  expect read_register(text) == register
+  expect read_register(text.replace(`["main"]`, `["MAIN"]`))?.is_retired("main") == true
+  expect read_register(text.replace(`["main"]`, `["vr"]`)) is none
 }

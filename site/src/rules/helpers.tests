@@ -68,3 +68,16 @@ pub const old_file = `{"game":"Old","platforms":[{"id":1,"name":"PC"}],"builds":
   + `{"id":6,"build":3,"platform":1,"note":"","at":"2026-12-01T11:00:00Z"},`
   + `{"id":8,"build":4,"platform":1,"note":"","at":"2026-12-01T13:00:00Z"}],"fixes":[]}}],`
   + `"next_bug":2,"next_id":9}`
+
+// A register as the page downloaded it before lines could be retired. Its bug was seen in dev 1 on
+// main, and VR 1 on vr was built from that.
+pub const file_before_retiring =
+  `{"game":"My game","platforms":[{"id":1,"name":"PC"}],"builds":[{"id":2,"name":"dev 1",`
+    + `"line":"main","parents":[],"platforms":[1],"stage":"internal"},{"id":4,"name":"VR 1",`
+    + `"line":"vr","parents":[2],"platforms":[1],"stage":"internal"}],"bugs":[{"id":1,`
+    + `"title":"Crash","severity":"major","details":"","evidence":{"sightings":[{"id":3,`
+    + `"build":2,"platform":1,"note":"","at":"2027-03-01T09:00:00.000252Z","by":"",`
+    + `"origin":[499586470900833,4],"had":[]}],"passes":[],"fixes":[]},"origin":[499586470900833,`
+    + `3]}],"next_bug":2,"next_id":5,"identity":235543334313964,"ledger":{"platforms":[[[1,1],`
+    + `1]],"builds":[[[742873027988408,2],2],[[531985752436663,5],4]],"withdrawn":[],`
+    + `"deleted_bugs":[],"dropped_copies":[]},"next_origin":6}`

@@ -1,4 +1,5 @@
 // Groups builds into lines, and picks out the builds that are still being worked on or played.
+import unicode
 import ./builds { Build, Lineage, PlatformId }
 
 // Each of its builds descends from the one before.
@@ -22,6 +23,17 @@ pub fn lines_of(lineage: Lineage) -> List<Line> {
 fn Line.goes_on_to(self, lineage: Lineage, build: Build) -> Bool {
   @name == build.line and @builds.last() is some(last) and lineage.contains(build.id, last.id)
 }
+
+// A line is retired by its name, ignoring case. So all the lines of one name go together.
+pub fn is_same_line(one: Str, other: Str) -> Bool {
+  unicode.name_key(one) == unicode.name_key(other)
+}
+
+pub fn has_line(builds: [Build], line: Str) -> Bool {
+  builds.any(it => is_same_line(it.line, line))
+}
+
+pub fn is_retired(retired: [Text], line: Str) -> Bool { retired.any(it => is_same_line(it, line)) }
 
 // The release candidates that no later candidate or release on their line has replaced.
 pub fn open_candidates(lineage: Lineage) -> List<Build> {

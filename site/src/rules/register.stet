@@ -5,6 +5,7 @@ import ./builds {
   Build, BuildId, Lineage, PlatformId, has_build, has_parents_first, put_parents_first,
 }
 import ./evidence { Evidence, Fix, Report, ReportId }
+import ./lines { has_line, is_retired, is_same_line }
 import ./marks
 import ./matching { Named, Roster, match_up }
 import ./origins { DeletedBug, Ledger, Origin, ReportOf, first_stamp, no_origin }
@@ -12,6 +13,7 @@ import ./pooling { Pool, is_pooled }
 
 part register_bugs
 part register_builds
+part register_lines
 part register_merging
 part register_upgrade
 
@@ -61,6 +63,7 @@ pub type Register {
   pub readonly platforms: List<Platform>,
   pub readonly builds: List<Build> = [],
   pub readonly bugs: List<Bug> = [],
+  pub readonly retired_lines: List<Text> = [],
   next_bug: Int = 1,
   next_id: Int,
 
@@ -91,6 +94,10 @@ pub type Register {
   // allow(slow-guard): a game has a handful of platforms.
   claim every build in @builds { has_distinct_platforms(build) }
 
+  // So a new line never starts out retired because an old one had its name.
+  // allow(slow-guard): a game has far fewer lines than builds.
+  claim every line in @retired_lines { has_line(@builds, line) }
+
   // allow(slow-guard): a browser's storage holds too few builds and reports for this to be felt.
   claim every bug in @bugs { is_about(bug.evidence, @builds) }
 
@@ -120,6 +127,18 @@ pub type Register {
   // So a merge holds back only what was really withdrawn or deleted in this register.
   claim every method except [withdraw] { @ledger.withdrawn == old @ledger.withdrawn }
   claim every method except [remove_bug] { @ledger.deleted_bugs == old @ledger.deleted_bugs }
+
+  // A line stays retired until it's brought back, or no build is on it.
+  claim every method except [bring_back_line] {
+    every line in old @retired_lines {
+      if has_line(@builds, line) { @retired_lines.has(line) }
+    }
+  }
+
+  // And no other change retires one.
+  claim every method except [retire_line] {
+    every line in @retired_lines { (old @retired_lines).has(line) }
+  }
 
 pub Register is Json
 

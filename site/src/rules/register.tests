@@ -190,3 +190,37 @@ test "a file is refused if any two of a bug's reports have one id" {
   edited = text.replace(`"id":` + "{changed},", `"id":` + "{kept},")
   expect (json.try_decode<Register>(edited) is none) == (kept != changed)
 }
+
+test "a line is retired by its name in any case, and bringing it back leaves all as it was" {
+  var register = Register("Game", 1)
+  a = add(edit register, "a", [])
+  _ = add(edit register, "b", [a], line: "Überarbeitung")
+  before = copy register
+  expect register.retire_line("vr") fails Refusal.gone
+
+  for name in ["ÜBERARBEITUNG", "überarbeitung"] { register.retire_line(name) }
+  expect register.is_retired("Überarbeitung") and not register.is_retired("main")
+  expect register.retired_lines.size == 1
+  register.bring_back_line("Überarbeitung")
+  expect json.encode(register) == json.encode(before)
+}
+
+test "a line stays retired until its last build is deleted, or moved to another line" {
+  var register = Register("Game", 1)
+  a = add(edit register, "a", [])
+  _ = add(edit register, "b", [a], line: "vr")
+  register.retire_line("vr")
+  register.change_build(Build { ..register.builds[1], line: "VR" })
+  c = add(edit register, "c", [a], line: "vr")
+  register.remove_build(c, me)
+  expect register.is_retired("vr")
+
+  if each(false, true) {
+    register.remove_build(register.builds[1].id, me)
+  } else {
+    register.change_build(Build { ..register.builds[1], line: "arcade" })
+  }
+
+  _ = add(edit register, "d", [a], line: "vr")
+  expect register.retired_lines.is_empty()
+}

@@ -223,7 +223,7 @@ fn Register.with_contents(self, take contents: Contents) -> Register? {
   if not has_nothing_twice(bugs) { return none }
   if not builds.all(it => is_sound_build(it, platforms, next_id)) { return none }
   if not bugs.all(it => is_sound_bug(it, builds, next_id, next_origin)) { return none }
-  Register { ..self, platforms, builds, bugs, ledger, next_bug, next_id, next_origin }
+  Register { ..copy self, platforms, builds, bugs, ledger, next_bug, next_id, next_origin }
 }
 
 fn has_sound_ids(platforms: [Platform], bugs: [Bug], next_id: Int, next_bug: Int) -> Bool {
