@@ -6,6 +6,7 @@ import widgets/toasts
 import ./example { example }
 import ./rules/builds { Build }
 import ./rules/files { read_saved }
+import ./rules/lines { current_builds }
 import ./rules/marks { Mark, mark_of }
 import ./rules/origins { first_stamp, stamp_limit }
 import ./rules/preview { brings_nothing }
@@ -36,6 +37,8 @@ live saved_name = storage.slot<Text>("name", "")
 pub live own_name = @saved_name.value
 pub live register = @saved.value
 pub live lineage = @register.lineage()
+pub live retired = @register.retired_lines
+pub live current = current_builds(@lineage, @retired)
 pub live is_first_visit = @saved.found is none and not @saved.is_unreadable
 pub live is_unreadable = @saved.is_unreadable
 pub live has_save_failed = @saved.has_failed

@@ -135,7 +135,7 @@ test "a file with one number changed is refused just if it breaks a rule, and ot
         expect Set.of(listed).size == listed.size
       }
 
-      for bug in register.bugs { _ = suggestions.next_check(lineage, bug.evidence) }
+      for bug in register.bugs { _ = suggestions.next_check(lineage, [], bug.evidence) }
     }
   }
 

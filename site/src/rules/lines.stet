@@ -35,8 +35,14 @@ pub fn has_line(builds: [Build], line: Str) -> Bool {
 
 pub fn is_retired(retired: [Text], line: Str) -> Bool { retired.any(it => is_same_line(it, line)) }
 
+pub fn open_candidates(lineage: Lineage, retired: [Text]) -> List<Build> {
+  claim every build in result { not is_retired(retired, build.line) }
+
+  latest_candidates(lineage).filter(build => not is_retired(retired, build.line))
+}
+
 // The release candidates that no later candidate or release on their line has replaced.
-pub fn open_candidates(lineage: Lineage) -> List<Build> {
+fn latest_candidates(lineage: Lineage) -> List<Build> {
   lines_of(lineage)
     .filter_map(line => line.builds.last_where(build => build.stage != :internal))
     .filter(build => build.stage == :candidate)
@@ -54,23 +60,52 @@ pub spec fn is_replaced(lineage: Lineage, build: Build) -> Bool {
   }
 }
 
-// The open candidates, then the newest build of each line that hasn't been merged back, and then
-// any other releases that players still have.
-pub fn current_builds(lineage: Lineage) -> List<Build> {
+// What the team is working on, and then any other releases that players still have. Retiring a line
+// doesn't take a release from its players, so that stays current.
+pub fn current_builds(lineage: Lineage, retired: [Text]) -> List<Build> {
   // Whatever players may still have is current.
   claim every build in lineage.builds {
     if build.stage == :shipped and not is_replaced(lineage, build) { result.has(build) }
   }
 
+  // And nothing else on a retired line is.
+  claim every build in result {
+    if is_retired(retired, build.line) {
+      build.stage == :shipped and not is_replaced(lineage, build)
+    }
+  }
+
+  worked_on = line_ends(lineage).filter(build => not is_retired(retired, build.line))
+  worked_on + played_releases(lineage).filter(build => not worked_on.has(build))
+}
+
+// The latest candidates, and then the newest build of each line that hasn't been merged back.
+fn line_ends(lineage: Lineage) -> List<Build> {
   lines = lines_of(lineage)
-  var current = open_candidates(lineage)
+  var ends = latest_candidates(lineage)
   for at, line in lines {
     newest = line.builds.last() else continue
     is_merged_back = lines[..at].any(older => older.builds.any(it => it.parents.has(newest.id)))
-    if not (is_merged_back or current.has(newest)) { current.push(newest) }
+    if not (is_merged_back or ends.has(newest)) { ends.push(newest) }
   }
 
-  current + played_releases(lineage).filter(build => not current.has(build))
+  ends
+}
+
+// On a line that isn't retired, the same builds are current and open as if none were. That takes in
+// the lines that descend from a retired one.
+pub proof fn other_lines_are_not_affected(lineage: Lineage, retired: [Text], build: Build) {
+  require not is_retired(retired, build.line)
+
+  claim if current_builds(lineage, retired) returns now
+      and current_builds(lineage, []) returns was {
+    now.has(build) == was.has(build)
+  }
+
+  claim if open_candidates(lineage, retired) returns now
+      and open_candidates(lineage, []) returns was {
+    now.has(build) == was.has(build)
+  }
 }
 
 fn played_releases(lineage: Lineage) -> List<Build> {

@@ -14,23 +14,42 @@ test "a candidate stays open until a later one on its line, or a release" {
   other = Build { ..build(4, [3], line: "demo"), stage: :candidate }
   nightly = build(5, [3], line: "1.0")
   builds: List<Build> = [build(1, []), first, second, other, nightly]
-  expect names(open_candidates(Lineage(builds))) == "b3 b4"
-  expect names(current_builds(Lineage(builds))) == "b3 b4 b1 b5"
+  expect names(open_candidates(Lineage(builds), [])) == "b3 b4"
+  expect names(current_builds(Lineage(builds), [])) == "b3 b4 b1 b5"
 
   shipped = Build { ..build(6, [5], line: "1.0"), stage: :shipped }
-  expect names(open_candidates(Lineage(builds + [shipped]))) == "b4"
+  expect names(open_candidates(Lineage(builds + [shipped]), [])) == "b4"
 }
 
 test "a line that's been merged back is no longer current" {
   builds: List<Build> = [build(1, []), build(2, [1], line: "co-op")]
-  expect names(current_builds(Lineage(builds))) == "b1 b2"
-  expect names(current_builds(Lineage(builds + [build(3, [1, 2])]))) == "b3"
+  expect names(current_builds(Lineage(builds), [])) == "b1 b2"
+  expect names(current_builds(Lineage(builds + [build(3, [1, 2])]), [])) == "b3"
 }
 
 test "a line stays current when it's another that's been merged back" {
   sides = [build(2, [1], line: "co-op"), build(3, [1], line: "demo")]
   lineage = Lineage([build(1, []), sides[0], sides[1], build(4, [1, 2])])
-  expect names(current_builds(lineage)) == "b4 b3"
+  expect names(current_builds(lineage, [])) == "b4 b3"
+}
+
+test "a retired line loses its candidate and its newest build, on each fork of that name" {
+  candidate = Build { ..build(2, [1], line: "vr"), stage: :candidate }
+  forks = [build(3, [2], line: "vr"), build(4, [2], line: "VR")]
+  child = Build { ..build(5, [3], line: "arcade"), stage: :candidate }
+  lineage = Lineage([build(1, []), candidate, forks[0], forks[1], child])
+  expect names(current_builds(lineage, [])) == "b2 b5 b1 b3 b4"
+  expect names(current_builds(lineage, ["Vr"])) == "b5 b1"
+  expect names(open_candidates(lineage, ["Vr"])) == "b5"
+}
+
+test "a release on a retired line is current just while players have it" {
+  builds: List<Build> = [build(1, []), Build { ..build(2, [1], line: "1.0"), stage: :shipped }]
+  expect names(current_builds(Lineage(builds), ["1.0"])) == "b1 b2"
+
+  patched = Lineage(builds + [Build { ..build(3, [2], line: "1.1"), stage: :shipped }])
+  expect names(current_builds(patched, [])) == "b1 b2 b3"
+  expect names(current_builds(patched, ["1.0"])) == "b1 b3"
 }
 
 type Pick = Int where 0 <= it <= 5
@@ -69,16 +88,19 @@ fn with_players(lineage: Lineage) -> List<Build> {
 
 test "the current builds are just those that players have or the team is working on, once each" (
   drawn: [Drawn; 7],
+  retiring: [Pick; 2],
 ) {
   lineage = lineage_of(drawn)
-  var expected = with_players(lineage) + open_candidates(lineage)
+  retired = retiring.map(it => "LINE {it}")
+  var worked_on = open_candidates(lineage, [])
   var merged = List<BuildId>()
   for line in lines_of(lineage) {
     newest = line.builds[line.builds.size - 1]
-    if not merged.has(newest.id) { expected.push(newest) }
+    if not merged.has(newest.id) { worked_on.push(newest) }
     merged += line.builds.flat_map(it => it.parents)
   }
 
-  expect names(current_builds(lineage).sorted_by(it => Int(it.id)))
+  expected = with_players(lineage) + worked_on.filter(it => not retired.has(it.line.upper_ascii()))
+  expect names(current_builds(lineage, retired).sorted_by(it => Int(it.id)))
     == names(lineage.builds.filter(it => expected.has(it)))
 }

@@ -170,7 +170,7 @@ test "every mark and refusal agrees with the model, after each step" (steps: [St
   (lineage, evidence) = (register.lineage(), register.bugs[0].evidence)
 
   // A suggestion is always of something that nobody has tried yet.
-  if next_check(lineage, evidence) is some(check) {
+  if next_check(lineage, [], evidence) is some(check) {
     expect mark_of(lineage, evidence, check.build, check.platform) is not (:seen | :verified)
     expect check.informs >= 1
   }

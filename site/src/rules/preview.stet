@@ -55,7 +55,9 @@ pub data VerdictChange { key build: BuildId, before: Verdict?, after: Verdict }
 // It covers the candidates that are open before the merge, and those that are open after it.
 pub fn verdict_changes(before: Register, after: Register) -> List<VerdictChange> {
   (was, now) = (before.lineage(), after.lineage())
-  open = (open_candidates(was) + open_candidates(now)).map(it => it.id)
+  candidates =
+    open_candidates(was, before.retired_lines) + open_candidates(now, after.retired_lines)
+  open = candidates.map(it => it.id)
   after.builds
     .filter(it => open.has(it.id))
     .reversed()

@@ -9,20 +9,25 @@ pub table State   | label: Str {
   open_in_shipped | "Open only in a shipped build"
   waiting         | "Waiting for retests"
   verified        | "Verified in all current builds"
+  none_current    | "No current build"
 }
 
 pub fn state_of(lineage: Lineage, evidence: Evidence, current: [Build]) -> State {
-  claim (result == :verified) == every build in current {
-    every platform in build.platforms {
-      mark_of(lineage, evidence, build.id, platform) == :verified
-    }
-  }
+  claim (result == :none_current) == current.is_empty()
+  claim (result == :verified)
+    == (not current.is_empty() and every build in current {
+      every platform in build.platforms {
+        mark_of(lineage, evidence, build.id, platform) == :verified
+      }
+    })
 
   claim (result is :open | :open_in_shipped)
     == any build in current { is_open_in(lineage, evidence, build) }
   claim (result == :open) == any build in current {
     build.stage != :shipped and is_open_in(lineage, evidence, build)
   }
+
+  if current.is_empty() { return :none_current }
 
   marks = current.map(build => (build.stage, overall_mark(lineage, evidence, build)))
   if marks.any(((stage, mark)) => mark.is_open and stage != :shipped) { return :open }
@@ -34,12 +39,17 @@ spec fn is_open_in(lineage: Lineage, evidence: Evidence, build: Build) -> Bool {
   any platform in build.platforms { mark_of(lineage, evidence, build.id, platform).is_open }
 }
 
-// A bug that players may still have is never called verified, or just waiting for retests.
-pub proof fn players_are_not_forgotten(lineage: Lineage, evidence: Evidence, release: Build) {
+// A bug that players may still have is always called open, whichever lines are retired.
+pub proof fn players_are_not_forgotten(
+  lineage: Lineage,
+  retired: [Text],
+  evidence: Evidence,
+  release: Build,
+) {
   require lineage.builds.has(release) and release.stage == :shipped
   require is_open_in(lineage, evidence, release) and not is_replaced(lineage, release)
 
-  claim if current_builds(lineage) returns current {
-    state_of(lineage, evidence, current) is not (:verified | :waiting)
+  claim if current_builds(lineage, retired) returns current {
+    state_of(lineage, evidence, current) is :open | :open_in_shipped
   }
 }

@@ -13,9 +13,9 @@ pub fn Session.points(self) -> Int { @retests.sum(retest => retest.points) }
 
 // The current build and platform that have the most doubt. Open candidates go first, and what has
 // shipped goes last.
-pub fn next_session(lineage: Lineage, bugs: [Bug]) -> Session? {
+pub fn next_session(lineage: Lineage, retired: [Text], bugs: [Bug]) -> Session? {
   var sessions = List<Session>()
-  for build in current_builds(lineage) {
+  for build in current_builds(lineage, retired) {
     waiting = release.retests(lineage, bugs, build)
     for platform in build.platforms {
       retests = waiting.filter(retest => retest.platform == platform)
@@ -25,7 +25,7 @@ pub fn next_session(lineage: Lineage, bugs: [Bug]) -> Session? {
     }
   }
 
-  candidates = open_candidates(lineage).map(build => build.id)
+  candidates = open_candidates(lineage, retired).map(build => build.id)
   shipped = lineage.builds.filter(build => build.stage == :shipped).map(build => build.id)
   sessions.min_by(it => (not candidates.has(it.build), shipped.has(it.build), -it.points()))
 }
@@ -39,8 +39,8 @@ const serious_doubt = 3
 // Tries both outcomes of each retest of a bug, and picks the one whose less useful outcome settles
 // the most. Along a stretch of unknown builds, that's a binary search. Serious doubt on a platform
 // where the bug is known to show itself comes first, and a tie goes to the newer build.
-pub fn next_check(lineage: Lineage, evidence: Evidence) -> Check? {
-  current = current_builds(lineage).map(build => build.id)
+pub fn next_check(lineage: Lineage, retired: [Text], evidence: Evidence) -> Check? {
+  current = current_builds(lineage, retired).map(build => build.id)
   platforms = Set.of(lineage.builds.flat_map(build => build.platforms)).into_list()
   sighted = platforms.filter(platform => evidence.sightings.any(it => it.platform == platform))
   best_check(lineage, evidence, current, sighted, serious_doubt)

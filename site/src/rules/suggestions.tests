@@ -9,7 +9,7 @@ fn chain(length: Int) -> Lineage {
 }
 
 fn suggested(lineage: Lineage, events: [Event]) -> Int? {
-  next_check(lineage, logged(events)).map(check => Int(check.build))
+  next_check(lineage, [], logged(events)).map(check => Int(check.build))
 }
 
 test "following the suggestions finds where a bug came in, as a binary search would" {
@@ -26,13 +26,13 @@ test "following the suggestions finds where a bug came in, as a binary search wo
 
 test "it says how many builds a check is sure to inform" {
   // A pass of 4 clears 1 to 4, and a sighting there explains 4 to 7.
-  check = next_check(chain(8), logged([:seen(8, pc)]))
+  check = next_check(chain(8), [], logged([:seen(8, pc)]))
   expect check == Check { build: BuildId(4), platform: pc, points: 13, informs: 4 }
 }
 
 test "the number of builds that it's sure to inform is that of the less useful outcome" {
   // A pass of 4 clears four builds, but a sighting there explains only 4, 5 and 6.
-  check = next_check(chain(7), logged([:seen(7, pc)]))
+  check = next_check(chain(7), [], logged([:seen(7, pc)]))
   expect check.map(it => (Int(it.build), it.informs)) == some((4, 3))
 }
 
@@ -52,18 +52,18 @@ test "there's nothing to suggest once every build has been tried" {
 
 test "the next session is where the most doubt is, but a candidate goes first and a release last" {
   bugs = [bug(1, :blocker, [:fixed(2), :passed(8, pc), :passed(7, console), :passed(5, pc)])]
-  session = next_session(two_lines(), bugs) else panic("there's doubt")
+  session = next_session(two_lines(), [], bugs) else panic("there's doubt")
   expect (Int(session.build), session.platform, session.points()) == (5, console, 15)
 
   var builds = copy two_lines().builds
   builds[7].stage = :candidate
-  urgent = next_session(Lineage(builds), bugs) else panic("there's doubt")
+  urgent = next_session(Lineage(builds), [], bugs) else panic("there's doubt")
   expect (Int(urgent.build), urgent.platform, urgent.points()) == (8, console, 5)
 
   builds[7].stage = :internal
   builds[4].stage = :shipped
-  expect next_session(Lineage(builds), bugs)?.build == BuildId(8)
-  expect next_session(two_lines(), []) is none
+  expect next_session(Lineage(builds), [], bugs)?.build == BuildId(8)
+  expect next_session(two_lines(), [], []) is none
 }
 
 test "a release that players still have is worth checking, though a fix has come after it" {
@@ -71,23 +71,23 @@ test "a release that players still have is worth checking, though a fix has come
   builds[1].stage = :shipped
   events: List<Event> = [:seen(1, pc), :fixed(3), :passed(3, pc)]
   expect suggested(Lineage(builds), events) == 2
-  expect next_session(Lineage(builds), [bug(1, :blocker, events)])?.build == BuildId(2)
+  expect next_session(Lineage(builds), [], [bug(1, :blocker, events)])?.build == BuildId(2)
 
   builds[2].stage = :shipped
   expect suggested(Lineage(builds), events) is none
-  expect next_session(Lineage(builds), [bug(1, :blocker, events)]) is none
+  expect next_session(Lineage(builds), [], [bug(1, :blocker, events)]) is none
 }
 
 test "a bug is looked for first on the platform that it's been seen on" {
   platform = each(pc, console)
-  expect next_check(two_lines(), logged([:seen(5, platform)]))?.platform == platform
+  expect next_check(two_lines(), [], logged([:seen(5, platform)]))?.platform == platform
 }
 
 test "a bug that has come back is traced on its own platform, before the others are verified" {
   events: List<Event> = [:seen(1, pc), :fixed(2), :passed(3, pc), :passed(6, pc), :seen(8, pc)]
-  expect next_check(two_lines(), logged(events)).map(it => (Int(it.build), it.platform))
+  expect next_check(two_lines(), [], logged(events)).map(it => (Int(it.build), it.platform))
     == some((7, pc))
-  expect next_check(two_lines(), logged(events + [:seen(7, pc)]))?.platform == console
+  expect next_check(two_lines(), [], logged(events + [:seen(7, pc)]))?.platform == console
 }
 
 test "a build from before the fix isn't worth checking for its own sake" {
@@ -156,4 +156,16 @@ test "the wait is short too where side lines branch off, whether or not they're 
   var events = List<Event>()
   for at in 1..=40 { events += [:passed(10 * at, pc), :seen(600 - 2 * at, pc)] }
   expect suggested(Lineage(builds), events) is not none
+}
+
+test "a retired line has no session, and its newest build is no longer worth the most" {
+  events: List<Event> = [:seen(2, pc), :fixed(5), :passed(5, pc), :passed(5, console)]
+  bugs = [bug(1, :blocker, events)]
+  expect next_session(two_lines(), [], bugs)?.build == BuildId(8)
+  expect next_session(two_lines(), ["release"], bugs) is none
+
+  // The ends of the two lines are worth the same, and a tie goes to the newer.
+  evidence = logged([:seen(1, pc)])
+  expect next_check(two_lines(), [], evidence)?.build == BuildId(8)
+  expect next_check(two_lines(), ["release"], evidence)?.build == BuildId(5)
 }

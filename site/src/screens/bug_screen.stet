@@ -6,7 +6,6 @@ import ../forms/fix_form { NewFixForm }
 import ../map/bug_map { BugMap }
 import ../parts/badges { Legend, SeverityBadge }
 import ../rules/builds { BuildId }
-import ../rules/lines { current_builds }
 import ../rules/register { Bug, BugId }
 import ../rules/states { state_of }
 import ../rules/suggestions { Check, next_check }
@@ -30,8 +29,8 @@ view BugDetails(bug: Bug, asked_for: BuildId?, on.select: BuildId) {
   var is_editing = false
   var is_fixing = false
 
-  live state = state_of(store.lineage, bug.evidence, current_builds(store.lineage))
-  live check = next_check(store.lineage, bug.evidence)
+  live state = state_of(store.lineage, bug.evidence, store.current)
+  live check = next_check(store.lineage, store.retired, bug.evidence)
 
   // It opens at the suggestion, but doesn't follow it, or each result would move the buttons to
   // another build.

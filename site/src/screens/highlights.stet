@@ -10,8 +10,8 @@ import ../rules/suggestions { Session, next_session }
 import ../store
 
 pub view Highlights() {
-  live session = next_session(store.lineage, store.register.bugs)
-  live candidates = open_candidates(store.lineage).reversed()
+  live session = next_session(store.lineage, store.retired, store.register.bugs)
+  live candidates = open_candidates(store.lineage, store.retired).reversed()
 
   if @session is none and @candidates.is_empty() { return }
   <div class="highlights">

@@ -6,7 +6,6 @@ import ../map/line_map { LineMap, LineNames }
 import ../parts/badges { Legend, MarkIcon, Pips, SeverityBadge }
 import ../parts/platform_picker { PlatformPicker }
 import ../rules/builds { Build, PlatformId }
-import ../rules/lines { current_builds }
 import ../rules/marks { Mark, mark_of, overall_mark }
 import ../rules/register { Bug, BugId, Severity }
 import ../rules/states { state_of }
@@ -41,15 +40,13 @@ const columns = [
   data_table.column("state", "State", filter: true, searchable: false),
 ]
 
-live current = current_builds(store.lineage)
-
 fn row_of(bug: Bug) -> BugRow {
   BugRow {
     number: Int(bug.id),
     title: bug.title,
     details: bug.details,
     severity: bug.severity,
-    state: state_of(store.lineage, bug.evidence, @current).label,
+    state: state_of(store.lineage, bug.evidence, store.current).label,
   }
 }
 
@@ -78,7 +75,7 @@ pub view Matrix() {
     on.query: @query = value,
   )
   live older_count = max(store.register.builds.size - recent_count, 0)
-  live recent = store.register.builds[..@older_count].filter(build => @current.has(build))
+  live recent = store.register.builds[..@older_count].filter(build => store.current.has(build))
     + store.register.builds[@older_count..]
   live shown = if @shows_all { store.register.builds } else { @recent }
   live layout = lay_out(store.lineage, @shown, :column_each)

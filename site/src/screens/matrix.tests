@@ -158,7 +158,7 @@ test "a release that's been merged back keeps its bug open, until the next one s
   expect board_states(open_board(game.register)) == ["Open only in a shipped build 1"]
 
   game.build("1.1", "main", ["dev 2"], stage: :shipped)
-  expect current_builds(game.register.lineage()).map(it => it.name) == ["1.1"]
+  expect current_builds(game.register.lineage(), []).map(it => it.name) == ["1.1"]
   expect board_states(open_board(game.register)) == ["Waiting for retests 1"]
 }
 
@@ -172,6 +172,18 @@ test "a release keeps its bug open until it's been patched on every platform" {
   expect board_states(open_board(game.register)) == ["Open only in a shipped build 1"]
 
   game.build("1.0.2", "main", ["1.0.1"], stage: :shipped, only: ["PS5", "Switch"])
-  expect current_builds(game.register.lineage()).map(it => it.name).sorted() == ["1.0.1", "1.0.2"]
+  expect current_builds(game.register.lineage(), []).map(it => it.name).sorted()
+    == ["1.0.1", "1.0.2"]
   expect board_states(open_board(game.register)) == ["Waiting for retests 1"]
+}
+
+test "a release keeps its bug open though its line is retired, and without one no build is current" {
+  var game = one_blocker()
+  is_shipped = each(false, true)
+  game.build("1.0", "main", [], stage: if is_shipped { :shipped } else { :candidate })
+  game.build("dev 2", "main", ["1.0"])
+  game.seen("1.0", "PC")
+  game.register.retire_line("main")
+  expect board_states(open_board(game.register))
+    == [if is_shipped { "Open only in a shipped build 1" } else { "No current build 1" }]
 }
