@@ -33,6 +33,16 @@ pub fn has_line(builds: [Build], line: Str) -> Bool {
   builds.any(it => is_same_line(it.line, line))
 }
 
+// Each name once, in the spelling and the order of its first build.
+pub fn line_names(builds: [Build]) -> List<Text> {
+  var names = Map<Text, Text>()
+  for build in builds {
+    _ = names.get_or_insert(unicode.name_key(build.line), build.line)
+  }
+
+  names.values()
+}
+
 pub fn is_retired(retired: [Text], line: Str) -> Bool { retired.any(it => is_same_line(it, line)) }
 
 pub fn open_candidates(lineage: Lineage, retired: [Text]) -> List<Build> {

@@ -104,3 +104,8 @@ test "the current builds are just those that players have or the team is working
   expect names(current_builds(lineage, retired).sorted_by(it => Int(it.id)))
     == names(lineage.builds.filter(it => expected.has(it)))
 }
+
+test "a name is listed once, however its builds spell it and however they fork" {
+  sides = [build(2, [1], line: "vr"), build(3, [1], line: "VR")]
+  expect line_names([build(1, []), sides[0], sides[1], build(4, [1])]) == ["main", "vr"]
+}

@@ -1,4 +1,4 @@
-// The list of builds, with the newest first.
+// The list of builds, with the newest first, and the list of their lines.
 import fields
 import icons { Icon }
 import extra/data_table { DataTable }
@@ -8,6 +8,7 @@ import ../parts/badges { VerdictLabel }
 import ../rules/builds { Build, BuildId }
 import ../rules/release
 import ../store
+import ./line_list { LineList }
 
 data BuildRow { id: Int, name: Text, line: Text, parents: Text, platforms: Text, stage: Text }
 BuildRow is fields.Fields
@@ -45,20 +46,23 @@ view BuildsScreen() at "/builds" in Shell {
       <Icon name={icons.plus}/>"Add a build"
     </button>
   </header>
-  <section class="panel">
-    <DataTable table={@table} label="Builds" empty="There are no builds yet.">
-      view cell(row, field) {
-        match field {
-          "name" => <a class="row-link" href="/builds/{row.id}">{row.name}</a>
-          "verdict" => {
-            build = store.register.build(BuildId(row.id)) else return
-            <VerdictLabel verdict={release.verdict(store.lineage, store.register.bugs, build)}/>
+  <div class="builds-layout">
+    <section class="panel">
+      <DataTable table={@table} label="Builds" empty="There are no builds yet.">
+        view cell(row, field) {
+          match field {
+            "name" => <a class="row-link" href="/builds/{row.id}">{row.name}</a>
+            "verdict" => {
+              build = store.register.build(BuildId(row.id)) else return
+              <VerdictLabel verdict={release.verdict(store.lineage, store.register.bugs, build)}/>
+            }
+            else => "{@table.cell_text(row, field)}"
           }
-          else => "{@table.cell_text(row, field)}"
         }
-      }
-    </DataTable>
-  </section>
+      </DataTable>
+    </section>
+    <LineList/>
+  </div>
   if @is_adding {
     <NewBuildForm key={1} parent={store.register.builds.last()} on.close={@is_adding = false}/>
   }

@@ -1,6 +1,6 @@
 // Ways to set up a game and read the page back, which the screens' tests share.
 import json
-import test_tabs { BrowserTab, css, open_tab }
+import test_tabs { BrowserTab, css, open_tab, role, wait }
 import ../example { Story }
 import ../rules/helpers { me }
 import ../rules/register { Register }
@@ -68,6 +68,35 @@ pub fn open_build(name: Str) -> BrowserTab {
   tab = open_tab("/")
   tab.click(css("th.build a", text: name))
   tab
+}
+
+// Adds "VR 1" to the example, from dev 41, on the line "vr" and for PC alone.
+pub fn add_vr_1(tab: BrowserTab) {
+  tab.click("Builds")
+  tab.click(css(".row-link", text: "dev 41"))
+  tab.click("Add the next build")
+  tab.type("Line", "vr")
+  tab.type("Name", "VR 1")
+  for platform in all_three[1..] { tab.click(role(:checkbox, platform)) }
+  tab.click("Add it")
+}
+
+// Presses a line's "Retire" or "Bring back".
+pub fn press_for_line(tab: BrowserTab, button: Str, line: Str) {
+  tab.click("Builds")
+  wait(5s)  // In a real browser, a toast may be over the button until then.
+  tab.click("{button} {line}")
+}
+
+// The lines that can be brought back.
+pub fn retired_lines(tab: BrowserTab) -> List<Text> {
+  tab.click("Builds")
+  tab.texts(css(".lines li:has([aria-label^='Bring back']) strong"))
+}
+
+pub fn candidate_cards(tab: BrowserTab) -> List<Text> {
+  tab.click("Bugs")
+  tab.texts(css(".candidate h2"))
 }
 
 // Adds a build to a field that takes several.

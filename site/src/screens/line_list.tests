@@ -1,0 +1,146 @@
+import test_tabs { BrowserTab, css, open_tab, role }
+import ./helpers {
+  add_vr_1, board_row, board_states, candidate_cards, choose_file, download, inspected,
+  press_for_line, retired_lines,
+}
+
+with test_tabs
+
+fn state(tab: BrowserTab, bug: Int) -> Text {
+  tab.click("Bugs")
+  tab.click(css("tr[data-bug='{bug}'] th a"))
+  tab.texts(css(".state"))[0]
+}
+
+fn check_next(tab: BrowserTab) -> List<Text> {
+  tab.click("Bugs")
+  tab.texts(css(".next h2"))
+}
+
+fn go_to_build(tab: BrowserTab, name: Str) {
+  tab.click("Builds")
+  tab.click(css(".row-link", text: name))
+}
+
+fn add_next(tab: BrowserTab, name: Str, from: Str, line: Str) {
+  go_to_build(tab, from)
+  tab.click("Add the next build")
+  tab.type("Line", line)
+  tab.type("Name", name)
+  tab.click("Add it")
+}
+
+fn listed(tab: BrowserTab) -> List<Text> {
+  tab.click("Builds")
+  tab.texts(css(".lines strong"))
+}
+
+test "case 1: a retired line stops counting, and its builds keep their marks and verdicts" {
+  tab = open_tab("/")
+  rows = List.filled_by(8, at => board_row(tab, at + 1))
+  expect candidate_cards(tab) == ["1.0 RC2", "Demo 2"]
+  expect state(tab, 2) == "Open in a current build"
+
+  press_for_line(tab, "Retire", "release 1.0")
+  expect tab.texts(css(".lines button")) == ["Retire", "Retire", "Retire", "Bring back"]
+  expect candidate_cards(tab) == ["Demo 2"] and check_next(tab) == ["Demo 2 on PC"]
+  expect List.filled_by(8, at => board_row(tab, at + 1)) == rows
+  expect state(tab, 2) == "Waiting for retests"
+  go_to_build(tab, "1.0 RC2")
+  expect tab.texts(css(".verdict h2")) == ["Blocked by 2 bugs"]
+  tab.click(css(".blocker a", text: "#2 Crash on waking in the Moth Queen fight"))
+  expect inspected(tab)[2] == "Seen"
+
+  press_for_line(tab, "Bring back", "release 1.0")
+  expect candidate_cards(tab) == ["1.0 RC2", "Demo 2"] and check_next(tab) == ["1.0 RC2 on Switch"]
+  expect state(tab, 2) == "Open in a current build"
+}
+
+test "case 2: adding to a retired line doesn't bring it back, and a line from it isn't retired" {
+  tab = open_tab("/")
+  expect state(tab, 7) == "Waiting for retests"
+  add_vr_1(tab)
+  expect state(tab, 7) == "Open in a current build"
+  press_for_line(tab, "Retire", "vr")
+  expect state(tab, 7) == "Waiting for retests"
+  add_next(tab, "VR 2", "VR 1", "VR")
+  expect state(tab, 7) == "Waiting for retests"
+  add_next(tab, "Arcade 1", "VR 2", "arcade")
+  expect state(tab, 7) == "Open in a current build"
+  expect listed(tab) == ["main", "demo", "co-op", "release 1.0", "vr", "arcade"]
+}
+
+test "case 3: a line that has lost its last build starts afresh" {
+  tab = open_tab("/")
+  add_vr_1(tab)
+  press_for_line(tab, "Retire", "vr")
+  go_to_build(tab, "VR 1")
+  tab.click("Edit")
+  tab.click("Delete build")
+  expect listed(tab) == ["main", "demo", "co-op", "release 1.0"]
+  add_vr_1(tab)
+  expect retired_lines(tab).is_empty() and state(tab, 7) == "Open in a current build"
+}
+
+test "case 4: retiring is one step of Undo, and is saved and downloaded" {
+  tab = open_tab("/")
+  press_for_line(tab, "Retire", "release 1.0")
+  tab.click("Undo")
+  expect candidate_cards(tab) == ["1.0 RC2", "Demo 2"] and tab.is_disabled("Undo")
+  tab.click("Redo")
+  expect candidate_cards(tab) == ["Demo 2"]
+  press_for_line(tab, "Bring back", "release 1.0")
+  tab.click("Undo")
+
+  tab.reload()
+  ann = open_tab("/game", browser: "Ann")
+  choose_file(ann, "Open a file", download(tab))
+  for it in [tab, ann] {
+    expect retired_lines(it) == ["release 1.0"] and candidate_cards(it) == ["Demo 2"]
+  }
+}
+
+test "case 6: with every line retired, a bug has no current build, and is still listed" {
+  tab = open_tab("/")
+  tab.click("start your own")
+  tab.click("Builds")
+  expect tab.count(css(".lines")) == 0
+  tab.click("Bugs")
+  tab.click("Add a build")
+  tab.type("Name", "dev 1")
+  tab.click("Add it")
+  tab.click("Report a bug")
+  tab.type("Title", "Crash")
+  tab.click("Report it")
+
+  press_for_line(tab, "Retire", "main")
+  expect state(tab, 1) == "No current build"
+  expect check_next(tab).is_empty() and board_row(tab, 1) == "S"
+  expect board_states(tab) == ["No current build 1"]
+}
+
+test "a retired line's builds still take reports" {
+  tab = open_tab("/")
+  press_for_line(tab, "Retire", "release 1.0")
+  go_to_build(tab, "1.0 RC2")
+  tab.click("Passed: #3 in 1.0 RC2 on Switch")
+  expect retired_lines(tab) == ["release 1.0"]
+  tab.click("Bugs")
+  tab.click("Switch")
+  expect tab.is_visible(role(:link, "#3 in 1.0 RC2: Verified"))
+}
+
+test "a release that players have keeps its bugs open, and its retired line says so" {
+  tab = open_tab("/")
+  for line in ["demo", "release 1.0"] { press_for_line(tab, "Retire", line) }
+  expect tab.texts(css(".lines small")) == ["Still current, since players have it: Demo 1"]
+  expect candidate_cards(tab).is_empty() and state(tab, 1) == "Open only in a shipped build"
+}
+
+test "two tabs that retire lines keep each other's" {
+  (one, other) = (open_tab("/builds"), open_tab("/builds"))
+  one.click("Retire demo")
+  other.click("Retire co-op")
+  one.click("Bring back demo")
+  for tab in [one, other] { expect retired_lines(tab) == ["co-op"] }
+}
