@@ -1,4 +1,8 @@
 .bug-map { display: flex; min-width: 0 }
+
+/* These rows are tall, so "retired" goes under a line's name, and takes no room from the map. */
+.bug-map :global(.line-names li) { flex-direction: column; align-items: end; justify-content: center }
+
 .viewport { position: relative; flex: 1; min-width: 0 }
 .scroller { container-type: scroll-state; overflow-x: auto; scroll-padding: 6rem; padding-bottom: 0.9rem }
 .sheet { position: relative }

@@ -8,7 +8,7 @@ circle[data-stage="candidate"] { stroke-width: 3.5 }
 circle[data-stage="shipped"] { fill: var(--tone) }
 
 .line-names { margin: 0; padding: 0; list-style: none }
-.line-names li { display: flex; align-items: center; justify-content: end; margin: 0 }
+.line-names li { display: flex; align-items: center; justify-content: end; gap: 0.25rem; margin: 0 }
 
 .line-names span {
   overflow: hidden;

@@ -1,4 +1,5 @@
 // Draws the lines of builds, each in its own color.
+import ../parts/retired_badge { RetiredBadge }
 import ./layout { Grid, Layout }
 
 // Its stations are plain dots, for the columns of a table below it to name.
@@ -36,7 +37,9 @@ pub view LineMap(layout: Layout, grid: Grid) {
 pub view LineNames(layout: Layout, grid: Grid) {
   <ul class="line-names" aria-label="Lines">
     for at, row in layout.rows key at {
-      <li style.height="{grid.down}px"><span data-hue={row.hue}>{row.name}</span></li>
+      <li style.height="{grid.down}px">
+        <span data-hue={row.hue}>{row.name}</span><RetiredBadge line={row.name}/>
+      </li>
     }
   </ul>
 }

@@ -53,6 +53,7 @@ view Origin(build: Build) {
   platforms = locale.list(store.register.platforms_of(build).map(it => it.name))
 
   "{build.stage.label} for {platforms}, on the {build.line} line"
+  if store.register.is_retired(build.line) { ", which is " <strong>"retired"</strong> }
   for at, parent in build.parents key at {
     if at == 0 { ". Built from " } else { " and " }
     <a href="/builds/{parent}">{store.register.build_name(parent)}</a>

@@ -5,6 +5,7 @@ import extra/data_table { DataTable }
 import ../app { Shell }
 import ../forms/build_form { NewBuildForm }
 import ../parts/badges { VerdictLabel }
+import ../parts/retired_badge { RetiredBadge }
 import ../rules/builds { Build, BuildId }
 import ../rules/release
 import ../store
@@ -52,6 +53,7 @@ view BuildsScreen() at "/builds" in Shell {
         view cell(row, field) {
           match field {
             "name" => <a class="row-link" href="/builds/{row.id}">{row.name}</a>
+            "line" => <span>{row.line}<RetiredBadge line={row.line}/></span>
             "verdict" => {
               build = store.register.build(BuildId(row.id)) else return
               <VerdictLabel verdict={release.verdict(store.lineage, store.register.bugs, build)}/>

@@ -1,5 +1,6 @@
 // The lines of builds, each of which can be retired or brought back.
 import locale
+import ../parts/retired_badge { RetiredBadge }
 import ../rules/lines { is_same_line, line_names }
 import ../store
 
@@ -34,10 +35,10 @@ view LineRow(name: Str) {
 
   <li>
     <div>
-      <strong>{name}</strong>
+      <strong>{name}</strong><RetiredBadge line={name}/>
       if not @still_current.is_empty() {
         <small class="muted">
-          "Still current, since players have it: {locale.list(@still_current.map(it => it.name))}"
+          "Shipped, and still current: {locale.list(@still_current.map(it => it.name))}"
         </small>
       }
     </div>

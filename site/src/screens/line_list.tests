@@ -47,6 +47,7 @@ test "case 1: a retired line stops counting, and its builds keep their marks and
   expect List.filled_by(8, at => board_row(tab, at + 1)) == rows
   expect state(tab, 2) == "Waiting for retests"
   go_to_build(tab, "1.0 RC2")
+  expect tab.has_text(css(".origin"), "on the release 1.0 line, which is retired. Built from")
   expect tab.texts(css(".verdict h2")) == ["Blocked by 2 bugs"]
   tab.click(css(".blocker a", text: "#2 Crash on waking in the Moth Queen fight"))
   expect inspected(tab)[2] == "Seen"
@@ -119,6 +120,30 @@ test "case 6: with every line retired, a bug has no current build, and is still 
   expect board_states(tab) == ["No current build 1"]
 }
 
+// The lines' names in the Builds list, the list of lines, the board's map and a bug's map.
+fn names_shown(tab: BrowserTab) -> List<List<Text>> {
+  tab.click("Builds")
+  in_table = Set.of(tab.texts(css("tbody td:nth-child(2)"))).into_list().sorted()
+  in_list = tab.texts(css(".lines li > div")).sorted()
+  tab.click("Bugs")
+  on_board = tab.texts(css(".line-names li")).sorted()
+  tab.click(css("tr[data-bug='1'] th a"))
+  [in_table, in_list, on_board, tab.texts(css(".line-names li")).sorted()]
+}
+
+test "a line is labelled in the lists, on both maps and on its builds' screens, while it's retired" {
+  tab = open_tab("/")
+  press_for_line(tab, "Retire", "co-op")
+  expect names_shown(tab).all(it => it == ["co-op retired", "demo", "main", "release 1.0"])
+  for (name, is_retired) in [("co-op 1", true), ("co-op 2", true), ("dev 46", false)] {
+    go_to_build(tab, name)
+    expect tab.has_text(css(".origin"), "retired") == is_retired
+  }
+
+  press_for_line(tab, "Bring back", "co-op")
+  expect names_shown(tab).all(it => it == ["co-op", "demo", "main", "release 1.0"])
+}
+
 test "a retired line's builds still take reports" {
   tab = open_tab("/")
   press_for_line(tab, "Retire", "release 1.0")
@@ -133,7 +158,7 @@ test "a retired line's builds still take reports" {
 test "a release that players have keeps its bugs open, and its retired line says so" {
   tab = open_tab("/")
   for line in ["demo", "release 1.0"] { press_for_line(tab, "Retire", line) }
-  expect tab.texts(css(".lines small")) == ["Still current, since players have it: Demo 1"]
+  expect tab.texts(css(".lines small")) == ["Shipped, and still current: Demo 1"]
   expect candidate_cards(tab).is_empty() and state(tab, 1) == "Open only in a shipped build"
 }
 
