@@ -2,6 +2,7 @@
 import locale
 import unicode
 import ./rules/builds { Build, BuildId }
+import ./rules/lines { has_line, line_names }
 import ./rules/origins { Origin, ReportOf }
 import ./rules/register { Bug, Register }
 import ./words
@@ -16,6 +17,11 @@ pub fn differences(mine: Register, file: Register) -> List<Difference> {
   for theirs in file.platforms {
     own = mine.platforms.first_where(it => it.id == pool.platforms.id_of(theirs.id)) else continue
     found += differing("Name of the platform {own.name}", own.name, theirs.name)
+  }
+
+  for line in line_names(mine.builds) {
+    if not has_line(file.builds, line) { continue }
+    found += differing("The line {line}", standing(mine, line), standing(file, line))
   }
 
   for theirs in file.builds {
@@ -42,6 +48,10 @@ pub fn differences(mine: Register, file: Register) -> List<Difference> {
 
 fn differing(subject: Str, mine: Str, theirs: Str) -> List<Difference> {
   if mine == theirs { [] } else { [Difference { subject, mine, theirs }] }
+}
+
+fn standing(register: Register, line: Str) -> Text {
+  if register.is_retired(line) { "Retired" } else { "Not retired" }
 }
 
 fn bug_label(mine: Register, file: Register, origin: Origin) -> Text {

@@ -76,3 +76,15 @@ test "what one of us has deleted or withdrawn is listed, whichever it is" {
     "#8: Fixed in 1.0 RC1 | Kept | Withdrawn",
   ]
 }
+
+test "a line that just one of us has retired is listed, if we both have it" {
+  var (mine, ann) = two_copies()
+  mine.build("VR 1", "vr", ["dev 41"])
+  mine.build("port 1", "port", ["dev 41"])
+  ann.build("VR 2", "VR", ["dev 41"])
+  ann.build("arcade 1", "arcade", ["dev 41"])
+  for line in ["demo", "port"] { mine.register.retire_line(line) }
+  for line in ["demo", "VR", "arcade"] { ann.register.retire_line(line) }
+  expect listed(mine, ann) == ["The line vr | Not retired | Retired"]
+  expect listed(ann, mine) == ["The line VR | Retired | Not retired"]
+}

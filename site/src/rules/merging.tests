@@ -162,3 +162,18 @@ test "two of the file's platforms can't become one" {
     ["Switch", "switch 2"],
   ])
 }
+
+test "a line that none of my builds is on comes in as the file has it, even if I once had it" {
+  var (mine, _, _) = three_copies()
+  mine.build("VR 1", "vr", ["dev 41"])
+  var ann = handed(mine.register, 20)
+  is_hers_retired = each(false, true)
+  if is_hers_retired { ann.register.retire_line("vr") } else { mine.register.retire_line("vr") }
+  mine.register.remove_build(named(mine, "VR 1").id, mine.by)
+  merge(edit mine, ann)
+  expect not mine.register.is_retired("vr")
+
+  ann.seen("VR 1", "PC")
+  merge(edit mine, ann)
+  expect mine.register.is_retired("vr") == is_hers_retired
+}

@@ -15,9 +15,12 @@ type Step =
   | add_platform(name: Pick)
   | rename_platform(Pick, name: Pick)
   | remove_platform(Pick)
-  | add_build(name: Pick, parent: Pick, platform: Pick)
+  | add_build(name: Pick, parent: Pick, platform: Pick, line: Pick)
   | rename_build(Pick, name: Pick)
+  | move_build(Pick, line: Pick)
   | remove_build(Pick)
+  | retire(line: Pick)
+  | bring_back(line: Pick)
   | add_bug
   | remove_bug(Pick)
   | see(bug: Pick, build: Pick)
@@ -29,12 +32,14 @@ type Step =
   | open(Who)
 
 const names: [Str; 6] = ["c", "d", "D", "e", "E", "f"]
+const lines: [Str; 6] = ["main", "vr", "VR", "demo", "Demo", "port"]
 
 data Tester {
   register: Register,
   tags: Map<Int, Int>,  // Each leads to a build's or a platform's id, though that may be deleted.
   withdrawn: Set<Text> = Set(),
   deleted: Set<Text> = Set(),  // Each deleted bug, and the reports that it had.
+  retired: Set<Text> = Set(),  // In lower case.
 }
 
 // `had` has the sightings that were there as each pass was logged.
@@ -85,10 +90,11 @@ fn Team.take_step(edit self, who: Who, step: Step, number: Int) {
     :add_platform(name) => tester.tags[number] = Int(register.add_platform(names[name], by))
     :rename_platform(it, name) => register.rename_platform(pick(platforms, it).id, names[name])
     :remove_platform(it) => register.remove_platform(pick(platforms, it).id)
-    :add_build(name, parent, platform) => {
+    :add_build(name, parent, platform, line) => {
       draft = Build {
         ..builds[0],
         name: names[name],
+        line: lines[line],
         parents: [pick(builds, parent).id],
         platforms: [pick(platforms, platform).id],
       }
@@ -97,7 +103,16 @@ fn Team.take_step(edit self, who: Who, step: Step, number: Int) {
     }
     :rename_build(it, name) =>
       register.change_build(Build { ..pick(builds, it), name: names[name] })
+    :move_build(it, line) => register.change_build(Build { ..pick(builds, it), line: lines[line] })
     :remove_build(it) => if builds.size > 1 { register.remove_build(pick(builds, it).id, by) }
+    :retire(line) => {
+      register.retire_line(lines[line])
+      tester.retired.add(lines[line].lower_ascii())
+    }
+    :bring_back(line) => {
+      register.bring_back_line(lines[line])
+      _ = tester.retired.swap_remove(lines[line].lower_ascii())
+    }
     :add_bug =>
       _ = register.add_bug(Description { title: "Bug", severity: :minor, details: note }, by)
     _ if bugs.is_empty() => {}
@@ -130,6 +145,16 @@ fn Team.take_step(edit self, who: Who, step: Step, number: Int) {
     }
     :open(_) => {}
   }
+
+  tester.retired = tester.retired.intersection(lines_in(tester.register))
+}
+
+fn lines_in(register: Register) -> Set<Text> {
+  Set.of(register.builds.map(it => it.line.lower_ascii()))
+}
+
+fn Tester.expect_same_retired(self) {
+  expect lines.all(it => @register.is_retired(it) == @retired.has(it.lower_ascii()))
 }
 
 // It counts from the newest, where most can happen.
@@ -238,6 +263,10 @@ fn Tester.merge(edit self, file: Tester) {
     expect Build { ..after.builds[at], platforms: build.platforms } == build
   }
 
+  for line in lines_in(after).difference(lines_in(@register)) {
+    if file.retired.has(line) { @retired.add(line) }
+  }
+
   expect after.merged_with(file.register) == after
   expect after.merged_with(after) == after
   expect read_register(json.encode(after)) == after
@@ -274,10 +303,12 @@ test "merges in any order lose nothing, double nothing and verify nothing unfair
     for (who, step) in steps {
       number += 1
       team.take_step(who, step, number) catch _ {}
+      team.testers[who].expect_same_retired()
     }
 
     file = copy team.testers[from]
     team.testers[into].merge(file)
+    team.testers[into].expect_same_retired()
     team.expect_fair_passes(team.testers[into].register)
   }
 }

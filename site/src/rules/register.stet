@@ -135,8 +135,8 @@ pub type Register {
     }
   }
 
-  // And no other change retires one.
-  claim every method except [retire_line] {
+  // And nothing retires one but asking for that, or a merge that brings it in.
+  claim every method except [retire_line, merge] {
     every line in @retired_lines { (old @retired_lines).has(line) }
   }
 

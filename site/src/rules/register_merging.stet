@@ -28,6 +28,17 @@ pub fn Register.merge(edit self, file: Register) fails MergeRefusal {
       and every at, bug in @bugs { has_pooled(pool, file, own_evidence(old @bugs, at), bug) }
   }
 
+  // A line that I had is retired just if I'd retired it, and a new one is as the file has it.
+  claim if succeeds {
+    every build in @builds {
+      @is_retired(build.line) == if has_line(old @builds, build.line) {
+        (old self).is_retired(build.line)
+      } else {
+        file.is_retired(build.line)
+      }
+    }
+  }
+
   if file.identity is none { fail MergeRefusal.too_old }
   if file.identity != @identity { fail MergeRefusal.other_game }
 
@@ -36,6 +47,7 @@ pub fn Register.merge(edit self, file: Register) fails MergeRefusal {
   builds = @builds_for(bugs, file, pool)
   self = @with_contents(Contents {
     platforms: @platforms_for(builds, file, pool),
+    retired_lines: @retired_lines_for(builds, file),
     ledger: Ledger {
       ..copy @ledger,
       platforms: pool.platforms.origins,
@@ -192,12 +204,17 @@ fn Register.platforms_for(self, builds: [Build], file: Register, pool: Pool) -> 
   @platforms + coming.map(it => Platform { ..it, id: pool.platforms.id_of(it.id) })
 }
 
+fn Register.retired_lines_for(self, builds: [Build], file: Register) -> List<Text> {
+  @retired_lines + file.retired_lines.filter(it => not has_line(@builds, it) and has_line(builds, it))
+}
+
 pub fn count_reports(bugs: [Bug]) -> Int { bugs.sum(it => it.evidence.origins().size) }
 
 data Contents {
   platforms: List<Platform>,
   builds: List<Build>,
   bugs: List<Bug>,
+  retired_lines: List<Text>,
   ledger: Ledger,
   next_bug: Int,
   next_id: Int,
@@ -209,6 +226,8 @@ data Contents {
 fn Register.with_contents(self, take contents: Contents) -> Register? {
   claim if result is some(now) {
     identical(now.bugs, contents.bugs)
+      and identical(now.builds, contents.builds)
+      and identical(now.retired_lines, contents.retired_lines)
       and identical(now.ledger, contents.ledger)
       and now.game == @game
       and now.identity == @identity
@@ -216,14 +235,15 @@ fn Register.with_contents(self, take contents: Contents) -> Register? {
       and now.next_id >= @next_id
   }
 
-  Contents { platforms, builds, bugs, ledger, next_bug, next_id, next_origin } = take contents
+  Contents { platforms, builds, bugs, retired_lines, ledger, next_bug, next_id, next_origin } = take contents
   if next_bug < @next_bug or next_id < @next_id { return none }
   if not has_parents_first(builds) { return none }
   if not has_sound_ids(platforms, bugs, next_id, next_bug) { return none }
   if not has_nothing_twice(bugs) { return none }
   if not builds.all(it => is_sound_build(it, platforms, next_id)) { return none }
   if not bugs.all(it => is_sound_bug(it, builds, next_id, next_origin)) { return none }
-  Register { ..copy self, platforms, builds, bugs, ledger, next_bug, next_id, next_origin }
+  if not retired_lines.all(it => has_line(builds, it)) { return none }
+  Register { ..copy self, platforms, builds, bugs, retired_lines, ledger, next_bug, next_id, next_origin }
 }
 
 fn has_sound_ids(platforms: [Platform], bugs: [Bug], next_id: Int, next_bug: Int) -> Bool {

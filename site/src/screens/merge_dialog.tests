@@ -1,7 +1,9 @@
 // The ticket's cases, in which I hand the example to Ann and Ben.
 import test_tabs { BrowserTab, css, open_tab, role, wait }
-import ../rules/helpers as rules { old_file }
-import ./helpers { choose_file, download, inspected }
+import ../rules/helpers as rules { file_before_retiring, old_file }
+import ./helpers {
+  add_vr_1, candidate_cards, choose_file, download, inspected, press_for_line, retired_lines,
+}
 
 with test_tabs
 
@@ -361,4 +363,48 @@ test "a preview follows what another tab does meanwhile, and the merge keeps tha
   second.click("Replace it")
   expect me.has_text(css(".merge .alert"), "started separately")
     and not me.is_visible(role(:button, "Merge"))
+}
+
+test "retiring, case 4: a file from before lines could be retired opens, and merges" {
+  me = tester("Me", file_before_retiring)
+  expect retired_lines(me).is_empty()
+  press_for_line(me, "Retire", "vr")
+
+  // It's the same file, as it would be once a tester had added a platform on that page.
+  hers = file_before_retiring
+    .replace(`"name":"PC"}`, `"name":"PC"},{"id":5,"name":"Deck"}`)
+    .replace(`[[[1,1],1]]`, `[[[1,1],1],[[9,6],5]]`)
+    .replace(`"next_id":5`, `"next_id":6`)
+    .replace(`"next_origin":6`, `"next_origin":7`)
+  choose_file(me, "Merge a file", hers)
+  expect arrivals(me) == ["1 platform"]
+  expect differences_shown(me) == ["The line vr | Retired | Not retired"]
+  me.click("Merge")
+  expect totals(me) == "1 bug across 2 builds and 2 platforms" and retired_lines(me) == ["vr"]
+}
+
+test "retiring, case 5: mine stands, and a line that's new to me comes in as the file has it" {
+  (me, ann, _) = morning()
+  press_for_line(me, "Retire", "release 1.0")
+  start_build(ann, "1.0 RC3", "1.0 RC2")
+  ann.click("Add it")
+  add_vr_1(ann)
+  for line in ["vr", "co-op"] { press_for_line(ann, "Retire", line) }
+  expect candidate_cards(ann) == ["1.0 RC3", "Demo 2"]
+
+  preview_of(me, ann)
+  expect arrivals(me) == ["2 builds and 1 copy of a fix"] and me.count(css(".verdicts")) == 0
+  expect differences_shown(me)
+    == ["The line co-op | Not retired | Retired", "The line release 1.0 | Retired | Not retired"]
+  me.click("Merge")
+  expect retired_lines(me) == ["release 1.0", "vr"] and candidate_cards(me) == ["Demo 2"]
+}
+
+test "a merge's verdicts leave out the lines that I've retired, and not those that the file has" {
+  (me, ann, _) = morning()
+  report(ann, "Blocker", "1.0 RC2", "PC")
+  press_for_line(me, "Retire", "release 1.0")
+  press_for_line(ann, "Retire", "demo")
+  preview_of(me, ann)
+  expect me.texts(css(".verdicts li > strong")) == ["Demo 2"]
 }
