@@ -123,6 +123,21 @@ pub fn mark_of(lineage: Lineage, evidence: Evidence, build: BuildId, platform: P
   :presumed_present
 }
 
+// Whether a pass has failed to verify its build on its platform.
+pub fn is_outweighed(lineage: Lineage, evidence: Evidence, pass: Report) -> Bool {
+  claim result == (mark_of(lineage, evidence, pass.build, pass.platform) != :verified)
+
+  // Only a sighting can do that. It's in the same place, or upstream and newer than the pass.
+  claim if result and evidence.passes.has(pass) {
+    any sighting in evidence.sightings {
+      sighting.is_of(pass.build, pass.platform)
+        or lineage.contains(pass.build, sighting.build) and not pass.had.has(sighting.origin)
+    }
+  }
+
+  mark_of(lineage, evidence, pass.build, pass.platform) != :verified
+}
+
 spec fn is_worse(mark: Mark, than: Mark) -> Bool {
   match mark {
     :seen => than != :seen

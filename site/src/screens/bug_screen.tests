@@ -136,3 +136,37 @@ test "a long map has an arrow on each side where there's more, and a short one h
 fn arrows(tab: BrowserTab) -> (Bool, Bool) {
   (tab.is_visible("Scroll to earlier builds"), tab.is_visible("Scroll to later builds"))
 }
+
+fn outweighed(tab: BrowserTab) -> List<Text> { tab.texts(css(".history li > div:has(.badge)")) }
+
+test "a pass is labelled just while its build isn't verified on its platform" {
+  tab = open_tab("/bugs/7")
+  tab.click("dev 47: Presumed fixed")
+  tab.click("Passed: #7 in dev 47 on PC")
+  expect outweighed(tab).is_empty()
+
+  tab.click("dev 46: Presumed fixed")
+  tab.click("Saw it: #7 in dev 46 on PC")
+  expect outweighed(tab) == ["Passed in dev 47 on PC outweighed by a sighting"]
+  expect tab.count(css(".history [data-mark=verified]")) == 7
+  tab.click("Withdraw: Seen in dev 46 on PC")
+  expect outweighed(tab).is_empty()
+}
+
+test "a newer pass in the same place takes the label off the older one, and off no other" {
+  tab = open_tab("/bugs/7")
+  tab.click("dev 42: Presumed fixed")
+  tab.click("Passed: #7 in dev 42 on PC")
+  tab.click("Saw it: #7 in dev 42 on PC")
+  expect outweighed(tab).size == 7
+  tab.click("dev 43: Presumed present")
+  tab.click("Passed: #7 in dev 43 on PS5")
+  expect tab.texts(css(".history li:has(.badge) strong")) == [
+    "Passed in dev 42 on PC",
+    "Passed in 1.0 RC2 on Switch",
+    "Passed in 1.0 RC2 on PS5",
+    "Passed in 1.0 RC2 on PC",
+    "Passed in dev 43 on Switch",
+    "Passed in dev 43 on PC",
+  ]
+}

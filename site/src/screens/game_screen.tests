@@ -166,8 +166,8 @@ test "each new sighting, pass and fix carries the tester's name, if there is one
   expect tab.texts(css(".history li > div"))[..4] == [
     "Fixed in dev 47 by Ann",
     "Seen in dev 44 on Switch by Ann",
-    "Passed in dev 44 on PC by Ann",
-    "Passed in dev 44 on PS5",
+    "Passed in dev 44 on PC by Ann outweighed by a sighting",
+    "Passed in dev 44 on PS5 outweighed by a sighting",
   ]
 
   tab.click("Bugs")

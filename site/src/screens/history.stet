@@ -5,16 +5,19 @@ import widgets/relative_time { RelativeTime }
 import ../forms/fix_form { CopiesForm }
 import ../parts/badges { MarkIcon }
 import ../rules/evidence { Fix, Report, ReportId }
-import ../rules/marks { Mark }
+import ../rules/marks { Mark, is_outweighed }
 import ../rules/register { Bug }
 import ../store
 import ../words
 
-data Entry { key id: ReportId, sign: Mark, headline: Text, note: Text, at: Moment, by: Text }
+data Entry { key id: ReportId, sign: Mark, headline: Text, note: Text, at: Moment, by: Text, is_outweighed: Bool = false }
 
 fn entries_of(bug: Bug) -> List<Entry> {
   sightings = bug.evidence.sightings.map(it => report_entry(it, :seen, "Seen"))
-  passes = bug.evidence.passes.map(it => report_entry(it, :verified, "Passed"))
+  passes = bug.evidence.passes.map(it => Entry {
+    ..report_entry(it, :verified, "Passed"),
+    is_outweighed: is_outweighed(store.lineage, bug.evidence, it),
+  })
   fixes = bug.evidence.fixes.map(fix => fix_entry(fix))
   (sightings + passes + fixes).sorted_by(entry => entry.id).reversed()
 }
@@ -57,6 +60,7 @@ pub view History(bug: Bug) {
           <div>
             <strong>{entry.headline}</strong>
             if not entry.by.is_empty() { <span class="by muted">" by {entry.by}"</span> }
+            if entry.is_outweighed { " " <span class="badge warning">"outweighed by a sighting"</span> }
             if not entry.note.is_empty() { <p>{entry.note}</p> }
           </div>
           if entry.sign == :presumed_fixed {

@@ -233,6 +233,7 @@ test "case 5: a pass is newer than a sighting only if its tester had that" {
   merge_from(ben, ann)
   for tab in [me, ben] {
     expect marks(tab, 7, "dev 47") == List.filled(3, "Presumed present")
+    expect history(tab).has("Passed in dev 47 on PC by Ben outweighed by a sighting")
   }
 
   log(ben, "Passed", 7, "dev 47", "PC")
