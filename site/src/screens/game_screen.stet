@@ -3,6 +3,7 @@ import browser
 import icons { Icon }
 import json
 import router
+import unicode
 import uploads
 import widgets/dialog
 import widgets/toasts
@@ -178,7 +179,9 @@ view Backup() {
 
 fn download() {
   store.save_example()
-  Files.download(File([json.encode(store.register)], "bug-register.json"))
+  tester = unicode.trim(store.own_name)
+  name = if tester.is_empty() { "bug-register.json" } else { "bug-register-{tester}.json" }
+  Files.download(File([json.encode(store.register)], name))
 }
 
 fn replace_with(register: Register, summary: Str) {

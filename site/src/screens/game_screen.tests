@@ -194,3 +194,16 @@ test "the name belongs to the browser, so files and Undo don't change it" {
   tab.click("Undo")
   expect tab.value("Your name") == "Ann B" and open_tab("/game").value("Your name") == "Ann B"
 }
+
+test "a download has the tester's name, if there is one" {
+  (typed, expected) = each(
+    ("Ann", "bug-register-Ann.json"),
+    (" Zoë B ", "bug-register-Zoë B.json"),
+    ("", "bug-register.json"),
+    ("  ", "bug-register.json"),
+  )
+  tab = open_tab("/game")
+  tab.type("Your name", typed)
+  tab.click("Download")
+  expect tab.downloads().map(it => it.name) == [expected]
+}
