@@ -188,11 +188,10 @@ test "a file from before lines could be retired has none that is" {
   expect read_saved(file_before_retiring) == read_register(file_before_retiring)
 }
 
-test "a retired line is read back, and a file is refused if no build is on it" {
+test "a retired line is read back, and a file is refused if no build has its line so spelled" {
   var register = sample()
   register.retire_line("main")
   text = json.encode(register)
   expect read_register(text) == register
-  expect read_register(text.replace(`["main"]`, `["MAIN"]`))?.is_retired("main") == true
-  expect read_register(text.replace(`["main"]`, `["vr"]`)) is none
+  expect read_register(text.replace(`["main"]`, each(`["vr"]`, `["MAIN"]`))) is none
 }

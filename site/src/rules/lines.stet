@@ -33,6 +33,21 @@ pub fn has_line(builds: [Build], line: Str) -> Bool {
   builds.any(it => is_same_line(it.line, line))
 }
 
+// Those of `names` that some build is on, each spelled as the first such build has it.
+pub fn lines_among(builds: [Build], names: [Text]) -> List<Text> {
+  claim every line in result {
+    builds.any(it => it.line == line) and any name in names { is_same_line(line, name) }
+  }
+
+  claim every name in names {
+    if has_line(builds, name) {
+      any line in result { is_same_line(line, name) }
+    }
+  }
+
+  names.filter_map(name => builds.first_where(it => is_same_line(it.line, name))?.line)
+}
+
 // Each name once, in the spelling and the order of its first build.
 pub fn line_names(builds: [Build]) -> List<Text> {
   var names = Map<Text, Text>()
@@ -85,6 +100,15 @@ pub fn current_builds(lineage: Lineage, retired: [Text]) -> List<Build> {
     }
   }
 
+  // On any other line, what's retired plays no part.
+  claim if line_ends(lineage) returns ends and played_releases(lineage) returns played {
+    every build: Build {
+      if not is_retired(retired, build.line) {
+        result.has(build) == (ends.has(build) or played.has(build))
+      }
+    }
+  }
+
   worked_on = line_ends(lineage).filter(build => not is_retired(retired, build.line))
   worked_on + played_releases(lineage).filter(build => not worked_on.has(build))
 }
@@ -107,7 +131,9 @@ fn line_ends(lineage: Lineage) -> List<Build> {
 pub proof fn other_lines_are_not_affected(lineage: Lineage, retired: [Text], build: Build) {
   require not is_retired(retired, build.line)
 
-  claim if current_builds(lineage, retired) returns now
+  claim if line_ends(lineage) returns _
+      and played_releases(lineage) returns _
+      and current_builds(lineage, retired) returns now
       and current_builds(lineage, []) returns was {
     now.has(build) == was.has(build)
   }
@@ -119,6 +145,11 @@ pub proof fn other_lines_are_not_affected(lineage: Lineage, retired: [Text], bui
 }
 
 fn played_releases(lineage: Lineage) -> List<Build> {
+  claim every build in result { build.stage == :shipped and not is_replaced(lineage, build) }
+  claim every build in lineage.builds {
+    if build.stage == :shipped and not is_replaced(lineage, build) { result.has(build) }
+  }
+
   releases = lineage.builds.filter(build => build.stage == :shipped)
   releases.filter(
     build => build.platforms.any(on => not releases.any(it => updates(lineage, it, build, on)))

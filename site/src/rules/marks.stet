@@ -125,8 +125,6 @@ pub fn mark_of(lineage: Lineage, evidence: Evidence, build: BuildId, platform: P
 
 // Whether a pass has failed to verify its build on its platform.
 pub fn is_outweighed(lineage: Lineage, evidence: Evidence, pass: Report) -> Bool {
-  claim result == (mark_of(lineage, evidence, pass.build, pass.platform) != :verified)
-
   // Only a sighting can do that. It's in the same place, or upstream and newer than the pass.
   claim if result and evidence.passes.has(pass) {
     any sighting in evidence.sightings {

@@ -5,7 +5,7 @@ import ./builds {
   Build, BuildId, Lineage, PlatformId, has_build, has_parents_first, put_parents_first,
 }
 import ./evidence { Evidence, Fix, Report, ReportId }
-import ./lines { has_line, is_retired, is_same_line }
+import ./lines { has_line, is_retired, is_same_line, lines_among }
 import ./marks
 import ./matching { Named, Roster, match_up }
 import ./origins { DeletedBug, Ledger, Origin, ReportOf, first_stamp, no_origin }
@@ -94,9 +94,10 @@ pub type Register {
   // allow(slow-guard): a game has a handful of platforms.
   claim every build in @builds { has_distinct_platforms(build) }
 
-  // So a new line never starts out retired because an old one had its name.
+  // Some build is on each retired line, and spells it so. A new line thus never starts out retired
+  // because an old one had its name.
   // allow(slow-guard): a game has far fewer lines than builds.
-  claim every line in @retired_lines { has_line(@builds, line) }
+  claim every line in @retired_lines { @builds.any(it => it.line == line) }
 
   // allow(slow-guard): a browser's storage holds too few builds and reports for this to be felt.
   claim every bug in @bugs { is_about(bug.evidence, @builds) }
@@ -131,13 +132,13 @@ pub type Register {
   // A line stays retired until it's brought back, or no build is on it.
   claim every method except [bring_back_line] {
     every line in old @retired_lines {
-      if has_line(@builds, line) { @retired_lines.has(line) }
+      if has_line(@builds, line) { @is_retired(line) }
     }
   }
 
   // And nothing retires one but asking for that, or a merge that brings it in.
   claim every method except [retire_line, merge] {
-    every line in @retired_lines { (old @retired_lines).has(line) }
+    every line in @retired_lines { (old self).is_retired(line) }
   }
 
 pub Register is Json

@@ -151,7 +151,7 @@ pub fn Register.change_build(edit self, draft: Build) {
   }
 
   if not @bugs.all(bug => is_about(bug.evidence, ordered)) { fail Refusal.platform_reported }
-  @retired_lines.retain(line => has_line(ordered, line))
+  @retired_lines = lines_among(ordered, @retired_lines)
   @builds = ordered
 }
 
@@ -194,7 +194,7 @@ pub fn Register.remove_build(edit self, id: BuildId, by: Author) {
   for fix in fixes_copied_to(@bugs, id) { @ledger.drop_copy(fix, id, by.stamp) }
   proof stays_in_order_without(@builds, at)
   _ = @builds.remove(at)
-  @retired_lines = @retired_lines.filter(line => has_line(@builds, line))
+  @retired_lines = lines_among(@builds, @retired_lines)
   @bugs = @bugs.map(bug => Bug { ..bug, evidence: bug.evidence.without_copies_in(id) })
 
   // A fix keeps its id when it loses a copy. Without these steps, finding that is a long search.

@@ -16,8 +16,8 @@ pub fn Register.retire_line(edit self, line: Str) {
     }
   }
 
-  if not has_line(@builds, line) { fail Refusal.gone }
-  if not @is_retired(line) { @retired_lines.push(line) }
+  spelled = @builds.first_where(it => is_same_line(it.line, line))?.line else fail Refusal.gone
+  if not @is_retired(line) { @retired_lines.push(spelled) }
 }
 
 pub fn Register.bring_back_line(edit self, line: Str) {

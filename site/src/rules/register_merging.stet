@@ -28,14 +28,16 @@ pub fn Register.merge(edit self, file: Register) fails MergeRefusal {
       and every at, bug in @bugs { has_pooled(pool, file, own_evidence(old @bugs, at), bug) }
   }
 
-  // A line that I had is retired just if I'd retired it, and a new one is as the file has it.
-  claim if succeeds {
-    every build in @builds {
-      @is_retired(build.line) == if has_line(old @builds, build.line) {
-        (old self).is_retired(build.line)
-      } else {
-        file.is_retired(build.line)
-      }
+  // What I'd retired stays so. Any other line is retired just if it's new to me, and the file has
+  // retired it.
+  claim every line in old @retired_lines { @retired_lines.has(line) }
+  claim every line in @retired_lines {
+    (old @retired_lines).has(line) or not has_line(old @builds, line) and file.is_retired(line)
+  }
+
+  claim every line in file.retired_lines {
+    if succeeds and has_line(@builds, line) and not has_line(old @builds, line) {
+      @is_retired(line)
     }
   }
 
@@ -205,7 +207,16 @@ fn Register.platforms_for(self, builds: [Build], file: Register, pool: Pool) -> 
 }
 
 fn Register.retired_lines_for(self, builds: [Build], file: Register) -> List<Text> {
-  @retired_lines + file.retired_lines.filter(it => not has_line(@builds, it) and has_line(builds, it))
+  claim every line in @retired_lines { result.has(line) }
+  claim every line in result {
+    @retired_lines.has(line) or not has_line(@builds, line) and file.is_retired(line)
+  }
+
+  claim every line in file.retired_lines {
+    if has_line(builds, line) and not has_line(@builds, line) { is_retired(result, line) }
+  }
+
+  @retired_lines + lines_among(builds, file.retired_lines.filter(it => not has_line(@builds, it)))
 }
 
 pub fn count_reports(bugs: [Bug]) -> Int { bugs.sum(it => it.evidence.origins().size) }
@@ -235,15 +246,26 @@ fn Register.with_contents(self, take contents: Contents) -> Register? {
       and now.next_id >= @next_id
   }
 
-  Contents { platforms, builds, bugs, retired_lines, ledger, next_bug, next_id, next_origin } = take contents
+  Contents { platforms, builds, bugs, retired_lines, ledger, next_bug, next_id, next_origin } =
+    take contents
   if next_bug < @next_bug or next_id < @next_id { return none }
   if not has_parents_first(builds) { return none }
   if not has_sound_ids(platforms, bugs, next_id, next_bug) { return none }
   if not has_nothing_twice(bugs) { return none }
   if not builds.all(it => is_sound_build(it, platforms, next_id)) { return none }
   if not bugs.all(it => is_sound_bug(it, builds, next_id, next_origin)) { return none }
-  if not retired_lines.all(it => has_line(builds, it)) { return none }
-  Register { ..copy self, platforms, builds, bugs, retired_lines, ledger, next_bug, next_id, next_origin }
+  if not retired_lines.all(line => builds.any(it => it.line == line)) { return none }
+  Register {
+    ..copy self,
+    platforms,
+    builds,
+    bugs,
+    retired_lines,
+    ledger,
+    next_bug,
+    next_id,
+    next_origin,
+  }
 }
 
 fn has_sound_ids(platforms: [Platform], bugs: [Bug], next_id: Int, next_bug: Int) -> Bool {

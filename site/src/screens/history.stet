@@ -10,7 +10,15 @@ import ../rules/register { Bug }
 import ../store
 import ../words
 
-data Entry { key id: ReportId, sign: Mark, headline: Text, note: Text, at: Moment, by: Text, is_outweighed: Bool = false }
+data Entry {
+  key id: ReportId,
+  sign: Mark,
+  headline: Text,
+  note: Text,
+  at: Moment,
+  by: Text,
+  is_outweighed: Bool = false,
+}
 
 fn entries_of(bug: Bug) -> List<Entry> {
   sightings = bug.evidence.sightings.map(it => report_entry(it, :seen, "Seen"))
@@ -18,6 +26,7 @@ fn entries_of(bug: Bug) -> List<Entry> {
     ..report_entry(it, :verified, "Passed"),
     is_outweighed: is_outweighed(store.lineage, bug.evidence, it),
   })
+
   fixes = bug.evidence.fixes.map(fix => fix_entry(fix))
   (sightings + passes + fixes).sorted_by(entry => entry.id).reversed()
 }
@@ -60,7 +69,9 @@ pub view History(bug: Bug) {
           <div>
             <strong>{entry.headline}</strong>
             if not entry.by.is_empty() { <span class="by muted">" by {entry.by}"</span> }
-            if entry.is_outweighed { " " <span class="badge warning">"outweighed by a sighting"</span> }
+            if entry.is_outweighed {
+              " " <span class="badge warning">"outweighed by a sighting"</span>
+            }
             if not entry.note.is_empty() { <p>{entry.note}</p> }
           </div>
           if entry.sign == :presumed_fixed {
