@@ -1,0 +1,80 @@
+# Reviews
+
+## 2027-01-09, of commit 2953c78
+
+I read the code and its claims, and tried the page in Chromium: the brief's three rules, forks and
+merges of lines with and without retiring, pooling between two testers, empty, damaged and doubled
+files, merging a file into itself, starting over and undoing that, double clicks, odd names for a
+download, 300 random steps, and registers of up to 1,200 builds. I found no wrong mark, no lost
+report and no panic. I found four bugs, and none of them breaks a claim.
+
+### Bugs, worst first
+
+**1. A blocker that's seen in a live line's newest build is "Verified in all current builds".**
+
+- Input: start a new game, and add these internal builds in this order: dev 1 on main, VR 1 on vr
+  from dev 1, beta 1 on release from dev 1, and VR 2 on vr from VR 1 and beta 1. Report a blocker
+  that's seen in beta 1, and pass it in dev 1. Retire vr.
+- Right: "Open in a current build". README.md makes current "the newest build of each line that
+  hasn't been merged back or retired". Release came from main, and hasn't gone back there. A side
+  line only took in its work. The bug is seen in beta 1, and has no fix anywhere.
+- It did: "Verified in all current builds". It says so without retiring too, if the bug is instead
+  fixed and passed in VR 2, which is the brief's bug that's fixed in one line and ships in another.
+  If beta 1 is entered before VR 1, the same builds and reports give "Open in a current build".
+
+**2. A replaced candidate stays open, even after its line has shipped.**
+
+- Input: in the example, add these on the line release 1.0, in this order: the internal "RC2 debug"
+  from 1.0 RC2, the candidate "1.0 RC3" from 1.0 RC2, and the shipped "1.0" from 1.0 RC3.
+- Right: the only candidate's card is Demo 2's. README.md says that an open candidate has "no later
+  candidate or release on its own line". RC3 and 1.0 have RC2's line, and descend from it.
+- It did: the board still has a card for 1.0 RC2, "Blocked by 2 bugs", and "Check next" sends
+  testers to "1.0 RC2 on Switch". It depends on the order of entry. If I add RC2 debug, Ann adds
+  RC3, and we merge each other's files, then my board has RC2's card and hers doesn't.
+
+**3. Typing a new line's name undoes the stage or the platforms that were just chosen.**
+
+- Input: on the example's board, press *Add a build*, choose "Release candidate", and then type
+  "release 1.0.1" as the line. Or untick PS5 and Switch, and then type "demo 2".
+- Right: the choice stands. It was made by hand, and the line that was typed is a new one.
+- It did: "Release candidate" is no longer chosen, and in the second case PS5 is ticked again. The
+  form shows this, but doesn't point it out.
+
+**4. Undoing an earlier change forgets that two builds were matched, so a merge doubles one.**
+
+- Input: Ann opens my download of the example, and we each add "dev 48" from dev 47. I retire co-op,
+  and merge her file, which says "Nothing new to merge". I press Undo to bring co-op back, rename
+  dev 48 to "dev 48a", and merge the same file again.
+- Right: nothing comes in. README.md says that builds that match by name "stay one after a rename",
+  even if there was nothing new to merge, and that this "isn't a step of Undo".
+- It did: "Merge this file? What comes in: 1 build".
+
+### For the owner to decide
+
+Each of these follows README.md, and may be meant. I saw each one, and it could hurt a user.
+
+- **A shipped demo replaces the full game that it was cut from.** Add dev 1 on main, the shipped 1.0
+  on release, and the shipped Demo on demo, each from the one before. A blocker is seen in 1.0,
+  passed in dev 1, and fixed and passed in Demo. Retire release, and it goes from "Open only in a
+  shipped build" to "Verified in all current builds", though players of 1.0 have it.
+- **Retiring a prototype can leave main with no current build.** Add proto 1 on prototype, dev 1 on
+  main from it, and proto 2 on prototype from both. Retire prototype, and a bug that's seen in dev 1
+  says "No current build", since main stays merged back.
+- **A deleted bug comes back without your own later reports.** Hand out a file in which a blocker is
+  fixed in RC1. Ann passes it there, while you see it there and then delete the bug. Merge her file,
+  and the bug is back, with RC1 "Clear of blockers".
+- **A tester's withdrawn pass still verifies.** Merge Ann's pass of RC1's one blocker, and then her
+  next file, in which she's withdrawn it. The dialog lists that under "Nothing new to merge". Your
+  RC1 stays "Clear of blockers", while hers has "1 blocker still to verify".
+- **Two different builds of one name share their passes.** Your RC1 is from dev 1, and Ann's is from
+  dev 2, which has the fix. Her pass takes yours from "Blocked by 1 bug" to "Clear of blockers, 1
+  with no fix". The preview does list the different parents.
+- **A sighting where a fix was never copied can reopen main.** In the example, see #4 in 1.0 RC2,
+  which has no copy of its fix, and add dev 48 from dev 47 and 1.0 RC2. It has dev 45's fix, but is
+  presumed present, and says "It needs a new fix".
+- **One pass takes a blocker off a candidate that nobody has tried.** RC1 and dev 2 are both from
+  dev 1, and a blocker is seen in dev 2. A pass in dev 1, which could be luck, takes RC1 from
+  "Blocked by 1 bug" to "1 blocker still to verify".
+- **A much-reported bug with no fix freezes its screen.** With 1,200 builds on 121 lines, and 40
+  sightings and 360 passes, it took 50 to 60 s to open, and as long for a press of *Saw it*. That
+  register takes 0.5 MB of the 5. With 100 reports each took 6 s, and with 600 builds and 60, 1 s.
