@@ -1,8 +1,9 @@
 // Ways to set up a game and read the page back, which the screens' tests share.
 import json
 import test_tabs { BrowserTab, css, open_tab, role, wait }
-import ../example { Story }
+import ../example { Story, example }
 import ../rules/helpers { me }
+import ../rules/lines { current_builds }
 import ../rules/register { Register }
 
 pub const all_three: [Str; 3] = ["PC", "PS5", "Switch"]
@@ -13,6 +14,17 @@ pub fn one_blocker() -> Story {
   for name in all_three[1..] { _ = game.register.add_platform(name, me) }
   game.bug("Crash", :blocker, "")
   game
+}
+
+// The example, to add more to.
+pub fn example_story() -> Story {
+  at = Moment.from_ms(1_800_000_000_000)
+  Story { register: example(at, 1), at }
+}
+
+// The names of the current builds, sorted.
+pub fn current_names(register: Register) -> List<Text> {
+  current_builds(register.lineage(), register.retired_lines).map(it => it.name).sorted()
 }
 
 pub fn open_board(register: Register) -> BrowserTab {

@@ -1,4 +1,5 @@
 import test_tabs { css, open_tab }
+import ./helpers { current_names, example_story, open_board }
 
 with test_tabs
 
@@ -31,4 +32,17 @@ test "a candidate's bar has a share for each mark" {
   tab = open_tab("/")
   widths = tab.bounding_boxes(css(".candidate:last-child .bar i")).map(it => it.width)
   expect widths.map(width => (width / widths[3]).round()) == [3.0, 2.0, 2.0, 1.0]
+}
+
+test "a candidate loses its card to the next, though a debug build was made from it first" {
+  var game = example_story()
+  game.build("RC2 debug", "release 1.0", ["1.0 RC2"])
+  game.build("1.0 RC3", "release 1.0", ["1.0 RC2"], stage: :candidate)
+  expect open_board(game.register).texts(css(".candidate h2")) == ["1.0 RC3", "Demo 2"]
+
+  game.build("1.0", "release 1.0", ["1.0 RC3"], stage: :shipped)
+  tab = open_board(game.register)
+  expect tab.texts(css(".candidate h2")) == ["Demo 2"]
+  expect tab.texts(css(".next h2")) == ["Demo 2 on PC"]
+  expect current_names(game.register) == ["1.0", "Demo 1", "Demo 2", "RC2 debug", "dev 47"]
 }
