@@ -61,7 +61,20 @@ pub fn line_names(builds: [Build]) -> List<Text> {
 pub fn is_retired(retired: [Text], line: Str) -> Bool { retired.any(it => is_same_line(it, line)) }
 
 pub fn open_candidates(lineage: Lineage, retired: [Text]) -> List<Build> {
-  claim every build in result { not is_retired(retired, build.line) }
+  // A candidate is open until its line is retired, or a candidate or a release on that line
+  // descends from it. The order of the builds plays no part.
+  claim every build: Build {
+    result.has(build)
+      == (lineage.builds.has(build)
+        and build.stage == :candidate
+        and not is_retired(retired, build.line)
+        and not any later in lineage.builds {
+          later.stage != :internal
+            and is_same_line(later.line, build.line)
+            and later.id != build.id
+            and lineage.contains(later.id, build.id)
+        })
+  }
 
   latest_candidates(lineage).filter(build => not is_retired(retired, build.line))
 }
