@@ -69,10 +69,7 @@ pub fn open_candidates(lineage: Lineage, retired: [Text]) -> List<Build> {
         and build.stage == :candidate
         and not is_retired(retired, build.line)
         and not any later in lineage.builds {
-          later.stage != :internal
-            and is_same_line(later.line, build.line)
-            and later.id != build.id
-            and lineage.contains(later.id, build.id)
+          later.stage != :internal and follows(lineage, later, build)
         })
   }
 
@@ -81,9 +78,40 @@ pub fn open_candidates(lineage: Lineage, retired: [Text]) -> List<Build> {
 
 // The release candidates that no later candidate or release on their line has replaced.
 fn latest_candidates(lineage: Lineage) -> List<Build> {
-  lines_of(lineage)
-    .filter_map(line => line.builds.last_where(build => build.stage != :internal))
-    .filter(build => build.stage == :candidate)
+  staged = lineage.builds.filter(build => build.stage != :internal)
+  by_row(lineage, newest_among(lineage, staged).filter(build => build.stage == :candidate))
+}
+
+// Those of `builds` that none of the others on their line descends from.
+fn newest_among(lineage: Lineage, builds: [Build]) -> List<Build> {
+  claim every build: Build {
+    result.has(build)
+      == (builds.has(build) and not any later in builds { follows(lineage, later, build) })
+  }
+
+  // Working out a name's key is slow, and what follows a build is most likely one of the last.
+  keyed = builds.map(it => (unicode.name_key(it.line), it.id))
+  builds.filter(build => {
+    key = unicode.name_key(build.line)
+    keyed.find_last_where(
+      ((line, id)) => line == key and id != build.id and lineage.contains(id, build.id)
+    ) is none
+  })
+}
+
+// Whether `later` is on the same line as `build`, and descends from it.
+spec fn follows(lineage: Lineage, later: Build, build: Build) -> Bool {
+  is_same_line(later.line, build.line)
+    and later.id != build.id
+    and lineage.contains(later.id, build.id)
+}
+
+// The same builds, in the order of the map's rows.
+fn by_row(lineage: Lineage, builds: [Build]) -> List<Build> {
+  claim is_permutation(result, builds)
+
+  drawn = lines_of(lineage).flat_map(line => line.builds.map(it => it.id))
+  builds.sorted_by(build => drawn.find(build.id) else panic("every build is on a line"))
 }
 
 // Whether each of a build's platforms has a shipped descendant that's made for it.
