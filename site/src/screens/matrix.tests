@@ -3,7 +3,10 @@ import test_tabs { css, open_tab }
 import ../example { example }
 import ../rules/lines { current_builds }
 import ../rules/helpers as rules { me }
-import ./helpers { all_three, board_row, board_states, one_blocker, open_board, pips }
+import ./helpers {
+  all_three, board_row, board_states, candidate_cards, current_names, example_story, one_blocker,
+  open_board, pips,
+}
 
 with test_tabs
 
@@ -186,4 +189,44 @@ test "a release keeps its bug open though its line is retired, and without one n
   game.register.retire_line("main")
   expect board_states(open_board(game.register))
     == [if is_shipped { "Open only in a shipped build 1" } else { "No current build 1" }]
+}
+
+test "a line stays current when a side line takes in its work, whichever was entered first" {
+  var game = one_blocker()
+  game.build("dev 1", "main", [])
+  sides = [("VR 1", "vr"), ("beta 1", "release")]
+  first = each(0, 1)
+  for (name, line) in [sides[first], sides[1 - first]] { game.build(name, line, ["dev 1"]) }
+  game.build("VR 2", "vr", ["VR 1", "beta 1"])
+  game.seen("beta 1", "PC")
+  game.passed("dev 1", all_three)
+  game.fixed("VR 2", [], "")
+  game.passed("VR 2", all_three)
+  expect board_states(open_board(game.register)) == ["Open in a current build 1"]
+  expect current_names(game.register) == ["VR 2", "beta 1", "dev 1"]
+
+  game.register.retire_line("vr")
+  expect board_states(open_board(game.register)) == ["Open in a current build 1"]
+
+  game.register.bring_back_line("vr")
+  game.build("dev 2", "main", ["dev 1", "VR 2"])
+  expect board_states(open_board(game.register)) == ["Waiting for retests 1"]
+  expect current_names(game.register) == ["dev 2"]
+}
+
+test "a line is merged back by a line that it came from, however far back, and by no other" {
+  var game = example_story()
+  game.build("1.1 beta", "release 1.1", ["dev 47"])
+  game.build("co-op 3", "co-op", ["co-op 2", "1.1 beta"])
+  expect current_names(game.register)
+    == ["1.0 RC2", "1.1 beta", "Demo 1", "Demo 2", "co-op 3", "dev 47"]
+
+  game.build("hotfix 1", "hotfix", ["1.0 RC2"])
+  expect current_names(game.register)
+    == ["1.0 RC2", "1.1 beta", "Demo 1", "Demo 2", "co-op 3", "dev 47", "hotfix 1"]
+
+  game.build("dev 48", "main", ["dev 47", "hotfix 1"])
+  expect current_names(game.register)
+    == ["1.0 RC2", "1.1 beta", "Demo 1", "Demo 2", "co-op 3", "dev 48"]
+  expect candidate_cards(open_board(game.register)) == ["1.0 RC2", "Demo 2"]
 }
