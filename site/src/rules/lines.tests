@@ -1,4 +1,4 @@
-import ./builds { BuildId, Stage }
+import ./builds { Stage, put_parents_first }
 import ./helpers { build, console, pc }
 
 fn names(builds: [Build]) -> Text { builds.map(it => it.name).join(" ") }
@@ -53,14 +53,28 @@ test "a release on a retired line is current just while players have it" {
 }
 
 type Pick = Int where 0 <= it <= 5
-data Drawn { parents: [Pick; 2], line: Pick, stage: Stage, only_pc: Bool? }
+
+data Drawn {
+  parents: [Pick; 2],
+  root: Pick,
+  line: Pick,
+  is_capital: Bool,
+  stage: Stage,
+  only_pc: Bool?,
+}
 
 fn lineage_of(drawn: [Drawn]) -> Lineage {
   Lineage(List.filled_by(drawn.size, at => {
     it = drawn[at]
-    parents: List<Int> = if at == 0 { [] } else { it.parents.map(pick => pick % at) }
+    parents: List<Int> = if at == 0 or it.root == 5 {
+      []
+    } else {
+      it.parents.map(pick => pick % at)
+    }
+
+    line = if it.is_capital { "Line {it.line % 3}" } else { "line {it.line % 3}" }
     Build {
-      ..build(at, parents, line: "line {it.line % 3}"),
+      ..build(at, parents, line: line),
       stage: it.stage,
       platforms: match it.only_pc {
         some(true) => [pc]
@@ -86,23 +100,52 @@ fn with_players(lineage: Lineage) -> List<Build> {
   })
 }
 
+fn descendants(lineage: Lineage, of: Build) -> List<Build> {
+  lineage.builds.filter(it => it != of and lineage.contains(it.id, of.id))
+}
+
+fn line_of(it: Build) -> Text { it.line.upper_ascii() }
+
+// The lines of the parents of its line's first build, and those that they came from.
+fn came_from(lineage: Lineage, of: Build) -> List<Text> {
+  own = lineage.builds.filter(it => line_of(it) == line_of(of) and lineage.contains(of.id, it.id))
+  firsts = own.filter(it => not own.any(earlier => descendants(lineage, earlier).has(it)))
+  lineage.builds
+    .filter(parent => firsts.any(it => it.parents.has(parent.id)))
+    .flat_map(parent => came_from(lineage, parent) + [line_of(parent)])
+}
+
+fn is_worked_on(lineage: Lineage, it: Build) -> Bool {
+  later = descendants(lineage, it)
+  on_its_line = later.filter(other => line_of(other) == line_of(it))
+  is_open = it.stage == :candidate and on_its_line.all(other => other.stage == :internal)
+  has_gone_back = later.any(other => came_from(lineage, it).has(line_of(other)))
+  is_open or on_its_line.is_empty() and not has_gone_back
+}
+
+fn sorted_names(builds: [Build]) -> Text { names(builds.sorted_by(it => Int(it.id))) }
+
 test "the current builds are just those that players have or the team is working on, once each" (
   drawn: [Drawn; 7],
   retiring: [Pick; 2],
 ) {
   lineage = lineage_of(drawn)
   retired = retiring.map(it => "LINE {it}")
-  var worked_on = open_candidates(lineage, [])
-  var merged = List<BuildId>()
-  for line in lines_of(lineage) {
-    newest = line.builds[line.builds.size - 1]
-    if not merged.has(newest.id) { worked_on.push(newest) }
-    merged += line.builds.flat_map(it => it.parents)
-  }
-
-  expected = with_players(lineage) + worked_on.filter(it => not retired.has(it.line.upper_ascii()))
-  expect names(current_builds(lineage, retired).sorted_by(it => Int(it.id)))
+  worked_on = lineage.builds.filter(it => is_worked_on(lineage, it))
+  expected = with_players(lineage) + worked_on.filter(it => not retired.has(line_of(it)))
+  expect sorted_names(current_builds(lineage, retired))
     == names(lineage.builds.filter(it => expected.has(it)))
+}
+
+test "the same builds are current and open, in whatever order they were entered" (
+  drawn: [Drawn; 7],
+  turns: [Pick; 7],
+) {
+  one = lineage_of(drawn)
+  shuffled = one.builds.sorted_by(it => turns[Int(it.id)])
+  other = Lineage(put_parents_first(shuffled) else panic("they have no cycle"))
+  expect sorted_names(current_builds(one, [])) == sorted_names(current_builds(other, []))
+  expect sorted_names(open_candidates(one, [])) == sorted_names(open_candidates(other, []))
 }
 
 test "a name is listed once, however its builds spell it and however they fork" {
