@@ -10,8 +10,7 @@ pub table Stage | label: Str {
   shipped       | "Shipped"
 }
 
-// A build with several parents is a merge. `line` only names the row that it's drawn in, since
-// every rule goes by its parents.
+// A build with several parents is a merge. Its marks go by its parents, and never by its `line`.
 pub data Build is Json {
   key id: BuildId,
   name: Text,

@@ -1,12 +1,13 @@
 // Groups builds into lines, and picks out the builds that are still being worked on or played.
 import unicode
-import ./builds { Build, Lineage, PlatformId }
+import ./builds { Build, BuildId, Lineage, PlatformId }
 
 // Each of its builds descends from the one before.
 pub data Line { name: Text, builds: List<Build> }
 
-// Builds that share a line's name but not its descent get a second line of that name, so that
-// nothing is drawn downstream of a build that it doesn't contain.
+// The map's rows. Builds that share a line's name but not its descent get a second row of that
+// name, so that nothing is drawn downstream of a build that it doesn't contain. Which fork moves
+// depends on the order of entry, so the rows mustn't decide what's current.
 pub fn lines_of(lineage: Lineage) -> List<Line> {
   var lines = List<Line>()
   for build in lineage.builds {
@@ -24,7 +25,7 @@ fn Line.goes_on_to(self, lineage: Lineage, build: Build) -> Bool {
   @name == build.line and @builds.last() is some(last) and lineage.contains(build.id, last.id)
 }
 
-// A line is retired by its name, ignoring case. So all the lines of one name go together.
+// A line goes by its name, ignoring case. So all the rows of one name are one line.
 pub fn is_same_line(one: Str, other: Str) -> Bool {
   unicode.name_key(one) == unicode.name_key(other)
 }
@@ -154,17 +155,41 @@ pub fn current_builds(lineage: Lineage, retired: [Text]) -> List<Build> {
   worked_on + played_releases(lineage).filter(build => not worked_on.has(build))
 }
 
-// The latest candidates, and then the newest build of each line that hasn't been merged back.
+// The latest candidates, and then each line's newest builds that haven't been merged back.
 fn line_ends(lineage: Lineage) -> List<Build> {
-  lines = lines_of(lineage)
-  var ends = latest_candidates(lineage)
-  for at, line in lines {
-    newest = line.builds.last() else continue
-    is_merged_back = lines[..at].any(older => older.builds.any(it => it.parents.has(newest.id)))
-    if not (is_merged_back or ends.has(newest)) { ends.push(newest) }
+  keys = Map.of(lineage.builds, it => (it.id, unicode.name_key(it.line)))
+  sources = sources_of(lineage, keys)
+  unmerged = newest_among(lineage, lineage.builds).filter(build => {
+    came_from = sources.get(build.id) else panic("every build is on a line")
+    not keys.any((later, line) => lineage.contains(later, build.id) and came_from.has(line))
+  })
+
+  candidates = latest_candidates(lineage)
+  candidates + by_row(lineage, unmerged.filter(build => not candidates.has(build)))
+}
+
+// For each build, the lines that its own came from. `keys` has each build's line. If a line has
+// been started more than once, a build goes by just the first builds that are in its history.
+fn sources_of(lineage: Lineage, keys: Map<BuildId, Text>) -> Map<BuildId, Set<Text>> {
+  var firsts = Map<Text, List<BuildId>>(), sources = Map<BuildId, Set<Text>>()
+  for build in lineage.builds {
+    edit of_line = firsts.get_or_insert(unicode.name_key(build.line), [])
+    var earlier = of_line.filter(first => lineage.contains(build.id, first))
+    var came_from = Set<Text>()
+    if earlier.is_empty() {
+      of_line.push(build.id)
+      earlier = copy build.parents
+      came_from.extend(earlier.map(it => keys.get(it) else panic("every build is on a line")))
+    }
+
+    for it in earlier {
+      came_from.add_all(sources.get(it) else panic("parents come first"))
+    }
+
+    sources[build.id] = came_from
   }
 
-  ends
+  sources
 }
 
 // On a line that isn't retired, the same builds are current and open as if none were. That takes in
