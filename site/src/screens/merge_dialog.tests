@@ -2,7 +2,8 @@
 import test_tabs { BrowserTab, css, open_tab, role, wait }
 import ../rules/helpers as rules { file_before_retiring, old_file }
 import ./helpers {
-  add_vr_1, candidate_cards, choose_file, download, inspected, press_for_line, retired_lines,
+  add_vr_1, candidate_cards, choose_file, download, inspected, one_blocker, open_board, pick_build,
+  press_for_line, retired_lines,
 }
 
 with test_tabs
@@ -408,4 +409,50 @@ test "a merge's verdicts leave out the lines that I've retired, and not those th
   press_for_line(ann, "Retire", "demo")
   preview_of(me, ann)
   expect me.texts(css(".verdicts li > strong")) == ["Demo 2"]
+}
+
+fn log_fix_in_dev_2(tab: BrowserTab, copied_to: Str) {
+  go_to(tab, 1, "dev 2")
+  tab.click("Log a fix")
+  pick_build(tab, "Also copied to", copied_to)
+  tab.click("Log the fix")
+}
+
+fn card_verdicts(tab: BrowserTab) -> List<Text> {
+  tab.click("Bugs")
+  tab.texts(css(".candidate strong"))
+}
+
+test "a fix that Ann and I both logged fails as one" {
+  set_time_limit(120s)
+  var game = one_blocker()
+  game.build("dev 1", "main", [], only: ["PC"])
+  game.build("dev 2", "main", ["dev 1"], only: ["PC"])
+  game.build("RC1", "release", ["dev 1"], stage: :candidate, only: ["PC"])
+  game.build("RC2", "release", ["RC1"], stage: :candidate, only: ["PC"])
+  game.seen("dev 1", "PC")
+  me = open_board(game.register)
+  ann = tester("Ann", download(me))
+  log_fix_in_dev_2(me, "RC1")
+  log_fix_in_dev_2(ann, "RC2")
+  log(ann, "Passed", 1, "RC2", "PC")
+  merge_from(me, ann)
+  expect card_verdicts(me) == ["Clear of blockers"]
+
+  log(me, "Saw it", 1, "RC1", "PC")
+  expect card_verdicts(me) == ["Blocked by 1 bug"]
+  expect marks(me, 1, "dev 2") == ["Presumed fixed"]
+  expect history(me) == [
+    "Seen in RC1 on PC",
+    "Passed in RC2 on PC by Ann outweighed by a sighting",
+    "Fixed in dev 2, and copied to RC2 by Ann",
+    "Fixed in dev 2, and copied to RC1",
+    "Seen in dev 1 on PC",
+  ]
+
+  me.click("Withdraw: Fixed in dev 2, and copied to RC1")
+  expect card_verdicts(me) == ["Clear of blockers"]
+  me.click("Undo")
+  log(me, "Passed", 1, "RC2", "PC")
+  expect card_verdicts(me) == ["Clear of blockers, 1 with no fix"]
 }
