@@ -220,6 +220,31 @@ pub proof fn copies_are_not_passed_on(
   claim mark_of(lineage, after, build, platform) == mark_of(lineage, evidence, build, platform)
 }
 
+// Whether each of `notices` has its first build among `others`, and each of its copies on one of
+// them that names that build.
+spec fn are_within(notices: [Fix], others: [Fix]) -> Bool {
+  every fix in notices {
+    (any it in others { it.build == fix.build })
+      and every copied in fix.copies {
+        any it in others { it.build == fix.build and it.copies.has(copied) }
+      }
+  }
+}
+
+// A fix gives the same marks whether its copies are on one notice or spread over several.
+pub proof fn notices_count_as_one(
+  lineage: Lineage,
+  one: Evidence,
+  other: Evidence,
+  build: BuildId,
+  platform: PlatformId,
+) {
+  require one.sightings == other.sightings and one.passes == other.passes
+  require are_within(one.fixes, other.fixes) and are_within(other.fixes, one.fixes)
+
+  claim mark_of(lineage, one, build, platform) == mark_of(lineage, other, build, platform)
+}
+
 // A sighting on one line leaves what's fixed or verified on the others as it was.
 pub proof fn other_lines_stay_fixed(
   lineage: Lineage,

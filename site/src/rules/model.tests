@@ -114,7 +114,8 @@ fn expected_mark(builds: [Build], evidence: Evidence, id: BuildId, on: PlatformI
   if sightings.any(it => it.build == id and it.platform == on) { return :seen }
 
   is_fixed = evidence.fixes.any(fix => {
-    applied = Set.of(fix.copies + [fix.build])
+    notices = evidence.fixes.filter(it => it.build == fix.build)
+    applied = Set.of(notices.flat_map(it => it.copies) + [fix.build])
     has_failed = sightings.any(it => history(builds, it.build).has_any(applied))
     (own.has(fix.build) or applied.has(id)) and not has_failed
   })

@@ -1,4 +1,6 @@
-import ./helpers { Event, console, logged, pc, two_lines }
+import ./evidence { ReportId }
+import ./helpers { Event, bug, console, logged, pc, two_lines }
+import ./offers { offers_for }
 
 fn reason(events: [Event], build: Int) -> Reason {
   reason_for(two_lines(), logged(events), BuildId(build), pc)
@@ -43,4 +45,40 @@ test "the news of a fix says what's left to do" {
   expect news([:fixed(4), :copied(7)], 8) is some(:not_copied_on(_))
   expect news([:fixed(4), :copied(6), :seen(7, pc)], 8) == :failed(BuildId(4), BuildId(7))
   expect news([:fixed(4), :fixed(6), :seen(7, pc)], 8) is some(:not_here(_))
+}
+
+type Number = Int where 1 <= it <= 8
+
+// All that's said of a bug in one build, without naming any one notice.
+fn said_of(events: [Event], build: Int) -> (Reason, FixNews?, Bool) {
+  unnamed = Fix { id: ReportId(0), build: BuildId(0), at: Moment.from_ms(0) }
+  told: FixNews? = match news(events, build) {
+    some(:not_here(_)) => :not_here(unnamed)
+    some(:not_copied_on(_)) => :not_copied_on(unnamed)
+    other => other
+  }
+
+  offers = offers_for(two_lines(), [bug(1, :blocker, events)], [BuildId(build)])
+  (reason(events, build), told, offers.is_empty())
+}
+
+test "a fix has the same reasons, news and offers, however its copies are spread over notices" (
+  fixed_in: Number,
+  copies: [(Number, Bool); 3],
+  results: [(Number, Bool); 3],
+) {
+  reports = results.map(((build, was_seen)) => if was_seen {
+    Event.seen(build, pc)
+  } else {
+    Event.passed(build, pc)
+  })
+
+  var together = reports + [:fixed(fixed_in)], spread = copy together
+  for (to, is_new_notice) in copies {
+    if is_new_notice { spread.push(:fixed(fixed_in)) }
+    spread.push(:copied(to))
+    together.push(:copied(to))
+  }
+
+  for build in 1..=8 { expect said_of(spread, build) == said_of(together, build) }
 }
