@@ -1,7 +1,7 @@
 // The forms that log a fix notice, and that change where a fix has been copied.
 import locale
 import ../rules/builds { Build, BuildId }
-import ../rules/evidence { Fix, ReportId }
+import ../rules/evidence { Evidence, Fix, ReportId }
 import ../rules/register { Bug }
 import ../store
 import ./build_picker { BuildPicker }
@@ -84,10 +84,15 @@ pub view CopiesForm(bug: Bug, fix: Fix, on.close) {
 // The field for a fix's copies, and what would come of saving it.
 view Copies(bug: Bug, draft: Fix, edit copies: List<BuildId>) {
   live builds = store.register.builds
-  live reached = @builds.filter(it => draft.counts_in(store.lineage, it.id))
-  live reopened = @reached.filter(it => not bug.evidence.holds(store.lineage, draft, it.id))
+  live after = Evidence {
+    ..bug.evidence,
+    fixes: bug.evidence.fixes.filter(it => it.id != draft.id) + [draft],
+  }
+
+  live reached = @builds.filter(it => @after.counts_in(store.lineage, draft, it.id))
+  live reopened = @reached.filter(it => not @after.holds(store.lineage, draft, it.id))
   live missed =
-    @builds.filter(it => draft.comes_before(store.lineage, it.id) and not @reached.has(it))
+    @builds.filter(it => @after.comes_before(store.lineage, draft, it.id) and not @reached.has(it))
 
   <BuildPicker
     id="copies"

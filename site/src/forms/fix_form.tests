@@ -20,6 +20,15 @@ test "a fix counts where its form says that it will" {
   expect board_row(tab, 8) == "ppfpppSppfffff"
 }
 
+test "a second notice of a fix is previewed with the first one's copies" {
+  tab = open_tab("/bugs/3")
+  tab.click("Log a fix")
+  tab.type("First build with the fix", "dev 45")
+  pick_build(tab, "Also copied to", "1.0 beta")
+  expect tab.texts(css(".outcome p"))
+    == ["It will count in 1.0 beta, dev 45, 1.0 RC1, dev 46, Demo 2, 1.0 RC2, and dev 47."]
+}
+
 test "a fix in a build where the bug was seen is said to be reopened" {
   tab = open_tab("/bugs/6")
   tab.click("Log a fix")

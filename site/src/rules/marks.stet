@@ -20,9 +20,12 @@ pub spec fn is_in_reach(lineage: Lineage, fix: Fix, build: BuildId) -> Bool {
 }
 
 // Whether a build has this fix, or a copy of it, in its history. That takes in the descendants of a
-// copy, where the fix doesn't count, so a sighting there is held against the fix too.
-pub spec fn is_after(lineage: Lineage, build: BuildId, fix: Fix) -> Bool {
-  lineage.contains(build, fix.build) or any copied in fix.copies { lineage.contains(build, copied) }
+// copy, where the fix doesn't count, so a sighting there is held against the fix too. The copy may
+// be on any notice that names the same first build.
+pub spec fn is_after(lineage: Lineage, evidence: Evidence, build: BuildId, fix: Fix) -> Bool {
+  lineage.contains(build, fix.build) or any notice in evidence.fixes {
+    notice.build == fix.build and any copied in notice.copies { lineage.contains(build, copied) }
+  }
 }
 
 // Whether `passed` has no fix or sighting in its history, is related to `build`, and has every
@@ -30,7 +33,7 @@ pub spec fn is_after(lineage: Lineage, build: BuildId, fix: Fix) -> Bool {
 spec fn clears(lineage: Lineage, evidence: Evidence, passed: BuildId, build: BuildId) -> Bool {
   opaque
 
-  (every fix in evidence.fixes { not is_after(lineage, passed, fix) })
+  (every fix in evidence.fixes { not is_after(lineage, evidence, passed, fix) })
     and (every sighting in evidence.sightings { not lineage.contains(passed, sighting.build) })
     and if evidence.sightings.is_empty() {
       lineage.contains(passed, build)
@@ -64,7 +67,7 @@ pub fn mark_of(lineage: Lineage, evidence: Evidence, build: BuildId, platform: P
 
   // And there it does count, unless the bug has been seen after it.
   claim every fix in in_reach {
-    if every sighting in upstream { not is_after(lineage, sighting.build, fix) } {
+    if every sighting in upstream { not is_after(lineage, evidence, sighting.build, fix) } {
       result == :seen or result == if passes.is_empty() { :presumed_fixed } else { :verified }
     }
   }
@@ -73,7 +76,7 @@ pub fn mark_of(lineage: Lineage, evidence: Evidence, build: BuildId, platform: P
   // each with a fix that failed, isn't fixed.
   claim if result == :presumed_fixed {
     any fix in in_reach {
-      every sighting in upstream { not is_after(lineage, sighting.build, fix) }
+      every sighting in upstream { not is_after(lineage, evidence, sighting.build, fix) }
     }
   }
 
@@ -84,13 +87,13 @@ pub fn mark_of(lineage: Lineage, evidence: Evidence, build: BuildId, platform: P
   claim (result == :verified)
     == (result != :seen and any pass in passes {
       (every sighting in upstream { pass.had.has(sighting.origin) }) or any fix in in_reach {
-        every sighting in upstream { not is_after(lineage, sighting.build, fix) }
+        every sighting in upstream { not is_after(lineage, evidence, sighting.build, fix) }
       }
     })
 
   // A sighting leaves the bug open until there's a newer fix or a newer pass.
   claim every sighting in upstream {
-    if (every fix in in_reach { is_after(lineage, sighting.build, fix) })
+    if (every fix in in_reach { is_after(lineage, evidence, sighting.build, fix) })
         and (every pass in passes { not pass.had.has(sighting.origin) }) {
       result.is_open
     }
@@ -224,10 +227,9 @@ pub proof fn copies_are_not_passed_on(
 // them that names that build.
 spec fn are_within(notices: [Fix], others: [Fix]) -> Bool {
   every fix in notices {
-    (any it in others { it.build == fix.build })
-      and every copied in fix.copies {
-        any it in others { it.build == fix.build and it.copies.has(copied) }
-      }
+    (any it in others { it.build == fix.build }) and every copied in fix.copies {
+      any it in others { it.build == fix.build and it.copies.has(copied) }
+    }
   }
 }
 
@@ -243,6 +245,30 @@ pub proof fn notices_count_as_one(
   require are_within(one.fixes, other.fixes) and are_within(other.fixes, one.fixes)
 
   claim mark_of(lineage, one, build, platform) == mark_of(lineage, other, build, platform)
+
+  keeps_fixes(lineage, one, other, build)
+  keeps_fixes(lineage, other, one, build)
+}
+
+proof fn keeps_fixes(lineage: Lineage, one: Evidence, other: Evidence, build: BuildId) {
+  require one.sightings == other.sightings
+  require are_within(one.fixes, other.fixes) and are_within(other.fixes, one.fixes)
+
+  claim if one.is_fixed_in(lineage, build) { other.is_fixed_in(lineage, build) }
+  claim every pass: Report {
+    if one.rules_out(lineage, pass, build) { other.rules_out(lineage, pass, build) }
+  }
+
+  prove every fix in one.fixes {
+    every same in other.fixes {
+      every id: BuildId {
+        if same.build == fix.build {
+          one.comes_before(lineage, fix, id) == other.comes_before(lineage, same, id)
+            and one.counts_in(lineage, fix, id) == other.counts_in(lineage, same, id)
+        }
+      }
+    }
+  }
 }
 
 // A sighting on one line leaves what's fixed or verified on the others as it was.
@@ -276,7 +302,7 @@ pub proof fn absence_is_never_wrong(
   require every sighting in evidence.sightings { lineage.contains(sighting.build, origin.id) }
   require every pass in evidence.passes {
     if pass.platform == platform and lineage.contains(pass.build, origin.id) {
-      any fix in evidence.fixes { is_after(lineage, pass.build, fix) }
+      any fix in evidence.fixes { is_after(lineage, evidence, pass.build, fix) }
     }
   }
 

@@ -24,7 +24,7 @@ pub fn offers_for(lineage: Lineage, bugs: [Bug], parents: [BuildId]) -> List<Off
     every fix in bug.evidence.fixes {
       (any it in result { it.bug == bug.id and it.fix == fix.id }) or any parent in parents {
         lineage.contains(parent, fix.build) or any seen in bug.evidence.sightings {
-          lineage.contains(parent, seen.build) and is_after(lineage, seen.build, fix)
+          lineage.contains(parent, seen.build) and is_after(lineage, bug.evidence, seen.build, fix)
         }
       }
     }
@@ -40,8 +40,7 @@ pub fn offers_for(lineage: Lineage, bugs: [Bug], parents: [BuildId]) -> List<Off
 }
 
 fn is_settled(lineage: Lineage, bug: Bug, fix: Fix, parent: BuildId) -> Bool {
-  lineage.contains(parent, fix.build)
-    or bug.evidence.sightings.any(it => it.reopens(lineage, fix, parent))
+  lineage.contains(parent, fix.build) or bug.evidence.failure_of(lineage, fix, parent) is not none
 }
 
 fn offer(bug: Bug, fix: Fix, parents: [BuildId]) -> Offer {

@@ -124,8 +124,9 @@ fn why_present(
 // ones that came after it.
 fn sightings_that_stand(lineage: Lineage, evidence: Evidence, build: BuildId) -> List<Report> {
   upstream = evidence.sightings.filter(it => lineage.contains(build, it.build))
-  failed = evidence.fixes.last_where(it => it.counts_in(lineage, build)) else return upstream
-  upstream.filter(it => failed.comes_before(lineage, it.build))
+  failed =
+    evidence.fixes.last_where(it => evidence.counts_in(lineage, it, build)) else return upstream
+  upstream.filter(it => evidence.comes_before(lineage, failed, it.build))
 }
 
 fn why_fixed(lineage: Lineage, evidence: Evidence, build: BuildId, platform: PlatformId) -> Reason {
@@ -136,7 +137,7 @@ fn why_fixed(lineage: Lineage, evidence: Evidence, build: BuildId, platform: Pla
     else panic("a bug is only presumed fixed where a fix holds")
   passes =
     evidence.passes.filter(it => it.platform == platform and evidence.holds(lineage, fix, it.build))
-  failures = evidence.sightings.filter(it => fix.comes_before(lineage, it.build))
+  failures = evidence.sightings.filter(it => evidence.comes_before(lineage, fix, it.build))
 
   // A later pass vouches for this build. An earlier one doesn't if the bug comes back further on,
   // since it may have come back here.
@@ -184,13 +185,17 @@ pub fn fix_news(lineage: Lineage, evidence: Evidence, build: BuildId) -> FixNews
   if evidence.is_fixed_in(lineage, build) { return none }
 
   for _, fix in reverse evidence.fixes {
-    if evidence.sightings.any(it => it.reopens(lineage, fix, build)) { continue }
+    if evidence.failure_of(lineage, fix, build) is not none { continue }
     if fix.was_made_after(lineage, build) { return :fixed_later(fix.build) }
-    return if fix.comes_before(lineage, build) { :not_copied_on(fix) } else { :not_here(fix) }
+    return if evidence.comes_before(lineage, fix, build) {
+      :not_copied_on(fix)
+    } else {
+      :not_here(fix)
+    }
   }
 
   for _, fix in reverse evidence.fixes {
-    if evidence.sightings.first_where(it => it.reopens(lineage, fix, build)) is some(sighting) {
+    if evidence.failure_of(lineage, fix, build) is some(sighting) {
       return :failed(fix.build, sighting.build)
     }
   }

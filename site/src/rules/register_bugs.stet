@@ -153,7 +153,7 @@ spec fn has_newer_fix(
   build: BuildId,
 ) -> Bool {
   any fix in evidence.fixes {
-    marks.is_in_reach(lineage, fix, build) and not marks.is_after(lineage, seen_in, fix)
+    marks.is_in_reach(lineage, fix, build) and not marks.is_after(lineage, evidence, seen_in, fix)
   }
 }
 

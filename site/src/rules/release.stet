@@ -21,7 +21,7 @@ spec fn is_accounted_for(lineage: Lineage, bug: Bug, build: Build) -> Bool {
   upstream = bug.evidence.sightings.filter(it => lineage.contains(build.id, it.build))
   upstream.is_empty() or any fix in bug.evidence.fixes {
     is_in_reach(lineage, fix, build.id)
-      and every sighting in upstream { not is_after(lineage, sighting.build, fix) }
+      and every sighting in upstream { not is_after(lineage, bug.evidence, sighting.build, fix) }
   }
 }
 
