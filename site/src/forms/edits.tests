@@ -1,7 +1,6 @@
-// Has two tabs edit one thing at once. One changes a field, and the other changes all the rest and
-// saves first. The result has to be that of making every change in one form.
+// Has one tab change the register while a form is open in another.
 import test_tabs { BrowserTab, css, open_tab, role }
-import ../screens/helpers { pick_build }
+import ../screens/helpers { choose_file, download, pick_build }
 
 with test_tabs
 
@@ -23,6 +22,8 @@ fn start_editing(tab: BrowserTab, fields: [Field]) {
   }
 }
 
+// One tab changes a field, and the other changes all the rest and saves first. The result has to be
+// that of making every change in one form.
 fn expect_all_kept(address: Str, fields: [Field], late: Field) {
   alone = open_tab(address, browser: "alone")
   start_editing(alone, fields)
@@ -45,4 +46,87 @@ test "two tabs that edit different fields of a build keep each other's changes" 
   set_time_limit(120s)
   fields: List<Field> = [:name, :line, :parents, :platforms, :stage]
   expect_all_kept("/builds/15", fields, late: fields[each(0..5)])
+}
+
+const not_saved = "Nothing was saved, since a bug, fix, build or platform in this form has been renumbered or replaced. Cancel, and open it again."
+
+// My tab and Ann's, once she's opened my download of the example.
+fn me_and_ann() -> (BrowserTab, BrowserTab) {
+  (me, ann) = (open_tab("/"), open_tab("/", browser: "Ann"))
+  choose_file(ann, "Open a file", download(me))
+  (me, ann)
+}
+
+// I merge Ann's file, and hand back mine.
+fn pooled(me: BrowserTab, ann: BrowserTab) -> Text {
+  choose_file(me, "Merge a file", download(ann))
+  me.click("Merge")
+  download(me)
+}
+
+fn open_in_second_tab(file: Str) -> BrowserTab {
+  second = open_tab("/", browser: "Ann")
+  choose_file(second, "Open a file", file)
+  second.click("Replace it")
+  second
+}
+
+fn report(tab: BrowserTab, title: Str, severity: Str) {
+  tab.visit("/")
+  tab.click("Report a bug")
+  tab.type("Title", title)
+  tab.click(role(:radio, severity))
+  tab.type("Seen in", "dev 46")
+  tab.click(role(:radio, "PC"))
+  tab.click("Report it")
+}
+
+test "a form for Ann's #9 doesn't save to mine, once her other tab has opened my file" {
+  set_time_limit(120s)
+  (me, ann) = me_and_ann()
+  report(me, "Saves corrupt", "Blocker")
+  report(ann, "Typo in credits", "Minor")
+  file = pooled(me, ann)
+  (opener, field, button) =
+    each(("Log a fix", "What changed", "Log the fix"), ("Edit", "Title", "Save"))
+  ann.visit("/bugs/9")
+  ann.click(opener)
+  ann.type(field, "Spelling")
+
+  second = open_in_second_tab(file)
+  ann.click(button)
+  second.click("#9 in dev 47: Presumed present")
+  expect second.texts(css("h1, .history strong")) == ["Saves corrupt", "Seen in dev 46 on PC"]
+  expect ann.texts(css("dialog .alert")) == [not_saved] and ann.value(field) == "Spelling"
+}
+
+test "a form for Ann's build doesn't rename mine, and a pass in her other tab doesn't stop it" {
+  set_time_limit(120s)
+  (me, ann) = me_and_ann()
+  for (tab, name) in [(me, "mine"), (ann, "hers")] {
+    tab.visit("/builds")
+    tab.click("Add a build")
+    tab.type("Name", name)
+    tab.click("Add it")
+  }
+
+  file = pooled(me, ann)
+  ann.click("Builds")
+  ann.click(css(".row-link", text: "hers"))
+  ann.click("Edit")
+  ann.type("Name", "hers 2")
+
+  if each(true, false) {
+    second = open_in_second_tab(file)
+    ann.click("Save")
+    second.click("Builds")
+    expect second.texts(css(".row-link"))[..2] == ["hers", "mine"]
+    expect ann.texts(css("dialog .alert")) == [not_saved]
+  } else {
+    second = open_tab("/bugs/6", browser: "Ann")
+    second.click("hers: Presumed present")
+    second.click("Passed: #6 in hers on PC")
+    ann.click("Save")
+    expect second.texts(css(".history strong"))[0] == "Passed in hers 2 on PC"
+  }
 }
