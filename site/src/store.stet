@@ -13,12 +13,13 @@ import ./rules/preview { brings_nothing }
 import ./rules/register { Author, Bug, Refusal, Register }
 
 pub const storage_key = "register"
+const first_identity_key = "example"
 const new_game_name = "My game"
 
 // A version of the register, and the change that led to it.
 data Version { register: Register, summary: Text }
 
-var first_example = new_example()
+var first_example = example(Clock.now(), first_identity())
 var history = undo.History<Version>.new(max_steps: 100)
 var latest_summary = ""
 
@@ -52,6 +53,15 @@ pub fn author() -> Author { Author { name: @own_name, stamp: new_stamp() } }
 
 pub fn new_game() -> Register { Register(new_game_name, new_stamp()) }
 pub fn new_example() -> Register { example(Clock.now(), new_stamp()) }
+
+// A browser's tabs show the same game even before it's saved. Otherwise, one tab's first change
+// would replace the game that a form is open on in another.
+fn first_identity() -> Int {
+  if Storage.get(:local, first_identity_key)?.to_int() is some(identity) { return identity }
+  identity = new_stamp()
+  _ = Storage.set(:local, first_identity_key, "{identity}")
+  identity
+}
 
 fn new_stamp() -> Int { max(clock.random_id(stamp_limit), first_stamp + 1) }
 
@@ -87,8 +97,7 @@ pub fn keep_matches(file: Register) {
   })
 }
 
-// Each visit makes its own example until one is saved. So it's saved before it's handed out, or the
-// files that came back would be of another game.
+// Each visit makes the example afresh until it's saved, so it's saved before it's handed out.
 pub fn save_example() {
   @saved.read_again()
   if @is_first_visit { @saved.set(@register) }

@@ -1,35 +1,45 @@
 // The forms that report a bug, and that change or delete one.
 import router
 import ../rules/builds { BuildId, PlatformId }
+import ../rules/choices { Choice }
 import ../rules/edits { save_bug }
-import ../rules/register { Bug, Description, Finding, Severity }
+import ../rules/register { Bug, Description, Finding, Refusal, Severity }
 import ../store
 import ./form_dialog { BuildSelect, FormDialog }
+import ./saver { saver }
 
 pub view NewBugForm(first_build: BuildId, on.close) {
   var description = Description { title: "", severity: :major }
   var build = first_build
   var picked: PlatformId? = none
+  var only: PlatformId? = none
   var problem: Text? = none
 
   live platforms = store.register.build(@build).map(it => store.register.platforms_of(it)) else []
+  live wanted = @only else @picked
 
   // What was picked for one build may not exist for the next.
-  live platform = if @platforms.size == 1 {
-    @platforms[0].id
-  } else {
-    @platforms.first_where(it => it.id == @picked)?.id
+  live platform = @platforms.first_where(it => it.id == @wanted)?.id
+  live form = saver([Choice.build(@build)] + (@wanted.map(it => [Choice.platform(it)]) else []))
+
+  // A build's only platform needs no picking. That's settled as the build is chosen, or another
+  // tab's edit of the build could move the sighting to a different platform.
+  task settle_only {
+    restart on @build
+
+    @only = if @platforms.size == 1 { @platforms[0].id } else { none }
   }
 
   fn save() {
     seen_on = @platform else {
-      @problem = "Say which platform it was seen on."
+      is_gone = store.register.build(@build) is none
+      @problem = if is_gone { Refusal.gone.message } else { "Say which platform it was seen on." }
       return
     }
 
     described = @description
     finding = Finding { build: @build, platform: seen_on, at: Clock.now(), by: store.author() }
-    id = store.change("Reported “{described.title.trim()}”.", it => {
+    id = @form.save("Reported “{described.title.trim()}”.", it => {
       added = it.add_bug(described, finding.by)
       it.log_sighting(added, finding)
       added
@@ -59,7 +69,7 @@ pub view NewBugForm(first_build: BuildId, on.close) {
             type="radio"
             name="platform"
             checked={@platform == each.id}
-            on.change={@picked = each.id}
+            on.change={(@picked, @only) = (each.id, none)}
           />
           {each.name}
         </label>
@@ -73,9 +83,11 @@ pub view EditBugForm(bug: Bug, on.close) {
   var description = @opened
   var problem: Text? = none
 
+  live form = saver([:bug(bug.id)])
+
   fn save() {
     (id, was, typed) = (bug.id, @opened, @description)
-    store.change("Changed #{id}.", it => save_bug(edit it, id, was, typed)) catch refusal {
+    @form.save("Changed #{id}.", it => save_bug(edit it, id, was, typed)) catch refusal {
       @problem = refusal.message
       return
     }
@@ -85,7 +97,11 @@ pub view EditBugForm(bug: Bug, on.close) {
 
   fn delete() {
     id = bug.id
-    store.change_or_tell("Deleted #{id}.", it => it.remove_bug(id))
+    @form.save("Deleted #{id}.", it => it.remove_bug(id)) catch refusal {
+      @problem = refusal.message
+      return
+    }
+
     router.replace("/")
   }
 

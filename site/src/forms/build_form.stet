@@ -1,26 +1,39 @@
 // The forms that add a build, and that change or delete one.
 import router
 import ../rules/builds { Build }
+import ../rules/choices { Choice }
 import ../rules/edits { save_build }
-import ../rules/evidence { ReportId }
 import ../rules/offers { Offer, offers_for }
-import ../rules/register { BugId }
+import ../rules/origins { ReportOf }
 import ../store
 import ./build_fields { BuildFields, successor }
 import ./form_dialog { FormDialog }
+import ./saver { saver }
 
 pub view NewBuildForm(parent: Build?, on.close) {
   var draft = successor(parent)
-  var ticks = Map<(BugId, ReportId), Bool>()
   var problem: Text? = none
 
-  live offers = offers_for(store.lineage, store.register.bugs, @draft.parents)
+  // These go by origin, so each stays with its fix if that's renumbered.
+  var ticks = Map<ReportOf, Bool>()
 
-  fn is_ticked(offer: Offer) -> Bool { @ticks.get((offer.bug, offer.fix)) else offer.is_carried }
+  live offers = offers_for(store.lineage, store.register.bugs, @draft.parents)
+  live ticked = @offers.filter(offer => is_ticked(offer))
+  live form =
+    saver(choices_in(@draft) + @ticked.flat_map(it => [Choice.bug(it.bug), :fix(it.bug, it.fix)]))
+
+  fn is_ticked(offer: Offer) -> Bool { @ticks.get(offer.origin) else offer.is_carried }
 
   fn save() {
-    (build, copied, by) = (@draft, @offers.filter(offer => is_ticked(offer)), store.author())
-    id = store.change("Added {build.name.trim()}.", it => {
+    // Such a fix has left the list, so it can't be unticked by hand.
+    if @ticks.any((fix, is_on) => is_on and not has_fix(fix)) {
+      @ticks.retain((fix, _) => has_fix(fix))
+      @problem = "Nothing was saved, since a fix that you ticked is no longer in the register."
+      return
+    }
+
+    (build, copied, by) = (@draft, @ticked, store.author())
+    id = @form.save("Added {build.name.trim()}.", it => {
       added = it.add_build(build, by)
       for offer in copied { it.copy_fix(offer.bug, offer.fix, added) }
       added
@@ -50,7 +63,7 @@ pub view NewBuildForm(parent: Build?, on.close) {
               <input
                 type="checkbox"
                 checked={is_ticked(offer)}
-                on.change={@ticks[(offer.bug, offer.fix)] = checked}
+                on.change={@ticks[offer.origin] = checked}
               />
               <span>
                 "#{offer.bug} {offer.title} "
@@ -67,14 +80,25 @@ pub view NewBuildForm(parent: Build?, on.close) {
   </FormDialog>
 }
 
+fn has_fix(fix: ReportOf) -> Bool {
+  store.register.bug_from(fix.bug) is some(bug)
+    and bug.evidence.fixes.any(it => it.origin == fix.report)
+}
+
+fn choices_in(build: Build) -> List<Choice> {
+  build.parents.map(it => Choice.build(it)) + build.platforms.map(it => Choice.platform(it))
+}
+
 pub view EditBuildForm(build: Build, on.close) {
   var opened = build
   var draft = build
   var problem: Text? = none
 
+  live form = saver([Choice.build(build.id)] + choices_in(@draft))
+
   fn save() {
     (was, typed) = (@opened, @draft)
-    store.change(
+    @form.save(
       "Changed {typed.name.trim()}.",
       it => save_build(edit it, was, typed),
     ) catch refusal {
@@ -87,7 +111,7 @@ pub view EditBuildForm(build: Build, on.close) {
 
   fn delete() {
     (id, by) = (build.id, store.author())
-    store.change("Deleted {build.name}.", it => it.remove_build(id, by)) catch refusal {
+    @form.save("Deleted {build.name}.", it => it.remove_build(id, by)) catch refusal {
       @problem = refusal.message
       return
     }

@@ -2,10 +2,14 @@
 import json
 import test_tabs { BrowserTab, css, role }
 import ../example { Story }
+import ../rules/builds { Build }
+import ../rules/helpers as rules { me }
 import ../rules/register { Author, Register }
-import ../screens/helpers { open_board, pick_build }
+import ../screens/helpers { example_story, open_board, pick_build }
 
 with test_tabs
+
+const lost = "Your form wasn't saved, since what it was about is no longer in the register."
 
 type Thing = game | deck | dev_2 | rc_1 | bug | fix
 
@@ -90,7 +94,7 @@ fn fill_in(tab: BrowserTab, form: Form) -> (Text, List<Thing>) {
 }
 
 test "a form saves unless something that was chosen in it has been replaced, and then says so" {
-  set_time_limit(180s)
+  set_time_limit(300s)
   tab = open_board(game_with(none).register)
   (button, chosen) = fill_in(tab, Form.all[each(0..8)])
   other = Thing.all[each(0..6)]
@@ -99,6 +103,7 @@ test "a form saves unless something that was chosen in it has been replaced, and
   tab.click(button)
   expect (tab.stored(:local, "register") == text) == chosen.has(other)
   expect tab.count(css("dialog .alert")) == if chosen.has(other) { 1 } else { 0 }
+  expect not tab.is_visible(lost)
 }
 
 test "a form that goes with what it was about says that nothing was saved" {
@@ -107,7 +112,108 @@ test "a form that goes with what it was about says that nothing was saved" {
   _ = fill_in(tab, Form.all[each(0..8)])
   tab.store(:local, "register", json.encode(Register("New", 9)))
   expect tab.count(css(".form-dialog")) == 0
-  expect tab.is_visible(
-    "Your form wasn't saved, since what it was about is no longer in the register."
-  )
+  expect tab.is_visible(lost)
+}
+
+fn save_elsewhere(tab: BrowserTab, register: Register) {
+  tab.store(:local, "register", json.encode(register))
+}
+
+fn saved(tab: BrowserTab) -> Register {
+  json.decode<Register>(tab.stored(:local, "register") else panic("it was saved"))
+}
+
+test "a form that has gone doesn't come back on the next thing to have its id" {
+  tab = open_board(game_with(none).register)
+  (form, thing) = each((Form.copies, Thing.fix), (:add_build, :rc_1), (:edit_build, :rc_1))
+  _ = fill_in(tab, form)
+  var without = game_with(none).register
+  if thing == :fix {
+    without.withdraw(without.bugs[0].id, without.bugs[0].evidence.fixes[0].id)
+  } else {
+    without.remove_build(without.builds[2].id, me)
+  }
+
+  save_elsewhere(tab, without)
+  save_elsewhere(tab, game_with(thing).register)
+  expect tab.count(css(".form-dialog")) == 0 and tab.is_visible(lost)
+}
+
+test "a merge that joins a form's builds and platforms to a tester's doesn't stop it" {
+  mine = game_with(none).register
+  tab = open_board(mine)
+  (button, _) = fill_in(tab, :edit_build)
+  save_elsewhere(tab, mine.merged_with(game_with(each(Thing.deck, :dev_2, :rc_1)).register))
+  tab.click(button)
+  expect tab.texts(css(".origin a")) == ["dev 1", "dev 2"]
+}
+
+test "removing a platform doesn't stop an edit that leaves a build's platforms alone" {
+  var register = game_with(none).register
+  tab = open_board(register)
+  (button, _) = fill_in(tab, :edit_build)
+  register.remove_platform(register.platforms[1].id)
+  save_elsewhere(tab, register)
+  tab.click(button)
+  expect tab.texts(css(".origin"))
+    == ["Internal for PC, on the release line. Built from dev 1 and dev 2."]
+}
+
+test "a sighting doesn't move to the one platform that another tab has left its build" {
+  var register = game_with(none).register
+  tab = open_board(register)
+  (button, _) = fill_in(tab, :report)
+  register.change_build(Build { ..register.builds[2], platforms: [register.platforms[0].id] })
+  save_elsewhere(tab, register)
+  tab.click(button)
+  expect tab.texts(css("dialog .alert")) == ["Say which platform it was seen on."]
+  tab.click(role(:radio, "PC"))
+  tab.click(button)
+  expect tab.texts(css(".history strong")) == ["Seen in RC1 on PC"]
+}
+
+test "a new build isn't added without a fix that was ticked, until that's been said" {
+  var register = game_with(none).register
+  tab = open_board(register)
+  (button, _) = fill_in(tab, :add_build)
+  register.withdraw(register.bugs[0].id, register.bugs[0].evidence.fixes[0].id)
+  save_elsewhere(tab, register)
+  tab.click(button)
+  expect saved(tab) == register
+  expect tab.texts(css("dialog .alert"))
+    == ["Nothing was saved, since a fix that you ticked is no longer in the register."]
+  tab.click(button)
+  expect saved(tab).builds.last()?.name == "RC2"
+}
+
+test "a fix stays ticked or unticked when a file gives it another number" {
+  var mine = example_story(), hers = example_story()
+  (mine.by.stamp, hers.by.stamp) = (7, 8)
+  mine.bug("Saves corrupt", :blocker, "")
+  mine.fixed("dev 45", ["dev 43"], "")
+  hers.bug("Typo in credits", :minor, "")
+  is_carried = each(false, true)
+  hers.fixed("dev 45", if is_carried { ["1.0 RC2"] } else { ["dev 43"] }, "")
+
+  tab = open_board(hers.register)
+  tab.click(css("th.build a", text: "1.0 RC2"))
+  tab.click("Add the next build")
+  tab.type("Name", "1.0 RC3")
+  tab.click(css(".offers label", showing: "Typo in credits"))
+  save_elsewhere(tab, mine.register.merged_with(hers.register))
+  tab.click("Add it")
+  expect saved(tab).builds.last()?.name == "1.0 RC3"
+  expect saved(tab).bugs[8..].map(it => it.evidence.fixes[0].copies.size)
+    == [1, if is_carried { 1 } else { 2 }]
+}
+
+test "a name that's being typed doesn't go to another platform or game" {
+  tab = open_board(game_with(none).register)
+  tab.click("Game")
+  (field, thing) = each(("Name of Deck", Thing.deck), ("The game's name", :game))
+  tab.type(field, "Handheld")
+  other = game_with(thing).register
+  save_elsewhere(tab, other)
+  tab.press_in(field, "enter")
+  expect saved(tab) == other and tab.value(field) != "Handheld"
 }

@@ -1,11 +1,13 @@
 // The forms that log a fix notice, and that change where a fix has been copied.
 import locale
 import ../rules/builds { Build, BuildId }
+import ../rules/choices { Choice }
 import ../rules/evidence { Evidence, Fix, ReportId }
 import ../rules/register { Bug }
 import ../store
 import ./build_picker { BuildPicker }
 import ./form_dialog { BuildSelect, FormDialog }
+import ./saver { saver }
 
 pub view NewFixForm(bug: Bug, first_build: BuildId, on.close) {
   var build = first_build
@@ -23,9 +25,11 @@ pub view NewFixForm(bug: Bug, first_build: BuildId, on.close) {
     at: Moment.from_ms(0),
   }
 
+  live form = saver([Choice.bug(bug.id), :build(@build)] + @copies.map(it => Choice.build(it)))
+
   fn save() {
     (id, fix, now, by) = (bug.id, @draft, Clock.now(), store.author())
-    store.change("Logged a fix for #{id}.", it => {
+    @form.save("Logged a fix for #{id}.", it => {
       _ = it.log_fix(id, fix.build, fix.copies, fix.note, now, by)
     }) catch refusal {
       @problem = refusal.message
@@ -55,11 +59,14 @@ pub view CopiesForm(bug: Bug, fix: Fix, on.close) {
   // Only the differences are saved, so that a copy that another tab has made meanwhile is kept.
   var first_copies = fix.copies
 
+  live builds = (@first_copies + @copies).map(it => Choice.build(it))
+  live form = saver([Choice.bug(bug.id), :fix(bug.id, fix.id)] + @builds)
+
   fn save() {
     (id, fix_id, by) = (bug.id, fix.id, store.author())
     added = @copies.filter(it => not @first_copies.has(it))
     dropped = @first_copies.filter(it => not @copies.has(it))
-    store.change("Changed where the fix for #{id} is copied.", it => {
+    @form.save("Changed where the fix for #{id} is copied.", it => {
       for build in added { it.copy_fix(id, fix_id, build) }
       for build in dropped { it.withdraw_copy(id, fix_id, build, by) }
     }) catch refusal {

@@ -2,11 +2,19 @@
 import ./builds { BuildId, Lineage }
 import ./evidence { Fix, ReportId }
 import ./marks { is_after }
+import ./origins { ReportOf }
 import ./register { Bug, BugId }
 
 // `is_carried` says that a parent has a copy, which the new build most likely has too. It takes
 // both `bug` and `fix` to name a fix, since a file may give two bugs' fixes one id.
-pub data Offer { fix: ReportId, bug: BugId, title: Text, fixed_in: BuildId, is_carried: Bool }
+pub data Offer {
+  fix: ReportId,
+  bug: BugId,
+  origin: ReportOf,
+  title: Text,
+  fixed_in: BuildId,
+  is_carried: Bool,
+}
 
 // Leaves out the fixes that it will inherit, and those that have already failed in its history.
 pub fn offers_for(lineage: Lineage, bugs: [Bug], parents: [BuildId]) -> List<Offer> {
@@ -45,5 +53,6 @@ fn is_settled(lineage: Lineage, bug: Bug, fix: Fix, parent: BuildId) -> Bool {
 
 fn offer(bug: Bug, fix: Fix, parents: [BuildId]) -> Offer {
   is_carried = parents.any(parent => fix.copies.has(parent))
-  Offer { fix: fix.id, bug: bug.id, title: bug.title, fixed_in: fix.build, is_carried }
+  origin = ReportOf { bug: bug.origin, report: fix.origin }
+  Offer { fix: fix.id, bug: bug.id, origin, title: bug.title, fixed_in: fix.build, is_carried }
 }

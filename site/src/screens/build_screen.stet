@@ -19,6 +19,13 @@ view BuildScreen(id: Int, edit platform: Int? = none) at "/builds/{id}" in Shell
   var is_editing = false
   var is_adding = false
 
+  // Or a form would open again on the next build to be given this id.
+  task close_forms {
+    run while store.register.build(BuildId(id)) is none
+
+    (@is_editing, @is_adding) = (false, false)
+  }
+
   if store.register.build(BuildId(id)) is none { <Missing what="build"/> }
 
   build = store.register.build(BuildId(id)) else return

@@ -9,6 +9,7 @@ import widgets/dialog
 import widgets/toasts
 import ../app { Shell }
 import ../parts/storage_notice { SetAsideNotice }
+import ../rules/choices { pin_of }
 import ../rules/files { read_for_merge, read_register }
 import ../rules/preview { brings_nothing }
 import ../rules/register { Platform, Register }
@@ -62,11 +63,19 @@ view Names() {
       </small>
     </div>
     <label>
-      "The game's name" <input value={store.register.game} on.change={rename_game(value)}/>
+      "The game's name"
+      <input
+        key={store.register.identity}
+        value={store.register.game}
+        on.change={rename_game(value)}
+      />
     </label>
     <h2>"Platforms"</h2>
     <ul class="platform-list" tabindex="-1">
-      for platform in store.register.platforms { <PlatformRow platform={platform}/> }
+      // A half-typed name is dropped if another tab gives its id to a different platform.
+      for platform in store.register.platforms {
+        <PlatformRow key={pin_of(store.register, :platform(platform.id))} platform={platform}/>
+      }
     </ul>
     <form class="line" on.submit={add_platform()}>
       <input aria-label="New platform" placeholder="Another platform" value={edit @new_platform}/>

@@ -51,6 +51,14 @@ pub view History(bug: Bug) {
   var copying: ReportId? = none
 
   live entries = entries_of(bug)
+  live copied = bug.evidence.fixes.first_where(it => it.id == @copying)
+
+  // Or the form would open again on the next fix to be given this id.
+  task close_form {
+    run while @copying is not none and @copied is none
+
+    @copying = none
+  }
 
   fn withdraw(entry: Entry) {
     (id, report) = (bug.id, entry.id)
@@ -98,7 +106,7 @@ pub view History(bug: Bug) {
         </li>
       }
     </ol>
-    if bug.evidence.fixes.first_where(it => it.id == @copying) is some(fix) {
+    if @copied is some(fix) {
       <CopiesForm key={fix.id} bug={bug} fix={fix} on.close={@copying = none}/>
     }
   </section>
