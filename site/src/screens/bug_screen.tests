@@ -1,5 +1,6 @@
 import test_tabs { BrowserTab, css, open_tab, wait }
-import ./helpers { one_blocker, open_board }
+import ../example { Story }
+import ./helpers { all_three, one_blocker, open_board }
 
 with test_tabs
 
@@ -169,4 +170,34 @@ test "a newer pass in the same place takes the label off the older one, and off 
     "Passed in dev 43 on Switch",
     "Passed in dev 43 on PC",
   ]
+}
+
+// Main has dev 1, where the bug was seen, and each side has a line of its own.
+fn with_sides(count: Int) -> Story {
+  var game = one_blocker()
+  game.build("dev 1", "main", [])
+  for number in 1..=count { game.build("side {number}", "side {number}", ["dev 1"]) }
+  game.seen("dev 1", "PC")
+  game
+}
+
+// Those of a build's station and buttons that aren't wholly between the top bar and the window's
+// foot.
+fn out_of_sight(tab: BrowserTab, build: Str, height: Int) -> List<Text> {
+  wait(1s)
+  bar = tab.bounding_box(css(".shell > header"))
+  buttons = all_three.flat_map(on => ["Saw it", "Passed"].map(it => "{it}: #1 in {build} on {on}"))
+  (buttons + [css(".stop[aria-label^='{build}:']")]).filter(target => {
+    box = tab.bounding_box(target)
+    box.y.round() < max(bar.y + bar.height, 0.0) or (box.y + box.height).round() > F64(height)
+  })
+}
+
+test "the last of many lines is in view with its buttons" {
+  tab = open_board(with_sides(12).register)
+  tab.resize(1366, 700)
+  tab.click("#1 in side 12: Presumed present")
+  expect out_of_sight(tab, "side 12", 700).is_empty()
+  tab.click("side 11: Presumed present")
+  expect out_of_sight(tab, "side 11", 700).is_empty()
 }
