@@ -201,3 +201,21 @@ test "the last of many lines is in view with its buttons" {
   tab.click("side 11: Presumed present")
   expect out_of_sight(tab, "side 11", 700).is_empty()
 }
+
+test "whichever build is picked is in view with its buttons, wherever they're beside the map" {
+  set_time_limit(180s)
+  (width, height) = each((1000, 700), (1366, 700), (1920, 1000))
+  sides = each(2, 8, 20)
+  var game = with_sides(sides)
+
+  // The news of this fix pushes the other builds' buttons down.
+  game.fixed("side 1", [], "")
+  tab = open_board(game.register)
+  tab.resize(width, height)
+  tab.click("#1 in side 2: Presumed present")
+  expect out_of_sight(tab, "side 2", height).is_empty()
+  for build in ["side {sides}", "dev 1", "side {sides / 2}"] {
+    tab.click(css(".stop[aria-label^='{build}:']"))
+    expect out_of_sight(tab, build, height).is_empty()
+  }
+}
