@@ -10,6 +10,21 @@
 
 .bug-layout > :global(.inspector) { grid-area: 1 / 2 / span 2 }
 
+/* The map may be much taller than the window, so the picked build's buttons stay beside it. */
+@media screen and (width > 62rem) {
+  .bug-layout > :global(.inspector) {
+    position: sticky;
+    top: calc(var(--look-bars) + 0.5rem);
+    max-height: calc(100dvh - var(--look-bars) - 1rem);
+    display: flex;
+    flex-direction: column;
+    overflow-y: auto;
+  }
+
+  /* A long list scrolls under the build's name. The padding leaves room for a focus ring. */
+  .bug-layout :global(#platforms) { min-height: 6rem; margin-inline: -0.3rem; padding-inline: 0.3rem; overflow-y: auto }
+}
+
 @media (max-width: 62rem) {
   .bug-layout { grid-template-columns: minmax(0, 1fr) }
   .bug-layout > :global(.inspector) { grid-area: auto }

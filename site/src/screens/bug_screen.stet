@@ -43,6 +43,16 @@ view BugDetails(bug: Bug, asked_for: BuildId?, on.select: BuildId) {
     it => it.id == asked_for and not bug.evidence.sightings.any(seen => seen.build == it.id)
   ) else store.register.builds.last()
 
+  // At the top of the page, the last buttons can be below the window. In a window that's narrow
+  // enough for bug_screen.css to put them under the map, showing them would hide the build.
+  task show_buttons {
+    restart on @selected?.id
+
+    if @selected is not none and not Window.matches_media("(max-width: 62rem)") {
+      Window.scroll_into_view("platforms")
+    }
+  }
+
   <title>"#{bug.id} {bug.title} · Bugs Across Builds"</title>
   <header>
     <hgroup>

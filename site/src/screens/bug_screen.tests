@@ -204,7 +204,7 @@ test "the last of many lines is in view with its buttons" {
 
 test "whichever build is picked is in view with its buttons, wherever they're beside the map" {
   set_time_limit(180s)
-  (width, height) = each((1000, 700), (1366, 700), (1920, 1000))
+  (width, height) = each((1000, 700), (1366, 640), (1920, 1000))
   sides = each(2, 8, 20)
   var game = with_sides(sides)
 

@@ -18,7 +18,7 @@ pub view Inspector(bug: Bug, build: Build) {
       <p>"{build.stage.label}, on the {build.line} line"</p>
     </hgroup>
     <News bug={bug} build={build}/>
-    <ul class="platforms">
+    <ul class="platforms" id="platforms">
       for platform in store.register.platforms_of(build) {
         mark = mark_of(store.lineage, bug.evidence, build.id, platform.id)
         <li>
