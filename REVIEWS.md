@@ -1,5 +1,8 @@
 # Reviews
 
+Bugs 1, 2 and 5 have since been fixed. So have "A fix that two testers both log can outlast a
+sighting" and "With many lines, a bug's buttons are out of sight". The other findings stand.
+
 ## 2027-01-09, of commit 2953c78
 
 I read the code and its claims, and tried the page in Chromium: the brief's three rules, forks and
