@@ -1,7 +1,7 @@
 import json
 import test_tabs { css, open_tab, role }
 import ../example { example }
-import ../screens/helpers { board_row, open_build, pick_build }
+import ../screens/helpers { add_build, board_row, open_build, pick_build, start_build }
 
 with test_tabs
 
@@ -123,11 +123,8 @@ test "a build's mistakes are explained" {
 
 test "a form whose parent another tab has deleted says so" {
   first = open_tab("/builds")
-  first.click("Add a build")
-  first.type("Name", "dev 48")
-  first.click("Add it")
-  first.click("Add a build")
-  first.type("Name", "dev 49")
+  add_build(first, "dev 48")
+  start_build(first, "dev 49")
 
   second = open_build("dev 48")
   second.click("Edit")

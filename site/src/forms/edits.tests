@@ -1,6 +1,8 @@
 // Has one tab change the register while a form is open in another.
 import test_tabs { BrowserTab, css, open_tab, role }
-import ../screens/helpers { choose_file, download, pick_build }
+import ../screens/helpers {
+  add_build, download, go_to_build, merge_file, open_file, pick_build, report_bug, tester,
+}
 
 with test_tabs
 
@@ -50,43 +52,21 @@ test "two tabs that edit different fields of a build keep each other's changes" 
 
 const not_saved = "Nothing was saved, since a bug, fix, build or platform in this form has been renumbered or replaced. Cancel, and open it again."
 
-// My tab and Ann's, once she's opened my download of the example.
-fn me_and_ann() -> (BrowserTab, BrowserTab) {
-  (me, ann) = (open_tab("/"), open_tab("/", browser: "Ann"))
-  choose_file(ann, "Open a file", download(me))
-  (me, ann)
-}
-
-// I merge Ann's file, and hand back mine.
-fn pooled(me: BrowserTab, ann: BrowserTab) -> Text {
-  choose_file(me, "Merge a file", download(ann))
-  me.click("Merge")
-  download(me)
-}
-
 fn open_in_second_tab(file: Str) -> BrowserTab {
   second = open_tab("/", browser: "Ann")
-  choose_file(second, "Open a file", file)
+  open_file(second, file)
   second.click("Replace it")
   second
 }
 
-fn report(tab: BrowserTab, title: Str, severity: Str) {
-  tab.visit("/")
-  tab.click("Report a bug")
-  tab.type("Title", title)
-  tab.click(role(:radio, severity))
-  tab.type("Seen in", "dev 46")
-  tab.click(role(:radio, "PC"))
-  tab.click("Report it")
-}
-
 test "a form for Ann's #9 doesn't save to mine, once her other tab has opened my file" {
   set_time_limit(120s)
-  (me, ann) = me_and_ann()
-  report(me, "Saves corrupt", "Blocker")
-  report(ann, "Typo in credits", "Minor")
-  file = pooled(me, ann)
+  me = open_tab("/")
+  ann = tester("Ann", download(me))
+  report_bug(me, "Saves corrupt", severity: "Blocker", seen_in: "dev 46", seen_on: "PC")
+  report_bug(ann, "Typo in credits", severity: "Minor", seen_in: "dev 46", seen_on: "PC")
+  merge_file(me, download(ann))
+  file = download(me)
   (opener, field, button) =
     each(("Log a fix", "What changed", "Log the fix"), ("Edit", "Title", "Save"))
   ann.visit("/bugs/9")
@@ -102,17 +82,16 @@ test "a form for Ann's #9 doesn't save to mine, once her other tab has opened my
 
 test "a form for Ann's build doesn't rename mine, and a pass in her other tab doesn't stop it" {
   set_time_limit(120s)
-  (me, ann) = me_and_ann()
+  me = open_tab("/")
+  ann = tester("Ann", download(me))
   for (tab, name) in [(me, "mine"), (ann, "hers")] {
     tab.visit("/builds")
-    tab.click("Add a build")
-    tab.type("Name", name)
-    tab.click("Add it")
+    add_build(tab, name)
   }
 
-  file = pooled(me, ann)
-  ann.click("Builds")
-  ann.click(css(".row-link", text: "hers"))
+  merge_file(me, download(ann))
+  file = download(me)
+  go_to_build(ann, "hers")
   ann.click("Edit")
   ann.type("Name", "hers 2")
 

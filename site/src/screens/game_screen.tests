@@ -1,6 +1,6 @@
 import json
-import test_tabs { BrowserTab, css, open_tab, role }
-import ./helpers { board_row, choose_file }
+import test_tabs { BrowserTab, css, open_tab }
+import ./helpers { board_row, open_file, report_bug }
 
 with test_tabs
 
@@ -8,8 +8,6 @@ fn enter(tab: BrowserTab, field: Str, text: Str) {
   tab.type(field, text)
   tab.press("enter")
 }
-
-fn open_file(tab: BrowserTab, text: Str) { choose_file(tab, "Open a file", text) }
 
 test "the game and its platforms can be renamed, but not to nothing or to each other" {
   tab = open_tab("/game")
@@ -37,11 +35,9 @@ test "a platform can be added and removed, unless it has reports" {
 test "a register that's downloaded opens in another browser" {
   tab = open_tab("/bugs/6")
   tab.click("Saw it: #6 in dev 44 on Switch")
-  tab.click("Game")
-  tab.click("Download")
 
   other = open_tab("/game", browser: "colleague")
-  open_file(other, tab.downloads()[0].text())
+  open_file(other, helpers.download(tab))
   expect board_row(other, 6) == "pppppSpppppppS"
 }
 
@@ -89,11 +85,7 @@ test "someone's own work is replaced only if they agree, and Undo brings it back
   expect tab.texts(css("h1")) == ["Moth Night"]
 }
 
-fn downloaded_example() -> Text {
-  tab = open_tab("/game", browser: "colleague")
-  tab.click("Download")
-  tab.downloads()[0].text()
-}
+fn downloaded_example() -> Text { helpers.download(open_tab("/game", browser: "colleague")) }
 
 test "a file with a misspelled field is refused, and isn't opened without what that held" {
   tab = open_tab("/game")
@@ -170,11 +162,7 @@ test "each new sighting, pass and fix carries the tester's name, if there is one
     "Passed in dev 44 on PS5 outweighed by a sighting",
   ]
 
-  tab.click("Bugs")
-  tab.click("Report a bug")
-  tab.type("Title", "Map is blank")
-  tab.click(role(:radio, "PC"))
-  tab.click("Report it")
+  report_bug(tab, "Map is blank", seen_on: "PC")
   expect tab.texts(css(".history li > div")) == ["Seen in dev 47 on PC by Ann"]
 }
 

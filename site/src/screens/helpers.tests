@@ -1,4 +1,5 @@
-// Ways to set up a game and read the page back, which the screens' tests share.
+// Ways to set up a game, work the page and read it back, which the page's tests share. A helper
+// that returns a tab has opened a new one, and the others use the tab that they're given.
 import json
 import test_tabs { BrowserTab, css, open_tab, role, wait }
 import ../example { Story, example }
@@ -82,13 +83,63 @@ pub fn open_build(name: Str) -> BrowserTab {
   tab
 }
 
+pub fn go_to_build(tab: BrowserTab, name: Str) {
+  tab.click("Builds")
+  tab.click(css(".row-link", text: name))
+}
+
+// Goes to a bug's screen, with this build picked.
+pub fn go_to_bug(tab: BrowserTab, bug: Int, build: Str) {
+  tab.click("Bugs")
+  wait(5s)  // In a real browser, a toast may be over the cell until then.
+  tab.click(css("a[aria-label^='#{bug} in {build}:']"))
+}
+
+// `button` is "Saw it" or "Passed".
+pub fn log_result(tab: BrowserTab, button: Str, bug: Int, build: Str, platform: Str) {
+  go_to_bug(tab, bug, build)
+  tab.click("{button}: #{bug} in {build} on {platform}")
+}
+
+// What isn't given is left as the form has it.
+pub fn report_bug(
+  tab: BrowserTab,
+  title: Str,
+  severity: Str? = none,
+  seen_in: Str? = none,
+  seen_on: Str? = none,
+) {
+  tab.click("Bugs")
+  tab.click("Report a bug")
+  tab.type("Title", title)
+  if severity is some(label) { tab.click(role(:radio, label)) }
+  if seen_in is some(build) { tab.type("Seen in", build) }
+  if seen_on is some(platform) { tab.click(role(:radio, platform)) }
+  tab.click("Report it")
+}
+
+// Fills in the form for a new build, and leaves it open. With no `from`, it presses "Add a build"
+// on the screen that the tab is at.
+pub fn start_build(tab: BrowserTab, name: Str, from: Str? = none, line: Str? = none) {
+  if from is some(parent) {
+    go_to_build(tab, parent)
+    tab.click("Add the next build")
+  } else {
+    tab.click("Add a build")
+  }
+
+  if line is some(typed) { tab.type("Line", typed) }
+  tab.type("Name", name)
+}
+
+pub fn add_build(tab: BrowserTab, name: Str, from: Str? = none, line: Str? = none) {
+  start_build(tab, name, from: from, line: line)
+  tab.click("Add it")
+}
+
 // Adds "VR 1" to the example, from dev 41, on the line "vr" and for PC alone.
 pub fn add_vr_1(tab: BrowserTab) {
-  tab.click("Builds")
-  tab.click(css(".row-link", text: "dev 41"))
-  tab.click("Add the next build")
-  tab.type("Line", "vr")
-  tab.type("Name", "VR 1")
+  start_build(tab, "VR 1", from: "dev 41", line: "vr")
   for platform in all_three[1..] { tab.click(role(:checkbox, platform)) }
   tab.click("Add it")
 }
@@ -123,8 +174,25 @@ pub fn download(tab: BrowserTab) -> Text {
   tab.downloads().last()?.text() else panic("nothing was downloaded")
 }
 
-// Gives a file to one of the Game screen's buttons.
-pub fn choose_file(tab: BrowserTab, button: Str, text: Str) {
+pub fn open_file(tab: BrowserTab, text: Str) { choose_file(tab, "Open a file", text) }
+
+// Leaves the merge's preview open, unless the file is refused.
+pub fn preview_file(tab: BrowserTab, text: Str) { choose_file(tab, "Merge a file", text) }
+
+pub fn merge_file(tab: BrowserTab, text: Str) {
+  preview_file(tab, text)
+  tab.click("Merge")
+}
+
+// A tab in this tester's own browser, once they've given their name and opened the file.
+pub fn tester(name: Str, file: Str) -> BrowserTab {
+  tab = open_tab("/game", browser: name)
+  tab.type("Your name", name)
+  open_file(tab, file)
+  tab
+}
+
+fn choose_file(tab: BrowserTab, button: Str, text: Str) {
   tab.click("Game")
   tab.add_file("register.json", "application/json", text.bytes)
   tab.click(button)

@@ -1,7 +1,7 @@
 import test_tabs { BrowserTab, css, open_tab, role }
 import ./helpers {
-  add_vr_1, board_row, board_states, candidate_cards, choose_file, download, inspected,
-  press_for_line, retired_lines,
+  add_build, add_vr_1, board_row, board_states, candidate_cards, download, go_to_build, inspected,
+  press_for_line, report_bug, retired_lines, tester,
 }
 
 with test_tabs
@@ -15,19 +15,6 @@ fn state(tab: BrowserTab, bug: Int) -> Text {
 fn check_next(tab: BrowserTab) -> List<Text> {
   tab.click("Bugs")
   tab.texts(css(".next h2"))
-}
-
-fn go_to_build(tab: BrowserTab, name: Str) {
-  tab.click("Builds")
-  tab.click(css(".row-link", text: name))
-}
-
-fn add_next(tab: BrowserTab, name: Str, from: Str, line: Str) {
-  go_to_build(tab, from)
-  tab.click("Add the next build")
-  tab.type("Line", line)
-  tab.type("Name", name)
-  tab.click("Add it")
 }
 
 fn listed(tab: BrowserTab) -> List<Text> {
@@ -64,9 +51,9 @@ test "case 2: adding to a retired line doesn't bring it back, and a line from it
   expect state(tab, 7) == "Open in a current build"
   press_for_line(tab, "Retire", "vr")
   expect state(tab, 7) == "Waiting for retests"
-  add_next(tab, "VR 2", "VR 1", "VR")
+  add_build(tab, "VR 2", from: "VR 1", line: "VR")
   expect state(tab, 7) == "Waiting for retests"
-  add_next(tab, "Arcade 1", "VR 2", "arcade")
+  add_build(tab, "Arcade 1", from: "VR 2", line: "arcade")
   expect state(tab, 7) == "Open in a current build"
   expect listed(tab) == ["main", "demo", "co-op", "release 1.0", "vr", "arcade"]
 }
@@ -94,8 +81,7 @@ test "case 4: retiring is one step of Undo, and is saved and downloaded" {
   tab.click("Undo")
 
   tab.reload()
-  ann = open_tab("/game", browser: "Ann")
-  choose_file(ann, "Open a file", download(tab))
+  ann = tester("Ann", download(tab))
   for it in [tab, ann] {
     expect retired_lines(it) == ["release 1.0"] and candidate_cards(it) == ["Demo 2"]
   }
@@ -107,12 +93,8 @@ test "case 6: with every line retired, a bug has no current build, and is still 
   tab.click("Builds")
   expect tab.count(css(".lines")) == 0
   tab.click("Bugs")
-  tab.click("Add a build")
-  tab.type("Name", "dev 1")
-  tab.click("Add it")
-  tab.click("Report a bug")
-  tab.type("Title", "Crash")
-  tab.click("Report it")
+  add_build(tab, "dev 1")
+  report_bug(tab, "Crash")
 
   press_for_line(tab, "Retire", "main")
   expect state(tab, 1) == "No current build"

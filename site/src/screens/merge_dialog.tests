@@ -2,18 +2,12 @@
 import test_tabs { BrowserTab, css, open_tab, role, wait }
 import ../rules/helpers as rules { file_before_retiring, old_file }
 import ./helpers {
-  add_vr_1, candidate_cards, choose_file, download, inspected, one_blocker, open_board, pick_build,
-  press_for_line, retired_lines,
+  add_build, add_vr_1, candidate_cards, download, go_to_bug, go_to_build, inspected, log_result,
+  merge_file, one_blocker, open_board, open_file, pick_build, press_for_line, preview_file,
+  report_bug, retired_lines, start_build, tester,
 }
 
 with test_tabs
-
-fn tester(name: Str, file: Str) -> BrowserTab {
-  tab = open_tab("/game", browser: name)
-  tab.type("Your name", name)
-  choose_file(tab, "Open a file", file)
-  tab
-}
 
 // My tab, Ann's and Ben's.
 fn morning() -> (BrowserTab, BrowserTab, BrowserTab) {
@@ -23,64 +17,23 @@ fn morning() -> (BrowserTab, BrowserTab, BrowserTab) {
   (me, tester("Ann", file), tester("Ben", file))
 }
 
-fn preview_of(tab: BrowserTab, other: BrowserTab) {
-  choose_file(tab, "Merge a file", download(other))
-}
-
-fn merge_from(tab: BrowserTab, other: BrowserTab) {
-  preview_of(tab, other)
-  tab.click("Merge")
-}
-
 fn expect_nothing_new(tab: BrowserTab, other: BrowserTab) {
-  preview_of(tab, other)
+  preview_file(tab, download(other))
   expect tab.texts(css(".merge h2")) == ["Nothing new to merge"]
     and not tab.is_visible(role(:button, "Merge"))
   tab.click("Close")
 }
 
-fn go_to(tab: BrowserTab, bug: Int, build: Str) {
-  tab.click("Bugs")
-  wait(5s)  // In a real browser, a toast may be over the cell until then.
-  tab.click(css("a[aria-label^='#{bug} in {build}:']"))
-}
-
 fn marks(tab: BrowserTab, bug: Int, build: Str) -> List<Text> {
-  go_to(tab, bug, build)
+  go_to_bug(tab, bug, build)
   inspected(tab)
 }
 
-fn log(tab: BrowserTab, result: Str, bug: Int, build: Str, platform: Str) {
-  go_to(tab, bug, build)
-  tab.click("{result}: #{bug} in {build} on {platform}")
-}
-
-fn report(tab: BrowserTab, severity: Str, build: Str, platform: Str) {
-  tab.click("Bugs")
-  tab.click("Report a bug")
-  tab.type("Title", "Map is blank")
-  tab.click(role(:radio, severity))
-  tab.type("Seen in", build)
-  tab.click(role(:radio, platform))
-  tab.click("Report it")
-}
-
-fn open_build(tab: BrowserTab, name: Str) {
-  tab.click("Builds")
-  tab.click(css(".row-link", text: name))
-}
-
 fn rename_build(tab: BrowserTab, name: Str, to: Str) {
-  open_build(tab, name)
+  go_to_build(tab, name)
   tab.click("Edit")
   tab.type("Name", to)
   tab.click("Save")
-}
-
-fn start_build(tab: BrowserTab, name: Str, from: Str) {
-  open_build(tab, from)
-  tab.click("Add the next build")
-  tab.type("Name", name)
 }
 
 fn totals(tab: BrowserTab) -> Text {
@@ -98,14 +51,14 @@ fn differences_shown(tab: BrowserTab) -> List<Text> {
 
 test "case 1: two testers' passes verify a build between them" {
   (me, ann, ben) = morning()
-  log(ann, "Passed", 3, "1.0 RC2", "PS5")
-  log(ben, "Passed", 3, "1.0 RC2", "Switch")
-  preview_of(me, ann)
+  log_result(ann, "Passed", 3, "1.0 RC2", "PS5")
+  log_result(ben, "Passed", 3, "1.0 RC2", "Switch")
+  preview_file(me, download(ann))
   expect arrivals(me) == ["1 report"] and me.count(css(".new-bugs, .verdicts")) == 0
   me.click("Merge")
   expect marks(me, 3, "1.0 RC2") == ["Verified", "Verified", "Presumed fixed"]
 
-  merge_from(me, ben)
+  merge_file(me, download(ben))
   expect marks(me, 3, "1.0 RC2") == ["Verified", "Verified", "Verified"]
   expect history(me)[..3] == [
     "Passed in 1.0 RC2 on Switch by Ben",
@@ -117,9 +70,9 @@ test "case 1: two testers' passes verify a build between them" {
 
 test "case 2: two bugs with one title and one number stay two" {
   (me, ann, ben) = morning()
-  report(ann, "Blocker", "1.0 RC2", "PC")
-  report(ben, "Minor", "dev 46", "PS5")
-  preview_of(me, ann)
+  report_bug(ann, "Map is blank", severity: "Blocker", seen_in: "1.0 RC2", seen_on: "PC")
+  report_bug(ben, "Map is blank", severity: "Minor", seen_in: "dev 46", seen_on: "PS5")
+  preview_file(me, download(ann))
   expect arrivals(me) == ["1 bug and 1 report"]
   expect me.texts(css(".new-bugs li")) == ["#9 Map is blank"]
   expect me.texts(css(".verdicts li > strong, .verdicts dd")) == [
@@ -127,19 +80,19 @@ test "case 2: two bugs with one title and one number stay two" {
     "Demo 2", "2 blockers still to verify", "Blocked by 1 bug",
   ]
   me.click("Merge")
-  preview_of(me, ben)
+  preview_file(me, download(ben))
   expect me.texts(css(".new-bugs li")) == ["#9 becomes #10 Map is blank"]
   me.click("Merge")
 
-  go_to(ben, 9, "dev 47")
+  go_to_bug(ben, 9, "dev 47")
   ben.click("Log a fix")
   ben.click("Log the fix")
-  merge_from(me, ben)
+  merge_file(me, download(ben))
   expect marks(me, 10, "dev 47") == List.filled(3, "Presumed fixed")
   expect marks(me, 9, "dev 47") == List.filled(3, "Presumed present")
 
-  merge_from(ben, me)
-  go_to(ben, 10, "dev 47")
+  merge_file(ben, download(me))
+  go_to_bug(ben, 10, "dev 47")
   expect history(ben) == ["Seen in 1.0 RC2 on PC by Ann"]
   for tab in [me, ben] {
     expect totals(tab) == "10 bugs across 14 builds and 3 platforms"
@@ -148,18 +101,18 @@ test "case 2: two bugs with one title and one number stay two" {
 
 test "case 3: where we differ mine stands, and her report finds its renamed bug and build" {
   (me, ann, _) = morning()
-  go_to(me, 1, "dev 47")
+  go_to_bug(me, 1, "dev 47")
   me.click("Edit")
   me.type("Title", "Ferry eats saves")
   me.click("Save")
   rename_build(me, "1.0 RC2", "1.0 gold")
-  go_to(ann, 4, "dev 47")
+  go_to_bug(ann, 4, "dev 47")
   ann.click("Edit")
   ann.click(role(:radio, "Blocker"))
   ann.click("Save")
-  log(ann, "Saw it", 1, "1.0 RC2", "PC")
+  log_result(ann, "Saw it", 1, "1.0 RC2", "PC")
 
-  preview_of(me, ann)
+  preview_file(me, download(ann))
   expect arrivals(me) == ["1 report"]
   expect differences_shown(me) == [
     "Name of 1.0 gold | 1.0 gold | 1.0 RC2",
@@ -174,16 +127,15 @@ test "case 3: where we differ mine stands, and her report finds its renamed bug 
 
 test "case 4: two builds with one name are one, and stay one" {
   (me, ann, _) = morning()
-  start_build(me, "1.0 RC3", "1.0 RC2")
+  start_build(me, "1.0 RC3", from: "1.0 RC2")
   for platform in ["PS5", "Switch"] { me.click(role(:checkbox, platform)) }
   me.click(css(".offers label:first-child input"))
   me.click("Add it")
-  start_build(ann, "1.0 rc3", "1.0 RC2")
-  ann.click("Add it")
-  log(ann, "Passed", 3, "1.0 rc3", "Switch")
+  add_build(ann, "1.0 rc3", from: "1.0 RC2")
+  log_result(ann, "Passed", 3, "1.0 rc3", "Switch")
   expect marks(me, 3, "1.0 RC3") == ["Presumed present"]
 
-  preview_of(me, ann)
+  preview_file(me, download(ann))
   expect arrivals(me) == ["1 report and 1 copy of a fix", "1.0 RC3 gains Switch, for a new report."]
   expect differences_shown(me) == [
     "Name of 1.0 RC3 | 1.0 RC3 | 1.0 rc3",
@@ -200,10 +152,7 @@ test "case 4: two builds with one name are one, and stay one" {
 
 test "two that were matched by name stay one, even if the file brought nothing" {
   (me, ann, _) = morning()
-  for tab in [me, ann] {
-    start_build(tab, "dev 48", "dev 47")
-    tab.click("Add it")
-  }
+  for tab in [me, ann] { add_build(tab, "dev 48", from: "dev 47") }
 
   expect_nothing_new(me, ann)
   rename_build(me, "dev 48", "dev 49")
@@ -214,12 +163,11 @@ test "two that were matched by name stay one, even if the file brought nothing" 
 
 test "a candidate that comes in is shown with its verdict" {
   (me, ann, _) = morning()
-  start_build(ann, "1.0 RC3", "1.0 RC2")
-  ann.click("Add it")
+  add_build(ann, "1.0 RC3", from: "1.0 RC2")
   ann.click("Game")
   ann.type("New platform", "Xbox")
   ann.click("Add platform")
-  preview_of(me, ann)
+  preview_file(me, download(ann))
   expect arrivals(me) == ["1 platform, 1 build, and 1 copy of a fix"]
   expect me.texts(css(".verdicts li > strong, .verdicts dd"))
     == ["1.0 RC3", "Not in your register", "Blocked by 2 bugs"]
@@ -227,35 +175,38 @@ test "a candidate that comes in is shown with its verdict" {
 
 test "case 5: a pass is newer than a sighting only if its tester had that" {
   (me, ann, ben) = morning()
-  log(ann, "Saw it", 7, "dev 46", "PC")
+  log_result(ann, "Saw it", 7, "dev 46", "PC")
   wait(1h)
-  log(ben, "Passed", 7, "dev 47", "PC")
-  for other in (if each(false, true) { [ann, ben] } else { [ben, ann] }) { merge_from(me, other) }
-  merge_from(ben, ann)
+  log_result(ben, "Passed", 7, "dev 47", "PC")
+  for other in (if each(false, true) { [ann, ben] } else { [ben, ann] }) {
+    merge_file(me, download(other))
+  }
+
+  merge_file(ben, download(ann))
   for tab in [me, ben] {
     expect marks(tab, 7, "dev 47") == List.filled(3, "Presumed present")
     expect history(tab).has("Passed in dev 47 on PC by Ben outweighed by a sighting")
   }
 
-  log(ben, "Passed", 7, "dev 47", "PC")
-  merge_from(me, ben)
+  log_result(ben, "Passed", 7, "dev 47", "PC")
+  merge_file(me, download(ben))
   expect marks(me, 7, "dev 47") == ["Verified", "Presumed present", "Presumed present"]
 }
 
 test "case 6: what I've withdrawn stays gone, and a deleted bug comes back for a new report" {
   (me, ann, ben) = morning()
-  go_to(me, 3, "dev 47")
+  go_to_bug(me, 3, "dev 47")
   me.click("Withdraw: Passed in 1.0 RC2 on PC")
   me.click(css(".history button", text: "Copies"))
   me.click("Remove: Demo 2")
   me.click("Save")
-  go_to(me, 8, "dev 47")
+  go_to_bug(me, 8, "dev 47")
   me.click("Edit")
   me.click("Delete bug")
-  go_to(ann, 2, "dev 47")
+  go_to_bug(ann, 2, "dev 47")
   ann.click("Withdraw: Seen in 1.0 RC2 on Switch")
 
-  preview_of(me, ann)
+  preview_file(me, download(ann))
   expect me.texts(css(".merge h2")) == ["Nothing new to merge"]
   expect differences_shown(me) == [
     "#3: Passed in 1.0 RC2 on PC | Withdrawn | Kept",
@@ -266,11 +217,11 @@ test "case 6: what I've withdrawn stays gone, and a deleted bug comes back for a
   me.click("Close")
   expect marks(me, 2, "1.0 RC2")[2] == "Seen"
 
-  log(ben, "Saw it", 8, "dev 47", "PC")
-  preview_of(me, ben)
+  log_result(ben, "Saw it", 8, "dev 47", "PC")
+  preview_file(me, download(ben))
   expect me.texts(css(".new-bugs strong")) == ["#8 becomes #9"]
   me.click("Merge")
-  go_to(me, 9, "dev 47")
+  go_to_bug(me, 9, "dev 47")
   expect me.texts(css(".history strong")) == [
     "Seen in dev 47 on PC",
     "Passed in 1.0 RC2 on PS5",
@@ -284,16 +235,15 @@ test "case 6: what I've withdrawn stays gone, and a deleted bug comes back for a
 test "case 7: two of the file's builds can't become one" {
   (me, ann, _) = morning()
   rename_build(me, "dev 47", "dev 48")
-  start_build(ann, "dev 48", "dev 47")
-  ann.click("Add it")
-  preview_of(me, ann)
+  add_build(ann, "dev 48", from: "dev 47")
+  preview_file(me, download(ann))
   expect me.texts(css("main .alert")) == [
     "The file's builds “dev 47” and “dev 48” would become one here. Rename or delete one of them, or rename yours, and try again. Nothing has changed.",
   ]
   expect me.count(css("dialog")) == 0
 
   rename_build(me, "dev 48", "dev 47")
-  merge_from(me, ann)
+  merge_file(me, download(ann))
   expect totals(me) == "8 bugs across 15 builds and 3 platforms"
 }
 
@@ -310,28 +260,28 @@ test "case 7: another game, an old file and a damaged one are refused, and the f
   }
 
   before = me.stored(:local, "register")
-  choose_file(me, "Merge a file", file)
+  preview_file(me, file)
   expect me.has_text(css("main .alert"), reason) and me.stored(:local, "register") == before
   if game == "" { return }
 
-  choose_file(me, "Open a file", file)
+  open_file(me, file)
   me.click("Replace it")
   expect me.texts(css("h1")) == [game]
 }
 
 test "case 7: a merge can be canceled, or undone in one step" {
   (me, _, ben) = morning()
-  report(ben, "Minor", "dev 46", "PS5")
+  report_bug(ben, "Map is blank", severity: "Minor", seen_in: "dev 46", seen_on: "PS5")
   before = me.stored(:local, "register")
-  preview_of(me, ben)
+  preview_file(me, download(ben))
   me.click("Cancel")
   expect me.stored(:local, "register") == before and me.count(css("dialog")) == 0
 
-  merge_from(me, ben)
+  merge_file(me, download(ben))
   me.click("Undo")
   expect me.stored(:local, "register") == before
   expect totals(me) == "8 bugs across 14 builds and 3 platforms"
-  preview_of(me, ben)
+  preview_file(me, download(ben))
   expect me.texts(css(".new-bugs li")) == ["#9 Map is blank"]
 }
 
@@ -339,10 +289,10 @@ test "a register that was saved before there was merging can be handed out and m
   me = open_tab("/")
   me.store(:local, "register", old_file)
   ann = tester("Ann", download(me))
-  log(ann, "Passed", 1, "dev 2", "PC")
+  log_result(ann, "Passed", 1, "dev 2", "PC")
   me.reload()
   if each(false, true) { rename_build(me, "dev 1", "first") }
-  preview_of(me, ann)
+  preview_file(me, download(ann))
   expect arrivals(me) == ["1 report"]
   me.click("Merge")
   expect marks(me, 1, "dev 2") == ["Verified"] and history(me).size == 5
@@ -350,16 +300,16 @@ test "a register that was saved before there was merging can be handed out and m
 
 test "a preview follows what another tab does meanwhile, and the merge keeps that" {
   (me, ann, _) = morning()
-  report(ann, "Minor", "dev 46", "PS5")
-  preview_of(me, ann)
+  report_bug(ann, "Map is blank", severity: "Minor", seen_in: "dev 46", seen_on: "PS5")
+  preview_file(me, download(ann))
   second = open_tab("/")
-  report(second, "Major", "dev 47", "PC")
+  report_bug(second, "Map is blank", severity: "Major", seen_in: "dev 47", seen_on: "PC")
   expect me.texts(css(".new-bugs li")) == ["#9 becomes #10 Map is blank"]
   me.click("Merge")
   expect totals(second) == "10 bugs across 14 builds and 3 platforms"
 
-  report(ann, "Minor", "dev 46", "PS5")
-  preview_of(me, ann)
+  report_bug(ann, "Map is blank", severity: "Minor", seen_in: "dev 46", seen_on: "PS5")
+  preview_file(me, download(ann))
   second.click("Game")
   second.click("Start a new game")
   second.click("Replace it")
@@ -378,7 +328,7 @@ test "retiring, case 4: a file from before lines could be retired opens, and mer
     .replace(`[[[1,1],1]]`, `[[[1,1],1],[[9,6],5]]`)
     .replace(`"next_id":5`, `"next_id":6`)
     .replace(`"next_origin":6`, `"next_origin":7`)
-  choose_file(me, "Merge a file", hers)
+  preview_file(me, hers)
   expect arrivals(me) == ["1 platform"]
   expect differences_shown(me) == ["The line vr | Retired | Not retired"]
   me.click("Merge")
@@ -388,13 +338,12 @@ test "retiring, case 4: a file from before lines could be retired opens, and mer
 test "retiring, case 5: mine stands, and a line that's new to me comes in as the file has it" {
   (me, ann, _) = morning()
   press_for_line(me, "Retire", "release 1.0")
-  start_build(ann, "1.0 RC3", "1.0 RC2")
-  ann.click("Add it")
+  add_build(ann, "1.0 RC3", from: "1.0 RC2")
   add_vr_1(ann)
   for line in ["vr", "co-op"] { press_for_line(ann, "Retire", line) }
   expect candidate_cards(ann) == ["1.0 RC3", "Demo 2"]
 
-  preview_of(me, ann)
+  preview_file(me, download(ann))
   expect arrivals(me) == ["2 builds and 1 copy of a fix"] and me.count(css(".verdicts")) == 0
   expect differences_shown(me)
     == ["The line co-op | Not retired | Retired", "The line release 1.0 | Retired | Not retired"]
@@ -404,15 +353,15 @@ test "retiring, case 5: mine stands, and a line that's new to me comes in as the
 
 test "a merge's verdicts leave out the lines that I've retired, and not those that the file has" {
   (me, ann, _) = morning()
-  report(ann, "Blocker", "1.0 RC2", "PC")
+  report_bug(ann, "Map is blank", severity: "Blocker", seen_in: "1.0 RC2", seen_on: "PC")
   press_for_line(me, "Retire", "release 1.0")
   press_for_line(ann, "Retire", "demo")
-  preview_of(me, ann)
+  preview_file(me, download(ann))
   expect me.texts(css(".verdicts li > strong")) == ["Demo 2"]
 }
 
 fn log_fix_in_dev_2(tab: BrowserTab, copied_to: Str) {
-  go_to(tab, 1, "dev 2")
+  go_to_bug(tab, 1, "dev 2")
   tab.click("Log a fix")
   pick_build(tab, "Also copied to", copied_to)
   tab.click("Log the fix")
@@ -435,11 +384,11 @@ test "a fix that Ann and I both logged fails as one" {
   ann = tester("Ann", download(me))
   log_fix_in_dev_2(me, "RC1")
   log_fix_in_dev_2(ann, "RC2")
-  log(ann, "Passed", 1, "RC2", "PC")
-  merge_from(me, ann)
+  log_result(ann, "Passed", 1, "RC2", "PC")
+  merge_file(me, download(ann))
   expect card_verdicts(me) == ["Clear of blockers"]
 
-  log(me, "Saw it", 1, "RC1", "PC")
+  log_result(me, "Saw it", 1, "RC1", "PC")
   expect card_verdicts(me) == ["Blocked by 1 bug"]
   expect marks(me, 1, "dev 2") == ["Presumed fixed"]
   expect history(me) == [
@@ -453,6 +402,6 @@ test "a fix that Ann and I both logged fails as one" {
   me.click("Withdraw: Fixed in dev 2, and copied to RC1")
   expect card_verdicts(me) == ["Clear of blockers"]
   me.click("Undo")
-  log(me, "Passed", 1, "RC2", "PC")
+  log_result(me, "Passed", 1, "RC2", "PC")
   expect card_verdicts(me) == ["Clear of blockers, 1 with no fix"]
 }
