@@ -1,17 +1,9 @@
 import messages
-import ./example { Story, example }
-import ./rules/register { Author, BugId, Description }
+import ./example { Story }
+import ./rules/helpers { three_copies }
+import ./rules/register { BugId, Description }
 
 with Intl = messages.English {}
-
-fn two_copies() -> (Story, Story) {
-  at = Moment.from_ms(0)
-  story = Story { register: example(at, 1), at, latest: BugId(8) }
-  (
-    Story { ..story, by: Author { name: "", stamp: 10 } },
-    Story { ..story, by: Author { name: "", stamp: 20 } },
-  )
-}
 
 fn listed(mine: Story, file: Story) -> List<Text> {
   differences(mine.register.merged_with(file.register), file.register)
@@ -19,7 +11,7 @@ fn listed(mine: Story, file: Story) -> List<Text> {
 }
 
 test "every field that differs is listed, with both values" {
-  var (mine, ann) = two_copies()
+  var (mine, ann, _) = three_copies()
   ann.register.rename_game("Moths")
   ann.register.rename_platform(ann.register.platforms[1].id, "PlayStation")
   (first, last) = (copy ann.register.builds[0], copy ann.register.builds[13])
@@ -43,7 +35,7 @@ test "every field that differs is listed, with both values" {
 }
 
 test "what only one of us has added isn't a difference, and nor is a bug's number" {
-  var (mine, ann) = two_copies()
+  var (mine, ann, _) = three_copies()
   mine.build("dev 48", "main", ["dev 47"])
   mine.bug("Mine", :minor, "")
   mine.seen("dev 48", "PC")
@@ -58,7 +50,7 @@ test "what only one of us has added isn't a difference, and nor is a bug's numbe
 }
 
 test "what one of us has deleted or withdrawn is listed, whichever it is" {
-  var (one, other) = two_copies()
+  var (one, other, _) = three_copies()
   xbox = one.register.add_platform("Xbox", one.by)
   one.build("dev 48", "main", ["dev 47"])
   other.register = copy one.register
@@ -78,7 +70,7 @@ test "what one of us has deleted or withdrawn is listed, whichever it is" {
 }
 
 test "a line that just one of us has retired is listed, if we both have it" {
-  var (mine, ann) = two_copies()
+  var (mine, ann, _) = three_copies()
   mine.build("VR 1", "vr", ["dev 41"])
   mine.build("port 1", "port", ["dev 41"])
   ann.build("VR 2", "VR", ["dev 41"])

@@ -2,7 +2,7 @@ import json
 import test_tabs { css, open_tab }
 import ../example { example }
 import ../rules/builds { Build, BuildId }
-import ../rules/helpers { me }
+import ../rules/helpers { anyone }
 import ../rules/register { Register }
 
 with test_tabs
@@ -24,7 +24,10 @@ test "each name picks its own build, whichever was added first, and however it's
   var register = Register("Game", 1)
   platforms = register.platforms.map(it => it.id)
   for name in (if is_reversed { names.reversed() } else { names }) + ["newest"] {
-    _ = register.add_build(Build { id: BuildId(0), name, line: "main", parents: [], platforms }, me)
+    _ = register.add_build(
+      Build { id: BuildId(0), name, line: "main", parents: [], platforms },
+      anyone,
+    )
   }
 
   tab = open_tab("/builds")

@@ -3,9 +3,9 @@ import json
 import test_tabs { BrowserTab, css, role }
 import ../example { Story }
 import ../rules/builds { Build }
-import ../rules/helpers as rules { me }
+import ../rules/helpers as rules { anyone, three_copies }
 import ../rules/register { Author, Register }
-import ../screens/helpers { example_story, open_board, pick_build }
+import ../screens/helpers { open_board, pick_build }
 
 with test_tabs
 
@@ -131,7 +131,7 @@ test "a form that has gone doesn't come back on the next thing to have its id" {
   if thing == :fix {
     without.withdraw(without.bugs[0].id, without.bugs[0].evidence.fixes[0].id)
   } else {
-    without.remove_build(without.builds[2].id, me)
+    without.remove_build(without.builds[2].id, anyone)
   }
 
   save_elsewhere(tab, without)
@@ -187,8 +187,7 @@ test "a new build isn't added without a fix that was ticked, until that's been s
 }
 
 test "a fix stays ticked or unticked when a file gives it another number" {
-  var mine = example_story(), hers = example_story()
-  (mine.by.stamp, hers.by.stamp) = (7, 8)
+  var (mine, hers, _) = three_copies()
   mine.bug("Saves corrupt", :blocker, "")
   mine.fixed("dev 45", ["dev 43"], "")
   hers.bug("Typo in credits", :minor, "")

@@ -3,7 +3,7 @@
 import json { Json }
 import ./builds { Build, BuildId }
 import ./evidence { Evidence }
-import ./helpers { me, build, console, file_before_retiring, old_file, pc }
+import ./helpers { anyone, build, console, file_before_retiring, old_file, pc }
 import ./marks { mark_of }
 import ./origins { Ledger, Origin }
 import ./register { Bug, Description, Finding, Platform, Register }
@@ -23,20 +23,22 @@ data Contents is Json {
 
 fn sample() -> Register {
   var register = Register("Game", 1)
-  _ = register.add_platform("Console", me)
-  _ = register.add_platform("Deck", me)
-  root = register.add_build(Build { ..build(0, []), name: "root" }, me)
-  side =
-    register.add_build(Build { ..build(0, []), name: "side", parents: [root], platforms: [pc] }, me)
-  merge = register.add_build(Build { ..build(0, []), name: "merge", parents: [root, side] }, me)
-  _ = register.add_build(Build { ..build(0, []), name: "unused", parents: [merge] }, me)
+  _ = register.add_platform("Console", anyone)
+  _ = register.add_platform("Deck", anyone)
+  root = register.add_build(Build { ..build(0, []), name: "root" }, anyone)
+  side = register.add_build(
+    Build { ..build(0, []), name: "side", parents: [root], platforms: [pc] },
+    anyone,
+  )
+  merge = register.add_build(Build { ..build(0, []), name: "merge", parents: [root, side] }, anyone)
+  _ = register.add_build(Build { ..build(0, []), name: "unused", parents: [merge] }, anyone)
 
   at = Moment.from_ms(0)
   for title in ["Crash", "Hang"] {
-    bug = register.add_bug(Description { title, severity: :blocker }, me)
-    _ = register.log_fix(bug, merge, [side], "", at, me)
-    register.log_pass(bug, Finding { build: merge, platform: console, at, by: me })
-    register.log_sighting(bug, Finding { build: root, platform: console, at, by: me })
+    bug = register.add_bug(Description { title, severity: :blocker }, anyone)
+    _ = register.log_fix(bug, merge, [side], "", at, anyone)
+    register.log_pass(bug, Finding { build: merge, platform: console, at, by: anyone })
+    register.log_sighting(bug, Finding { build: root, platform: console, at, by: anyone })
   }
 
   register
@@ -155,10 +157,15 @@ test "whatever one number of a file is, the file is refused or can be added to" 
     var register = read_register("{text[..from]}{number}{text[to..]}") else continue
     opened += 1
     for name in ["one", "two"] {
-      platform = register.add_platform(name, me)
-      added = register.add_build(Build { ..build(0, []), name, platforms: [platform] }, me)
-      bug = register.add_bug(Description { title: name, severity: :minor }, me)
-      register.log_sighting(bug, Finding { build: added, platform, at: Moment.from_ms(0), by: me })
+      platform = register.add_platform(name, anyone)
+      added = register.add_build(Build { ..build(0, []), name, platforms: [platform] }, anyone)
+      bug = register.add_bug(Description { title: name, severity: :minor }, anyone)
+      register.log_sighting(bug, Finding {
+        build: added,
+        platform,
+        at: Moment.from_ms(0),
+        by: anyone,
+      })
     }
 
     expect read_register(json.encode(register)) == register

@@ -1,11 +1,14 @@
-// Short ways to write builds and evidence in the rules' tests.
+// Short ways to write builds, evidence and copies of a game in the rules' tests.
+import ../example { Story, example }
 import ./builds { Build, BuildId, Lineage, PlatformId }
 import ./evidence { Evidence, Fix, Report, ReportId }
-import ./register { Author, Bug, BugId, Severity }
+import ./register { Author, Bug, BugId, Register, Severity }
 
 pub const pc = PlatformId(1)
 pub const console = PlatformId(2)
-pub const me = Author { name: "", stamp: 7 }
+
+// The author of a change, where it makes no difference who that is.
+pub const anyone = Author { name: "", stamp: 7 }
 
 pub fn build(id: Int, parents: [Int], line: Str = "main") -> Build {
   Build {
@@ -37,7 +40,7 @@ pub fn logged(events: [Event]) -> Evidence {
   var evidence = Evidence {}
   for position, event in events {
     (id, at) = (ReportId(position), Moment.from_ms(0))
-    origin = (me.stamp, position)
+    origin = (anyone.stamp, position)
     had = evidence.sightings.map(it => it.origin)
     match event {
       :seen(number, platform) =>
@@ -54,6 +57,17 @@ pub fn logged(events: [Event]) -> Evidence {
 
 pub fn bug(id: Int, severity: Severity, events: [Event]) -> Bug {
   Bug { id: BugId(id), title: "Bug {id}", severity, evidence: logged(events) }
+}
+
+// A tester's copy of the example, or of a game that grew from it. Its reports go to #8.
+pub fn handed(register: Register, stamp: Int) -> Story {
+  Story { register, at: Moment.from_ms(0), by: Author { name: "", stamp }, latest: BugId(8) }
+}
+
+// My copy of the example, Ann's and Ben's.
+pub fn three_copies() -> (Story, Story, Story) {
+  morning = example(Moment.from_ms(0), 1)
+  (handed(morning, 10), handed(morning, 20), handed(morning, 30))
 }
 
 // A register as the page saved and downloaded it before there was merging. Its bug was seen in

@@ -1,20 +1,9 @@
 // Merges copies of the example, in the ways that the page's own tests don't.
-import ../example { Story, example }
+import ../example { Story }
 import ./builds { Build, BuildId }
+import ./helpers { handed, three_copies }
 import ./marks { Mark, mark_of }
-import ./register { Author, BugId, MergeRefusal, Register }
-
-const noon = Moment.from_ms(0)
-
-fn handed(register: Register, stamp: Int) -> Story {
-  Story { register, at: noon, by: Author { name: "", stamp }, latest: BugId(8) }
-}
-
-// Mine, Ann's and Ben's. Their reports go to #8.
-fn three_copies() -> (Story, Story, Story) {
-  morning = example(noon, 1)
-  (handed(morning, 10), handed(morning, 20), handed(morning, 30))
-}
+import ./register { Author, BugId, MergeRefusal }
 
 fn merge(edit into: Story, from: Story) {
   into.register = into.register.merged_with(from.register)

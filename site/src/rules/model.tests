@@ -3,7 +3,7 @@
 import json
 import ./builds { Build, BuildId, PlatformId }
 import ./evidence { Evidence }
-import ./helpers { me }
+import ./helpers { anyone }
 import ./lines { lines_of }
 import ./marks { Mark, mark_of }
 import ./register { Description, Finding, Refusal, Register, upgraded }
@@ -33,7 +33,7 @@ fn platform(on_pc: Bool) -> PlatformId {
 
 fn add(edit register: Register, name: Str, line: Str, parents: [BuildId]) {
   platforms = [platform(true), platform(false)]
-  _ = register.add_build(Build { id: BuildId(0), name, line, parents, platforms }, me)
+  _ = register.add_build(Build { id: BuildId(0), name, line, parents, platforms }, anyone)
 }
 
 fn take_step(edit register: Register, step: Step, name: Str) {
@@ -47,21 +47,21 @@ fn take_step(edit register: Register, step: Step, name: Str) {
     :set_parent(of, to) =>
       register.change_build(Build { ..picked(register, of), parents: [picked(register, to).id] })
     :remove(it) => if register.builds.size > 1 {
-      register.remove_build(picked(register, it).id, me)
+      register.remove_build(picked(register, it).id, anyone)
     }
     :see(it, on_pc) => register.log_sighting(bug, Finding {
       build: picked(register, it).id,
       platform: platform(on_pc),
       at,
-      by: me,
+      by: anyone,
     })
     :pass(it, on_pc) => register.log_pass(bug, Finding {
       build: picked(register, it).id,
       platform: platform(on_pc),
       at,
-      by: me,
+      by: anyone,
     })
-    :fix(it) => _ = register.log_fix(bug, picked(register, it).id, [], "", at, me)
+    :fix(it) => _ = register.log_fix(bug, picked(register, it).id, [], "", at, anyone)
     :copy_fix(to) => if evidence.fixes.last() is some(fix) {
       register.copy_fix(bug, fix.id, picked(register, to).id)
     }
@@ -71,7 +71,7 @@ fn take_step(edit register: Register, step: Step, name: Str) {
     }
     :withdraw_fix(it) => if evidence.fixes.get(it) is some(fix) { register.withdraw(bug, fix.id) }
     :withdraw_copy(from) => if evidence.fixes.last() is some(fix) {
-      register.withdraw_copy(bug, fix.id, picked(register, from).id, me)
+      register.withdraw_copy(bug, fix.id, picked(register, from).id, anyone)
     }
   }
 }
@@ -157,8 +157,8 @@ fn expect_marks_of_model(register: Register) {
 
 test "every mark and refusal agrees with the model, after each step" (steps: [Step; 20]) {
   var register = Register("Game", 1)
-  _ = register.add_platform("Console", me)
-  _ = register.add_bug(Description { title: "Bug", severity: :blocker }, me)
+  _ = register.add_platform("Console", anyone)
+  _ = register.add_bug(Description { title: "Bug", severity: :blocker }, anyone)
   add(edit register, "first", "main", [])
   for number, step in steps {
     expected = expected_refusal(register, step)

@@ -1,7 +1,7 @@
-import ./helpers { me, build, pc }
+import ./helpers { anyone, build, pc }
 
 fn add(edit register: Register, name: Str, parents: [BuildId], line: Str = "main") -> BuildId {
-  register.add_build(Build { id: BuildId(0), name, line, parents, platforms: [pc] }, me)
+  register.add_build(Build { id: BuildId(0), name, line, parents, platforms: [pc] }, anyone)
 }
 
 fn names(register: Register) -> List<Text> { register.builds.map(it => it.name) }
@@ -14,7 +14,10 @@ test "a build needs a name of its own, a line, a platform and known parents" {
   expect add(edit register, "ALPHA", [first]) fails Refusal.name_taken
   expect add(edit register, "Beta", [first], line: " ") fails Refusal.no_line
   expect add(edit register, "Beta", [BuildId(99)]) fails Refusal.gone
-  expect register.add_build(Build { ..build(0, []), platforms: [] }, me) fails Refusal.no_platform
+  expect register.add_build(
+    Build { ..build(0, []), platforms: [] },
+    anyone,
+  ) fails Refusal.no_platform
 
   _ = add(edit register, "Beta", [first], line: "Main ")
   expect register.builds.map(it => it.line) == ["main", "main"]
@@ -24,7 +27,7 @@ test "a build can't be given a platform twice, by a change or by a file" {
   var register = Register("Game", 1)
   _ = add(edit register, "a", [])
   twice = Build { ..register.builds[0], name: "b", platforms: [pc, pc] }
-  expect register.add_build(twice, me) fails Refusal.platform_twice
+  expect register.add_build(twice, anyone) fails Refusal.platform_twice
   expect register.change_build(twice) fails Refusal.platform_twice
 
   text = json.encode(register).replace(`"platforms":[1]`, `"platforms":[1,1]`)
@@ -46,22 +49,22 @@ test "only a build without children can be removed" {
   var register = Register("Game", 1)
   a = add(edit register, "a", [])
   b = add(edit register, "b", [a])
-  expect register.remove_build(a, me) fails Refusal.has_children
-  register.remove_build(b, me)
+  expect register.remove_build(a, anyone) fails Refusal.has_children
+  register.remove_build(b, anyone)
   expect names(register) == ["a"]
-  expect register.remove_build(b, me) fails Refusal.gone
+  expect register.remove_build(b, anyone) fails Refusal.gone
 }
 
 test "a platform that's removed leaves the builds that have others" {
   var register = Register("Game", 1)
   expect register.remove_platform(pc) fails Refusal.only_platform
-  deck = register.add_platform("Deck", me)
+  deck = register.add_platform("Deck", anyone)
   expect register.rename_platform(deck, "pc") fails Refusal.name_taken
   register.rename_platform(deck, "DECK")
   expect register.platform_name(deck) == "DECK"
 
   _ = add(edit register, "a", [])
-  _ = register.add_build(Build { ..build(0, []), platforms: [pc, deck] }, me)
+  _ = register.add_build(Build { ..build(0, []), platforms: [pc, deck] }, anyone)
   expect register.remove_platform(pc) fails Refusal.only_platform
   register.remove_platform(deck)
   expect register.builds.all(it => it.platforms == [pc])
@@ -78,13 +81,13 @@ test "a bug is seen, fixed, verified and reopened, and each report can be withdr
   a = add(edit register, "a", [])
   b = add(edit register, "b", [a])
   c = add(edit register, "c", [b])
-  bug = register.add_bug(Description { title: "Crash", severity: :blocker }, me)
-  register.log_sighting(bug, Finding { build: a, platform: pc, at: noon, by: me })
-  fix = register.log_fix(bug, b, [], "", noon, me)
-  register.log_pass(bug, Finding { build: c, platform: pc, at: noon, by: me })
+  bug = register.add_bug(Description { title: "Crash", severity: :blocker }, anyone)
+  register.log_sighting(bug, Finding { build: a, platform: pc, at: noon, by: anyone })
+  fix = register.log_fix(bug, b, [], "", noon, anyone)
+  register.log_pass(bug, Finding { build: c, platform: pc, at: noon, by: anyone })
   expect mark(register, c) == :verified
 
-  register.log_sighting(bug, Finding { build: b, platform: pc, at: noon, by: me })
+  register.log_sighting(bug, Finding { build: b, platform: pc, at: noon, by: anyone })
   expect mark(register, c) == :presumed_present
   register.withdraw(bug, register.bugs[0].evidence.sightings[1].id)
   expect mark(register, c) == :verified
@@ -96,29 +99,29 @@ test "a bug is seen, fixed, verified and reopened, and each report can be withdr
 
 test "what has reports stays, and a copy of a fix goes with its build" {
   var register = Register("Game", 1)
-  deck = register.add_platform("Deck", me)
-  a = register.add_build(Build { ..build(0, []), platforms: [pc, deck] }, me)
+  deck = register.add_platform("Deck", anyone)
+  a = register.add_build(Build { ..build(0, []), platforms: [pc, deck] }, anyone)
   b = add(edit register, "b", [])
-  bug = register.add_bug(Description { title: "Crash", severity: :minor }, me)
-  register.log_sighting(bug, Finding { build: a, platform: deck, at: noon, by: me })
+  bug = register.add_bug(Description { title: "Crash", severity: :minor }, anyone)
+  register.log_sighting(bug, Finding { build: a, platform: deck, at: noon, by: anyone })
   expect register.log_pass(bug, Finding {
     build: b,
     platform: deck,
     at: noon,
-    by: me,
+    by: anyone,
   }) fails Refusal.gone
 
-  expect register.remove_build(a, me) fails Refusal.has_reports
+  expect register.remove_build(a, anyone) fails Refusal.has_reports
   expect register.remove_platform(deck) fails Refusal.has_reports
   expect register.change_build(Build {
     ..register.builds[0],
     platforms: [pc],
   }) fails Refusal.platform_reported
 
-  fix = register.log_fix(bug, a, [b], "", noon, me)
+  fix = register.log_fix(bug, a, [b], "", noon, anyone)
   register.copy_fix(bug, fix, b)
   expect register.bugs[0].evidence.fixes[0].copies == [b]
-  register.remove_build(b, me)
+  register.remove_build(b, anyone)
   expect register.bugs[0].evidence.fixes[0].copies.is_empty()
 }
 
@@ -127,17 +130,17 @@ test "the ledger remembers what was withdrawn or deleted, and only if it was the
   a = add(edit register, "a", [])
   b = add(edit register, "b", [])
   c = add(edit register, "c", [])
-  bug = register.add_bug(Description { title: "Crash", severity: :minor }, me)
-  register.log_sighting(bug, Finding { build: a, platform: pc, at: noon, by: me })
-  fix = register.log_fix(bug, a, [b, c], "", noon, me)
+  bug = register.add_bug(Description { title: "Crash", severity: :minor }, anyone)
+  register.log_sighting(bug, Finding { build: a, platform: pc, at: noon, by: anyone })
+  fix = register.log_fix(bug, a, [b, c], "", noon, anyone)
   Bug { origin, evidence, .. } = copy register.bugs[0]
 
   for _ in 0..2 {
     register.withdraw(bug, evidence.sightings[0].id)
-    register.withdraw_copy(bug, fix, b, me)
+    register.withdraw_copy(bug, fix, b, anyone)
   }
 
-  for it in [b, c] { register.remove_build(it, me) }
+  for it in [b, c] { register.remove_build(it, anyone) }
   register.remove_bug(bug)
   Ledger { withdrawn, dropped_copies, deleted_bugs, .. } = register.ledger
   expect withdrawn == [ReportOf { bug: origin, report: evidence.sightings[0].origin }]
@@ -147,8 +150,8 @@ test "the ledger remembers what was withdrawn or deleted, and only if it was the
 
 test "a removed bug's number isn't given out again" {
   var register = Register("Game", 1)
-  register.remove_bug(register.add_bug(Description { title: "One", severity: :minor }, me))
-  expect register.add_bug(Description { title: "Two", severity: :minor }, me) == BugId(2)
+  register.remove_bug(register.add_bug(Description { title: "One", severity: :minor }, anyone))
+  expect register.add_bug(Description { title: "Two", severity: :minor }, anyone) == BugId(2)
 }
 
 test "a register reads back, unless it's been edited so that it breaks a rule" {
@@ -167,12 +170,12 @@ fn file_ending_with(newest: Int) -> Text {
   var register = Register("Game", 1)
   a = add(edit register, "a", [])
   b = add(edit register, "b", [a])
-  bug = register.add_bug(Description { title: "Crash", severity: :blocker }, me)
+  bug = register.add_bug(Description { title: "Crash", severity: :blocker }, anyone)
   for turn in 1..=6 {
     match (newest + turn) % 3 {
-      0 => register.log_sighting(bug, Finding { build: b, platform: pc, at: noon, by: me })
-      1 => register.log_pass(bug, Finding { build: a, platform: pc, at: noon, by: me })
-      else => _ = register.log_fix(bug, a, [b], "", noon, me)
+      0 => register.log_sighting(bug, Finding { build: b, platform: pc, at: noon, by: anyone })
+      1 => register.log_pass(bug, Finding { build: a, platform: pc, at: noon, by: anyone })
+      else => _ = register.log_fix(bug, a, [b], "", noon, anyone)
     }
   }
 
@@ -212,11 +215,11 @@ test "a line stays retired until its last build is deleted, or moved to another 
   register.retire_line("vr")
   register.change_build(Build { ..register.builds[1], line: "VR" })
   c = add(edit register, "c", [a], line: "vr")
-  register.remove_build(c, me)
+  register.remove_build(c, anyone)
   expect register.is_retired("vr")
 
   if each(false, true) {
-    register.remove_build(register.builds[1].id, me)
+    register.remove_build(register.builds[1].id, anyone)
   } else {
     register.change_build(Build { ..register.builds[1], line: "arcade" })
   }

@@ -3,7 +3,7 @@
 import json
 import test_tabs { BrowserTab, css, open_tab, role, wait }
 import ../example { Story, example }
-import ../rules/helpers { me }
+import ../rules/helpers { anyone }
 import ../rules/lines { current_builds }
 import ../rules/register { Register }
 
@@ -12,7 +12,7 @@ pub const all_three: [Str; 3] = ["PC", "PS5", "Switch"]
 // A game with those platforms and one blocker, and no builds yet.
 pub fn one_blocker() -> Story {
   var game = Story { register: Register("Game", 1), at: Moment.from_ms(0) }
-  for name in all_three[1..] { _ = game.register.add_platform(name, me) }
+  for name in all_three[1..] { _ = game.register.add_platform(name, anyone) }
   game.bug("Crash", :blocker, "")
   game
 }

@@ -22,7 +22,7 @@ fn listed(tab: BrowserTab) -> List<Text> {
   tab.texts(css(".lines strong"))
 }
 
-test "case 1: a retired line stops counting, and its builds keep their marks and verdicts" {
+test "a retired line stops counting, and its builds keep their marks and verdicts" {
   tab = open_tab("/")
   rows = List.filled_by(8, at => board_row(tab, at + 1))
   expect candidate_cards(tab) == ["1.0 RC2", "Demo 2"]
@@ -44,7 +44,7 @@ test "case 1: a retired line stops counting, and its builds keep their marks and
   expect state(tab, 2) == "Open in a current build"
 }
 
-test "case 2: adding to a retired line doesn't bring it back, and a line from it isn't retired" {
+test "adding to a retired line doesn't bring it back, and a line from it isn't retired" {
   tab = open_tab("/")
   expect state(tab, 7) == "Waiting for retests"
   add_vr_1(tab)
@@ -58,7 +58,7 @@ test "case 2: adding to a retired line doesn't bring it back, and a line from it
   expect listed(tab) == ["main", "demo", "co-op", "release 1.0", "vr", "arcade"]
 }
 
-test "case 3: a line that has lost its last build starts afresh" {
+test "a line that has lost its last build starts afresh" {
   tab = open_tab("/")
   add_vr_1(tab)
   press_for_line(tab, "Retire", "vr")
@@ -70,7 +70,7 @@ test "case 3: a line that has lost its last build starts afresh" {
   expect retired_lines(tab).is_empty() and state(tab, 7) == "Open in a current build"
 }
 
-test "case 4: retiring is one step of Undo, and is saved and downloaded" {
+test "retiring is one step of Undo, and is saved and downloaded" {
   tab = open_tab("/")
   press_for_line(tab, "Retire", "release 1.0")
   tab.click("Undo")
@@ -87,7 +87,7 @@ test "case 4: retiring is one step of Undo, and is saved and downloaded" {
   }
 }
 
-test "case 6: with every line retired, a bug has no current build, and is still listed" {
+test "with every line retired, a bug has no current build, and is still listed" {
   tab = open_tab("/")
   tab.click("start your own")
   tab.click("Builds")

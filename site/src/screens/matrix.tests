@@ -2,7 +2,7 @@ import json
 import test_tabs { css, open_tab }
 import ../example { example }
 import ../rules/lines { current_builds }
-import ../rules/helpers as rules { me }
+import ../rules/helpers as rules { anyone }
 import ./helpers {
   all_three, board_row, board_states, candidate_cards, current_names, example_story, one_blocker,
   open_board, pips,
@@ -95,7 +95,7 @@ test "a long history shows its recent builds and its current ones, until all are
   var register = example(Clock.now(), 1)
   for number in 48..=62 {
     newest = register.builds[register.builds.size - 1]
-    _ = register.add_build(Build { ..newest, name: "dev {number}", parents: [newest.id] }, me)
+    _ = register.add_build(Build { ..newest, name: "dev {number}", parents: [newest.id] }, anyone)
   }
 
   tab = open_tab("/")

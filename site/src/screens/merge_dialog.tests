@@ -1,4 +1,4 @@
-// The ticket's cases, in which I hand the example to Ann and Ben.
+// I hand a game to Ann and Ben, and merge their files.
 import test_tabs { BrowserTab, css, open_tab, role, wait }
 import ../rules/helpers as rules { file_before_retiring, old_file }
 import ./helpers {
@@ -49,7 +49,7 @@ fn differences_shown(tab: BrowserTab) -> List<Text> {
   tab.texts(css(".differences :is(strong, dd)")).chunks(3).map(it => it.join(" | "))
 }
 
-test "case 1: two testers' passes verify a build between them" {
+test "two testers' passes verify a build between them" {
   (me, ann, ben) = morning()
   log_result(ann, "Passed", 3, "1.0 RC2", "PS5")
   log_result(ben, "Passed", 3, "1.0 RC2", "Switch")
@@ -68,7 +68,7 @@ test "case 1: two testers' passes verify a build between them" {
   expect_nothing_new(me, ann)
 }
 
-test "case 2: two bugs with one title and one number stay two" {
+test "two bugs with one title and one number stay two" {
   (me, ann, ben) = morning()
   report_bug(ann, "Map is blank", severity: "Blocker", seen_in: "1.0 RC2", seen_on: "PC")
   report_bug(ben, "Map is blank", severity: "Minor", seen_in: "dev 46", seen_on: "PS5")
@@ -99,7 +99,7 @@ test "case 2: two bugs with one title and one number stay two" {
   }
 }
 
-test "case 3: where we differ mine stands, and her report finds its renamed bug and build" {
+test "where we differ mine stands, and her report finds its renamed bug and build" {
   (me, ann, _) = morning()
   go_to_bug(me, 1, "dev 47")
   me.click("Edit")
@@ -125,7 +125,7 @@ test "case 3: where we differ mine stands, and her report finds its renamed bug 
   expect marks(me, 1, "1.0 gold")[0] == "Seen" and me.texts(css("h1")) == ["Ferry eats saves"]
 }
 
-test "case 4: two builds with one name are one, and stay one" {
+test "two builds with one name are one, and stay one" {
   (me, ann, _) = morning()
   start_build(me, "1.0 RC3", from: "1.0 RC2")
   for platform in ["PS5", "Switch"] { me.click(role(:checkbox, platform)) }
@@ -173,7 +173,7 @@ test "a candidate that comes in is shown with its verdict" {
     == ["1.0 RC3", "Not in your register", "Blocked by 2 bugs"]
 }
 
-test "case 5: a pass is newer than a sighting only if its tester had that" {
+test "a pass is newer than a sighting only if its tester had that" {
   (me, ann, ben) = morning()
   log_result(ann, "Saw it", 7, "dev 46", "PC")
   wait(1h)
@@ -193,7 +193,7 @@ test "case 5: a pass is newer than a sighting only if its tester had that" {
   expect marks(me, 7, "dev 47") == ["Verified", "Presumed present", "Presumed present"]
 }
 
-test "case 6: what I've withdrawn stays gone, and a deleted bug comes back for a new report" {
+test "what I've withdrawn stays gone, and a deleted bug comes back for a new report" {
   (me, ann, ben) = morning()
   go_to_bug(me, 3, "dev 47")
   me.click("Withdraw: Passed in 1.0 RC2 on PC")
@@ -232,7 +232,7 @@ test "case 6: what I've withdrawn stays gone, and a deleted bug comes back for a
   expect marks(me, 3, "Demo 2") == ["Presumed present"]
 }
 
-test "case 7: two of the file's builds can't become one" {
+test "two of the file's builds can't become one" {
   (me, ann, _) = morning()
   rename_build(me, "dev 47", "dev 48")
   add_build(ann, "dev 48", from: "dev 47")
@@ -247,7 +247,7 @@ test "case 7: two of the file's builds can't become one" {
   expect totals(me) == "8 bugs across 15 builds and 3 platforms"
 }
 
-test "case 7: another game, an old file and a damaged one are refused, and the first two still open" {
+test "another game, an old file and a damaged one are refused, and the first two still open" {
   (me, ann, _) = morning()
   whole = download(ann)
   ann.click("Start a new game")
@@ -269,7 +269,7 @@ test "case 7: another game, an old file and a damaged one are refused, and the f
   expect me.texts(css("h1")) == [game]
 }
 
-test "case 7: a merge can be canceled, or undone in one step" {
+test "a merge can be canceled, or undone in one step" {
   (me, _, ben) = morning()
   report_bug(ben, "Map is blank", severity: "Minor", seen_in: "dev 46", seen_on: "PS5")
   before = me.stored(:local, "register")
@@ -317,7 +317,7 @@ test "a preview follows what another tab does meanwhile, and the merge keeps tha
     and not me.is_visible(role(:button, "Merge"))
 }
 
-test "retiring, case 4: a file from before lines could be retired opens, and merges" {
+test "a file from before lines could be retired opens, and merges" {
   me = tester("Me", file_before_retiring)
   expect retired_lines(me).is_empty()
   press_for_line(me, "Retire", "vr")
@@ -335,7 +335,7 @@ test "retiring, case 4: a file from before lines could be retired opens, and mer
   expect totals(me) == "1 bug across 2 builds and 2 platforms" and retired_lines(me) == ["vr"]
 }
 
-test "retiring, case 5: mine stands, and a line that's new to me comes in as the file has it" {
+test "my retired lines stand, and a line that's new to me comes in as the file has it" {
   (me, ann, _) = morning()
   press_for_line(me, "Retire", "release 1.0")
   add_build(ann, "1.0 RC3", from: "1.0 RC2")
