@@ -35,6 +35,20 @@ test "a report that's half filled in is refused, and adds nothing" {
   expect tab.is_visible("8 bugs across 14 builds and 3 platforms") and tab.is_disabled("Undo")
 }
 
+test "a build's only platform needs no picking, and what was picked comes back with the next build" {
+  tab = open_tab("/")
+  tab.click("Report a bug")
+  ticked = css("label:has([name=platform]:checked)")
+  has_picked = each(false, true)
+  if has_picked { tab.click(role(:radio, "Switch")) }
+  tab.type("Seen in", "Demo 1")
+  expect tab.texts(ticked) == ["PC"]
+  tab.type("Seen in", "co-op 2")
+  expect tab.texts(ticked).is_empty()
+  tab.type("Seen in", "dev 46")
+  expect tab.texts(ticked) == if has_picked { ["Switch"] } else { [] }
+}
+
 test "a bug that's made less severe stops blocking" {
   tab = open_tab("/bugs/1")
   tab.click("Edit")

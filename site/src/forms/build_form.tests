@@ -1,7 +1,9 @@
 import json
 import test_tabs { css, open_tab, role }
 import ../example { example }
-import ../screens/helpers { add_build, board_row, open_build, pick_build, start_build }
+import ../screens/helpers {
+  add_build, board_row, go_to_bug, inspected, open_build, pick_build, start_build,
+}
 
 with test_tabs
 
@@ -31,6 +33,28 @@ test "a copy that's unticked isn't carried over" {
   tab.click("Add it")
   expect tab.texts(css(".blocker:last-child .news p"))
     == ["The fix from dev 45 was copied to an earlier build, but not to this one."]
+}
+
+test "a fix that was logged twice is offered on two rows, and only the ticked one gains a copy" {
+  tab = open_tab("/bugs/4")
+  tab.click("Log a fix")
+  tab.type("First build with the fix", "dev 45")
+  pick_build(tab, "Also copied to", "1.0 RC2")
+  tab.click("Log the fix")
+
+  start_build(tab, "1.0 RC3", from: "1.0 RC2")
+  horse = "#4 Horse can be ridden up ladders from dev 45"
+  expect tab.texts(css(".offers label", showing: "#4")) == ["{horse}, as in its parent", horse]
+  expect tab.texts(css(".offers label:has(:checked)", showing: "#4"))
+    == ["{horse}, as in its parent"]
+  tab.click("Add it")
+
+  go_to_bug(tab, 4, "1.0 RC3")
+  expect inspected(tab) == List.filled(3, "Presumed fixed")
+  expect tab.texts(css(".history strong", showing: "Fixed")) == [
+    "Fixed in dev 45, and copied to 1.0 RC2 and 1.0 RC3",
+    "Fixed in dev 45, and copied to 1.0 RC1",
+  ]
 }
 
 test "ticking one bug's fix doesn't copy another's that a file has given the same id" {

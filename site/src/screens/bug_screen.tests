@@ -1,6 +1,6 @@
 import test_tabs { BrowserTab, css, open_tab, wait }
 import ../example { Story }
-import ./helpers { all_three, one_blocker, open_board }
+import ./helpers { all_three, go_to_bug, log_result, one_blocker, open_board, press_for_line }
 
 with test_tabs
 
@@ -109,6 +109,25 @@ test "a suggestion says how many builds it tells of, unless that's just its own"
   open_board(game.register).close()
   expect tab.texts(css(".suggestion p"))
     == ["Check dev 2 on PC next. Whichever way it goes, you'll know more about at least 2 builds."]
+}
+
+test "a suggestion prefers a current build, but may still name one on a retired line" {
+  var game = one_blocker()
+  for it in game.register.platforms[1..].map(it => it.id) { game.register.remove_platform(it) }
+  game.build("dev 1", "main", [], only: ["PC"])
+  game.build("dev 2", "main", ["dev 1"], only: ["PC"])
+  game.build("VR 1", "vr", ["dev 1"], only: ["PC"])
+  game.seen("dev 1", "PC")
+  tab = open_board(game.register)
+  go_to_bug(tab, 1, "dev 1")
+  expect tab.texts(css(".suggestion strong")) == ["Check VR 1 on PC next."]
+
+  press_for_line(tab, "Retire", "vr")
+  go_to_bug(tab, 1, "dev 1")
+  expect tab.texts(css(".suggestion strong")) == ["Check dev 2 on PC next."]
+
+  log_result(tab, "Saw it", 1, "dev 2", "PC")
+  expect tab.texts(css(".suggestion strong")) == ["Check VR 1 on PC next."]
 }
 
 test "a long map has an arrow on each side where there's more, and a short one has none" {

@@ -230,3 +230,14 @@ test "a line is merged back by a line that it came from, however far back, and b
     == ["1.0 RC2", "1.1 beta", "Demo 1", "Demo 2", "co-op 3", "dev 48"]
   expect candidate_cards(open_board(game.register)) == ["1.0 RC2", "Demo 2"]
 }
+
+test "of two forks with one name, only the one that came from a line is merged back into it" {
+  var game = example_story()
+  game.build("fix A", "hotfix", ["1.0 RC2"])
+  game.build("fix B", "hotfix", ["Demo 2"], only: ["PC"])
+  expect current_names(game.register) == ["1.0 RC2", "Demo 1", "Demo 2", "dev 47", "fix A", "fix B"]
+
+  game.build("Demo 3", "demo", ["Demo 2", "fix A", "fix B"], only: ["PC"])
+  expect current_names(game.register)
+    == ["1.0 RC2", "Demo 1", "Demo 2", "Demo 3", "dev 47", "fix A"]
+}

@@ -232,6 +232,24 @@ test "what I've withdrawn stays gone, and a deleted bug comes back for a new rep
   expect marks(me, 3, "Demo 2") == ["Presumed present"]
 }
 
+test "a deleted bug comes back without the copy of its fix that I had withdrawn" {
+  (me, ann, _) = morning()
+  go_to_bug(me, 3, "dev 47")
+  me.click(css(".history button", text: "Copies"))
+  me.click("Remove: Demo 2")
+  me.click("Save")
+  me.click("Edit")
+  me.click("Delete bug")
+  log_result(ann, "Passed", 3, "dev 47", "PC")
+
+  preview_file(me, download(ann))
+  expect arrivals(me) == ["1 bug, 5 reports, and 2 copies of fixes"]
+  expect me.texts(css(".new-bugs strong")) == ["#3 becomes #9"]
+  me.click("Merge")
+  expect marks(me, 9, "Demo 2") == ["Presumed present"]
+  expect me.texts(css(".history strong")).has("Fixed in dev 45, and copied to 1.0 RC1 and 1.0 RC2")
+}
+
 test "two of the file's builds can't become one" {
   (me, ann, _) = morning()
   rename_build(me, "dev 47", "dev 48")
@@ -358,6 +376,41 @@ test "a merge's verdicts leave out the lines that I've retired, and not those th
   press_for_line(ann, "Retire", "demo")
   preview_file(me, download(ann))
   expect me.texts(css(".verdicts li > strong")) == ["Demo 2"]
+}
+
+test "a candidate on a new line has a verdict in the preview, unless the file has retired it" {
+  (me, ann, _) = morning()
+  start_build(ann, "VR RC1", from: "dev 47", line: "vr")
+  ann.click(role(:radio, "Release candidate"))
+  ann.click("Add it")
+  preview_file(me, download(ann))
+  expect arrivals(me) == ["1 build"]
+  expect me.texts(css(".verdicts li > strong, .verdicts dd"))
+    == ["VR RC1", "Not in your register", "3 blockers still to verify"]
+  me.click("Cancel")
+
+  press_for_line(ann, "Retire", "vr")
+  preview_file(me, download(ann))
+  expect arrivals(me) == ["1 build"] and me.count(css(".verdicts")) == 0
+}
+
+test "a line keeps its first spelling, whether another comes in a file or is typed" {
+  (me, ann, _) = morning()
+  add_build(me, "VR 1", from: "dev 47", line: "vr")
+  add_build(ann, "VR 1", from: "dev 47", line: "VR")
+  add_build(ann, "VR 2", from: "VR 1")
+  preview_file(me, download(ann))
+  expect arrivals(me) == ["1 build"] and differences_shown(me).is_empty()
+  me.click("Merge")
+  go_to_build(me, "VR 2")
+  expect me.has_text(css(".origin"), "on the vr line")
+
+  me.click("Bugs")
+  start_build(me, "Demo 3", line: "DEMO")
+  expect me.texts(css(".chip")) == ["Demo 2 ×"]
+  expect me.texts(css(".choices label:has(:checked)")) == ["PC", "Release candidate"]
+  me.click("Add it")
+  expect me.texts(css("h1")) == ["Demo 3"] and me.has_text(css(".origin"), "on the demo line")
 }
 
 fn log_fix_in_dev_2(tab: BrowserTab, copied_to: Str) {
