@@ -13,14 +13,16 @@ pub view NewBugForm(first_build: BuildId, on.close) {
   var build = first_build
   var picked: PlatformId? = none
   var only: PlatformId? = none
-  var problem: Text? = none
 
   live platforms = store.register.build(@build).map(it => store.register.platforms_of(it)) else []
   live wanted = @only else @picked
 
   // What was picked for one build may not exist for the next.
   live platform = @platforms.first_where(it => it.id == @wanted)?.id
-  live form = saver([Choice.build(@build)] + (@wanted.map(it => [Choice.platform(it)]) else []))
+  live form = saver(
+    [Choice.build(@build)] + (@wanted.map(it => [Choice.platform(it)]) else []),
+    on.saved: on.close(),
+  )
 
   // A build's only platform needs no picking. That's settled as the build is chosen, or another
   // tab's edit of the build could move the sighting to a different platform.
@@ -33,7 +35,9 @@ pub view NewBugForm(first_build: BuildId, on.close) {
   fn save() {
     seen_on = @platform else {
       is_gone = store.register.build(@build) is none
-      @problem = if is_gone { Refusal.gone.message } else { "Say which platform it was seen on." }
+      @form.refuse(
+        if is_gone { Refusal.gone.message } else { "Say which platform it was seen on." }
+      )
       return
     }
 
@@ -43,19 +47,15 @@ pub view NewBugForm(first_build: BuildId, on.close) {
       added = it.add_bug(described, finding.by)
       it.log_sighting(added, finding)
       added
-    }) catch refusal {
-      @problem = refusal.message
-      return
-    }
+    }) else return
 
-    on.close()
     router.push("/bugs/{id}?build={finding.build}")
   }
 
   <FormDialog
     title="Report a bug"
     accept="Report it"
-    problem={@problem}
+    form={@form}
     on.accept={save()}
     on.close={on.close()}
   >
@@ -81,34 +81,24 @@ pub view NewBugForm(first_build: BuildId, on.close) {
 pub view EditBugForm(bug: Bug, on.close) {
   var opened = Description { title: bug.title, severity: bug.severity, details: bug.details }
   var description = @opened
-  var problem: Text? = none
 
-  live form = saver([:bug(bug.id)])
+  live form = saver([:bug(bug.id)], on.saved: on.close())
 
   fn save() {
     (id, was, typed) = (bug.id, @opened, @description)
-    @form.save("Changed #{id}.", it => save_bug(edit it, id, was, typed)) catch refusal {
-      @problem = refusal.message
-      return
-    }
-
-    on.close()
+    @form.save("Changed #{id}.", it => save_bug(edit it, id, was, typed))
   }
 
   fn delete() {
     id = bug.id
-    @form.save("Deleted #{id}.", it => it.remove_bug(id)) catch refusal {
-      @problem = refusal.message
-      return
-    }
-
+    @form.save("Deleted #{id}.", it => it.remove_bug(id)) else return
     router.replace("/")
   }
 
   <FormDialog
     title="Edit #{bug.id}"
     accept="Save"
-    problem={@problem}
+    form={@form}
     on.accept={save()}
     on.close={on.close()}
   >

@@ -12,15 +12,16 @@ import ./saver { saver }
 
 pub view NewBuildForm(parent: Build?, on.close) {
   var draft = successor(parent)
-  var problem: Text? = none
 
   // These go by origin, so each stays with its fix if that's renumbered.
   var ticks = Map<ReportOf, Bool>()
 
   live offers = offers_for(store.lineage, store.register.bugs, @draft.parents)
   live ticked = @offers.filter(offer => is_ticked(offer))
-  live form =
-    saver(choices_in(@draft) + @ticked.flat_map(it => [Choice.bug(it.bug), :fix(it.bug, it.fix)]))
+  live form = saver(
+    choices_in(@draft) + @ticked.flat_map(it => [Choice.bug(it.bug), :fix(it.bug, it.fix)]),
+    on.saved: on.close(),
+  )
 
   fn is_ticked(offer: Offer) -> Bool { @ticks.get(offer.origin) else offer.is_carried }
 
@@ -28,7 +29,7 @@ pub view NewBuildForm(parent: Build?, on.close) {
     // Such a fix has left the list, so it can't be unticked by hand.
     if @ticks.any((fix, is_on) => is_on and not has_fix(fix)) {
       @ticks.retain((fix, _) => has_fix(fix))
-      @problem = "Nothing was saved, since a fix that you ticked is no longer in the register."
+      @form.refuse("Nothing was saved, since a fix that you ticked is no longer in the register.")
       return
     }
 
@@ -37,19 +38,15 @@ pub view NewBuildForm(parent: Build?, on.close) {
       added = it.add_build(build, by)
       for offer in copied { it.copy_fix(offer.bug, offer.fix, added) }
       added
-    }) catch refusal {
-      @problem = refusal.message
-      return
-    }
+    }) else return
 
-    on.close()
     if build.stage == :candidate { router.push("/builds/{id}") }
   }
 
   <FormDialog
     title="Add a build"
     accept="Add it"
-    problem={@problem}
+    form={@form}
     on.accept={save()}
     on.close={on.close()}
   >
@@ -92,37 +89,24 @@ fn choices_in(build: Build) -> List<Choice> {
 pub view EditBuildForm(build: Build, on.close) {
   var opened = build
   var draft = build
-  var problem: Text? = none
 
-  live form = saver([Choice.build(build.id)] + choices_in(@draft))
+  live form = saver([Choice.build(build.id)] + choices_in(@draft), on.saved: on.close())
 
   fn save() {
     (was, typed) = (@opened, @draft)
-    @form.save(
-      "Changed {typed.name.trim()}.",
-      it => save_build(edit it, was, typed),
-    ) catch refusal {
-      @problem = refusal.message
-      return
-    }
-
-    on.close()
+    @form.save("Changed {typed.name.trim()}.", it => save_build(edit it, was, typed))
   }
 
   fn delete() {
     (id, by) = (build.id, store.author())
-    @form.save("Deleted {build.name}.", it => it.remove_build(id, by)) catch refusal {
-      @problem = refusal.message
-      return
-    }
-
+    @form.save("Deleted {build.name}.", it => it.remove_build(id, by)) else return
     router.replace("/builds")
   }
 
   <FormDialog
     title="Edit {build.name}"
     accept="Save"
-    problem={@problem}
+    form={@form}
     on.accept={save()}
     on.close={on.close()}
   >

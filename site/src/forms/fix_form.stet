@@ -13,7 +13,6 @@ pub view NewFixForm(bug: Bug, first_build: BuildId, on.close) {
   var build = first_build
   var copies = List<BuildId>()
   var note = ""
-  var problem: Text? = none
 
   // A build that descends from the fix has no need of a copy.
   live needed = @copies.filter(it => not store.lineage.contains(it, @build))
@@ -25,24 +24,22 @@ pub view NewFixForm(bug: Bug, first_build: BuildId, on.close) {
     at: Moment.from_ms(0),
   }
 
-  live form = saver([Choice.bug(bug.id), :build(@build)] + @copies.map(it => Choice.build(it)))
+  live form = saver(
+    [Choice.bug(bug.id), :build(@build)] + @copies.map(it => Choice.build(it)),
+    on.saved: on.close(),
+  )
 
   fn save() {
     (id, fix, now, by) = (bug.id, @draft, Clock.now(), store.author())
     @form.save("Logged a fix for #{id}.", it => {
       _ = it.log_fix(id, fix.build, fix.copies, fix.note, now, by)
-    }) catch refusal {
-      @problem = refusal.message
-      return
-    }
-
-    on.close()
+    })
   }
 
   <FormDialog
     title="Log a fix for #{bug.id}"
     accept="Log the fix"
-    problem={@problem}
+    form={@form}
     on.accept={save()}
     on.close={on.close()}
   >
@@ -54,13 +51,12 @@ pub view NewFixForm(bug: Bug, first_build: BuildId, on.close) {
 
 pub view CopiesForm(bug: Bug, fix: Fix, on.close) {
   var copies = fix.copies
-  var problem: Text? = none
 
   // Only the differences are saved, so that a copy that another tab has made meanwhile is kept.
   var first_copies = fix.copies
 
   live builds = (@first_copies + @copies).map(it => Choice.build(it))
-  live form = saver([Choice.bug(bug.id), :fix(bug.id, fix.id)] + @builds)
+  live form = saver([Choice.bug(bug.id), :fix(bug.id, fix.id)] + @builds, on.saved: on.close())
 
   fn save() {
     (id, fix_id, by) = (bug.id, fix.id, store.author())
@@ -69,18 +65,13 @@ pub view CopiesForm(bug: Bug, fix: Fix, on.close) {
     @form.save("Changed where the fix for #{id} is copied.", it => {
       for build in added { it.copy_fix(id, fix_id, build) }
       for build in dropped { it.withdraw_copy(id, fix_id, build, by) }
-    }) catch refusal {
-      @problem = refusal.message
-      return
-    }
-
-    on.close()
+    })
   }
 
   <FormDialog
     title="Copies of the fix from {store.register.build_name(fix.build)}"
     accept="Save"
-    problem={@problem}
+    form={@form}
     on.accept={save()}
     on.close={on.close()}
   >

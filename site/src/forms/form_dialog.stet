@@ -4,6 +4,7 @@ import widgets/dialog
 import ../rules/builds { BuildId }
 import ../rules/lines { lines_of }
 import ../store
+import ./saver { saver }
 
 const question = "Leave without saving this form?"
 
@@ -11,7 +12,7 @@ const question = "Leave without saving this form?"
 pub view FormDialog(
   title: Str,
   accept: Str,
-  problem: Str?,
+  form: saver,
   on.accept,
   on.close,
   children: view(),
@@ -42,7 +43,7 @@ pub view FormDialog(
     <form on.submit={on.accept()} on.input={@is_touched = true}>
       <h2>{title}</h2>
       children()
-      if problem is some(message) { <p class="alert danger" role="alert">{message}</p> }
+      if form.problem is some(message) { <p class="alert danger" role="alert">{message}</p> }
       <footer>
         other_button()
         <button type="button" class="ghost end" on.click={on.close()}>"Cancel"</button>

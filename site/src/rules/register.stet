@@ -55,7 +55,6 @@ pub table Refusal   | message: Str {
   platform_reported | "A platform that this build has reports on has to stay ticked."
   only_platform     | "It's the only platform of a build or of the game, so it has to stay."
   gone              | "Something that this refers to has been changed or removed."
-  replaced          | "Nothing was saved, since a bug, fix, build or platform in this form has been renumbered or replaced. Cancel, and open it again."
 }
 
 // Bugs are numbered by themselves, since people quote their numbers. All else shares `next_id`.
