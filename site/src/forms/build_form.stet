@@ -3,37 +3,21 @@ import router
 import ../rules/builds { Build }
 import ../rules/choices { Choice }
 import ../rules/edits { save_build }
-import ../rules/offers { Offer, offers_for }
-import ../rules/origins { ReportOf }
+import ../rules/offers { offers_for }
 import ../store
 import ./build_fields { BuildFields, successor }
 import ./form_dialog { FormDialog }
-import ./saver { saver }
+import ./saver { fix_ticks, saver }
 
 pub view NewBuildForm(parent: Build?, on.close) {
   var draft = successor(parent)
 
-  // These go by origin, so each stays with its fix if that's renumbered.
-  var ticks = Map<ReportOf, Bool>()
-
   live offers = offers_for(store.lineage, store.register.bugs, @draft.parents)
-  live ticked = @offers.filter(offer => is_ticked(offer))
-  live form = saver(
-    choices_in(@draft) + @ticked.flat_map(it => [Choice.bug(it.bug), :fix(it.bug, it.fix)]),
-    on.saved: on.close(),
-  )
-
-  fn is_ticked(offer: Offer) -> Bool { @ticks.get(offer.origin) else offer.is_carried }
+  live ticks = fix_ticks(@offers)
+  live form = saver(choices_in(@draft), ticks: @ticks, on.saved: on.close())
 
   fn save() {
-    // Such a fix has left the list, so it can't be unticked by hand.
-    if @ticks.any((fix, is_on) => is_on and not has_fix(fix)) {
-      @ticks.retain((fix, _) => has_fix(fix))
-      @form.refuse("Nothing was saved, since a fix that you ticked is no longer in the register.")
-      return
-    }
-
-    (build, copied, by) = (@draft, @ticked, store.author())
+    (build, copied, by) = (@draft, @ticks.ticked, store.author())
     id = @form.save("Added {build.name.trim()}.", it => {
       added = it.add_build(build, by)
       for offer in copied { it.copy_fix(offer.bug, offer.fix, added) }
@@ -59,8 +43,8 @@ pub view NewBuildForm(parent: Build?, on.close) {
             <label>
               <input
                 type="checkbox"
-                checked={is_ticked(offer)}
-                on.change={@ticks[offer.origin] = checked}
+                checked={@ticks.is_ticked(offer)}
+                on.change={@ticks.set(offer, checked)}
               />
               <span>
                 "#{offer.bug} {offer.title} "
@@ -75,11 +59,6 @@ pub view NewBuildForm(parent: Build?, on.close) {
       </fieldset>
     }
   </FormDialog>
-}
-
-fn has_fix(fix: ReportOf) -> Bool {
-  store.register.bug_from(fix.bug) is some(bug)
-    and bug.evidence.fixes.any(it => it.origin == fix.report)
 }
 
 fn choices_in(build: Build) -> List<Choice> {

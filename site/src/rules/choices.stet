@@ -5,7 +5,7 @@ import ./evidence { ReportId }
 import ./origins { Origin }
 import ./register { BugId, Register }
 
-pub type Choice = bug(BugId) | fix(BugId, ReportId) | build(BuildId) | platform(PlatformId)
+pub type Choice = game | bug(BugId) | fix(BugId, ReportId) | build(BuildId) | platform(PlatformId)
 
 // What a choice stood for when it was made. Separate games can have the same origins.
 pub type Pin { game: Int?, origins: List<Origin> }
@@ -15,6 +15,7 @@ pub type Pin { game: Int?, origins: List<Origin> }
 pub fn pin_of(register: Register, choice: Choice) -> Pin {
   ledger = register.ledger
   origins: List<Origin> = match choice {
+    :game => []
     :bug(id) => register.bugs.filter(it => it.id == id).map(it => it.origin)
     :fix(bug, id) =>
       register.bugs.filter(it => it.id == bug).filter_map(it => it.evidence.origin_of(id))

@@ -16,19 +16,19 @@ import ./build_bugs { BuildBugs }
 import ./retests { Retests }
 
 view BuildScreen(id: Int, edit platform: Int? = none) at "/builds/{id}" in Shell {
+  match store.register.build(BuildId(id)) {
+    some(build) => <BuildDetails
+      build={build}
+      asked_for={@platform.map(it => PlatformId(it))}
+      on.choose={@platform = value.map(it => Int(it))}
+    />
+    none => <Missing what="build"/>
+  }
+}
+
+view BuildDetails(build: Build, asked_for: PlatformId?, on.choose: PlatformId?) {
   var is_editing = false
   var is_adding = false
-
-  // Or a form would open again on the next build to be given this id.
-  task close_forms {
-    run while store.register.build(BuildId(id)) is none
-
-    (@is_editing, @is_adding) = (false, false)
-  }
-
-  if store.register.build(BuildId(id)) is none { <Missing what="build"/> }
-
-  build = store.register.build(BuildId(id)) else return
 
   <title>"{build.name} · Bugs Across Builds"</title>
   <header>
@@ -39,19 +39,15 @@ view BuildScreen(id: Int, edit platform: Int? = none) at "/builds/{id}" in Shell
     </button>
   </header>
   if @is_editing {
-    <EditBuildForm key={id} build={build} on.close={@is_editing = false}/>
+    <EditBuildForm key={build.id} build={build} on.close={@is_editing = false}/>
   }
   if @is_adding {
-    <NewBuildForm key={id} parent={copy build} on.close={@is_adding = false}/>
+    <NewBuildForm key={build.id} parent={copy build} on.close={@is_adding = false}/>
   }
   <Verdict build={build}/>
   <div class="build-layout">
     <Blockers build={build}/>
-    <Retests
-      build={build}
-      asked_for={@platform.map(it => PlatformId(it))}
-      on.choose={@platform = value.map(it => Int(it))}
-    />
+    <Retests build={build} asked_for={asked_for} on.choose={on.choose(value)}/>
   </div>
   <BuildBugs build={build}/>
 }

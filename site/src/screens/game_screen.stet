@@ -8,8 +8,8 @@ import uploads
 import widgets/dialog
 import widgets/toasts
 import ../app { Shell }
+import ../forms/saver { field_key }
 import ../parts/storage_notice { SetAsideNotice }
-import ../rules/choices { pin_of }
 import ../rules/files { read_for_merge, read_register }
 import ../rules/preview { brings_nothing }
 import ../rules/register { Platform, Register }
@@ -64,17 +64,12 @@ view Names() {
     </div>
     <label>
       "The game's name"
-      <input
-        key={store.register.identity}
-        value={store.register.game}
-        on.change={rename_game(value)}
-      />
+      <input key={field_key(:game)} value={store.register.game} on.change={rename_game(value)}/>
     </label>
     <h2>"Platforms"</h2>
     <ul class="platform-list" tabindex="-1">
-      // A half-typed name is dropped if another tab gives its id to a different platform.
       for platform in store.register.platforms {
-        <PlatformRow key={pin_of(store.register, :platform(platform.id))} platform={platform}/>
+        <PlatformRow key={field_key(:platform(platform.id))} platform={platform}/>
       }
     </ul>
     <form class="line" on.submit={add_platform()}>

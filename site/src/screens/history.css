@@ -8,9 +8,9 @@
   margin: 0;
   padding-block: 0.6rem;
   border-top: 1px solid var(--border);
-  line-height: 1.5rem;
 }
 
+.history > li > :not(dialog) { line-height: 1.5rem }
 .history > li > div { flex: 1; min-width: 0; overflow-wrap: anywhere }
 .history strong { font-weight: 550 }
 .history p { margin: 0; color: var(--muted-foreground) }

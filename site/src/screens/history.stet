@@ -18,6 +18,7 @@ data Entry {
   at: Moment,
   by: Text,
   is_outweighed: Bool = false,
+  fix: Fix? = none,
 }
 
 fn entries_of(bug: Bug) -> List<Entry> {
@@ -44,21 +45,11 @@ fn fix_entry(fix: Fix) -> Entry {
     )
   }
 
-  Entry { id: fix.id, sign: :presumed_fixed, headline, note: fix.note, at: fix.at, by: fix.by }
+  Entry { id: fix.id, sign: :presumed_fixed, headline, note: fix.note, at: fix.at, by: fix.by, fix }
 }
 
 pub view History(bug: Bug) {
-  var copying: ReportId? = none
-
   live entries = entries_of(bug)
-  live copied = bug.evidence.fixes.first_where(it => it.id == @copying)
-
-  // Or the form would open again on the next fix to be given this id.
-  task close_form {
-    run while @copying is not none and @copied is none
-
-    @copying = none
-  }
 
   fn withdraw(entry: Entry) {
     (id, report) = (bug.id, entry.id)
@@ -82,14 +73,8 @@ pub view History(bug: Bug) {
             }
             if not entry.note.is_empty() { <p>{entry.note}</p> }
           </div>
-          if entry.sign == :presumed_fixed {
-            <button
-              class="small"
-              aria-label="Copies: {entry.headline}"
-              on.click={@copying = entry.id}
-            >
-              "Copies"
-            </button>
+          if entry.fix is some(fix) {
+            <CopiesButton bug={bug} fix={fix} headline={entry.headline}/>
           }
           <span class="when muted wide-only">
             <RelativeTime at={entry.at} is_past={true}/>
@@ -106,8 +91,14 @@ pub view History(bug: Bug) {
         </li>
       }
     </ol>
-    if @copied is some(fix) {
-      <CopiesForm key={fix.id} bug={bug} fix={fix} on.close={@copying = none}/>
-    }
   </section>
+}
+
+view CopiesButton(bug: Bug, fix: Fix, headline: Str) {
+  var is_open = false
+
+  <button class="small" aria-label="Copies: {headline}" on.click={@is_open = true}>"Copies"</button>
+  if @is_open {
+    <CopiesForm key={fix.id} bug={bug} fix={fix} on.close={@is_open = false}/>
+  }
 }
