@@ -11,29 +11,28 @@ import ./saver { saver }
 pub view NewBugForm(first_build: BuildId, on.close) {
   var description = Description { title: "", severity: :major }
   var build = first_build
-  var picked: PlatformId? = none
-  var only: PlatformId? = none
+  var platform: PlatformId? = none
+
+  // This outlasts a build that has only one platform.
+  var last_clicked: PlatformId? = none
 
   live platforms = store.register.build(@build).map(it => store.register.platforms_of(it)) else []
-  live wanted = @only else @picked
-
-  // What was picked for one build may not exist for the next.
-  live platform = @platforms.first_where(it => it.id == @wanted)?.id
   live form = saver(
-    [Choice.build(@build)] + (@wanted.map(it => [Choice.platform(it)]) else []),
+    [Choice.build(@build)] + (@platform.map(it => [Choice.platform(it)]) else []),
     on.saved: on.close(),
   )
 
   // A build's only platform needs no picking. That's settled as the build is chosen, or another
   // tab's edit of the build could move the sighting to a different platform.
-  task settle_only {
+  task settle_platform {
     restart on @build
 
-    @only = if @platforms.size == 1 { @platforms[0].id } else { none }
+    @platform = if @platforms.size == 1 { @platforms[0].id } else { @last_clicked }
   }
 
   fn save() {
-    seen_on = @platform else {
+    // What was picked for one build may not exist for the next.
+    seen_on = @platforms.first_where(it => it.id == @platform)?.id else {
       is_gone = store.register.build(@build) is none
       @form.refuse(
         if is_gone { Refusal.gone.message } else { "Say which platform it was seen on." }
@@ -69,7 +68,7 @@ pub view NewBugForm(first_build: BuildId, on.close) {
             type="radio"
             name="platform"
             checked={@platform == each.id}
-            on.change={(@picked, @only) = (each.id, none)}
+            on.change={(@platform, @last_clicked) = (each.id, each.id)}
           />
           {each.name}
         </label>

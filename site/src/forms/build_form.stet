@@ -1,6 +1,6 @@
 // The forms that add a build, and that change or delete one.
 import router
-import ../rules/builds { Build }
+import ../rules/builds { Build, BuildId }
 import ../rules/choices { Choice }
 import ../rules/edits { save_build }
 import ../rules/offers { offers_for }
@@ -9,8 +9,9 @@ import ./build_fields { BuildFields, successor }
 import ./form_dialog { FormDialog }
 import ./saver { fix_ticks, saver }
 
-pub view NewBuildForm(parent: Build?, on.close) {
-  var draft = successor(parent)
+// The draft starts from `first_parent`, and stays as it is if that changes.
+pub view NewBuildForm(first_parent: BuildId?, on.close) {
+  var draft = successor(store.register.builds.first_where(it => it.id == first_parent))
 
   live offers = offers_for(store.lineage, store.register.bugs, @draft.parents)
   live ticks = fix_ticks(@offers)

@@ -32,13 +32,13 @@ view Board() at "/" in Shell {
     <Highlights/>
     <Matrix/>
     if @is_reporting {
-      <NewBugForm key={1} first_build={build.id} on.close={@is_reporting = false}/>
+      <NewBugForm first_build={build.id} on.close={@is_reporting = false}/>
     }
   } else {
     <FirstSteps on.add_build={@is_adding = true}/>
   }
   if @is_adding {
-    <NewBuildForm key={1} parent={@newest} on.close={@is_adding = false}/>
+    <NewBuildForm first_parent={@newest?.id} on.close={@is_adding = false}/>
   }
 }
 

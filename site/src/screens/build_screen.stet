@@ -42,7 +42,7 @@ view BuildDetails(build: Build, asked_for: PlatformId?, on.choose: PlatformId?) 
     <EditBuildForm key={build.id} build={build} on.close={@is_editing = false}/>
   }
   if @is_adding {
-    <NewBuildForm key={build.id} parent={copy build} on.close={@is_adding = false}/>
+    <NewBuildForm key={build.id} first_parent={build.id} on.close={@is_adding = false}/>
   }
   <Verdict build={build}/>
   <div class="build-layout">

@@ -66,6 +66,6 @@ view BuildsScreen() at "/builds" in Shell {
     <LineList/>
   </div>
   if @is_adding {
-    <NewBuildForm key={1} parent={store.register.builds.last()} on.close={@is_adding = false}/>
+    <NewBuildForm first_parent={store.register.builds.last()?.id} on.close={@is_adding = false}/>
   }
 }
