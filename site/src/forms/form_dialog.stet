@@ -2,7 +2,7 @@
 import router
 import widgets/dialog
 import ../rules/builds { BuildId }
-import ../rules/lines { lines_of }
+import ../rules/rows { rows_of }
 import ../store
 import ./saver { saver }
 
@@ -57,9 +57,9 @@ pub view BuildSelect(label: Str, edit build: BuildId) {
   <label>
     {label}
     <select value={Int(@build)} on.change={@build = BuildId(value)}>
-      for at, line in lines_of(store.lineage) key at {
-        <optgroup label={line.name}>
-          for each in line.builds.reversed() { <option value={Int(each.id)}>{each.name}</option> }
+      for at, row in rows_of(store.lineage) key at {
+        <optgroup label={row.line}>
+          for each in row.builds.reversed() { <option value={Int(each.id)}>{each.name}</option> }
         </optgroup>
       }
     </select>

@@ -1,6 +1,7 @@
-// Lays builds out like a railway map, with a row for each line and a station for each build.
+// Lays builds out like a railway map, with one or more rows for each line and a station for each
+// build.
 import ../rules/builds { Build, BuildId, Lineage }
-import ../rules/lines { lines_of }
+import ../rules/rows { rows_of }
 
 pub data Place { column: Int, row: Int }
 pub data Station { build: Build, place: Place, hue: Int }
@@ -11,12 +12,12 @@ pub type Route = along_child_row | along_parent_row | between_rows
 // `from` is none if the parent is left off the map.
 pub data Track { parent: BuildId, from: Place?, to: Place, route: Route, hue: Int }
 
-pub data Row { name: Text, hue: Int }
+pub data RowLabel { line: Text, hue: Int }
 
 // The size of a column and a row, in pixels.
 pub data Grid { across: Int, down: Int }
 
-pub data Layout { rows: List<Row>, stations: List<Station>, tracks: List<Track> }
+pub data Layout { rows: List<RowLabel>, stations: List<Station>, tracks: List<Track> }
 
 pub type Spacing =
   | column_each  // So that a table can go under the map.
@@ -27,14 +28,14 @@ const hue_count = 5
 pub fn lay_out(lineage: Lineage, shown: [Build], spacing: Spacing) -> Layout {
   var layout = Layout { rows: [], stations: [], tracks: [] }
   var row_of = Map<BuildId, Int>()
-  for number, line in lines_of(lineage) {
-    if not shown.any(build => line.builds.has(build)) { continue }
-    for build in line.builds { row_of[build.id] = layout.rows.size }
-    layout.rows.push(Row { name: line.name, hue: number % hue_count + 1 })
+  for number, row in rows_of(lineage) {
+    if not shown.any(build => row.builds.has(build)) { continue }
+    for build in row.builds { row_of[build.id] = layout.rows.size }
+    layout.rows.push(RowLabel { line: row.line, hue: number % hue_count + 1 })
   }
 
   for position, build in shown {
-    row = row_of.get(build.id) else panic("every build is on a line")
+    row = row_of.get(build.id) else panic("every build is in a row")
     column = if spacing == :packed { layout.column_after(lineage, build) } else { position }
     layout.stations.push(Station { build, place: Place { column, row }, hue: layout.rows[row].hue })
   }

@@ -28,7 +28,7 @@ test "a merge keeps clear of the builds that its parent's line has made since" {
 
 test "a line with no builds on show has no row, and a hidden parent leaves a stub" {
   layout = lay_out(two_lines(), two_lines().builds[6..], :packed)
-  expect layout.rows == [Row { name: "release", hue: 2 }]
+  expect layout.rows == [RowLabel { line: "release", hue: 2 }]
   expect layout.tracks.map(track => grid.path(track)) == ["M0 10 H20", "M20 10 H60"]
 }
 

@@ -38,7 +38,7 @@ pub view LineNames(layout: Layout, grid: Grid) {
   <ul class="line-names" aria-label="Lines">
     for at, row in layout.rows key at {
       <li style.height="{grid.down}px">
-        <span data-hue={row.hue}>{row.name}</span><RetiredBadge line={row.name}/>
+        <span data-hue={row.hue}>{row.line}</span><RetiredBadge line={row.line}/>
       </li>
     }
   </ul>

@@ -1,29 +1,7 @@
-// Groups builds into lines, and picks out the builds that are still being worked on or played.
+// Says which builds share a line, and picks out those that are still being worked on or played.
 import unicode
 import ./builds { Build, BuildId, Lineage, PlatformId }
-
-// Each of its builds descends from the one before.
-pub data Line { name: Text, builds: List<Build> }
-
-// The map's rows. Builds that share a line's name but not its descent get a second row of that
-// name, so that nothing is drawn downstream of a build that it doesn't contain. Which fork moves
-// depends on the order of entry, so the rows mustn't decide what's current.
-pub fn lines_of(lineage: Lineage) -> List<Line> {
-  var lines = List<Line>()
-  for build in lineage.builds {
-    if lines.find_where(line => line.goes_on_to(lineage, build)) is some(at) {
-      lines[at].builds.push(build)
-    } else {
-      lines.push(Line { name: build.line, builds: [build] })
-    }
-  }
-
-  lines
-}
-
-fn Line.goes_on_to(self, lineage: Lineage, build: Build) -> Bool {
-  @name == build.line and @builds.last() is some(last) and lineage.contains(build.id, last.id)
-}
+import ./rows { by_row }
 
 // A line goes by its name, ignoring case. So all the rows of one name are one line.
 pub fn is_same_line(one: Str, other: Str) -> Bool {
@@ -105,14 +83,6 @@ spec fn follows(lineage: Lineage, later: Build, build: Build) -> Bool {
   is_same_line(later.line, build.line)
     and later.id != build.id
     and lineage.contains(later.id, build.id)
-}
-
-// The same builds, in the order of the map's rows.
-fn by_row(lineage: Lineage, builds: [Build]) -> List<Build> {
-  claim is_permutation(result, builds)
-
-  drawn = lines_of(lineage).flat_map(line => line.builds.map(it => it.id))
-  builds.sorted_by(build => drawn.find(build.id) else panic("every build is on a line"))
 }
 
 // Whether each of a build's platforms has a shipped descendant that's made for it.

@@ -3,11 +3,6 @@ import ./helpers { build, console, pc }
 
 fn names(builds: [Build]) -> Text { builds.map(it => it.name).join(" ") }
 
-test "a fork inside a line gets a line of its own" {
-  lineage = Lineage([build(1, []), build(2, [1]), build(3, [1]), build(4, [2]), build(5, [3])])
-  expect lines_of(lineage).map(line => names(line.builds)) == ["b1 b2 b4", "b3 b5"]
-}
-
 test "a candidate stays open until a later one on its line, or a release" {
   first = Build { ..build(2, [1], line: "1.0"), stage: :candidate }
   second = Build { ..build(3, [2], line: "1.0"), stage: :candidate }

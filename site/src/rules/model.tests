@@ -4,7 +4,7 @@ import json
 import ./builds { Build, BuildId, PlatformId }
 import ./evidence { Evidence }
 import ./helpers { anyone }
-import ./lines { lines_of }
+import ./rows { rows_of }
 import ./marks { Mark, mark_of }
 import ./register { Description, Finding, Refusal, Register, upgraded }
 import ./suggestions { next_check }
@@ -179,6 +179,6 @@ test "every mark and refusal agrees with the model, after each step" (steps: [St
   // An upgrade goes by the ids alone, as it has to for an old register, and changes no mark.
   expect_marks_of_model(upgraded(register, 2))
 
-  expect lines_of(lineage).sum(line => line.builds.size) == register.builds.size
+  expect rows_of(lineage).sum(row => row.builds.size) == register.builds.size
   expect json.try_decode<Register>(json.encode(register)) == register
 }
