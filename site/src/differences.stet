@@ -1,8 +1,7 @@
 // Puts into words each way in which a file differs from my register, once it's been merged.
 import locale
-import unicode
 import ./rules/builds { Build, BuildId }
-import ./rules/lines { has_line, line_names }
+import ./rules/lines { has_line, is_same_line, line_names }
 import ./rules/origins { Origin, ReportOf }
 import ./rules/register { Bug, Register }
 import ./words
@@ -73,7 +72,7 @@ fn in_build(
 ) -> List<Difference> {
   var found = differing("Name of {own.name}", own.name, theirs.name)
     + differing("Stage of {own.name}", own.stage.label, theirs.stage.label)
-  if unicode.name_key(own.line) != unicode.name_key(theirs.line) {
+  if not is_same_line(own.line, theirs.line) {
     found += differing("Line of {own.name}", own.line, theirs.line)
   }
 

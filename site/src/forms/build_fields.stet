@@ -1,8 +1,8 @@
 // The fields of a build, whether it's new or being changed.
 import text_search
-import unicode
 import widgets/combobox { Combobox }
 import ../rules/builds { Build, BuildId, PlatformId, Stage }
+import ../rules/lines { is_same_line }
 import ../store
 import ./build_picker { BuildPicker }
 
@@ -102,9 +102,7 @@ pub fn successor(parent: Build?) -> Build {
 
 // A new line branches from the build that the form was opened with.
 fn proposal_for(line: Str, first: Build) -> Build {
-  if unicode.name_key(line) == unicode.name_key(first.line) { return first }
-  newest = store.register.builds.last_where(
-    it => unicode.name_key(it.line) == unicode.name_key(line)
-  ) else return first
+  if is_same_line(line, first.line) { return first }
+  newest = store.register.builds.last_where(it => is_same_line(it.line, line)) else return first
   successor(copy newest)
 }

@@ -3,16 +3,26 @@ import unicode
 import ./builds { Build, BuildId, Lineage, PlatformId }
 import ./rows { by_row }
 
-// A line goes by its name, ignoring case. So all the rows of one name are one line.
-pub fn is_same_line(one: Str, other: Str) -> Bool {
-  unicode.name_key(one) == unicode.name_key(other)
+// A line goes by its name, ignoring case.
+pub fn is_same_line(one: Str, other: Str) -> Bool { line_key(one) == line_key(other) }
+
+// Working this out is slow. So code here that compares one line with many keeps their keys, in
+// place of calling `is_same_line`.
+fn line_key(line: Str) -> Text { unicode.name_key(line) }
+
+// A line keeps the spelling of its first build. Returns none if no build is on it.
+pub fn first_spelling(builds: [Build], line: Str) -> Text? {
+  claim result == builds.first_where(it => is_same_line(it.line, line))?.line
+
+  key = line_key(line)
+  builds.first_where(it => line_key(it.line) == key)?.line
 }
 
 pub fn has_line(builds: [Build], line: Str) -> Bool {
   builds.any(it => is_same_line(it.line, line))
 }
 
-// Those of `names` that some build is on, each spelled as the first such build has it.
+// Those of `names` that some build is on, each in its first spelling.
 pub fn lines_among(builds: [Build], names: [Text]) -> List<Text> {
   claim every line in result {
     builds.any(it => it.line == line) and any name in names { is_same_line(line, name) }
@@ -24,15 +34,13 @@ pub fn lines_among(builds: [Build], names: [Text]) -> List<Text> {
     }
   }
 
-  names.filter_map(name => builds.first_where(it => is_same_line(it.line, name))?.line)
+  names.filter_map(name => first_spelling(builds, name))
 }
 
 // Each name once, in the spelling and the order of its first build.
 pub fn line_names(builds: [Build]) -> List<Text> {
   var names = Map<Text, Text>()
-  for build in builds {
-    _ = names.get_or_insert(unicode.name_key(build.line), build.line)
-  }
+  for build in builds { _ = names.get_or_insert(line_key(build.line), build.line) }
 
   names.values()
 }
@@ -68,10 +76,11 @@ fn newest_among(lineage: Lineage, builds: [Build]) -> List<Build> {
       == (builds.has(build) and not any later in builds { follows(lineage, later, build) })
   }
 
-  // Working out a name's key is slow, and what follows a build is most likely one of the last.
-  keyed = builds.map(it => (unicode.name_key(it.line), it.id))
+  keyed = builds.map(it => (line_key(it.line), it.id))
   builds.filter(build => {
-    key = unicode.name_key(build.line)
+    key = line_key(build.line)
+
+    // What follows a build is most likely one of the last.
     keyed.find_last_where(
       ((line, id)) => line == key and id != build.id and lineage.contains(id, build.id)
     ) is none
@@ -113,29 +122,32 @@ pub fn current_builds(lineage: Lineage, retired: [Text]) -> List<Build> {
   }
 
   // On any other line, what's retired plays no part.
-  claim if line_ends(lineage) returns ends and played_releases(lineage) returns played {
+  claim if worked_on(lineage) returns worked and played_releases(lineage) returns played {
     every build: Build {
       if not is_retired(retired, build.line) {
-        result.has(build) == (ends.has(build) or played.has(build))
+        result.has(build) == (worked.has(build) or played.has(build))
       }
     }
   }
 
-  worked_on = line_ends(lineage).filter(build => not is_retired(retired, build.line))
-  worked_on + played_releases(lineage).filter(build => not worked_on.has(build))
+  active = worked_on(lineage).filter(build => not is_retired(retired, build.line))
+  active + played_releases(lineage).filter(build => not active.has(build))
 }
 
-// The latest candidates, and then each line's newest builds that haven't been merged back.
+// What the team would be working on if no line were retired, with the candidates first.
+fn worked_on(lineage: Lineage) -> List<Build> {
+  candidates = latest_candidates(lineage)
+  candidates + by_row(lineage, line_ends(lineage).filter(build => not candidates.has(build)))
+}
+
+// Each line's newest builds that haven't been merged back.
 fn line_ends(lineage: Lineage) -> List<Build> {
-  keys = Map.of(lineage.builds, it => (it.id, unicode.name_key(it.line)))
+  keys = Map.of(lineage.builds, it => (it.id, line_key(it.line)))
   sources = sources_of(lineage, keys)
-  unmerged = newest_among(lineage, lineage.builds).filter(build => {
+  newest_among(lineage, lineage.builds).filter(build => {
     came_from = sources.get(build.id) else panic("every build is on a line")
     not keys.any((later, line) => lineage.contains(later, build.id) and came_from.has(line))
   })
-
-  candidates = latest_candidates(lineage)
-  candidates + by_row(lineage, unmerged.filter(build => not candidates.has(build)))
 }
 
 // For each build, the lines that its own came from. `keys` has each build's line. If a line has
@@ -143,17 +155,19 @@ fn line_ends(lineage: Lineage) -> List<Build> {
 fn sources_of(lineage: Lineage, keys: Map<BuildId, Text>) -> Map<BuildId, Set<Text>> {
   var firsts = Map<Text, List<BuildId>>(), sources = Map<BuildId, Set<Text>>()
   for build in lineage.builds {
-    edit of_line = firsts.get_or_insert(unicode.name_key(build.line), [])
-    var earlier = of_line.filter(first => lineage.contains(build.id, first))
+    edit of_line = firsts.get_or_insert(line_key(build.line), [])
+    own_firsts = of_line.filter(first => lineage.contains(build.id, first))
     var came_from = Set<Text>()
-    if earlier.is_empty() {
+    if own_firsts.is_empty() {
       of_line.push(build.id)
-      earlier = copy build.parents
-      came_from.extend(earlier.map(it => keys.get(it) else panic("every build is on a line")))
+      for parent in build.parents {
+        came_from.add(keys.get(parent) else panic("every build is on a line"))
+        came_from.add_all(sources.get(parent) else panic("parents come first"))
+      }
     }
 
-    for it in earlier {
-      came_from.add_all(sources.get(it) else panic("parents come first"))
+    for first in own_firsts {
+      came_from.add_all(sources.get(first) else panic("ancestors come first"))
     }
 
     sources[build.id] = came_from
@@ -167,7 +181,7 @@ fn sources_of(lineage: Lineage, keys: Map<BuildId, Text>) -> Map<BuildId, Set<Te
 pub proof fn other_lines_are_not_affected(lineage: Lineage, retired: [Text], build: Build) {
   require not is_retired(retired, build.line)
 
-  claim if line_ends(lineage) returns _
+  claim if worked_on(lineage) returns _
       and played_releases(lineage) returns _
       and current_builds(lineage, retired) returns now
       and current_builds(lineage, []) returns was {

@@ -5,7 +5,7 @@ import ./builds {
   Build, BuildId, Lineage, PlatformId, has_build, has_parents_first, put_parents_first,
 }
 import ./evidence { Evidence, Fix, Report, ReportId }
-import ./lines { has_line, is_retired, is_same_line, lines_among }
+import ./lines { first_spelling, has_line, is_retired, is_same_line, lines_among }
 import ./marks
 import ./matching { Named, Roster, match_up }
 import ./origins { DeletedBug, Ledger, Origin, ReportOf, first_stamp, no_origin }

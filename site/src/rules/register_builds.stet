@@ -168,10 +168,8 @@ fn Register.tidy_build(self, draft: Build) -> Build {
   if not is_made_for_known(draft, @platforms) { fail Refusal.gone }
   if not draft.parents.all(parent => has_build(@builds, parent)) { fail Refusal.gone }
 
-  // "Main" and "main" are one line, which keeps the spelling that it had first.
-  namesake: read Build? =
-    others.first_where(it => unicode.name_key(it.line) == unicode.name_key(line))
-  Build { ..draft, name, line: namesake?.line else line }
+  // Its own old spelling doesn't count, so a line's only build can change that.
+  Build { ..draft, name, line: first_spelling(others, line) else line }
 }
 
 // A build with reports can't be removed, since losing a sighting could close a bug unnoticed.

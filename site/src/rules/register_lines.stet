@@ -16,7 +16,7 @@ pub fn Register.retire_line(edit self, line: Str) {
     }
   }
 
-  spelled = @builds.first_where(it => is_same_line(it.line, line))?.line else fail Refusal.gone
+  spelled = first_spelling(@builds, line) else fail Refusal.gone
   if not @is_retired(line) { @retired_lines.push(spelled) }
 }
 

@@ -187,11 +187,10 @@ fn Register.builds_for(self, bugs: [Bug], file: Register, pool: Pool) -> List<Bu
 
 // One of the file's builds, in my ids and with my spelling of its line.
 pub fn Register.placed_build(self, build: Build, pool: Pool) -> Build {
-  line_key = unicode.name_key(build.line)
   Build {
     ..build,
     id: pool.builds.id_of(build.id),
-    line: @builds.first_where(it => unicode.name_key(it.line) == line_key)?.line else build.line,
+    line: first_spelling(@builds, build.line) else build.line,
     parents: build.parents.map(it => pool.builds.id_of(it)),
     platforms: build.platforms.map(it => pool.platforms.id_of(it)),
   }
