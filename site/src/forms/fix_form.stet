@@ -87,10 +87,11 @@ view Copies(bug: Bug, draft: Fix, edit copies: List<BuildId>) {
     fixes: bug.evidence.fixes.filter(it => it.id != draft.id) + [draft],
   }
 
-  live reached = @builds.filter(it => @after.counts_in(store.lineage, draft, it.id))
-  live reopened = @reached.filter(it => not @after.holds(store.lineage, draft, it.id))
-  live missed =
-    @builds.filter(it => @after.comes_before(store.lineage, draft, it.id) and not @reached.has(it))
+  live reached = @builds.filter(it => @after.counts_in(store.lineage, draft.build, it.id))
+  live reopened = @reached.filter(it => not @after.holds(store.lineage, draft.build, it.id))
+  live missed = @builds.filter(
+    it => @after.comes_before(store.lineage, draft.build, it.id) and not @reached.has(it)
+  )
 
   <BuildPicker
     id="copies"

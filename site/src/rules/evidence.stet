@@ -21,9 +21,9 @@ pub data Report is Json {
   had: List<Origin> = [],
 }
 
-// A fix notice. The fix was made in `build`, and copied by hand to each of `copies`. A bug's
-// notices that name the same `build` are one fix, with all their copies, and any of them stands for
-// it.
+// One notice that a bug was fixed in `build`, and copied by hand to each of `copies`. A bug's
+// notices that name the same `build` count together, so the methods that ask about them all take
+// that build, as `fixed_in`.
 pub data Fix is Json {
   key id: ReportId,
   build: BuildId,
@@ -55,46 +55,51 @@ pub fn Report.is_of(self, build: BuildId, platform: PlatformId) -> Bool {
   @build == build and @platform == platform
 }
 
-// These two go by one notice alone, so they're private.
-fn Fix.reaches(self, lineage: Lineage, build: BuildId) -> Bool {
-  lineage.contains(build, @build) or @copies.has(build)
+fn notice_counts_in(lineage: Lineage, notice: Fix, build: BuildId) -> Bool {
+  lineage.contains(build, notice.build) or notice.copies.has(build)
 }
 
-fn Fix.is_in_history(self, lineage: Lineage, build: BuildId) -> Bool {
-  lineage.contains(build, @build) or @copies.any(copied => lineage.contains(build, copied))
+fn notice_comes_before(lineage: Lineage, notice: Fix, build: BuildId) -> Bool {
+  lineage.contains(build, notice.build) or notice.copies.any(it => lineage.contains(build, it))
 }
 
-// A copy counts in the build that it was copied to, and isn't passed on from there.
-pub fn Evidence.counts_in(self, lineage: Lineage, fix: Fix, build: BuildId) -> Bool {
-  @fixes.any(it => it.build == fix.build and it.reaches(lineage, build))
+// Whether what was fixed in `fixed_in` counts in `build`. A copy counts in the build that it was
+// copied to, and isn't passed on from there.
+pub fn Evidence.counts_in(self, lineage: Lineage, fixed_in: BuildId, build: BuildId) -> Bool {
+  @fixes.any(it => it.build == fixed_in and notice_counts_in(lineage, it, build))
 }
 
-// Whether the fix or a copy of it is anywhere in a build's history. That's wider than where it
-// counts, so that a sighting downstream of a copy is held against the fix too.
-pub fn Evidence.comes_before(self, lineage: Lineage, fix: Fix, build: BuildId) -> Bool {
-  @fixes.any(it => it.build == fix.build and it.is_in_history(lineage, build))
+// Whether it, or a copy of it, is anywhere in a build's history. That's wider than where it counts,
+// so that a sighting downstream of a copy is held against it too.
+pub fn Evidence.comes_before(self, lineage: Lineage, fixed_in: BuildId, build: BuildId) -> Bool {
+  @fixes.any(it => it.build == fixed_in and notice_comes_before(lineage, it, build))
 }
 
 pub fn Fix.was_made_after(self, lineage: Lineage, build: BuildId) -> Bool {
   @build != build and lineage.contains(@build, build)
 }
 
-// The first sighting that reopens the bug in `build`, in spite of the fix. A sighting does so in
-// its own build and that build's descendants. It makes no difference whether the sighting or the
-// fix was logged first, since a build never changes.
-pub fn Evidence.failure_of(self, lineage: Lineage, fix: Fix, build: BuildId) -> read Report? {
+// The first sighting that reopens the bug in `build`, in spite of what was fixed in `fixed_in`. A
+// sighting does so in its own build and that build's descendants. It makes no difference which was
+// logged first, since a build never changes.
+pub fn Evidence.failure_of(
+  self,
+  lineage: Lineage,
+  fixed_in: BuildId,
+  build: BuildId,
+) -> read Report? {
   @sightings.first_where(
-    it => lineage.contains(build, it.build) and @comes_before(lineage, fix, it.build)
+    it => lineage.contains(build, it.build) and @comes_before(lineage, fixed_in, it.build)
   )
 }
 
-// Whether the fix counts in `build`, and hasn't been seen to fail on the way there.
-pub fn Evidence.holds(self, lineage: Lineage, fix: Fix, build: BuildId) -> Bool {
-  @counts_in(lineage, fix, build) and @failure_of(lineage, fix, build) is none
+// Whether what was fixed in `fixed_in` counts in `build`, and hasn't failed on the way there.
+pub fn Evidence.holds(self, lineage: Lineage, fixed_in: BuildId, build: BuildId) -> Bool {
+  @counts_in(lineage, fixed_in, build) and @failure_of(lineage, fixed_in, build) is none
 }
 
 pub fn Evidence.is_fixed_in(self, lineage: Lineage, build: BuildId) -> Bool {
-  @fixes.any(fix => @holds(lineage, fix, build))
+  @fixes.any(fix => @holds(lineage, fix.build, build))
 }
 
 // A pass is out of date once its build's history has a sighting that it was logged without, unless
@@ -112,7 +117,9 @@ pub fn Evidence.is_up_to_date(self, lineage: Lineage, pass: Report) -> Bool {
 // has to be of a build that was never fixed or seen to have the bug, and has to cover all the
 // history that `build` shares with any sighting.
 pub fn Evidence.rules_out(self, lineage: Lineage, pass: Report, build: BuildId) -> Bool {
-  if @fixes.any(fix => fix.is_in_history(lineage, pass.build)) { return false }
+  // Any notice in the pass's history could explain it, so it makes no difference which of them
+  // count together. Asking `comes_before` of each would give the same answer, more slowly.
+  if @fixes.any(it => notice_comes_before(lineage, it, pass.build)) { return false }
   if @is_seen_by(lineage, pass.build) or @is_seen_by(lineage, build) { return false }
 
   // With no sighting to go by, the bug could have come in anywhere after the pass.

@@ -14,7 +14,7 @@ pub table Mark     | label: Str         | is_open: Bool {
 // The other claims say "open" by that column, so this holds it to its meaning.
 claim every mark: Mark { mark.is_open == (mark is :seen | :presumed_present) }
 
-// The fix's own build, that build's descendants, and the builds that it was copied to.
+// One notice's own build, that build's descendants, and the builds that it names as copies.
 pub spec fn is_in_reach(lineage: Lineage, fix: Fix, build: BuildId) -> Bool {
   lineage.contains(build, fix.build) or any copied in fix.copies { copied == build }
 }
@@ -259,14 +259,10 @@ proof fn keeps_fixes(lineage: Lineage, one: Evidence, other: Evidence, build: Bu
     if one.rules_out(lineage, pass, build) { other.rules_out(lineage, pass, build) }
   }
 
-  prove every fix in one.fixes {
-    every same in other.fixes {
-      every id: BuildId {
-        if same.build == fix.build {
-          one.comes_before(lineage, fix, id) == other.comes_before(lineage, same, id)
-            and one.counts_in(lineage, fix, id) == other.counts_in(lineage, same, id)
-        }
-      }
+  prove every fixed_in: BuildId {
+    every id: BuildId {
+      one.comes_before(lineage, fixed_in, id) == other.comes_before(lineage, fixed_in, id)
+        and one.counts_in(lineage, fixed_in, id) == other.counts_in(lineage, fixed_in, id)
     }
   }
 }

@@ -48,7 +48,8 @@ pub fn offers_for(lineage: Lineage, bugs: [Bug], parents: [BuildId]) -> List<Off
 }
 
 fn is_settled(lineage: Lineage, bug: Bug, fix: Fix, parent: BuildId) -> Bool {
-  lineage.contains(parent, fix.build) or bug.evidence.failure_of(lineage, fix, parent) is not none
+  lineage.contains(parent, fix.build)
+    or bug.evidence.failure_of(lineage, fix.build, parent) is not none
 }
 
 fn offer(bug: Bug, fix: Fix, parents: [BuildId]) -> Offer {

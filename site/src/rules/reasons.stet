@@ -124,20 +124,21 @@ fn why_present(
 // ones that came after it.
 fn sightings_that_stand(lineage: Lineage, evidence: Evidence, build: BuildId) -> List<Report> {
   upstream = evidence.sightings.filter(it => lineage.contains(build, it.build))
-  failed =
-    evidence.fixes.last_where(it => evidence.counts_in(lineage, it, build)) else return upstream
-  upstream.filter(it => evidence.comes_before(lineage, failed, it.build))
+  failed = evidence.fixes.last_where(it => evidence.counts_in(lineage, it.build, build))
+    else return upstream
+  upstream.filter(it => evidence.comes_before(lineage, failed.build, it.build))
 }
 
 fn why_fixed(lineage: Lineage, evidence: Evidence, build: BuildId, platform: PlatformId) -> Reason {
   proved require mark_of(lineage, evidence, build, platform) == :presumed_fixed
   claim is_true_of(result, lineage, evidence, build, platform)
 
-  fix = evidence.fixes.last_where(it => evidence.holds(lineage, it, build))
+  fixed_in = evidence.fixes.last_where(it => evidence.holds(lineage, it.build, build))?.build
     else panic("a bug is only presumed fixed where a fix holds")
-  passes =
-    evidence.passes.filter(it => it.platform == platform and evidence.holds(lineage, fix, it.build))
-  failures = evidence.sightings.filter(it => evidence.comes_before(lineage, fix, it.build))
+  passes = evidence.passes.filter(
+    it => it.platform == platform and evidence.holds(lineage, fixed_in, it.build)
+  )
+  failures = evidence.sightings.filter(it => evidence.comes_before(lineage, fixed_in, it.build))
 
   // A later pass vouches for this build. An earlier one doesn't if the bug comes back further on,
   // since it may have come back here.
@@ -154,7 +155,7 @@ fn why_fixed(lineage: Lineage, evidence: Evidence, build: BuildId, platform: Pla
   }
 
   if failures.last() is some(failure) { return :fix_failed_elsewhere(failure.build) }
-  :fix_untested(fix.build)
+  :fix_untested(fixed_in)
 }
 
 fn why_absent(
@@ -185,9 +186,9 @@ pub fn fix_news(lineage: Lineage, evidence: Evidence, build: BuildId) -> FixNews
   if evidence.is_fixed_in(lineage, build) { return none }
 
   for _, fix in reverse evidence.fixes {
-    if evidence.failure_of(lineage, fix, build) is not none { continue }
+    if evidence.failure_of(lineage, fix.build, build) is not none { continue }
     if fix.was_made_after(lineage, build) { return :fixed_later(fix.build) }
-    return if evidence.comes_before(lineage, fix, build) {
+    return if evidence.comes_before(lineage, fix.build, build) {
       :not_copied_on(fix)
     } else {
       :not_here(fix)
@@ -195,7 +196,7 @@ pub fn fix_news(lineage: Lineage, evidence: Evidence, build: BuildId) -> FixNews
   }
 
   for _, fix in reverse evidence.fixes {
-    if evidence.failure_of(lineage, fix, build) is some(sighting) {
+    if evidence.failure_of(lineage, fix.build, build) is some(sighting) {
       return :failed(fix.build, sighting.build)
     }
   }
