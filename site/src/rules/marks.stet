@@ -60,20 +60,15 @@ pub fn mark_of(lineage: Lineage, evidence: Evidence, build: BuildId, platform: P
     sighting.build == build and sighting.platform == platform
   }
 
-  // A fix counts only where it reaches.
-  claim if result == :presumed_fixed {
-    any fix in evidence.fixes { is_in_reach(lineage, fix, build) }
-  }
-
-  // And there it does count, unless the bug has been seen after it.
+  // A fix counts where it reaches, unless the bug has been seen after it.
   claim every fix in in_reach {
     if every sighting in upstream { not is_after(lineage, evidence, sighting.build, fix) } {
       result == :seen or result == if passes.is_empty() { :presumed_fixed } else { :verified }
     }
   }
 
-  // It takes one fix that has never been seen to fail on the way here. So a merge of two lines,
-  // each with a fix that failed, isn't fixed.
+  // And it counts nowhere else. It takes one fix that reaches here, and has never been seen to fail
+  // on the way. So a merge of two lines, each with a fix that failed, isn't fixed.
   claim if result == :presumed_fixed {
     any fix in in_reach {
       every sighting in upstream { not is_after(lineage, evidence, sighting.build, fix) }
@@ -113,6 +108,7 @@ pub fn mark_of(lineage: Lineage, evidence: Evidence, build: BuildId, platform: P
       })
   }
 
+  proof is_fixed_by_one_notice(lineage, evidence, build)
   if evidence.sightings.any(it => it.is_of(build, platform)) { return :seen }
   if evidence.passes.any(it => it.is_of(build, platform) and evidence.is_up_to_date(lineage, it)) {
     return :verified
@@ -124,6 +120,17 @@ pub fn mark_of(lineage: Lineage, evidence: Evidence, build: BuildId, platform: P
   }
 
   :presumed_present
+}
+
+// The code goes by a fix's first build, and the claims by a notice that reaches `build`. Without
+// this, finding that they agree is a long search.
+proof fn is_fixed_by_one_notice(lineage: Lineage, evidence: Evidence, build: BuildId) {
+  claim evidence.is_fixed_in(lineage, build) == any fix in evidence.fixes {
+    is_in_reach(lineage, fix, build) and every sighting in evidence.sightings {
+      not (lineage.contains(build, sighting.build)
+        and is_after(lineage, evidence, sighting.build, fix))
+    }
+  }
 }
 
 // Whether a pass has failed to verify its build on its platform.

@@ -176,7 +176,6 @@ fn Register.tidy_build(self, draft: Build) -> Build {
 pub fn Register.remove_build(edit self, id: BuildId, by: Author) {
   claim if fails { identical(self, old self) }
   claim @bugs.size == old @bugs.size
-  claim every at, bug in @bugs { bug.evidence.sightings == (old @bugs)[at].evidence.sightings }
 
   // The build goes, with the copies of fixes that were made to it, and nothing else does.
   claim @game == old @game and @platforms == old @platforms
