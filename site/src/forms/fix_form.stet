@@ -2,7 +2,8 @@
 import locale
 import ../rules/builds { Build, BuildId }
 import ../rules/choices { Choice }
-import ../rules/evidence { Evidence, Fix, ReportId }
+import ../rules/evidence { Fix, ReportId }
+import ../rules/reach { reach_of }
 import ../rules/register { Bug }
 import ../store
 import ./build_picker { BuildPicker }
@@ -81,27 +82,18 @@ pub view CopiesForm(bug: Bug, fix: Fix, on.close) {
 
 // The field for a fix's copies, and what would come of saving it.
 view Copies(bug: Bug, draft: Fix, edit copies: List<BuildId>) {
-  live builds = store.register.builds
-  live after = Evidence {
-    ..bug.evidence,
-    fixes: bug.evidence.fixes.filter(it => it.id != draft.id) + [draft],
-  }
-
-  live reached = @builds.filter(it => @after.counts_in(store.lineage, draft.build, it.id))
-  live reopened = @reached.filter(it => not @after.holds(store.lineage, draft.build, it.id))
-  live missed = @builds.filter(
-    it => @after.comes_before(store.lineage, draft.build, it.id) and not @reached.has(it)
-  )
+  live reach = reach_of(store.lineage, bug.evidence, draft)
+  live missed = @reach.stops_short_of
 
   <BuildPicker
     id="copies"
     label="Also copied to"
     hint="A copy counts in just the builds that are named here."
-    offered={@builds.filter(it => not store.lineage.contains(it.id, draft.build))}
+    offered={store.register.builds.filter(it => not store.lineage.contains(it.id, draft.build))}
     chosen={edit @copies}
   />
   <div class="stack outcome" role="status">
-    <p>"It will count in {names(@reached)}."</p>
+    <p>"It will count in {names(@reach.counts_in)}."</p>
     if not @missed.is_empty() {
       <p>
         "It won't count in {names(@missed)}, further down from a copy. "
@@ -110,9 +102,9 @@ view Copies(bug: Bug, draft: Fix, edit copies: List<BuildId>) {
         </button>
       </p>
     }
-    if not @reopened.is_empty() {
+    if not @reach.reopened_in.is_empty() {
       <p class="danger">
-        "The bug has been seen after this fix, so it's reopened in {names(@reopened)}."
+        "The bug has been seen after this fix, so it's reopened in {names(@reach.reopened_in)}."
       </p>
     }
   </div>
