@@ -9,7 +9,7 @@ import ./rules/files { read_saved }
 import ./rules/lines { current_builds }
 import ./rules/marks { Mark, mark_of }
 import ./rules/origins { first_stamp, stamp_limit }
-import ./rules/preview { brings_nothing }
+import ./rules/preview { outcome_of }
 import ./rules/register { Author, Bug, Refusal, Register }
 
 pub const storage_key = "register"
@@ -89,12 +89,9 @@ pub fn change_or_tell(summary: Str, make_change: pure fn(edit Register) fails Re
 
 // A file that brings nothing has no merge to agree to, but its builds and platforms may still have
 // been matched to mine by name, and have to stay so. Nothing that shows is changed, so this isn't a
-// step of Undo.
+// step of Undo. It matches them afresh, since another tab may have just saved.
 pub fn keep_matches(file: Register) {
-  @saved.change(it => {
-    after = it.merged_with(file) catch _ { return }
-    if brings_nothing(it, after) { it = after }
-  })
+  @saved.change(it => if outcome_of(it, file) is :nothing_new(after) { it = after })
 }
 
 // Each visit makes the example afresh until it's saved, so it's saved before it's handed out.

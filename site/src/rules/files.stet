@@ -4,16 +4,19 @@ import json
 import ./origins { no_origin, stamp_limit }
 import ./register { Register, upgraded }
 
+// For a file that's opened.
 pub fn read_register(text: Str) -> Register? { up_to_date(try read_as_written(text), text) }
 
-// A file from before there was merging is left as it is, so that the merge refuses it.
-pub fn read_for_merge(text: Str) -> Register? { read_as_written(text) }
-
+// This checks the register's own rules, and leaves out the three other checks of a file. Those
+// catch slips in editing, while the page wrote this text itself, and a newer page may have added a
+// field. And refusing a file changes nothing, but refusing this hides the person's own work.
 pub fn read_saved(text: Str) -> Register? { up_to_date(try json.try_decode<Register>(text), text) }
 
+// A merge reads its file this way, so that one with no identity stays so, and is refused.
+//
 // A field that isn't known is refused. If it were skipped, a slip in its name would lose all that
 // it held, since most fields have a default.
-fn read_as_written(text: Str) -> Register? {
+pub fn read_as_written(text: Str) -> Register? {
   register = json.decode_strict<Register>(text) catch _ { return none }
   is_sound = register.has_numbers_left() and (register.identity is none or has_origins(register))
   if is_sound { register } else { none }

@@ -202,3 +202,9 @@ test "a retired line is read back, and a file is refused if no build has its lin
   expect read_register(text) == register
   expect read_register(text.replace(`["main"]`, each(`["vr"]`, `["MAIN"]`))) is none
 }
+
+test "an unknown field refuses a file, but doesn't hide what the browser has saved" {
+  text = json.encode(sample()).replace(`"game":`, `"theme":"dark","game":`)
+  expect read_register(text) is none and read_as_written(text) is none
+  expect read_saved(text) == sample()
+}

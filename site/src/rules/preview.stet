@@ -1,7 +1,7 @@
 // What a merge would bring, which is worked out by comparing the register before and after it.
 import ./builds { BuildId, PlatformId }
 import ./lines { open_candidates }
-import ./register { Bug, BugId, Register, count_reports }
+import ./register { Bug, BugId, MergeRefusal, Register, count_reports }
 import ./release { Verdict, verdict }
 
 pub data Counts {
@@ -12,7 +12,17 @@ pub data Counts {
   copies: Int = 0,
 }
 
-pub fn counts(before: Register, after: Register) -> Counts {
+// Each case but a refusal has the register that the merge would give. With nothing new, that
+// differs from mine only in what it has matched.
+pub type Outcome = refused(MergeRefusal) | nothing_new(Register) | brings(Counts, Register)
+
+pub fn outcome_of(mine: Register, file: Register) -> Outcome {
+  after = mine.merged_with(file) catch refusal { return :refused(refusal) }
+  coming = counts(mine, after)
+  if coming == Counts {} { :nothing_new(after) } else { :brings(coming, after) }
+}
+
+fn counts(before: Register, after: Register) -> Counts {
   Counts {
     platforms: after.platforms.size - before.platforms.size,
     builds: after.builds.size - before.builds.size,
@@ -20,10 +30,6 @@ pub fn counts(before: Register, after: Register) -> Counts {
     reports: count_reports(after.bugs) - count_reports(before.bugs),
     copies: count_copies(after.bugs) - count_copies(before.bugs),
   }
-}
-
-pub fn brings_nothing(before: Register, after: Register) -> Bool {
-  counts(before, after) == Counts {}
 }
 
 fn count_copies(bugs: [Bug]) -> Int {

@@ -10,12 +10,11 @@ import widgets/toasts
 import ../app { Shell }
 import ../forms/saver { field_key }
 import ../parts/storage_notice { SetAsideNotice }
-import ../rules/files { read_for_merge, read_register }
-import ../rules/preview { brings_nothing }
+import ../rules/files { read_register }
 import ../rules/register { Platform, Register }
 import ../store
 import ../words
-import ./merge_dialog { MergeDialog }
+import ./merge_dialog { MergeButton }
 
 view GameScreen() at "/game" in Shell {
   <title>"Game · Bugs Across Builds"</title>
@@ -106,7 +105,6 @@ view PlatformRow(platform: Platform) {
 
 view Backup() {
   var problem: Text? = none
-  var merging: Register? = none
 
   action open_file(file: File) {
     skip if running
@@ -119,28 +117,6 @@ view Backup() {
     }
 
     await replace_with(opened, "Opened {opened.game}.")
-  }
-
-  action merge_file(file: File) {
-    skip if running
-
-    @problem = none
-    text = await Files.read_text(file) else ""
-    theirs = read_for_merge(text) else {
-      @problem = words.damaged_file
-      return
-    }
-
-    after = store.register.merged_with(theirs) catch refusal {
-      @problem = words.tell_refusal(refusal)
-      return
-    }
-
-    if after != store.register and brings_nothing(store.register, after) {
-      store.keep_matches(theirs)
-    }
-
-    @merging = theirs
   }
 
   <section class="panel stack">
@@ -158,15 +134,8 @@ view Backup() {
       >
         <Icon name={icons.upload}/>"Open a file"
       </uploads.FileButton>
-      <uploads.FileButton
-        accept=".json,application/json"
-        multiple={false}
-        on.files={for file in value { merge_file(file) }}
-      >
-        <Icon name={icons.git_merge}/>"Merge a file"
-      </uploads.FileButton>
+      <MergeButton problem={edit @problem}/>
     </div>
-    if @merging is some(file) { <MergeDialog file={file} on.close={@merging = none}/> }
     if @problem is some(message) { <p class="alert danger" role="alert">{message}</p> }
     <SetAsideNotice/>
     <h2>"Start over"</h2>

@@ -1,32 +1,61 @@
-// Shows what merging a file would do, and then does it or not.
+// Takes a file to merge, shows what that would do, and then does it or not.
+import browser
+import icons { Icon }
+import uploads
 import widgets/dialog
 import ../differences { differences }
 import ../parts/badges { VerdictLabel }
-import ../rules/preview { Counts }
+import ../rules/files { read_as_written }
+import ../rules/preview { Counts, Outcome, outcome_of }
 import ../rules/register { Register }
 import ../store
 import ../words
 
-type Outcome = merged(Register) | refused(Text)
+// `problem` is set if the file can't be merged, and then there's no dialog.
+pub view MergeButton(edit problem: Text?) {
+  var merging: Register? = none
 
-fn outcome_of(mine: Register, file: Register) -> Outcome {
-  :merged(mine.merged_with(file) catch refusal { return :refused(words.tell_refusal(refusal)) })
+  action choose(file: File) {
+    skip if running
+
+    @problem = none
+    text = await Files.read_text(file) else ""
+    theirs = read_as_written(text) else {
+      @problem = words.damaged_file
+      return
+    }
+
+    match outcome_of(store.register, theirs) {
+      :refused(refusal) => {
+        @problem = words.tell_refusal(refusal)
+        return
+      }
+      :nothing_new(after) => if after != store.register { store.keep_matches(theirs) }
+      :brings(_, _) => {}
+    }
+
+    @merging = theirs
+  }
+
+  <uploads.FileButton
+    accept=".json,application/json"
+    multiple={false}
+    on.files={for file in value { choose(file) }}
+  >
+    <Icon name={icons.git_merge}/>"Merge a file"
+  </uploads.FileButton>
+  if @merging is some(file) { <MergeDialog file={file} on.close={@merging = none}/> }
 }
 
-pub view MergeDialog(file: Register, on.close) {
+table title_of(outcome: Outcome) -> Str {
+  :refused(_)     => "This file can't be merged"
+  :nothing_new(_) => "Nothing new to merge"
+  :brings(_, _)   => "Merge this file?"
+}
+
+view MergeDialog(file: Register, on.close) {
   // This follows the register, so it stays true if another tab changes that.
   live outcome = outcome_of(store.register, file)
-  live counts = if @outcome is :merged(after) {
-    preview.counts(store.register, after)
-  } else {
-    Counts {}
-  }
-
-  live brings_something = @counts != Counts {}
-  live title = match @outcome {
-    :refused(_) => "This file can't be merged"
-    :merged(_) => if @brings_something { "Merge this file?" } else { "Nothing new to merge" }
-  }
 
   fn merge() {
     theirs = file
@@ -37,19 +66,24 @@ pub view MergeDialog(file: Register, on.close) {
   }
 
   <dialog.Dialog class="merge" aria-label="Merge a file" on.close={on.close()}>
-    <h2 tabindex="-1" autofocus>{@title}</h2>
+    <h2 tabindex="-1" autofocus>{title_of(@outcome)}</h2>
     match @outcome {
-      :refused(reason) => <p class="alert danger" role="alert">{reason}</p>
-      :merged(after) => <div class="stack sections" tabindex="0" role="group" aria-label="Preview">
-        if @brings_something {
-          <Arrivals counts={@counts} after={after} file={file}/>
+      :refused(refusal) => <p class="alert danger" role="alert">{words.tell_refusal(refusal)}</p>
+      :nothing_new(after) | :brings(_, after) => <div
+        class="stack sections"
+        tabindex="0"
+        role="group"
+        aria-label="Preview"
+      >
+        if @outcome is :brings(counts, _) {
+          <Arrivals counts={counts} after={after} file={file}/>
           <Verdicts after={after}/>
         }
         <Differences after={after} file={file}/>
       </div>
     }
     <footer>
-      if @brings_something {
+      if @outcome is :brings(_, _) {
         <button class="ghost" on.click={on.close()}>"Cancel"</button>
         <button class="primary" on.click={merge()}>"Merge"</button>
       } else {
