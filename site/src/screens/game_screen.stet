@@ -24,17 +24,44 @@ view GameScreen() at "/game" in Shell {
     </hgroup>
   </header>
   <div class="columns settings">
-    <Names/>
-    <Backup/>
+    <section class="panel stack">
+      <Names/>
+      <Platforms/>
+    </section>
+    <section class="panel stack">
+      <Sharing/>
+      <StartOver/>
+    </section>
   </div>
 }
 
 view Names() {
-  var new_platform = ""
-
   fn rename_game(name: Text) {
     store.change_or_tell("Renamed the game.", it => it.rename_game(name))
   }
+
+  <div class="stack own-name">
+    <label>
+      "Your name"
+      <input
+        placeholder="Optional"
+        aria-describedby="name-hint"
+        value={store.own_name}
+        on.input={store.set_own_name(value)}
+      />
+    </label>
+    <small class="muted" id="name-hint">
+      "It goes on each sighting, pass and fix that you log in this browser."
+    </small>
+  </div>
+  <label>
+    "The game's name"
+    <input key={field_key(:game)} value={store.register.game} on.change={rename_game(value)}/>
+  </label>
+}
+
+view Platforms() {
+  var new_platform = ""
 
   fn add_platform() {
     (name, by) = (@new_platform, store.author())
@@ -46,37 +73,17 @@ view Names() {
     @new_platform = ""
   }
 
-  <section class="panel stack">
-    <div class="stack own-name">
-      <label>
-        "Your name"
-        <input
-          placeholder="Optional"
-          aria-describedby="name-hint"
-          value={store.own_name}
-          on.input={store.set_own_name(value)}
-        />
-      </label>
-      <small class="muted" id="name-hint">
-        "It goes on each sighting, pass and fix that you log in this browser."
-      </small>
-    </div>
-    <label>
-      "The game's name"
-      <input key={field_key(:game)} value={store.register.game} on.change={rename_game(value)}/>
-    </label>
-    <h2>"Platforms"</h2>
-    <ul class="platform-list" tabindex="-1">
-      for platform in store.register.platforms {
-        <PlatformRow key={field_key(:platform(platform.id))} platform={platform}/>
-      }
-    </ul>
-    <form class="line" on.submit={add_platform()}>
-      <input aria-label="New platform" placeholder="Another platform" value={edit @new_platform}/>
-      <button>"Add platform"</button>
-    </form>
-    <small class="muted">"A new platform isn't added to the builds that you already have."</small>
-  </section>
+  <h2>"Platforms"</h2>
+  <ul class="platform-list" tabindex="-1">
+    for platform in store.register.platforms {
+      <PlatformRow key={field_key(:platform(platform.id))} platform={platform}/>
+    }
+  </ul>
+  <form class="line" on.submit={add_platform()}>
+    <input aria-label="New platform" placeholder="Another platform" value={edit @new_platform}/>
+    <button>"Add platform"</button>
+  </form>
+  <small class="muted">"A new platform isn't added to the builds that you already have."</small>
 }
 
 view PlatformRow(platform: Platform) {
@@ -103,10 +110,33 @@ view PlatformRow(platform: Platform) {
   </li>
 }
 
-view Backup() {
+view Sharing() {
+  // Why the last file that was chosen, by either button, was refused.
   var problem: Text? = none
 
-  action open_file(file: File) {
+  <h2>"Back up and share"</h2>
+  <p class="muted">
+    "Download the whole register to keep it safe, or to hand it to other testers. "
+    "Opening a file replaces yours. Merging one adds a tester's results to it."
+  </p>
+  <div class="row">
+    <button on.click={download()}><Icon name={icons.download}/>"Download"</button>
+    <OpenButton problem={edit @problem}/>
+    <MergeButton problem={edit @problem}/>
+  </div>
+  if @problem is some(message) { <p class="alert danger" role="alert">{message}</p> }
+  <SetAsideNotice/>
+}
+
+fn download() {
+  store.save_example()
+  tester = unicode.trim(store.own_name)
+  name = if tester.is_empty() { "bug-register.json" } else { "bug-register-{tester}.json" }
+  Files.download(File([json.encode(store.register)], name))
+}
+
+view OpenButton(edit problem: Text?) {
+  action choose(file: File) {
     skip if running
 
     @problem = none
@@ -119,42 +149,25 @@ view Backup() {
     await replace_with(opened, "Opened {opened.game}.")
   }
 
-  <section class="panel stack">
-    <h2>"Back up and share"</h2>
-    <p class="muted">
-      "Download the whole register to keep it safe, or to hand it to other testers. "
-      "Opening a file replaces yours. Merging one adds a tester's results to it."
-    </p>
-    <div class="row">
-      <button on.click={download()}><Icon name={icons.download}/>"Download"</button>
-      <uploads.FileButton
-        accept=".json,application/json"
-        multiple={false}
-        on.files={for file in value { open_file(file) }}
-      >
-        <Icon name={icons.upload}/>"Open a file"
-      </uploads.FileButton>
-      <MergeButton problem={edit @problem}/>
-    </div>
-    if @problem is some(message) { <p class="alert danger" role="alert">{message}</p> }
-    <SetAsideNotice/>
-    <h2>"Start over"</h2>
-    <div class="row">
-      <button on.click={await replace_with(store.new_game(), "Started a new game.")}>
-        "Start a new game"
-      </button>
-      <button on.click={await replace_with(store.new_example(), "Loaded the example.")}>
-        "Load the example"
-      </button>
-    </div>
-  </section>
+  <uploads.FileButton
+    accept=".json,application/json"
+    multiple={false}
+    on.files={for file in value { choose(file) }}
+  >
+    <Icon name={icons.upload}/>"Open a file"
+  </uploads.FileButton>
 }
 
-fn download() {
-  store.save_example()
-  tester = unicode.trim(store.own_name)
-  name = if tester.is_empty() { "bug-register.json" } else { "bug-register-{tester}.json" }
-  Files.download(File([json.encode(store.register)], name))
+view StartOver() {
+  <h2>"Start over"</h2>
+  <div class="row">
+    <button on.click={await replace_with(store.new_game(), "Started a new game.")}>
+      "Start a new game"
+    </button>
+    <button on.click={await replace_with(store.new_example(), "Loaded the example.")}>
+      "Load the example"
+    </button>
+  </div>
 }
 
 fn replace_with(register: Register, summary: Str) {
