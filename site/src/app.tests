@@ -2,6 +2,39 @@ import test_tabs { css, open_tab }
 
 with test_tabs
 
+test "the README's walk through the example shows all that it says" {
+  tab = open_tab("/")
+  expect tab.texts(css(".next h2")) == ["1.0 RC2 on Switch"]
+  card = css(".candidate", showing: "1.0 RC2")
+  expect tab.has_text(card, "Release candidate") and tab.has_text(card, "Blocked by 2 bugs")
+
+  tab.click(card)
+  panel = css(".blocker :is(h3, h4, .news p), .list-title")
+  (ferry, door) = ("#1 Quitting on the ferry wipes the save", "#3 Lighthouse door eats its key")
+  moth = "#2 Crash on waking in the Moth Queen fight"
+  reopened = "Reopened: it was seen in 1.0 RC2, after the fix from dev 44. It needs a new fix."
+  not_here = "The fix from dev 45 hasn't reached this build."
+  expect tab.texts(panel) == [ferry, not_here, moth, reopened, "Still to verify", door]
+  door_marks = css(".blocker:last-child dd")
+  expect tab.texts(door_marks) == ["Verified", "Presumed fixed", "Presumed fixed"]
+
+  expect tab.has_text(css(".summary"), "18 retests would settle 114 points of doubt")
+  expect tab.texts(css(".retests h3"))[0] == "{door} on Switch"
+  tab.click(css(".retests li:first-child button", text: "Passed"))
+  expect tab.texts(door_marks) == ["Verified", "Presumed fixed", "Verified"]
+  expect tab.has_text(css(".summary"), "17 retests would settle 99 points of doubt")
+
+  tab.click(css("button", text: "Log a copy in this build"))
+  expect tab.texts(panel) == [moth, reopened, "Still to verify", ferry, door]
+  expect tab.texts(css(".verdict h2")) == ["Blocked by 1 bug"]
+
+  tab.click("Bugs")
+  expect tab.has_text(card, "Blocked by 1 bug") and tab.texts(css(".next h2")) == ["1.0 RC2 on PS5"]
+  for _ in 0..2 { tab.click("Undo") }
+  expect tab.has_text(card, "Blocked by 2 bugs") and tab.is_disabled("Undo")
+  expect tab.texts(css(".next h2")) == ["1.0 RC2 on Switch"]
+}
+
 test "an unknown address leads back to the bugs" {
   tab = open_tab("/nowhere")
   expect tab.is_visible("There's no such page")
