@@ -1,4 +1,4 @@
-import test_tabs { css, open_tab }
+import test_tabs { css, open_tab, wait }
 import ../screens/helpers { board_row, open_build, pick_build }
 
 with test_tabs
@@ -82,6 +82,24 @@ test "two tabs that change a fix's copies at once keep each other's changes" {
 
   first.click("Save")
   expect second.texts(css(".stop:has(.copy) .name")) == ["Demo 1", "Demo 2"]
+}
+
+test "the form for a fix's copies keeps its focus while another tab changes the rows around it" {
+  set_time_limit(120s)
+  (first, second) = (open_tab("/bugs/3?build=16"), open_tab("/bugs/3?build=16"))
+  first.click(css(".history button", text: "Copies"))
+  first.type("Also copied to", "Demo 1")
+
+  second.click("Passed: #3 in 1.0 RC2 on Switch")
+  for report in ["Passed in 1.0 RC1 on PS5", "Seen in dev 41 on PC"] {
+    wait(5s)  // A toast may be over the button until then.
+    second.click("Withdraw: {report}")
+  }
+
+  // Asking for its size runs this in Chromium.
+  expect first.bounding_box("Also copied to").width > 0.0 and first.count(css("dialog:modal")) == 1
+  expect first.is_focused("Also copied to") and first.value("Also copied to") == "Demo 1"
+  expect first.count(css(".history > li")) == 3
 }
 
 test "a candidate's blocker is cleared by saying that its fix was copied there" {
